@@ -1,0 +1,92 @@
+// The repeating week, counted in minutes from Monday 00:00, and the programs that run in it.
+
+pub const minutes_per_hour = 60
+pub const minutes_per_day = 24 * minutes_per_hour
+pub const minutes_per_week = 7 * minutes_per_day
+
+pub type Minute = Int where 0 <= it < minutes_per_week
+pub type Minutes = Int where 1 <= it <= minutes_per_week
+
+pub table Day | short_name: Str {
+  monday      | "Mon"
+  tuesday     | "Tue"
+  wednesday   | "Wed"
+  thursday    | "Thu"
+  friday      | "Fri"
+  saturday    | "Sat"
+  sunday      | "Sun"
+}
+
+// A stretch of time that comes back every week. It may run past the week's end.
+pub data Span { start: Minute, length: Minutes }
+
+// The first minute after the span, counted from the start of the week that it began in.
+pub fn Span.end(self) -> Int { @start + @length }
+
+pub fn Span.covers(self, minute: Minute) -> Bool {
+  // What runs past the week's end covers the start of the next week.
+  claim result == (@start <= minute < @end() or minute + minutes_per_week < @end())
+
+  (minute - @start).floor_mod(minutes_per_week) < @length
+}
+
+// Says for each minute of the week whether a run starts or stops there.
+fn mark_changes(runs: [Span]) -> List<Bool> {
+  claim result.size == minutes_per_week
+  claim every run in runs { result[run.start] and result[run.end() % minutes_per_week] }
+
+  var is_change = List.filled(minutes_per_week, false)
+  for run in runs {
+    is_change[run.start] = true
+    is_change[run.end() % minutes_per_week] = true
+  }
+
+  is_change
+}
+
+// Divides the week into periods, wherever a run starts or stops.
+pub fn divide(runs: [Span]) -> List<Span> {
+  // The periods fill the week, in order, with no gap or overlap.
+  claim result.size > 0 and result[0].start == 0
+  claim every i in 1..result.size { result[i].start == result[i - 1].end() }
+  claim result[result.size - 1].end() == minutes_per_week
+
+  // Looking at a period's first minute is as good as looking at all of them.
+  claim every period in result {
+    every run in runs {
+      every minute in period.start..period.end() { run.covers(minute) == run.covers(period.start) }
+    }
+  }
+
+  is_change = mark_changes(runs)
+  var periods = List<Span>(), start = 0
+  for minute in 1..minutes_per_week {
+    if is_change[minute] {
+      periods.push(Span { start, length: minute - start })
+      start = minute
+    }
+  }
+
+  periods.push(Span { start, length: minutes_per_week - start })
+  periods
+}
+
+fn clock_text(minutes: Int) -> Text {
+  "{(minutes / minutes_per_hour).zero_pad(2)}:{(minutes % minutes_per_hour).zero_pad(2)}"
+}
+
+// Such as "Tue 05:30".
+pub fn minute_text(minute: Minute) -> Text {
+  "{Day.all[minute / minutes_per_day].short_name} {clock_text(minute % minutes_per_day)}"
+}
+
+// Such as "Tue 05:30-24:00" or "Sun 22:00-next Mon 02:00".
+pub fn Span.text(self) -> Text {
+  last_day = (@end() - 1) / minutes_per_day
+  from = minute_text(@start)
+  until = clock_text(@end() - last_day * minutes_per_day)
+  if last_day == @start / minutes_per_day { return "{from}-{until}" }
+
+  next = if @end() > minutes_per_week { "next " } else { "" }
+  "{from}-{next}{Day.all[last_day % 7].short_name} {until}"
+}
