@@ -1,0 +1,14 @@
+// The quantities in a plan. All are exact. Their ranges are far beyond any vineyard's, and are only
+// there so that no sum or product can overflow.
+
+pub const max_flow = 1_000_000_000
+pub const max_liters = 1_000_000_000_000
+
+// In liters per hour.
+pub type Flow = Int where 0 <= it <= max_flow
+pub type Liters = Int where 0 <= it <= max_liters
+
+// Pressures are in meters too, as the height of water that they would hold up.
+pub type Meters = Decimal(3)
+pub type Distance = Meters where 0 <= it <= 100_000
+pub type Elevation = Meters where -100_000 <= it <= 100_000
