@@ -1,0 +1,51 @@
+// The pipe layout: a tree of parts that branches out from the reservoir.
+import ./curve { Curve }
+import ./units { Distance, Elevation, Flow }
+
+pub data Pipe {
+  length: Distance,
+  losses: Curve,          // per 100 m of pipe
+  elevation: Elevation,   // at its far end
+  suction: Distance = 0,  // how far below zero the pressure there may fall
+}
+
+pub data Pump { lift: Curve, limit: Flow }
+pub type Valve = timed | open | closed
+pub data Block { elevation: Elevation, demand: Flow, needs: Distance }
+
+pub type Kind = pipe(Pipe) | pump(Pump) | valve(Valve) | block(Block)
+
+// A position in a network's parts.
+pub type PartId = Size
+
+// A part with no upstream is fed straight from the reservoir.
+pub data Part { name: Text, upstream: PartId?, kind: Kind }
+
+// What the part itself lets out while water reaches it.
+pub fn Part.demand(self) -> Flow {
+  if @kind is :block(block) { block.demand } else { 0 }
+}
+
+pub type Network { pub readonly parts: List<Part> }
+  // Each part comes after the one that feeds it, so there are no loops.
+  claim every id, part in @parts {
+    if part.upstream is some(upstream) { upstream < id }
+  }
+
+pub fn Network.new() -> Network { Network { parts: [] } }
+
+pub fn Network.add(edit self, take part: Part) -> PartId {
+  require if part.upstream is some(upstream) { upstream < @parts.size }
+
+  @parts.push(part)
+  @parts.size - 1
+}
+
+// Whether water passes through `through` to get to the end of `id`. That includes `id` itself.
+pub spec fn Network.is_beyond(self, id: Int, through: Int) -> Bool {
+  decreases id
+  claim if result { 0 <= through <= id }
+
+  if not 0 <= id < @parts.size { return false }
+  id == through or (@parts[id].upstream is some(upstream) and @is_beyond(upstream, through))
+}
