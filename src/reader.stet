@@ -1,0 +1,159 @@
+// Reads a plan, in the format that README.md describes.
+import ./curve { Curve, Point }
+import ./fields { Fields }
+import ./network { Block, Kind, Network, Part, PartId, Pipe, Pump, Valve }
+import ./plan { Plan, Reservoir }
+import ./values { Mistake, expected }
+
+// It has no line if the mistake is that a line is missing.
+pub data BadPlan { line: Int?, message: Text }
+
+// What the lines so far have said. A line can only name what's above it.
+type Draft {
+  reservoir: Reservoir? = none,
+  network: Network = Network(),
+  part_ids: Map<Text, PartId> = Map(),
+  loss_tables: Map<Text, Curve> = Map(),
+  pump_curves: Map<Text, Curve> = Map(),
+}
+
+pub fn read_plan(file: [u8]) -> Plan {
+  var draft = Draft {}
+  for index, line in (file.strip_prefix("\u{feff}") else file).split('\n').list() {
+    draft.add_line(line) catch e { fail BadPlan { line: index + 1, message: e.message } }
+  }
+
+  reservoir = draft.reservoir else fail BadPlan { line: none, message: "there's no reservoir line" }
+  Plan { reservoir, network: draft.network }
+}
+
+fn Draft.add_line(edit self, line: [u8]) {
+  text = line.cut('#').0.utf8() else fail Mistake { message: "the line isn't UTF-8" }
+  words = text.words().list()
+
+  // A CR inside a line may look like a line break in an editor, and hide a timer in a comment.
+  if line.trim().has('\r') or words.any(word => word.chars.any(c => c.is_unsafe_to_print())) {
+    fail Mistake { message: "the line has a control character" }
+  }
+
+  match words {
+    [] => {}
+    ["reservoir", ..] => @add_reservoir(name_in(words), words[2..])
+    ["losses", ..] => @add_loss_table(name_in(words), words[2..])
+    ["curve", ..] => @add_pump_curve(name_in(words), words[2..])
+    ["pump", ..] => @add_pump(name_in(words), words[2..])
+    ["pipe", ..] => @add_pipe(name_in(words), words[2..])
+    ["valve", ..] => @add_valve(name_in(words), words[2..])
+    ["block", ..] => @add_block(name_in(words), words[2..])
+    [other, ..] => fail Mistake { message: "no kind of line begins with \"{other}\"" }
+  }
+}
+
+fn name_in(words: [Str]) -> Text {
+  if words.get(1) is some(name) and not name.has('=') and not name.has(':') { return name }
+  fail Mistake { message: "expected a name after \"{words[0]}\", with no = or : in it" }
+}
+
+fn name_taken(name: Str) -> Mistake { Mistake { message: "the name \"{name}\" is already taken" } }
+
+fn not_above(what: Str, name: Str) -> Mistake {
+  Mistake { message: "there's no {what} named \"{name}\" above this line" }
+}
+
+fn only_one(what: Str) -> Mistake { Mistake { message: "a plan can have only one {what} line" } }
+
+fn Draft.add_reservoir(edit self, name: Str, words: [Str]) {
+  if @reservoir is not none { fail only_one("reservoir") }
+  fields = Fields(words, ["elevation", "capacity", "start"])
+  elevation = values.elevation(fields.required("elevation"))
+  capacity = values.liters(fields.required("capacity"))
+  start = if fields.optional("start") is some(word) { values.liters(word) } else { capacity }
+  if start > capacity { fail Mistake { message: "start is more than capacity" } }
+  @reservoir = Reservoir { name, elevation, capacity, start }
+}
+
+fn to_curve(take points: List<Point>) -> Curve {
+  Curve.of(points) else fail Mistake { message: "expected points whose flows rise from 0" }
+}
+
+fn Draft.add_loss_table(edit self, name: Str, words: [Str]) {
+  if @loss_tables.has(name) { fail name_taken(name) }
+
+  // Still water loses nothing, so printed tables leave that point out.
+  still = Point { flow: 0, meters: 0 }
+  var points = words.map(word => values.point(word))
+  if points.first() != still { points.insert(0, still) }
+  if not points.map(point => point.meters).is_sorted() {
+    fail Mistake { message: "a loss can't be less than the one before it" }
+  }
+
+  @loss_tables[name] = to_curve(points)
+}
+
+fn Draft.add_pump_curve(edit self, name: Str, words: [Str]) {
+  if @pump_curves.has(name) { fail name_taken(name) }
+  @pump_curves[name] = to_curve(words.map(word => values.point(word)))
+}
+
+fn Draft.add_pump(edit self, name: Str, words: [Str]) {
+  fields = Fields(words, ["from", "curve", "limit"])
+  curve_name = fields.required("curve")
+  lift = @pump_curves.get(curve_name) else fail not_above("curve", curve_name)
+  most = curve.last_flow(lift)
+  limit = if fields.optional("limit") is some(word) { values.flow(word) } else { most }
+  if limit > most {
+    fail Mistake { message: "limit is past the curve's end, at {most}" }
+  }
+
+  @add_part(name, fields.required("from"), :pump(Pump { lift, limit }))
+}
+
+fn Draft.add_pipe(edit self, name: Str, words: [Str]) {
+  fields = Fields(words, ["from", "length", "losses", "elevation", "suction"])
+  table_name = fields.required("losses")
+  pipe = Pipe {
+    length: values.distance(fields.required("length")),
+    losses: @loss_tables.get(table_name) else fail not_above("loss table", table_name),
+    elevation: values.elevation(fields.required("elevation")),
+    suction: values.distance(fields.optional("suction") else "0"),
+  }
+
+  @add_part(name, fields.required("from"), :pipe(pipe))
+}
+
+fn Draft.add_valve(edit self, name: Str, words: [Str]) {
+  fields = Fields(words, ["from", "state"])
+  state = fields.required("state")
+  valve = Valve.from_name(state) else fail expected("timed, open or closed", state)
+  @add_part(name, fields.required("from"), :valve(valve))
+}
+
+fn Draft.add_block(edit self, name: Str, words: [Str]) {
+  fields = Fields(words, ["from", "elevation", "flow", "needs"])
+  block = Block {
+    elevation: values.elevation(fields.required("elevation")),
+    demand: values.flow(fields.required("flow")),
+    needs: values.distance(fields.required("needs")),
+  }
+
+  @add_part(name, fields.required("from"), :block(block))
+}
+
+fn Draft.is_reservoir(self, name: Str) -> Bool { @reservoir is some(it) and it.name == name }
+
+fn Draft.add_part(edit self, name: Str, from: Str, take kind: Kind) {
+  if @is_reservoir(name) or @part_ids.has(name) { fail name_taken(name) }
+  upstream = @upstream_named(from)
+  @part_ids[name] = @network.add(Part { name, upstream, kind })
+}
+
+// Returns none for the reservoir.
+fn Draft.upstream_named(self, name: Str) -> PartId? {
+  if @is_reservoir(name) { return none }
+  id = @part_ids.get(name) else fail not_above("reservoir, pump, pipe or valve", name)
+  if @network.parts[id].kind is :block(_) {
+    fail Mistake { message: "\"{name}\" is a block, and can't feed anything" }
+  }
+
+  id
+}

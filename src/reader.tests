@@ -1,0 +1,74 @@
+const layout = """
+  reservoir Dam elevation=100 capacity=5000  # full, since it has no start
+
+  losses pvc 1000:0.5 2000:2
+  curve small 0:40 3000:10
+  pump Pump from=Dam curve=small
+  pipe Main from=Pump length=250 losses=pvc elevation=110.5
+  valve Gate state=timed from=Main
+  block Merlot from=Gate elevation=104 flow=1000 needs=15
+  """
+
+// The message that the layout is refused with, if these lines follow it. It has to name the last.
+fn refusal(more: Str) -> Text {
+  _ = read_plan("{layout}\n{more}") catch e {
+    expect e.line == 8 + more.lines().size
+    return e.message
+  }
+
+  "accepted"
+}
+
+test "a layout is read as it was written" {
+  plan = read_plan(layout)
+  expect plan.reservoir == Reservoir { name: "Dam", elevation: 100, capacity: 5000, start: 5000 }
+
+  parts = plan.network.parts
+  expect parts.map(part => part.upstream) == [none, 0, 1, 2]
+  expect parts[0].kind is :pump(pump) and pump.limit == 3000
+  expect parts[1].kind is :pipe(pipe) and pipe.elevation == 110.5 and pipe.losses.size == 3
+  expect parts[2].kind == :valve(:timed)
+  expect parts[3].kind == :block(Block { elevation: 104, demand: 1000, needs: 15 })
+}
+
+test "a file from Windows reads the same" {
+  windows = "\u{feff}" + layout.replace("\n", "\r\n")
+  expect read_plan(windows) == read_plan(layout)
+}
+
+expect read_plan("") fails BadPlan { line: none, .. }
+expect read_plan([0xff]) fails BadPlan { line: 1, .. }
+
+test "the layout has to be one tree" {
+  expect refusal("valve V from=V state=open")
+    == `there's no reservoir, pump, pipe or valve named "V" above this line`
+  expect refusal("valve V from=Merlot state=open") == `"Merlot" is a block, and can't feed anything`
+  expect refusal("valve Main from=Gate state=open") == `the name "Main" is already taken`
+  expect refusal("valve Dam from=Gate state=open") == `the name "Dam" is already taken`
+  expect refusal("reservoir Tank elevation=1 capacity=1")
+    == "a plan can have only one reservoir line"
+}
+
+test "no word is skipped or guessed" {
+  expect refusal("vavle V") == `no kind of line begins with "vavle"`
+  expect refusal("valve") == `expected a name after "valve", with no = or : in it`
+  expect refusal("losses 1:1 2:2") == `expected a name after "losses", with no = or : in it`
+  expect refusal("valve V from=Dam") == "state= is missing"
+  expect refusal("valve V from=Dam from=Main") == "from= is given twice"
+  expect refusal("valve V from Dam") == `expected key=value, but found "from"`
+  expect refusal("valve V form=Dam") == `expected one of from, state, but found "form"`
+  expect refusal("valve V from=Dam state=on") == `expected timed, open or closed, but found "on"`
+  expect refusal(each("valve V\u{1b}", "# old\rvalve V")) == "the line has a control character"
+}
+
+test "tables, curves and limits have to make sense" {
+  expect refusal(each("losses a", "losses a 2:1 1:2", "losses a 0:1 5:2", "curve a 1:9 2:8"))
+    == "expected points whose flows rise from 0"
+  expect refusal("losses a 1:2 2:1") == "a loss can't be less than the one before it"
+  expect refusal("losses a 0:0 2:1") == "accepted"
+  expect refusal("losses pvc 2:1") == `the name "pvc" is already taken`
+  expect refusal("pump P from=Dam curve=pvc") == `there's no curve named "pvc" above this line`
+  expect refusal("pump P from=Dam curve=small limit=3001")
+    == "limit is past the curve's end, at 3000"
+  expect read_plan("reservoir Dam elevation=0 capacity=1 start=2") fails BadPlan { line: 1, .. }
+}
