@@ -1,8 +1,17 @@
 // All that the manager supplies.
-import ./network { Network }
+import ./network { Network, PartId }
 import ./units { Elevation, Liters }
+import ./week { Minute, Span }
 
 pub data Reservoir { name: Text, elevation: Elevation, capacity: Liters, start: Liters }
   where start <= capacity
 
-pub data Plan { reservoir: Reservoir, network: Network }
+// One line of a weekly program, which holds a block or a timed valve open during each of its runs.
+pub data Timer { line: Int, text: Text, part: PartId, runs: List<Span> }
+
+// A position in a plan's timers.
+pub type TimerId = Size
+
+pub fn Timer.is_running(self, minute: Minute) -> Bool { @runs.any(run => run.covers(minute)) }
+
+pub data Plan { reservoir: Reservoir, network: Network, timers: List<Timer> }

@@ -2,8 +2,9 @@
 import ./curve { Curve, Point }
 import ./fields { Fields }
 import ./network { Block, Kind, Network, Part, PartId, Pipe, Pump, Valve }
-import ./plan { Plan, Reservoir }
+import ./plan { Plan, Reservoir, Timer }
 import ./values { Mistake, expected }
+import ./week { Span }
 
 // It has no line if the mistake is that a line is missing.
 pub data BadPlan { line: Int?, message: Text }
@@ -15,19 +16,20 @@ type Draft {
   part_ids: Map<Text, PartId> = Map(),
   loss_tables: Map<Text, Curve> = Map(),
   pump_curves: Map<Text, Curve> = Map(),
+  timers: List<Timer> = [],
 }
 
 pub fn read_plan(file: [u8]) -> Plan {
   var draft = Draft {}
   for index, line in (file.strip_prefix("\u{feff}") else file).split('\n').list() {
-    draft.add_line(line) catch e { fail BadPlan { line: index + 1, message: e.message } }
+    draft.add_line(index + 1, line) catch e { fail BadPlan { line: index + 1, message: e.message } }
   }
 
   reservoir = draft.reservoir else fail BadPlan { line: none, message: "there's no reservoir line" }
-  Plan { reservoir, network: draft.network }
+  Plan { reservoir, network: draft.network, timers: draft.timers }
 }
 
-fn Draft.add_line(edit self, line: [u8]) {
+fn Draft.add_line(edit self, number: Int, line: [u8]) {
   text = line.cut('#').0.utf8() else fail Mistake { message: "the line isn't UTF-8" }
   words = text.words().list()
 
@@ -45,6 +47,7 @@ fn Draft.add_line(edit self, line: [u8]) {
     ["pipe", ..] => @add_pipe(name_in(words), words[2..])
     ["valve", ..] => @add_valve(name_in(words), words[2..])
     ["block", ..] => @add_block(name_in(words), words[2..])
+    ["timer", ..] => @add_timer(number, name_in(words), words[2..])
     [other, ..] => fail Mistake { message: "no kind of line begins with \"{other}\"" }
   }
 }
@@ -156,4 +159,27 @@ fn Draft.upstream_named(self, name: Str) -> PartId? {
   }
 
   id
+}
+
+// Reads words such as "Mon,Thu 05:00,17:00 for 2h".
+fn read_runs(words: [Str]) -> List<Span> {
+  [days, times, "for", duration] = words
+    else fail expected("days, times and a duration, such as Mon,Thu 05:00 for 2h", words.join(" "))
+
+  length = values.duration(duration)
+  var runs = List<Span>()
+  for day in values.days(days) {
+    for time in times.split(',') { runs.push(Span { start: values.time_on(day, time), length }) }
+  }
+
+  runs
+}
+
+fn Draft.add_timer(edit self, line: Int, name: Str, words: [Str]) {
+  part = @part_ids.get(name) else fail not_above("block or valve", name)
+  if @network.parts[part].kind is not :block(_) | :valve(:timed) {
+    fail expected("a block or a timed valve", name)
+  }
+
+  @timers.push(Timer { line, text: "timer {name} {words.join(" ")}", part, runs: read_runs(words) })
 }

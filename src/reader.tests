@@ -72,3 +72,22 @@ test "tables, curves and limits have to make sense" {
     == "limit is past the curve's end, at 3000"
   expect read_plan("reservoir Dam elevation=0 capacity=1 start=2") fails BadPlan { line: 1, .. }
 }
+
+test "a timer has a run for each of its days and times" {
+  [timer] = read_plan("{layout}\ntimer  Merlot Mon,Sun 01:00,23:00 for 2h # night").timers
+    else panic("there's one timer")
+  expect timer.line == 9 and timer.part == 3
+  expect timer.text == "timer Merlot Mon,Sun 01:00,23:00 for 2h"
+  expect timer.runs == [60, 1380, 8700, 10020].map(start => Span { start, length: 120 })
+}
+
+test "only a block or a timed valve takes a timer" {
+  expect refusal("timer Gate daily 01:00 for 1h") == "accepted"
+  expect refusal("timer Main daily 01:00 for 1h")
+    == `expected a block or a timed valve, but found "Main"`
+  expect refusal("valve V from=Dam state=closed\ntimer V daily 01:00 for 1h")
+    == `expected a block or a timed valve, but found "V"`
+  expect refusal("timer Syrah daily 01:00 for 1h")
+    == `there's no block or valve named "Syrah" above this line`
+  expect refusal("timer Gate Mon Tue 01:00 for 1h").starts_with("expected days, times and")
+}

@@ -1,0 +1,63 @@
+// The state of the whole network in one minute of the week.
+import ./flow
+import ./network { Kind }
+import ./plan { Plan, TimerId }
+import ./pressure { Pressure }
+import ./week { Minute }
+
+// `is_open`, `flows` and `pressures` have an item for each part.
+pub data Snapshot {
+  running: List<TimerId>,
+  is_open: List<Bool>,
+  flows: List<Int>,
+  pressures: List<Pressure>,
+}
+
+fn is_always_open(kind: Kind) -> Bool {
+  match kind {
+    :pipe(_) | :pump(_) | :valve(:open) => true
+    :block(_) | :valve(:timed) | :valve(:closed) => false
+  }
+}
+
+spec fn is_closed(plan: Plan, id: Int, minute: Minute) -> Bool {
+  0 <= id < plan.network.parts.size
+    and plan.network.parts[id].kind is :block(_) | :valve(:timed) | :valve(:closed)
+    and every timer in plan.timers { not (timer.part == id and timer.is_running(minute)) }
+}
+
+pub fn Snapshot.new(plan: Plan, minute: Minute) -> Snapshot {
+  claim result.is_open.size == plan.network.parts.size == result.flows.size
+  claim every id, is_open in result.is_open { is_open == not is_closed(plan, id, minute) }
+  claim every pipe, liters in result.flows {
+    liters == flow.open_outlets_beyond(plan.network, result.is_open, pipe)
+  }
+
+  // A block receives nothing while any valve upstream is closed.
+  claim every block, liters in result.flows {
+    every valve in 0..plan.network.parts.size {
+      if plan.network.is_beyond(block, valve) and is_closed(plan, valve, minute) { liters == 0 }
+    }
+  }
+
+  var running = List<TimerId>()
+  var is_open = plan.network.parts.map(part => is_always_open(part.kind))
+  for id, timer in plan.timers {
+    invariant is_open.size == plan.network.parts.size
+    invariant every part in 0..is_open.size {
+      is_open[part]
+        == (is_always_open(plan.network.parts[part].kind) or any done in 0..id {
+          plan.timers[done].part == part and plan.timers[done].is_running(minute)
+        })
+    }
+
+    if timer.is_running(minute) {
+      running.push(id)
+      is_open[timer.part] = true
+    }
+  }
+
+  flows = flow.flows(plan.network, is_open)
+  pressures = pressure.pressures(plan.network, plan.reservoir.elevation, is_open, flows)
+  Snapshot { running, is_open, flows, pressures }
+}
