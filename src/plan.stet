@@ -15,3 +15,5 @@ pub type TimerId = Size
 pub fn Timer.is_running(self, minute: Minute) -> Bool { @runs.any(run => run.covers(minute)) }
 
 pub data Plan { reservoir: Reservoir, network: Network, timers: List<Timer> }
+
+pub fn Plan.name_of(self, id: PartId) -> Str { @network.parts[id].name }

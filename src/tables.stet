@@ -1,0 +1,47 @@
+// The tables of figures that the commands print.
+import unicode
+import ./network { Kind }
+import ./plan { Plan }
+import ./pressure { Pressure }
+import ./snapshot { Snapshot }
+import ./week { Minute }
+import ./wording { flow_text, pressure_text, timer_text }
+
+fn kind_text(kind: Kind, is_open: Bool) -> Text {
+  state = if is_open { "open" } else { "closed" }
+  match kind {
+    :pipe(_) => "pipe"
+    :pump(_) => "pump"
+    :valve(_) => "valve, {state}"
+    :block(_) => "block, {state}"
+  }
+}
+
+fn pressure_cell(pressure: Pressure) -> Text {
+  match pressure {
+    :meters(meters) => pressure_text(meters)
+    :shut_off(_) => "shut off"
+    :off_table(_) => "unknown"
+    :too_high(_, _) => "not reached"
+  }
+}
+
+// Every part's flow and pressure in one minute.
+pub fn at_minute(plan: Plan, minute: Minute) -> Text {
+  now = Snapshot(plan, minute)
+  var rows: List<List<Text>> = [["Part", "Kind", "From", "Flow", "Pressure"]]
+  for id, part in plan.network.parts {
+    rows.push([
+      part.name,
+      kind_text(part.kind, now.is_open[id]),
+      if part.upstream is some(upstream) { plan.name_of(upstream) } else { plan.reservoir.name },
+      flow_text(now.flows[id]),
+      pressure_cell(now.pressures[id]),
+    ])
+  }
+
+  var text = unicode.format_table(rows, [:left, :left, :left, :right, :right])
+  text += "\n{now.running.size.with_noun("timer line is", "timer lines are")} running.\n"
+  for id in now.running { text += "  {timer_text(plan.timers[id])}\n" }
+  text
+}

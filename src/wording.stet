@@ -1,0 +1,15 @@
+// How figures and timer lines are written for the manager.
+import ./plan { Timer }
+import ./units { Meters }
+
+type Hundredths = Decimal(2)
+
+pub fn flow_text(flow: Int) -> Text { "{flow.with_commas()} L/h" }
+
+// It's rounded down, so that a pressure that's just short never looks like enough.
+pub fn pressure_text(meters: Meters) -> Text { "{Hundredths.units(meters.units.floor_div(10))} m" }
+
+pub fn timer_text(timer: Timer) -> Text { "line {timer.line}: {timer.text}" }
+
+expect pressure_text(14.999) == "14.99 m"
+expect pressure_text(-0.001) == "-0.01 m"
