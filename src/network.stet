@@ -49,3 +49,16 @@ pub spec fn Network.is_beyond(self, id: Int, through: Int) -> Bool {
   if not 0 <= id < @parts.size { return false }
   id == through or (@parts[id].upstream is some(upstream) and @is_beyond(upstream, through))
 }
+
+// Says for each part whether it's beyond `through`.
+pub fn Network.mark_beyond(self, through: PartId) -> List<Bool> {
+  claim result.size == @parts.size
+  claim every id, is_marked in result { is_marked == @is_beyond(id, through) }
+
+  var marks = List<Bool>()
+  for id, part in @parts {
+    marks.push(id == through or (part.upstream is some(upstream) and marks[upstream]))
+  }
+
+  marks
+}

@@ -17,3 +17,4 @@ pub fn Timer.is_running(self, minute: Minute) -> Bool { @runs.any(run => run.cov
 pub data Plan { reservoir: Reservoir, network: Network, timers: List<Timer> }
 
 pub fn Plan.name_of(self, id: PartId) -> Str { @network.parts[id].name }
+pub fn Plan.is_block(self, id: PartId) -> Bool { @network.parts[id].kind is :block(_) }

@@ -61,3 +61,11 @@ pub fn Snapshot.new(plan: Plan, minute: Minute) -> Snapshot {
   pressures = pressure.pressures(plan.network, plan.reservoir.elevation, is_open, flows)
   Snapshot { running, is_open, flows, pressures }
 }
+
+// The running timers of the blocks that no valve has shut off.
+pub fn Snapshot.drawing(self, plan: Plan) -> List<TimerId> {
+  @running.filter(id => {
+    part = plan.timers[id].part
+    plan.is_block(part) and @pressures[part] is not :shut_off(_)
+  })
+}
