@@ -6,8 +6,8 @@ losses pvc75 5000:0.2 10000:0.8 15000:1.7 20000:2.9 25000:4.4
 losses pvc50 3000:0.6 6000:2.2 9000:4.7 12000:8
 curve  three-kw 0:48 8000:45 16000:38 24000:26
 
-pump  Pump      from=Dam      curve=three-kw limit=18000
-pipe  Main      from=Pump     length=400 losses=pvc75 elevation=106
+pump  DamPump   from=Dam      curve=three-kw limit=18000
+pipe  Main      from=DamPump  length=400 losses=pvc75 elevation=106
 pipe  FlatLine  from=Main     length=150 losses=pvc75 elevation=103
 block Merlot    from=FlatLine elevation=103 flow=8000 needs=15
 block Riesling  from=FlatLine elevation=104 flow=7000 needs=15

@@ -4,17 +4,22 @@ import io
 import system
 import ./reader { BadPlan, read_plan }
 import ./plan { Plan }
+import ./findings
+import ./period
+import ./report
 import ./tables
 import ./values { Mistake }
 
 table Exit    | code: u8 {
   success     | 0
+  shortfalls  | 1
   bad_input   | 2
   output_lost | 3
 }
 
 // Runs a vineyard's valve timers over its pipe network, on paper.
 type Command =
+  | check(plan: cli.FileOrDash)                      // report when and where the supply falls short
   | at(plan: cli.FileOrDash, day: Text, time: Text)  // show flows and pressures at, say, Mon 05:30
 
 Command is cli.Cli
@@ -25,6 +30,14 @@ fn load(file: cli.FileOrDash) -> Plan { read_plan(io.reader_or_stdin(file.path()
 
 fn run(command: Command) -> Outcome {
   match command {
+    :check(file) => {
+      plan = load(file)
+      found = findings.gather(period.run_week(plan))
+      Outcome {
+        output: report.write(plan, found),
+        exit: if found.is_empty() { :success } else { :shortfalls },
+      }
+    }
     :at(file, day, time) => {
       minute = values.time_on(values.day(day), time)
       Outcome { output: tables.at_minute(load(file), minute) }

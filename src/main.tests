@@ -2,6 +2,7 @@
 import server/scenarios { CommandResult, run_command }
 
 const hillside: [u8] = embed "../examples/hillside.plan"
+const hillside_report: Str = embed "../examples/hillside.report"
 
 fn with_tool(scene: fn()) {
   scenarios.run(main, autostart: false, files: [("hillside.plan", hillside)], scene)
@@ -16,8 +17,8 @@ fn refused(message: Str) -> CommandResult {
 test "at shows each part's flow and pressure" with scenarios {
   expected = """
     Part      Kind           From            Flow  Pressure
-    Pump      pump           Dam       14,000 L/h   39.75 m
-    Main      pipe           Pump      14,000 L/h   27.67 m
+    DamPump   pump           Dam       14,000 L/h   39.75 m
+    Main      pipe           DamPump   14,000 L/h   27.67 m
     FlatLine  pipe           Main       8,000 L/h   29.83 m
     Merlot    block, open    FlatLine   8,000 L/h   29.83 m
     Riesling  block, closed  FlatLine       0 L/h  shut off
@@ -33,6 +34,20 @@ test "at shows each part's flow and pressure" with scenarios {
     """
   with_tool(() => {
     expect run_command("at hillside.plan Mon 05:30") == CommandResult { stdout: expected }
+  })
+}
+
+test "check reports each shortfall, and exits with 1" with scenarios {
+  with_tool(() => {
+    expect run_command("check hillside.plan")
+      == CommandResult { exit_code: 1, stdout: hillside_report }
+  })
+}
+
+test "check exits with 0 if nothing falls short" with scenarios {
+  with_tool(() => {
+    run = run_command("check -", input: "reservoir Dam elevation=0 capacity=0")
+    expect run.exit_code == 0 and run.stdout.ends_with("0 shortfalls found.\n")
   })
 }
 

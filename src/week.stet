@@ -71,6 +71,27 @@ pub fn divide(runs: [Span]) -> List<Span> {
   periods
 }
 
+// Joins the spans that touch, across the week's end too. They have to be in order, within one week.
+pub fn join(spans: [Span]) -> List<Span> {
+  var joined = List<Span>()
+  for span in spans {
+    if edit joined.last() is some(last) and last.end() == span.start {
+      last.length += span.length
+    } else {
+      joined.push(span)
+    }
+  }
+
+  if joined.size > 1
+      and joined[0].start == 0
+      and joined[joined.size - 1].end() == minutes_per_week {
+    first = joined.remove(0)
+    joined[joined.size - 1].length += first.length
+  }
+
+  joined
+}
+
 fn clock_text(minutes: Int) -> Text {
   "{(minutes / minutes_per_hour).zero_pad(2)}:{(minutes % minutes_per_hour).zero_pad(2)}"
 }

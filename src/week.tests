@@ -22,3 +22,10 @@ expect Span { start: 1770, length: 1110 }.text() == "Tue 05:30-24:00"
 expect Span { start: 1770, length: 1111 }.text() == "Tue 05:30-Wed 00:01"
 expect Span { start: 0, length: 10080 }.text() == "Mon 00:00-Sun 24:00"
 expect sunday_night.text() == "Sun 22:00-next Mon 02:00"
+
+test "spans that touch are joined" {
+  periods = divide([sunday_night, Span { start: 60, length: 600 }])
+  expect join([periods[0], periods[1], periods[4]]) == [sunday_night]
+  expect join([periods[1], periods[4]]) == [periods[1], periods[4]]
+  expect join(periods) == [Span { start: 0, length: 10080 }]
+}

@@ -1,0 +1,26 @@
+Block Syrah is starved: it gets 9.27 m, and needs 15 m.
+  when: Mon 05:00-06:00
+  line 18: timer Merlot Mon,Thu 05:00 for 3h
+  line 21: timer Syrah Sun 22:00 for 8h
+
+Block Syrah is starved: valve HillGate is closed.
+  when: Thu 06:00-06:30
+  line 20: timer Syrah Thu 06:00 for 2h
+  line 22: timer HillGate Thu 06:30 for 1h30m
+  line 23: timer HillGate Sun 22:00 for 8h
+
+Block Syrah is starved: it gets 9.27 m, and needs 15 m.
+  when: Thu 06:30-07:00
+  line 18: timer Merlot Mon,Thu 05:00 for 3h
+  line 20: timer Syrah Thu 06:00 for 2h
+
+Pump DamPump is overloaded: it carries 21,000 L/h, and its limit is 18,000 L/h.
+Block Merlot is starved: it gets 12.15 m, and needs 15 m.
+Block Riesling is starved: it gets 11.15 m, and needs 15 m.
+Block Syrah is starved: the pressure falls to -4.70 m in pipe HillLine.
+  when: Thu 07:00-08:00
+  line 18: timer Merlot Mon,Thu 05:00 for 3h
+  line 19: timer Riesling Mon,Thu 07:00 for 2h
+  line 20: timer Syrah Thu 06:00 for 2h
+
+4 shortfalls found.

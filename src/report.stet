@@ -1,0 +1,43 @@
+// Puts the findings into words.
+import ./findings { Finding }
+import ./plan { Plan }
+import ./pressure { Pressure }
+import ./shortfall { Problem }
+import ./units { Distance }
+import ./wording { flow_text, pressure_text, timer_text }
+
+fn starving_text(plan: Plan, gets: Pressure, needs: Distance) -> Text {
+  match gets {
+    :meters(meters) =>
+      "it gets {pressure_text(meters)}, and needs {needs.text().without_trailing_zeros()} m"
+    :shut_off(valve) => "valve {plan.name_of(valve)} is closed"
+    :off_table(part) => "its pressure is unknown while {plan.name_of(part)} is overloaded"
+    :too_high(pipe, meters) =>
+      "the pressure falls to {pressure_text(meters)} in pipe {plan.name_of(pipe)}"
+  }
+}
+
+fn problem_text(plan: Plan, problem: Problem) -> Text {
+  match problem {
+    :pump_overloaded(pump, flow, limit) => "Pump {plan.name_of(pump)} is overloaded: "
+      + "it carries {flow_text(flow)}, and its limit is {flow_text(limit)}."
+    :pipe_overloaded(pipe, flow, table_end) => "Pipe {plan.name_of(pipe)} is overloaded: "
+      + "it carries {flow_text(flow)}, and its loss table ends at {flow_text(table_end)}."
+    :starved(block, gets, needs) =>
+      "Block {plan.name_of(block)} is starved: " + "{starving_text(plan, gets, needs)}."
+  }
+}
+
+fn finding_text(plan: Plan, finding: Finding) -> Text {
+  var text = ""
+  for problem in finding.shortfall.problems { text += "{problem_text(plan, problem)}\n" }
+  text += "  when: {finding.times.map(span => span.text()).join(", ")}\n"
+  for id in finding.shortfall.timers { text += "  {timer_text(plan.timers[id])}\n" }
+  text
+}
+
+pub fn write(plan: Plan, found: [Finding]) -> Text {
+  var text = ""
+  for finding in found { text += "{finding_text(plan, finding)}\n" }
+  text + "{found.size.with_noun("shortfall", "shortfalls")} found.\n"
+}
