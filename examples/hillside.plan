@@ -21,3 +21,6 @@ timer Syrah    Thu     06:00 for 2h
 timer Syrah    Sun     22:00 for 8h
 timer HillGate Thu     06:30 for 1h30m
 timer HillGate Sun     22:00 for 8h
+
+refill 2500 daily 10:00 for 7h
+season 20

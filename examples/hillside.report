@@ -23,4 +23,8 @@ Block Syrah is starved: the pressure falls to -4.70 m in pipe HillLine.
   line 19: timer Riesling Mon,Thu 07:00 for 2h
   line 20: timer Syrah Thu 06:00 for 2h
 
-4 shortfalls found.
+Reservoir Dam is dry in week 6.
+  when: Mon 08:04-09:00
+  line 19: timer Riesling Mon,Thu 07:00 for 2h
+
+5 shortfalls found.

@@ -32,7 +32,7 @@ fn run(command: Command) -> Outcome {
   match command {
     :check(file) => {
       plan = load(file)
-      found = findings.gather(period.run_week(plan))
+      found = findings.gather(plan, period.run_week(plan))
       Outcome {
         output: report.write(plan, found),
         exit: if found.is_empty() { :success } else { :shortfalls },

@@ -1,17 +1,31 @@
-// The week as a list of periods, in each of which no valve changes.
-import ./plan { Plan }
+// The week as a list of periods, in each of which no valve or refill changes.
+import ./plan { Plan, TimerId }
 import ./shortfall { Shortfall }
 import ./snapshot { Snapshot }
+import ./tank { Load }
 import ./week { Span }
 
-pub data Period { span: Span, shortfalls: List<Shortfall> }
+pub data Period {
+  load: Load,  // on the reservoir
+  drawing: List<TimerId>,
+  shortfalls: List<Shortfall>,
+}
 
 fn Period.new(plan: Plan, span: Span) -> Period {
   now = Snapshot(plan, span.start)
-  Period { span, shortfalls: shortfall.find(plan, now) }
+  var draw = 0
+  for id, part in plan.network.parts {
+    if part.upstream is none { draw += now.flows[id] }
+  }
+
+  Period {
+    load: Load { span, refill: plan.refill_at(span.start), draw },
+    drawing: now.drawing(plan),
+    shortfalls: shortfall.find(plan, now),
+  }
 }
 
 pub fn run_week(plan: Plan) -> List<Period> {
-  runs = plan.timers.flat_map(timer => timer.runs)
+  runs = plan.timers.flat_map(timer => timer.runs) + plan.refills.flat_map(refill => refill.runs)
   week.divide(runs).map(span => Period(plan, span))
 }

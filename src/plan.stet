@@ -1,6 +1,6 @@
 // All that the manager supplies.
 import ./network { Network, PartId }
-import ./units { Elevation, Liters }
+import ./units { Elevation, Flow, Liters, Weeks }
 import ./week { Minute, Span }
 
 pub data Reservoir { name: Text, elevation: Elevation, capacity: Liters, start: Liters }
@@ -14,7 +14,24 @@ pub type TimerId = Size
 
 pub fn Timer.is_running(self, minute: Minute) -> Bool { @runs.any(run => run.covers(minute)) }
 
-pub data Plan { reservoir: Reservoir, network: Network, timers: List<Timer> }
+// Water that comes into the reservoir during each of the runs.
+pub data Refill { flow: Flow, runs: List<Span> }
+
+pub data Plan {
+  reservoir: Reservoir,
+  network: Network,
+  timers: List<Timer>,
+  refills: List<Refill>,
+  season: Weeks?,  // none if the programs repeat forever
+}
 
 pub fn Plan.name_of(self, id: PartId) -> Str { @network.parts[id].name }
 pub fn Plan.is_block(self, id: PartId) -> Bool { @network.parts[id].kind is :block(_) }
+
+pub fn Plan.refill_at(self, minute: Minute) -> Int {
+  @refills.sum(refill => if refill.runs.any(run => run.covers(minute)) {
+    Int(refill.flow)
+  } else {
+    0
+  })
+}

@@ -2,7 +2,8 @@
 import ./curve { Curve, Point }
 import ./fields { Fields }
 import ./network { Block, Kind, Network, Part, PartId, Pipe, Pump, Valve }
-import ./plan { Plan, Reservoir, Timer }
+import ./plan { Plan, Refill, Reservoir, Timer }
+import ./units { Weeks }
 import ./values { Mistake, expected }
 import ./week { Span }
 
@@ -17,6 +18,8 @@ type Draft {
   loss_tables: Map<Text, Curve> = Map(),
   pump_curves: Map<Text, Curve> = Map(),
   timers: List<Timer> = [],
+  refills: List<Refill> = [],
+  season: Weeks? = none,
 }
 
 pub fn read_plan(file: [u8]) -> Plan {
@@ -26,7 +29,13 @@ pub fn read_plan(file: [u8]) -> Plan {
   }
 
   reservoir = draft.reservoir else fail BadPlan { line: none, message: "there's no reservoir line" }
-  Plan { reservoir, network: draft.network, timers: draft.timers }
+  Plan {
+    reservoir,
+    network: draft.network,
+    timers: draft.timers,
+    refills: draft.refills,
+    season: draft.season,
+  }
 }
 
 fn Draft.add_line(edit self, number: Int, line: [u8]) {
@@ -48,6 +57,8 @@ fn Draft.add_line(edit self, number: Int, line: [u8]) {
     ["valve", ..] => @add_valve(name_in(words), words[2..])
     ["block", ..] => @add_block(name_in(words), words[2..])
     ["timer", ..] => @add_timer(number, name_in(words), words[2..])
+    ["refill", ..] => @add_refill(words[1..])
+    ["season", ..] => @set_season(words[1..])
     [other, ..] => fail Mistake { message: "no kind of line begins with \"{other}\"" }
   }
 }
@@ -182,4 +193,14 @@ fn Draft.add_timer(edit self, line: Int, name: Str, words: [Str]) {
   }
 
   @timers.push(Timer { line, text: "timer {name} {words.join(" ")}", part, runs: read_runs(words) })
+}
+
+fn Draft.add_refill(edit self, words: [Str]) {
+  [flow, ..] = words else fail Mistake { message: "expected a flow after \"refill\"" }
+  @refills.push(Refill { flow: values.flow(flow), runs: read_runs(words[1..]) })
+}
+
+fn Draft.set_season(edit self, words: [Str]) {
+  if @season is not none { fail only_one("season") }
+  @season = values.weeks(words.join(" "))
 }

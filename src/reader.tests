@@ -91,3 +91,10 @@ test "only a block or a timed valve takes a timer" {
     == `there's no block or valve named "Syrah" above this line`
   expect refusal("timer Gate Mon Tue 01:00 for 1h").starts_with("expected days, times and")
 }
+
+test "refills and the season are checked too" {
+  expect refusal("refill") == `expected a flow after "refill"`
+  expect refusal("refill 500").starts_with("expected days, times and")
+  expect refusal("season 0") == `expected whole weeks, from 1 to 1000000, but found "0"`
+  expect refusal("season 2\nseason 3") == "a plan can have only one season line"
+}

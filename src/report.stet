@@ -1,5 +1,5 @@
 // Puts the findings into words.
-import ./findings { Finding }
+import ./findings { Finding, Subject }
 import ./plan { Plan }
 import ./pressure { Pressure }
 import ./shortfall { Problem }
@@ -28,11 +28,17 @@ fn problem_text(plan: Plan, problem: Problem) -> Text {
   }
 }
 
+fn subject_text(plan: Plan, subject: Subject) -> Text {
+  match subject {
+    :network(problems) => problems.map(problem => problem_text(plan, problem)).join("\n")
+    :dry_reservoir(week) => "Reservoir {plan.reservoir.name} is dry in week {week.with_commas()}."
+  }
+}
+
 fn finding_text(plan: Plan, finding: Finding) -> Text {
-  var text = ""
-  for problem in finding.shortfall.problems { text += "{problem_text(plan, problem)}\n" }
+  var text = "{subject_text(plan, finding.subject)}\n"
   text += "  when: {finding.times.map(span => span.text()).join(", ")}\n"
-  for id in finding.shortfall.timers { text += "  {timer_text(plan.timers[id])}\n" }
+  for id in finding.timers { text += "  {timer_text(plan.timers[id])}\n" }
   text
 }
 

@@ -1,12 +1,13 @@
 // The quantities in a plan. All are exact. Their ranges are far beyond any vineyard's, and are only
-// there so that no sum or product can overflow.
+// there to keep sums and products from overflowing.
 
 pub const max_flow = 1_000_000_000
 pub const max_liters = 1_000_000_000_000
+pub const max_weeks = 1_000_000
 
-// In liters per hour.
-pub type Flow = Int where 0 <= it <= max_flow
+pub type Flow = Int where 0 <= it <= max_flow  // in liters per hour
 pub type Liters = Int where 0 <= it <= max_liters
+pub type Weeks = Int where 1 <= it <= max_weeks
 
 // Pressures are in meters too, as the height of water that they would hold up.
 pub type Meters = Decimal(3)

@@ -1,6 +1,6 @@
 // Reads the single words of a plan: numbers, days, times and durations.
 import ./curve { Point }
-import ./units { Distance, Elevation, Flow, Liters, Meters, max_flow, max_liters }
+import ./units { Distance, Elevation, Flow, Liters, Meters, Weeks, max_flow, max_liters, max_weeks }
 import ./week { Day, Minute, Minutes, minutes_per_day, minutes_per_hour }
 
 // Something that the manager has to correct.
@@ -18,6 +18,11 @@ pub fn flow(word: Str) -> Flow {
 pub fn liters(word: Str) -> Liters {
   if word.parse_digits(10) is some(number) and Liters.of(number) is some(value) { return value }
   fail expected("whole liters, from 0 to {max_liters}", word)
+}
+
+pub fn weeks(word: Str) -> Weeks {
+  if word.parse_digits(10) is some(number) and Weeks.of(number) is some(value) { return value }
+  fail expected("whole weeks, from 1 to {max_weeks}", word)
 }
 
 pub fn distance(word: Str) -> Distance {

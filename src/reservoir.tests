@@ -1,0 +1,38 @@
+import ./reader { read_plan }
+
+// The reservoir holds ten hours of the block's water.
+fn spells(lines: [Str]) -> List<Text> {
+  plan = read_plan("""
+    reservoir Dam elevation=20 capacity=10000
+    block Merlot from=Dam elevation=0 flow=1000 needs=15
+    {lines.join("\n")}
+    """)
+  dry_spells(plan, period.run_week(plan)).map(spell => "week {spell.week} {spell.span.text()}")
+}
+
+test "the hours when it's dry are found" {
+  expect spells(["timer Merlot Mon-Wed 06:00 for 6h"])
+    == ["week 1 Tue 10:00-12:00", "week 1 Wed 06:00-12:00"]
+}
+
+test "a refill helps only from when it comes" {
+  expect spells(["timer Merlot Mon 06:00 for 12h", "refill 1000 Mon 16:00 for 12h"]) == []
+  expect spells(["timer Merlot Mon 06:00 for 12h", "refill 1000 Mon 17:00 for 12h"])
+    == ["week 1 Mon 16:00-17:00"]
+}
+
+test "a slow loss is reported unless the season ends first" {
+  timer = "timer Merlot Mon 06:00 for 3h"
+  expect spells([timer, each("", "season 4")]) == ["week 4 Mon 07:00-09:00"]
+  expect spells([timer, each("season 2", "season 3")]) == []
+}
+
+test "the season's last night is checked with the water that Sunday left" {
+  expect spells(["timer Merlot Sun 22:00 for 7h", "timer Merlot Tue 06:00 for 1h", "season 1"])
+    == ["week 2 Mon 02:00-05:00"]
+}
+
+test "a dry spell is followed past the week's end" {
+  expect spells(["timer Merlot Sun 15:00 for 11h"])
+    == ["week 1 Sun 23:00-24:00", "week 2 Mon 00:00-02:00"]
+}
