@@ -23,4 +23,5 @@ timer HillGate Thu     06:30 for 1h30m
 timer HillGate Sun     22:00 for 8h
 
 refill 2500 daily 10:00 for 7h
+allowance 130000
 season 20

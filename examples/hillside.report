@@ -27,4 +27,11 @@ Reservoir Dam is dry in week 6.
   when: Mon 08:04-09:00
   line 19: timer Riesling Mon,Thu 07:00 for 2h
 
-5 shortfalls found.
+The weekly allowance is overdrawn by 3,000 L.
+  when: Sun 23:30-24:00
+  line 18: timer Merlot Mon,Thu 05:00 for 3h
+  line 19: timer Riesling Mon,Thu 07:00 for 2h
+  line 20: timer Syrah Thu 06:00 for 2h
+  line 21: timer Syrah Sun 22:00 for 8h
+
+6 shortfalls found.

@@ -3,9 +3,10 @@ import ./period { Period }
 import ./plan { Plan, TimerId }
 import ./reservoir
 import ./shortfall { Problem }
+import ./tank
 import ./week { Span }
 
-pub type Subject = network(List<Problem>) | dry_reservoir(week: Int)
+pub type Subject = network(List<Problem>) | dry_reservoir(week: Int) | over_allowance(liters: Int)
 
 pub data Finding { subject: Subject, timers: List<TimerId>, times: List<Span> }
 
@@ -24,5 +25,28 @@ pub fn gather(plan: Plan, periods: [Period]) -> List<Finding> {
     spans_of.get_or_insert(key, []).push(spell.span)
   }
 
-  spans_of.map(((subject, timers), spans) => Finding { subject, timers, times: week.join(spans) })
+  var found = spans_of.map(((subject, timers), spans) => {
+    Finding { subject, timers, times: week.join(spans) }
+  })
+
+  if over_allowance(plan, periods) is some(finding) { found.push(finding) }
+  found
+}
+
+// The allowance is like a tank that starts each week full and gets no refill. Every line that draws
+// in the week competes for it, and not just those that come last.
+fn over_allowance(plan: Plan, periods: [Period]) -> Finding? {
+  allowance = tank.sixtieths(try plan.allowance)
+  steps =
+    tank.run(allowance, allowance, periods.map(period => tank.Load { ..period.load, refill: 0 }))
+  excess = steps.sum(step => step.unmet)
+  if excess == 0 { return none }
+
+  var timers = Set<TimerId>()
+  for period in periods { timers.extend(period.drawing) }
+  Finding {
+    subject: :over_allowance(tank.liters_up(excess)),
+    timers: timers.keys().sorted(),
+    times: week.join(steps.filter_map(step => step.dry)),
+  }
 }

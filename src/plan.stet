@@ -22,7 +22,8 @@ pub data Plan {
   network: Network,
   timers: List<Timer>,
   refills: List<Refill>,
-  season: Weeks?,  // none if the programs repeat forever
+  allowance: Liters?,  // for each week
+  season: Weeks?,      // none if the programs repeat forever
 }
 
 pub fn Plan.name_of(self, id: PartId) -> Str { @network.parts[id].name }

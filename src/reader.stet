@@ -3,7 +3,7 @@ import ./curve { Curve, Point }
 import ./fields { Fields }
 import ./network { Block, Kind, Network, Part, PartId, Pipe, Pump, Valve }
 import ./plan { Plan, Refill, Reservoir, Timer }
-import ./units { Weeks }
+import ./units { Liters, Weeks }
 import ./values { Mistake, expected }
 import ./week { Span }
 
@@ -19,6 +19,7 @@ type Draft {
   pump_curves: Map<Text, Curve> = Map(),
   timers: List<Timer> = [],
   refills: List<Refill> = [],
+  allowance: Liters? = none,
   season: Weeks? = none,
 }
 
@@ -34,6 +35,7 @@ pub fn read_plan(file: [u8]) -> Plan {
     network: draft.network,
     timers: draft.timers,
     refills: draft.refills,
+    allowance: draft.allowance,
     season: draft.season,
   }
 }
@@ -58,6 +60,7 @@ fn Draft.add_line(edit self, number: Int, line: [u8]) {
     ["block", ..] => @add_block(name_in(words), words[2..])
     ["timer", ..] => @add_timer(number, name_in(words), words[2..])
     ["refill", ..] => @add_refill(words[1..])
+    ["allowance", ..] => @set_allowance(words[1..])
     ["season", ..] => @set_season(words[1..])
     [other, ..] => fail Mistake { message: "no kind of line begins with \"{other}\"" }
   }
@@ -198,6 +201,11 @@ fn Draft.add_timer(edit self, line: Int, name: Str, words: [Str]) {
 fn Draft.add_refill(edit self, words: [Str]) {
   [flow, ..] = words else fail Mistake { message: "expected a flow after \"refill\"" }
   @refills.push(Refill { flow: values.flow(flow), runs: read_runs(words[1..]) })
+}
+
+fn Draft.set_allowance(edit self, words: [Str]) {
+  if @allowance is not none { fail only_one("allowance") }
+  @allowance = values.liters(words.join(" "))
 }
 
 fn Draft.set_season(edit self, words: [Str]) {

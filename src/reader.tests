@@ -92,7 +92,9 @@ test "only a block or a timed valve takes a timer" {
   expect refusal("timer Gate Mon Tue 01:00 for 1h").starts_with("expected days, times and")
 }
 
-test "refills and the season are checked too" {
+test "refills, the allowance and the season are checked too" {
+  expect refusal("allowance 90 000").ends_with(`but found "90 000"`)
+  expect refusal("allowance 2\nallowance 3") == "a plan can have only one allowance line"
   expect refusal("refill") == `expected a flow after "refill"`
   expect refusal("refill 500").starts_with("expected days, times and")
   expect refusal("season 0") == `expected whole weeks, from 1 to 1000000, but found "0"`

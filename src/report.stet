@@ -4,7 +4,7 @@ import ./plan { Plan }
 import ./pressure { Pressure }
 import ./shortfall { Problem }
 import ./units { Distance }
-import ./wording { flow_text, pressure_text, timer_text }
+import ./wording { flow_text, liters_text, pressure_text, timer_text }
 
 fn starving_text(plan: Plan, gets: Pressure, needs: Distance) -> Text {
   match gets {
@@ -32,6 +32,7 @@ fn subject_text(plan: Plan, subject: Subject) -> Text {
   match subject {
     :network(problems) => problems.map(problem => problem_text(plan, problem)).join("\n")
     :dry_reservoir(week) => "Reservoir {plan.reservoir.name} is dry in week {week.with_commas()}."
+    :over_allowance(liters) => "The weekly allowance is overdrawn by {liters_text(liters)}."
   }
 }
 

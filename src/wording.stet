@@ -4,6 +4,7 @@ import ./units { Meters }
 
 type Hundredths = Decimal(2)
 
+pub fn liters_text(liters: Int) -> Text { "{liters.with_commas()} L" }
 pub fn flow_text(flow: Int) -> Text { "{flow.with_commas()} L/h" }
 
 // It's rounded down, so that a pressure that's just short never looks like enough.
