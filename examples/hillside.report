@@ -34,4 +34,13 @@ The weekly allowance is overdrawn by 3,000 L.
   line 20: timer Syrah Thu 06:00 for 2h
   line 21: timer Syrah Sun 22:00 for 8h
 
+Block     Draws for  Weekly demand
+Merlot        6h00m       48,000 L
+Riesling      4h00m       28,000 L
+Syrah         9h30m       57,000 L
+
+The blocks ask for 133,000 L a week, of an allowance of 130,000 L.
+Reservoir Dam goes from 120,000 L to 109,500 L in week 1.
+If the programs keep repeating, it first runs dry in week 6, which is 6,500 L short.
+
 6 shortfalls found.

@@ -32,9 +32,10 @@ fn run(command: Command) -> Outcome {
   match command {
     :check(file) => {
       plan = load(file)
-      found = findings.gather(plan, period.run_week(plan))
+      periods = period.run_week(plan)
+      found = findings.gather(plan, periods)
       Outcome {
-        output: report.write(plan, found),
+        output: report.write(plan, periods, found),
         exit: if found.is_empty() { :success } else { :shortfalls },
       }
     }

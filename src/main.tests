@@ -51,6 +51,31 @@ test "check exits with 0 if nothing falls short" with scenarios {
   })
 }
 
+test "a sound plan gets just the totals" with scenarios {
+  plan = """
+    reservoir Dam elevation=20 capacity=10000
+    block Merlot from=Dam elevation=0 flow=1000 needs=15
+    block Fallow from=Dam elevation=0 flow=1000 needs=15
+    timer Merlot Mon 00:00 for 1h1m
+    season 4
+    """
+  expected = """
+    Block   Draws for  Weekly demand
+    Merlot      1h01m        1,017 L
+    Fallow      never            0 L
+
+    The blocks ask for 1,017 L a week.
+    Reservoir Dam goes from 10,000 L to 8,983 L in week 1.
+    If the programs keep repeating, it first runs dry in week 10, which is 167 L short.
+
+    0 shortfalls found.
+
+    """
+  with_tool(() => {
+    expect run_command("check -", input: plan) == CommandResult { stdout: expected }
+  })
+}
+
 test "bad input is refused with exit code 2" with scenarios {
   with_tool(() => {
     expect run_command("at x Mon 05:30") == refused(`"x": no such file or folder`)

@@ -1,4 +1,5 @@
 // The week as a list of periods, in each of which no valve or refill changes.
+import ./network { PartId }
 import ./plan { Plan, TimerId }
 import ./shortfall { Shortfall }
 import ./snapshot { Snapshot }
@@ -23,6 +24,11 @@ fn Period.new(plan: Plan, span: Span) -> Period {
     drawing: now.drawing(plan),
     shortfalls: shortfall.find(plan, now),
   }
+}
+
+// Each block comes once, even if several of its timers are running.
+pub fn Period.drawing_blocks(self, plan: Plan) -> List<PartId> {
+  Set.of(@drawing.map(id => plan.timers[id].part)).keys().sorted()
 }
 
 pub fn run_week(plan: Plan) -> List<Period> {

@@ -1,8 +1,10 @@
 // Puts the findings into words.
 import ./findings { Finding, Subject }
+import ./period { Period }
 import ./plan { Plan }
 import ./pressure { Pressure }
 import ./shortfall { Problem }
+import ./summary
 import ./units { Distance }
 import ./wording { flow_text, liters_text, pressure_text, timer_text }
 
@@ -43,8 +45,9 @@ fn finding_text(plan: Plan, finding: Finding) -> Text {
   text
 }
 
-pub fn write(plan: Plan, found: [Finding]) -> Text {
+pub fn write(plan: Plan, periods: [Period], found: [Finding]) -> Text {
   var text = ""
   for finding in found { text += "{finding_text(plan, finding)}\n" }
+  text += "{summary.write(plan, periods)}\n"
   text + "{found.size.with_noun("shortfall", "shortfalls")} found.\n"
 }

@@ -1,0 +1,62 @@
+// The week's totals, which follow the findings.
+import unicode
+import ./period { Period }
+import ./plan { Plan }
+import ./reservoir
+import ./tank { liters_down, liters_up }
+import ./week { minutes_per_hour }
+import ./wording { liters_text }
+
+fn duration_text(minutes: Int) -> Text {
+  if minutes == 0 { return "never" }
+  "{minutes / minutes_per_hour}h{(minutes % minutes_per_hour).zero_pad(2)}m"
+}
+
+fn blocks_text(plan: Plan, periods: [Period]) -> Text {
+  var minutes = List.filled(plan.network.parts.size, 0)
+  for period in periods {
+    for id in period.drawing_blocks(plan) { minutes[id] += period.load.span.length }
+  }
+
+  var rows: List<List<Text>> = [["Block", "Draws for", "Weekly demand"]]
+  for id, part in plan.network.parts {
+    if not plan.is_block(id) { continue }
+    liters = liters_up(part.demand() * minutes[id])
+    rows.push([part.name, duration_text(minutes[id]), liters_text(liters)])
+  }
+
+  unicode.format_table(rows, [:left, :right, :right])
+}
+
+fn demand_text(plan: Plan, periods: [Period]) -> Text {
+  demand = liters_up(periods.sum(period => period.load.draw * period.load.span.length))
+  share = if plan.allowance is some(liters) {
+    ", of an allowance of {liters_text(liters)}"
+  } else {
+    ""
+  }
+
+  "The blocks ask for {liters_text(demand)} a week{share}.\n"
+}
+
+fn reservoir_text(plan: Plan, periods: [Period]) -> Text {
+  start = liters_text(plan.reservoir.start)
+  end = liters_text(liters_down(tank.final_level(reservoir.first_week(plan, periods))))
+  outlook = match reservoir.first_dry_week(plan, periods) {
+    none => "it never runs dry"
+    some(dry) => {
+      short = liters_up(dry.steps.sum(step => step.unmet))
+      "it first runs dry in week {dry.number.with_commas()}, which is {liters_text(short)} short"
+    }
+  }
+
+  """
+    Reservoir {plan.reservoir.name} goes from {start} to {end} in week 1.
+    If the programs keep repeating, {outlook}.
+
+    """
+}
+
+pub fn write(plan: Plan, periods: [Period]) -> Text {
+  blocks_text(plan, periods) + "\n" + demand_text(plan, periods) + reservoir_text(plan, periods)
+}
