@@ -19,7 +19,8 @@ table Exit    | code: u8 {
 
 // Runs a vineyard's valve timers over its pipe network, on paper.
 type Command =
-  | check(plan: cli.FileOrDash)                      // report when and where the supply falls short
+  | check(plan: cli.FileOrDash)  // report when and where the supply falls short
+  | timeline(plan: cli.FileOrDash)  // list the first week, divided at every valve change
   | at(plan: cli.FileOrDash, day: Text, time: Text)  // show flows and pressures at, say, Mon 05:30
 
 Command is cli.Cli
@@ -39,6 +40,7 @@ fn run(command: Command) -> Outcome {
         exit: if found.is_empty() { :success } else { :shortfalls },
       }
     }
+    :timeline(file) => Outcome { output: tables.timeline(load(file)) }
     :at(file, day, time) => {
       minute = values.time_on(values.day(day), time)
       Outcome { output: tables.at_minute(load(file), minute) }

@@ -76,6 +76,29 @@ test "a sound plan gets just the totals" with scenarios {
   })
 }
 
+test "timeline has a row for each period" with scenarios {
+  plan = """
+    reservoir Dam elevation=20 capacity=3000
+    block Merlot from=Dam elevation=0 flow=1000 needs=15
+    block Syrah from=Dam elevation=10 flow=500 needs=15
+    timer Merlot Sun 23:00 for 3h
+    timer Syrah Mon 01:00 for 1h
+    refill 100 Sun 22:00 for 2h
+    """
+  expected = """
+    Period                    Draw   Refill  Left at end  Supply  Blocks
+    Mon 00:00-01:00      1,000 L/h    0 L/h      2,000 L  ok      Merlot
+    Mon 01:00-02:00      1,500 L/h    0 L/h        500 L  short   Merlot Syrah
+    Mon 02:00-Sun 22:00      0 L/h    0 L/h        500 L  ok
+    Sun 22:00-23:00          0 L/h  100 L/h        600 L  ok
+    Sun 23:00-24:00      1,000 L/h  100 L/h          0 L  dry     Merlot
+
+    """
+  with_tool(() => {
+    expect run_command("timeline -", input: plan) == CommandResult { stdout: expected }
+  })
+}
+
 test "bad input is refused with exit code 2" with scenarios {
   with_tool(() => {
     expect run_command("at x Mon 05:30") == refused(`"x": no such file or folder`)

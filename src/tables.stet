@@ -1,11 +1,14 @@
 // The tables of figures that the commands print.
 import unicode
 import ./network { Kind }
+import ./period
 import ./plan { Plan }
 import ./pressure { Pressure }
+import ./reservoir
 import ./snapshot { Snapshot }
+import ./tank
 import ./week { Minute }
-import ./wording { flow_text, pressure_text, timer_text }
+import ./wording { flow_text, liters_text, pressure_text, timer_text }
 
 fn kind_text(kind: Kind, is_open: Bool) -> Text {
   state = if is_open { "open" } else { "closed" }
@@ -44,4 +47,29 @@ pub fn at_minute(plan: Plan, minute: Minute) -> Text {
   text += "\n{now.running.size.with_noun("timer line is", "timer lines are")} running.\n"
   for id in now.running { text += "  {timer_text(plan.timers[id])}\n" }
   text
+}
+
+// A row for each period of the first week.
+pub fn timeline(plan: Plan) -> Text {
+  periods = period.run_week(plan)
+  var rows: List<List<Text>> = [["Period", "Draw", "Refill", "Left at end", "Supply", "Blocks"]]
+  for index, step in reservoir.first_week(plan, periods) {
+    current = periods[index]
+    rows.push([
+      current.load.span.text(),
+      flow_text(current.load.draw),
+      flow_text(current.load.refill),
+      liters_text(tank.liters_down(step.level)),
+      if step.dry is not none {
+        "dry"
+      } else if current.shortfalls.is_empty() {
+        "ok"
+      } else {
+        "short"
+      },
+      current.drawing_blocks(plan).map(id => plan.name_of(id)).join(" "),
+    ])
+  }
+
+  unicode.format_table(rows, [:left, :right, :right, :right])
 }
