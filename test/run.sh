@@ -27,6 +27,17 @@ END
 expect_exit 0 "$PROGRAM" at plan Mon 00:30
 expect_text out '1,000 L/h   20.00 m'
 
+expect_exit 1 "$PROGRAM" check plan
+expect_text out 'Reservoir Dam is dry in week 3.'
+
+echo 'season 2' >> plan
+expect_exit 0 "$PROGRAM" check - < plan
+expect_text out '0 shortfalls found.'
+
+if [ -w /dev/full ]; then
+  expect_exit 3 sh -c '"$PROGRAM" check plan > /dev/full'
+fi
+
 expect_exit 2 "$PROGRAM" at missing Mon 00:30
 expect_text err 'no such file or folder'
 
