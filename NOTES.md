@@ -20,3 +20,30 @@
 6. Every starved block and overloaded pump is reported, at the right times, with the timer lines that
    compete for the water.
 7. A mistake in the plan is refused with its line number, and never checked as something else.
+
+## Other rules that a user would notice
+- A run includes its first minute and not its end, so back-to-back programs don't overlap. Every week has
+  168 hours: clock changes are ignored.
+- Overlapping runs of one block, or of one refill line, don't add up.
+- Every week is alike, so week 1 also begins with what runs on from the Sunday before.
+- Tables and curves are read along straight lines between their points. Rounding always goes against the
+  supply: losses, demands and shortages up, and pump lift, pressures and reservoir levels down.
+- A pump runs whenever water reaches it. Pumps and valves stand at the elevation where the part that
+  feeds them ends, and a valve loses no pressure.
+- If the pressure at a pipe's end is below zero by more than its `suction`, the open blocks beyond it are
+  starved, however low they lie.
+- A block whose timer runs behind a closed valve is starved. The closed valve nearest the reservoir is
+  named, with all its timer lines and the running lines of the blocks that it shuts off.
+- A block with no timer isn't a shortfall. The totals show that it never draws.
+- The lines named are those of the blocks that are drawing: through the part, for an overload; through any
+  pipe or pump on its way, for a starved block; anywhere, for a dry reservoir; and at any time in the week,
+  for the allowance.
+- Problems with the same figures and timer lines are one shortfall, which lists all its times.
+- The reservoir is dry in a minute whose draw it can't meet in full, so ending exactly empty is fine. A
+  refill that doesn't fit is lost.
+- Dry hours are listed for the first week that has any, and for the next week's start while the blocks'
+  programs run on into it. A season's last week runs on in the same way.
+- `at` shows flows and pressures as if the reservoir had water. `timeline` shows week 1, and leaves out
+  the allowance.
+- Only the first mistake in a plan is reported. Day names may be in any case or in full, and all other
+  words are case-sensitive.
