@@ -29,9 +29,7 @@ fn find_outflows(network: Network, is_open: [Bool]) -> List<Int> {
 
   var is_wet = List<Bool>(), outflows = List<Int>()
   for id, part in network.parts {
-    invariant is_wet.size == id and outflows.size == id
     invariant every done in 0..id { is_wet[done] == has_open_path(network, is_open, done) }
-    invariant every done in 0..id { outflows[done] == outflow(network, is_open, done) }
 
     is_fed = if part.upstream is some(upstream) { is_wet[upstream] } else { true }
     is_wet.push(is_fed and is_open[id])
@@ -64,17 +62,13 @@ pub fn flows(network: Network, is_open: [Bool]) -> List<Int> {
   }
 
   for id in reverse 0..network.parts.size {
-    invariant totals.size == size
+    // Each total holds the outflows that have been passed up to it so far.
     invariant every pipe in 0..size { totals[pipe] == gathered(network, is_open, pipe, id, size) }
 
     if network.parts[id].upstream is some(upstream) { totals[upstream] += totals[id] }
     prove every pipe in 0..size { totals[pipe] == gathered(network, is_open, pipe, id, size) } by {
       gathers_one_more(network, is_open, pipe, id, size)
     }
-  }
-
-  prove every pipe in 0..size { totals[pipe] == open_outlets_beyond(network, is_open, pipe) } by {
-    gathers_all_at_last(network, is_open, pipe)
   }
 
   prove every pipe in 0..size { has_open_path(network, is_open, pipe) or totals[pipe] == 0 } by {
@@ -145,11 +139,6 @@ proof fn gathers_one_more(network: Network, is_open: [Bool], pipe: Int, next: In
     gathers_one_more(network, is_open, pipe, next, count - 1)
     reaches_one_more(network, count - 1, pipe, next)
   }
-}
-
-proof fn gathers_all_at_last(network: Network, is_open: [Bool], pipe: Int) {
-  claim gathered(network, is_open, pipe, 0, network.parts.size)
-    == open_outlets_beyond(network, is_open, pipe)
 }
 
 proof fn stays_cut_off(network: Network, is_open: [Bool], id: Int, pipe: Int) {

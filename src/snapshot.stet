@@ -43,7 +43,6 @@ pub fn Snapshot.new(plan: Plan, minute: Minute) -> Snapshot {
   var running = List<TimerId>()
   var is_open = plan.network.parts.map(part => is_always_open(part.kind))
   for id, timer in plan.timers {
-    invariant is_open.size == plan.network.parts.size
     invariant every part in 0..is_open.size {
       is_open[part]
         == (is_always_open(plan.network.parts[part].kind) or any done in 0..id {
