@@ -10,11 +10,8 @@ spec fn has_open_path(network: Network, is_open: [Bool], id: Int) -> Bool {
 
 // What a part lets out of the network.
 spec fn outflow(network: Network, is_open: [Bool], id: Int) -> Int {
-  if 0 <= id < network.parts.size and has_open_path(network, is_open, id) {
-    network.parts[id].demand()
-  } else {
-    0
-  }
+  if not 0 <= id < network.parts.size or not has_open_path(network, is_open, id) { return 0 }
+  if network.parts[id].kind is :block(block) { block.demand } else { 0 }
 }
 
 pub spec fn open_outlets_beyond(network: Network, is_open: [Bool], pipe: Int) -> Int {

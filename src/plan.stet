@@ -12,7 +12,14 @@ pub data Timer { line: Int, text: Text, part: PartId, runs: List<Span> }
 // A position in a plan's timers.
 pub type TimerId = Size
 
-pub fn Timer.is_running(self, minute: Minute) -> Bool { @runs.any(run => run.covers(minute)) }
+pub fn Timer.is_running(self, minute: Minute) -> Bool {
+  // It may have started this week or last week.
+  claim result == any run in @runs {
+    0 <= minute - run.start < run.length or minute + 7 * 24 * 60 - run.start < run.length
+  }
+
+  @runs.any(run => run.covers(minute))
+}
 
 // Water that comes into the reservoir during each of the runs.
 pub data Refill { flow: Flow, runs: List<Span> }

@@ -32,6 +32,12 @@ fn step(capacity: Sixtieths, level: Sixtieths, load: Load) -> Step {
       == (result.dry is some(dry) and dry.start < load.span.start + minute <= dry.end())
   }
 
+  claim if result.dry is some(dry) {
+    result.unmet > 0 and load.span.start <= dry.start and dry.end() == load.span.end()
+  } else {
+    result.unmet == 0
+  }
+
   gain = load.refill - load.draw
   balance = level + gain * load.span.length
   if balance > capacity { return Step { level: capacity, spilled: balance - capacity } }
