@@ -99,6 +99,56 @@ test "timeline has a row for each period" with scenarios {
   })
 }
 
+// The levels are 100 2/3 L, 101 5/6 L and 101 2/3 L.
+test "timeline adds up the refill lines, and rounds what's left down" with scenarios {
+  plan = """
+    reservoir Dam elevation=20 capacity=3000 start=100
+    block Merlot from=Dam elevation=0 flow=10 needs=15
+    refill 40 Mon 00:00 for 2m
+    refill 30 Mon 00:01,00:01 for 1m
+    timer Merlot Mon 00:02 for 1m
+    """
+  expected = """
+    Period                 Draw  Refill  Left at end  Supply  Blocks
+    Mon 00:00-00:01       0 L/h  40 L/h        100 L  ok
+    Mon 00:01-00:02       0 L/h  70 L/h        101 L  ok
+    Mon 00:02-00:03      10 L/h   0 L/h        101 L  ok      Merlot
+    Mon 00:03-Sun 24:00   0 L/h   0 L/h        101 L  ok
+
+    """
+  with_tool(() => {
+    expect run_command("timeline -", input: plan) == CommandResult { stdout: expected }
+  })
+}
+
+test "a pressure that isn't known, or that water doesn't reach, is said so" with scenarios {
+  plan = """
+    reservoir Dam elevation=20 capacity=3000
+    losses pvc 1000:1
+    pipe Thin from=Dam length=100 losses=pvc elevation=0
+    pipe Ridge from=Dam length=100 losses=pvc elevation=21
+    block Merlot from=Thin elevation=0 flow=1001 needs=0
+    timer Merlot Mon 00:00 for 1h
+    """
+  state = """
+    Part    Kind         From       Flow     Pressure
+    Thin    pipe         Dam   1,001 L/h      unknown
+    Ridge   pipe         Dam       0 L/h  not reached
+    Merlot  block, open  Thin  1,001 L/h      unknown
+
+    """
+  finding = """
+    Pipe Thin is overloaded: it carries 1,001 L/h, and its loss table ends at 1,000 L/h.
+    Block Merlot is starved: its pressure is unknown while Thin is overloaded.
+      when: Mon 00:00-01:00
+
+    """
+  with_tool(() => {
+    expect run_command("at - Mon 00:00", input: plan).stdout.starts_with(state)
+    expect run_command("check -", input: plan).stdout.starts_with(finding)
+  })
+}
+
 test "bad input is refused with exit code 2" with scenarios {
   with_tool(() => {
     expect run_command("at x Mon 05:30") == refused(`"x": no such file or folder`)

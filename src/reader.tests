@@ -67,6 +67,9 @@ test "tables, curves and limits have to make sense" {
   expect refusal("losses a 1:2 2:1") == "a loss can't be less than the one before it"
   expect refusal("losses a 0:0 2:1") == "accepted"
   expect refusal("losses pvc 2:1") == `the name "pvc" is already taken`
+  expect refusal("curve small 0:9 2:1") == `the name "small" is already taken`
+  expect refusal("pipe P from=Dam length=1 losses=small elevation=0")
+    == `there's no loss table named "small" above this line`
   expect refusal("pump P from=Dam curve=pvc") == `there's no curve named "pvc" above this line`
   expect refusal("pump P from=Dam curve=small limit=3001")
     == "limit is past the curve's end, at 3000"

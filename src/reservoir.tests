@@ -21,6 +21,14 @@ test "a refill helps only from when it comes" {
     == ["week 1 Mon 16:00-17:00"]
 }
 
+test "several refill lines add up, and overlapping runs of one line don't" {
+  timer = "timer Merlot Mon 00:00 for 20h"
+  expect spells([timer, "season 1", "refill 300 Mon 00:00 for 20h", "refill 200 Mon 00:00 for 20h"])
+    == []
+  expect spells([timer, "season 1", "refill 375 Mon 00:00,01:00 for 20h"])
+    == ["week 1 Mon 16:00-20:00"]
+}
+
 test "a slow loss is reported unless the season ends first" {
   timer = "timer Merlot Mon 06:00 for 3h"
   expect spells([timer, each("", "season 4")]) == ["week 4 Mon 07:00-09:00"]
