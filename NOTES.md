@@ -42,7 +42,8 @@
 - The reservoir is dry in a minute whose draw it can't meet in full, so ending exactly empty is fine. A
   refill that doesn't fit is lost.
 - Dry hours are listed for the first week that has any, and for the next week's start while the blocks'
-  programs run on into it. A season's last week runs on in the same way.
+  programs run on into it. A season's last week runs on in the same way. Each time is listed under the
+  week that it falls in, so a dry spell is cut at Sunday 24:00, unlike the shortfalls that come every week.
 - `at` shows flows and pressures as if the reservoir had water. `timeline` shows week 1, and leaves out
   the allowance.
 - Only the first mistake in a plan is reported. Day names may be in any case or in full, and all other

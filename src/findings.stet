@@ -2,7 +2,7 @@
 import ./period { Period }
 import ./plan { Plan, TimerId }
 import ./reservoir
-import ./shortfall { Problem }
+import ./shortfall { Problem, Shortfall }
 import ./tank
 import ./week { Span }
 
@@ -10,27 +10,38 @@ pub type Subject = network(List<Problem>) | dry_reservoir(week: Int) | over_allo
 
 pub data Finding { subject: Subject, timers: List<TimerId>, times: List<Span> }
 
-// The network's come first, in the order in which they first show in the week.
 pub fn gather(plan: Plan, periods: [Period]) -> List<Finding> {
-  var spans_of = Map<(Subject, List<TimerId>), List<Span>>()
+  var found = in_network(periods) + in_reservoir(plan, periods)
+  if over_allowance(plan, periods) is some(finding) { found.push(finding) }
+  found
+}
+
+// They come in the order in which they first show in the week.
+fn in_network(periods: [Period]) -> List<Finding> {
+  var spans_of = Map<Shortfall, List<Span>>()
   for period in periods {
     for shortfall in period.shortfalls {
-      key = (Subject.network(shortfall.problems), copy shortfall.timers)
-      spans_of.get_or_insert(key, []).push(period.load.span)
+      spans_of.get_or_insert(shortfall, []).push(period.load.span)
     }
   }
 
+  spans_of.map((shortfall, spans) => Finding {
+    subject: :network(shortfall.problems),
+    timers: shortfall.timers,
+    times: week.join(spans),
+  })
+}
+
+// Each is about one week, whose Sunday doesn't run on into its own Monday.
+fn in_reservoir(plan: Plan, periods: [Period]) -> List<Finding> {
+  var spans_of = Map<(Int, List<TimerId>), List<Span>>()
   for spell in reservoir.dry_spells(plan, periods) {
-    key = (Subject.dry_reservoir(spell.week), copy periods[spell.period].drawing)
-    spans_of.get_or_insert(key, []).push(spell.span)
+    spans_of.get_or_insert((spell.week, copy periods[spell.period].drawing), []).push(spell.span)
   }
 
-  var found = spans_of.map(((subject, timers), spans) => {
-    Finding { subject, timers, times: week.join(spans) }
+  spans_of.map(((number, timers), spans) => {
+    Finding { subject: :dry_reservoir(number), timers, times: week.join_within_week(spans) }
   })
-
-  if over_allowance(plan, periods) is some(finding) { found.push(finding) }
-  found
 }
 
 // The allowance is like a tank that starts each week full and gets no refill. Every line that draws

@@ -24,3 +24,15 @@ test "a fraction of a liter over the allowance is reported, with every line that
 test "the allowance is overdrawn only once it's all used" {
   expect with_allowance(2000)[0].times == [Span { start: 1440, length: 61 }]
 }
+
+test "a week's dry Monday isn't reported as the next week's" {
+  plan = read_plan("""
+    reservoir Dam elevation=20 capacity=1000 start=0
+    block Merlot from=Dam elevation=0 flow=1000 needs=15
+    timer Merlot Sun 22:00 for 4h
+    """)
+  [first, second] = gather(plan, period.run_week(plan)) else panic("two weeks are dry")
+  expect first.subject == :dry_reservoir(1) and second.subject == :dry_reservoir(2)
+  expect first.times.map(span => span.text()) == ["Mon 00:00-02:00", "Sun 22:00-24:00"]
+  expect second.times.map(span => span.text()) == ["Mon 00:00-02:00"]
+}

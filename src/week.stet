@@ -71,8 +71,8 @@ pub fn divide(runs: [Span]) -> List<Span> {
   periods
 }
 
-// Joins the spans that touch, across the week's end too. They have to be in order, within one week.
-pub fn join(spans: [Span]) -> List<Span> {
+// Joins the spans that touch. They have to be in order, within one week.
+pub fn join_within_week(spans: [Span]) -> List<Span> {
   var joined = List<Span>()
   for span in spans {
     if edit joined.last() is some(last) and last.end() == span.start {
@@ -82,6 +82,12 @@ pub fn join(spans: [Span]) -> List<Span> {
     }
   }
 
+  joined
+}
+
+// Joins across the week's end too, so it's only for what happens alike in every week.
+pub fn join(spans: [Span]) -> List<Span> {
+  var joined = join_within_week(spans)
   if joined.size > 1
       and joined[0].start == 0
       and joined[joined.size - 1].end() == minutes_per_week {

@@ -26,6 +26,8 @@ expect sunday_night.text() == "Sun 22:00-next Mon 02:00"
 test "spans that touch are joined" {
   periods = divide([sunday_night, Span { start: 60, length: 600 }])
   expect join([periods[0], periods[1], periods[4]]) == [sunday_night]
+  expect join_within_week([periods[0], periods[1], periods[4]])
+    == [Span { start: 0, length: 120 }, periods[4]]
   expect join([periods[1], periods[4]]) == [periods[1], periods[4]]
   expect join(periods) == [Span { start: 0, length: 10080 }]
 }
