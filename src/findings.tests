@@ -1,4 +1,6 @@
+import ./model { Complaint, Fault, Matter, Model, Stretch }
 import ./reader { read_plan }
+import ./vineyards { Vineyard }
 
 // The two lines draw 2,000 L and 1,016 2/3 L.
 fn with_allowance(liters: Int) -> List<Finding> {
@@ -35,4 +37,39 @@ test "a week's dry Monday isn't reported as the next week's" {
   expect first.subject == :dry_reservoir(1) and second.subject == :dry_reservoir(2)
   expect first.times.map(span => span.text()) == ["Mon 00:00-02:00", "Sun 22:00-24:00"]
   expect second.times.map(span => span.text()) == ["Mon 00:00-02:00"]
+}
+
+fn as_fault(problem: Problem) -> Fault {
+  match problem {
+    :pump_overloaded(id, flow, _) | :pipe_overloaded(id, flow, _) => :carries(id, flow)
+    :starved(id, :meters(meters), _) => :starved(id, :millimeters(meters.units))
+    :starved(id, :shut_off(valve), _) => :starved(id, :shut_off(valve))
+    :starved(id, :off_table(part), _) => :starved(id, :off_table(part))
+    :starved(id, :too_high(pipe, meters), _) => :starved(id, :too_high(pipe, meters.units))
+  }
+}
+
+fn as_complaint(finding: Finding) -> Complaint {
+  matter: Matter = match finding.subject {
+    :network(problems) =>
+      :faults(problems.map(problem => as_fault(problem)).sorted_by(fault => fault.part()))
+    :dry_reservoir(number) => :dry(number)
+    :over_allowance(liters) => :overdrawn(liters)
+  }
+
+  Complaint { matter, timers: finding.timers.map(id => Int(id)) }
+}
+
+test "the findings are the model's, with the same times and timer lines" (vineyard: Vineyard) {
+  plan = read_plan(vineyard.plan_text())
+  found = gather(plan, period.run_week(plan))
+  expected = Model(vineyard).complaints()
+  expect found.size == expected.size
+  expect expected == Map.of(
+    found,
+    finding => (
+      as_complaint(finding),
+      finding.times.map(span => Stretch { start: span.start, end: span.start + span.length }),
+    ),
+  )
 }

@@ -1,244 +1,240 @@
-// Compares the findings with a slow model's, on generated vineyards. The model calls none of the
-// program's code. It never divides the week, and works out each figure from scratch, in
-// millimeters.
-import ./findings { Finding }
-import ./period
-import ./reader { read_plan }
-import ./shortfall { Problem }
+// A slow model of the checker, which calls none of the program's code. It never divides the week,
+// but goes through it a minute at a time, and works out each pressure from scratch, in millimeters.
+import ./vineyards { Program, Vineyard, block_ids, branches, timer_ids, week_minutes }
 
-// Timers keep to slots of six hours, so that they often overlap, touch and pass the week's end.
-const slot_minutes = 360
-const slots = 28
-const branches = 5
-const season = 3
+pub type Reading = millimeters(Int) | shut_off(Int) | off_table(Int) | too_high(Int, Int)
+pub type Fault = carries(part: Int, flow: Int) | starved(block: Int, gets: Reading)
+pub type Matter = faults(List<Fault>) | dry(week: Int) | overdrawn(liters: Int)
+pub data Complaint { matter: Matter, timers: List<Int> }
+pub data Stretch { start: Int, end: Int }
 
-type Digit = Int where 0 <= it <= 9
-type Slot = Int where 0 <= it < slots
-type Shape = pipe | pump | timed | open | closed
-
-data Branch { shape: Shape, from: Digit, height: Digit }
-data Vines { from: Digit, height: Digit, thirst: Digit, needs: Digit }
-data Program { target: Digit, start: Slot, extra: Slot }
-
-// The branches have ids from 0, and the blocks follow them. -1 is the reservoir.
-data Vineyard {
-  branches: [Branch; 5],
-  blocks: [Vines; 4],
-  programs: [Program; 7],
-  refill: Program,
-  capacity: Digit,
-  allowance: Digit,
+pub fn Fault.part(self) -> Int {
+  match self {
+    :carries(id, _) | :starved(id, _) => id
+  }
 }
 
-fn Program.is_on(self, slot: Int) -> Bool {
-  @start <= slot <= @start + @extra or slot + slots <= @start + @extra
-}
-
-fn Program.words(self) -> Text {
-  day = ["Mon", "Tue", "Wed", "Thu", "Fri", "Sat", "Sun"][@start / 4]
-  "{day} {@start % 4 * 6}:00 for {(@extra + 1) * 6}h"
-}
-
-fn Vineyard.parent(self, id: Int) -> Int {
-  if id < branches { return id - 1 - @branches[id].from % (id + 1) }
-  branches - 1 - @blocks[id - branches].from % (branches + 1)
-}
+// The vineyard while just these timers are running.
+pub data State { vineyard: Vineyard, running: List<Int> }
 
 // From the reservoir out to the part itself.
-fn Vineyard.path(self, id: Int) -> List<Int> {
-  if id < 0 { [] } else { @path(@parent(id)) + [id] }
+fn State.path(self, id: Int) -> List<Int> {
+  if id < 0 { [] } else { @path(@vineyard.parent(id)) + [id] }
 }
 
-fn Vineyard.shape(self, id: Int) -> Shape? { @branches.get(id)?.shape }
-fn Vineyard.demand(self, block: Int) -> Int { 100 + 100 * @blocks[block - branches].thirst }
-
-fn Vineyard.target(self, timer: Int) -> Int {
-  wish = @programs[timer].target
-  if @shape(wish) == :timed { wish } else { branches + wish % 4 }
+pub fn State.is_open(self, id: Int) -> Bool {
+  @vineyard.shape(id) is some(:pipe | :pump | :open)
+    or @running.any(timer => @vineyard.target(timer) == id)
 }
 
-fn Vineyard.plan_text(self) -> Text {
-  var lines: List<Text> = [
-    "reservoir P-1 elevation=8 capacity={@capacity * 50_000} start={@capacity * 40_000}",
-    "losses L 700:1 1500:5",
-    "curve C 0:9 1700:2",
-    "refill {@refill.target * 200} {@refill.words()}",
-    "allowance {@allowance * 20_000}",
-    "season {season}",
-  ]
-  for id, branch in @branches {
-    place = "P{id} from=P{@parent(id)}"
-    lines.push(match branch.shape {
-      :pipe => "pipe {place} length=75 losses=L elevation={branch.height} suction=1"
-      :pump => "pump {place} curve=C limit=1000"
-      else => "valve {place} state={branch.shape.name}"
-    })
+fn State.first_closed(self, id: Int) -> Int? { @path(id).first_where(part => not @is_open(part)) }
+
+fn State.draws_through(self, id: Int, part: Int) -> Bool {
+  id >= branches and (part < 0 or @path(id).has(part)) and @first_closed(id) is none
+}
+
+pub fn State.flow(self, part: Int) -> Int {
+  block_ids.filter(id => @draws_through(id, part)).sum(id => @vineyard.demand(id))
+}
+
+fn State.rivals(self, parts: [Int]) -> List<Int> {
+  @running.filter(timer => parts.any(part => @draws_through(@vineyard.target(timer), part)))
+}
+
+pub fn State.reading(self, part: Int) -> Reading {
+  if @first_closed(part) is some(valve) { return :shut_off(valve) }
+
+  var head = 8000, height = 8000
+  for id in @path(part) {
+    flow = @flow(id)
+    if @vineyard.shape(id) == :pump {
+      if flow > 1700 { return :off_table(id) }
+      head += (9000 * (1700 - flow) + 2000 * flow) / 1700
+    } else if @vineyard.shape(id) == :pipe {
+      if flow > 1500 { return :off_table(id) }
+      per_100 = if flow <= 700 { (flow * 1000 + 699) / 700 } else { 1000 + (flow - 700) * 5 }
+      head -= (per_100 * 3 + 3) / 4
+      height = 1000 * @vineyard.branches[id].height
+      if head - height < -1000 { return :too_high(id, head - height) }
+    } else if id >= branches {
+      height = 1000 * @vineyard.blocks[id - branches].height
+    }
   }
 
-  for index, vines in @blocks {
-    id = branches + index
-    place = "P{id} from=P{@parent(id)}"
-    lines.push("block {place} elevation={vines.height} flow={@demand(id)} needs={vines.needs}")
-  }
-
-  for timer, program in @programs { lines.push("timer P{@target(timer)} {program.words()}") }
-  lines.join("\n")
+  :millimeters(head - height)
 }
 
-const timer_ids = [0, 1, 2, 3, 4, 5, 6]
-const block_ids = [5, 6, 7, 8]
+fn State.blamed_for_starving(self, block: Int) -> List<Int> {
+  valve = @first_closed(block) else return @rivals(
+    @path(block).filter(part => part == block or @vineyard.shape(part) is some(:pipe | :pump))
+  )
 
-fn Vineyard.is_open(self, id: Int, slot: Int) -> Bool {
-  @shape(id) is some(:pipe | :pump | :open)
-    or timer_ids.any(timer => @target(timer) == id and @programs[timer].is_on(slot))
-}
-
-fn Vineyard.first_closed(self, id: Int, slot: Int) -> Int? {
-  @path(id).first_where(part => not @is_open(part, slot))
-}
-
-fn Vineyard.draws_through(self, id: Int, part: Int, slot: Int) -> Bool {
-  id >= branches and (part < 0 or @path(id).has(part)) and @first_closed(id, slot) is none
-}
-
-fn Vineyard.flow(self, part: Int, slot: Int) -> Int {
-  block_ids.filter(id => @draws_through(id, part, slot)).sum(id => @demand(id))
-}
-
-fn Vineyard.rivals(self, parts: [Int], slot: Int) -> List<Int> {
   timer_ids.filter(timer => {
-    @programs[timer].is_on(slot) and parts.any(part => @draws_through(@target(timer), part, slot))
+    part = @vineyard.target(timer)
+    part == valve or (part >= branches and @first_closed(part) == valve and @running.has(timer))
   })
 }
 
-// Why a block that water reaches is starved.
-fn Vineyard.complaint(self, block: Int, slot: Int) -> Text? {
-  var head = 8000
-  for id in @path(block) {
-    flow = @flow(id, slot)
-    if @shape(id) == :pump {
-      if flow > 1700 { return "off table {id}" }
-      head += (9000 * (1700 - flow) + 2000 * flow) / 1700
-    } else if @shape(id) == :pipe {
-      if flow > 1500 { return "off table {id}" }
-      per_100 = if flow <= 700 { (flow * 1000 + 699) / 700 } else { 1000 + (flow - 700) * 5 }
-      head -= (per_100 * 3 + 3) / 4
-      pressure = head - 1000 * @branches[id].height
-      if pressure < -1000 { return "too high {id} {pressure}" }
-    }
-  }
-
-  vines = @blocks[block - branches]
-  gets = head - 1000 * vines.height
-  if gets < 1000 * vines.needs { "gets {gets}" } else { none }
-}
-
-fn Vineyard.problems(self, slot: Int) -> List<Text> {
-  var found = List<Text>()
-  for id, branch in @branches {
-    flow = @flow(id, slot)
+// The faults in each are in the order of their parts.
+fn State.complaints(self) -> List<Complaint> {
+  var by_timers = Map<List<Int>, List<Fault>>()
+  for id, branch in @vineyard.branches {
+    flow = @flow(id)
     if (branch.shape == :pump and flow > 1000) or (branch.shape == :pipe and flow > 1500) {
-      found.push("{id} carries {flow} {@rivals([id], slot)}")
+      by_timers.get_or_insert(@rivals([id]), []).push(:carries(id, flow))
     }
   }
 
-  for id in block_ids.filter(it => @is_open(it, slot)) {
-    if @first_closed(id, slot) is some(valve) {
-      timers = timer_ids.filter(timer => {
-        part = @target(timer)
-        is_waiting = part >= branches and @first_closed(part, slot) == valve
-        part == valve or (is_waiting and @programs[timer].is_on(slot))
+  for id in block_ids.filter(it => @is_open(it)) {
+    gets = @reading(id)
+    if gets is :millimeters(n) and n >= 1000 * @vineyard.blocks[id - branches].needs { continue }
+    by_timers.get_or_insert(@blamed_for_starving(id), []).push(:starved(id, gets))
+  }
+
+  by_timers.map((timers, faults) => Complaint { matter: :faults(faults), timers })
+}
+
+// Says for each minute of the week whether the program is on.
+fn minutes_on(program: Program) -> List<Bool> {
+  var is_on = List.filled(week_minutes, false)
+  for start in program.starts() {
+    for minute in start..start + program.length() { is_on[minute % week_minutes] = true }
+  }
+
+  is_on
+}
+
+// What the network does in one minute. Minutes with the same timers running share one.
+pub data Supply { state: State, draw: Int, drawing: List<Int>, complaints: List<Complaint> }
+
+// `supplies` and `refills` have an item for each minute of the week.
+pub data Model { vineyard: Vineyard, supplies: List<Frozen<Supply>>, refills: List<Int> }
+
+pub fn Model.new(vineyard: Vineyard) -> Model {
+  is_on = vineyard.programs.map(program => minutes_on(program))
+  var known = Map<List<Int>, Frozen<Supply>>(), supplies = List<Frozen<Supply>>()
+  for minute in 0..week_minutes {
+    running = timer_ids.filter(timer => is_on[timer][minute])
+    supplies.push(known.get_or_insert_by(running, () => {
+      state = State { vineyard, running }
+      Frozen.of(Supply {
+        state,
+        draw: state.flow(-1),
+        drawing: state.rivals([-1]),
+        complaints: state.complaints(),
       })
+    }))
+  }
 
-      found.push("{id} shut off {valve} {timers}")
-    } else if @complaint(id, slot) is some(complaint) {
-      shared = @path(id).filter(part => part == id or @shape(part) is some(:pipe | :pump))
-      found.push("{id} {complaint} {@rivals(shared, slot)}")
+  var refills = List.filled(week_minutes, 0)
+  for line in vineyard.refill_lines() {
+    for minute, is_filling in minutes_on(line) {
+      if is_filling { refills[minute] += line.refill_flow() }
     }
   }
 
-  found.sorted()
+  Model { vineyard, supplies, refills }
 }
 
-// The minutes, from the season's start, that the reservoir is to be called dry in.
-fn Vineyard.dry_minutes(self) -> List<Int> {
-  draws = List.filled_by(slots, slot => @flow(-1, slot))
-  var overrun = 0
-  for timer, program in @programs {
-    if @target(timer) >= branches {
-      overrun = max(overrun, program.start + program.extra + 1 - slots)
-    }
-  }
+// `levels` has the level after each minute. Volumes are in sixtieths of a liter.
+pub data ReservoirWeek { number: Int, levels: List<Int> = [], dry: List<Int> = [], short: Int = 0 }
 
-  var dry = List<Int>(), level = @capacity * 40_000 * 60, weeks = season, minute = 0
-  while minute < (weeks * slots + overrun) * slot_minutes {
-    slot = minute / slot_minutes % slots
-    if @refill.is_on(slot) { level += @refill.target * 200 }
-    level = min(level - draws[slot], @capacity * 50_000 * 60)
+fn Model.follow(self, number: Int, start: Int) -> ReservoirWeek {
+  full = 60 * @vineyard.full_liters()
+  var week = ReservoirWeek { number }, level = start
+  for minute, supply in @supplies {
+    level = min(level + @refills[minute] - supply.draw, full)
     if level < 0 {
-      dry.push(minute)
+      week.dry.push(minute)
+      week.short -= level
       level = 0
-      weeks = min(weeks, minute / 10080 + 1)
     }
 
-    minute += 1
+    week.levels.push(level)
   }
 
-  dry
+  week
 }
 
-fn Vineyard.overdrawn_minutes(self) -> List<Int> {
-  draws = List.filled_by(slots, slot => @flow(-1, slot))
-  var overdrawn = List<Int>(), used = 0
-  for minute in 0..10080 {
-    draw = draws[minute / slot_minutes]
-    used += draw
-    if draw > 0 and used > @allowance * 20_000 * 60 { overdrawn.push(minute) }
+pub fn Model.first_week(self) -> ReservoirWeek { @follow(1, 60 * @vineyard.start_liters()) }
+
+pub fn Model.first_dry_week(self) -> ReservoirWeek? {
+  var week = @first_week(), start = 60 * @vineyard.start_liters()
+  while week.dry.is_empty() {
+    end = week.levels[week_minutes - 1]
+    if end >= start { return none }
+
+    // A slow loss can last for thousands of weeks, so past the longest season it skips ahead.
+    loss = start - end
+    skipped = if week.number <= 6 { 0 } else { (week.levels.min() else 0) / loss }
+    start = end - skipped * loss
+    week = @follow(week.number + 1 + skipped, start)
   }
 
-  overdrawn
+  week
 }
 
-fn in_model_words(problem: Problem) -> Text {
-  match problem {
-    :pump_overloaded(id, flow, _) | :pipe_overloaded(id, flow, _) => "{id} carries {flow}"
-    :starved(id, :meters(meters), _) => "{id} gets {meters.units}"
-    :starved(id, :shut_off(valve), _) => "{id} shut off {valve}"
-    :starved(id, :off_table(part), _) => "{id} off table {part}"
-    :starved(id, :too_high(pipe, meters), _) => "{id} too high {pipe} {meters.units}"
+// Adds a minute to the stretches so far, which are all before it.
+fn add_minute(edit stretches: List<Stretch>, minute: Int) {
+  if edit stretches.last() is some(last) and last.end == minute {
+    last.end += 1
+  } else {
+    stretches.push(Stretch { start: minute, end: minute + 1 })
   }
 }
 
-fn minutes_of(finding: Finding) -> List<Int> {
-  finding.times.flat_map(span => List.filled_by(span.length, i => (span.start + i) % 10080))
-}
-
-test "the findings are the model's, with the same times and timer lines" (vineyard: Vineyard) {
-  plan = read_plan(vineyard.plan_text())
-  draws = List.filled_by(slots, slot => "{vineyard.rivals([-1], slot)}")
-  var problems = List.filled(slots, List<Text>()), dry = List<Int>(), overdrawn = List<Int>()
-  for finding in findings.gather(plan, period.run_week(plan)) {
-    minutes = minutes_of(finding)
-    match finding.subject {
-      :network(found) => {
-        expect finding.times.all(
-          it => it.start % slot_minutes == 0 and it.length % slot_minutes == 0
-        )
-        words = found.map(problem => "{in_model_words(problem)} {finding.timers}")
-        for minute in minutes {
-          if minute % slot_minutes == 0 { problems[minute / slot_minutes].extend(words) }
-        }
-      }
-      :dry_reservoir(week) => {
-        timers = "{finding.timers}"
-        expect minutes.all(minute => draws[minute / slot_minutes] == timers)
-        dry.extend(minutes.map(minute => (week - 1) * 10080 + minute))
-      }
-      :over_allowance(_) => overdrawn.extend(minutes)
+fn Model.add_dry_minutes(self, edit found: Map<Complaint, List<Stretch>>) {
+  var overrun = 0
+  for timer, program in @vineyard.programs {
+    if @vineyard.target(timer) < branches { continue }
+    for start in program.starts() {
+      overrun = max(overrun, start + program.length() - week_minutes)
     }
   }
 
-  for slot in 0..slots { expect problems[slot].sorted() == vineyard.problems(slot) }
-  expect dry.sorted() == vineyard.dry_minutes()
-  expect overdrawn.sorted() == vineyard.overdrawn_minutes()
+  first = @first_dry_week() else return
+  until = min(first.number, @vineyard.season else first.number) * week_minutes + overrun
+  for week in [first, @follow(first.number + 1, first.levels[week_minutes - 1])] {
+    for minute in week.dry.filter(it => (week.number - 1) * week_minutes + it < until) {
+      complaint = Complaint { matter: :dry(week.number), timers: @supplies[minute].drawing }
+      add_minute(edit found.get_or_insert(complaint, []), minute)
+    }
+  }
+}
+
+fn Model.add_overdrawn_minutes(self, edit found: Map<Complaint, List<Stretch>>) {
+  allowed = 60 * (@vineyard.allowed_liters() else return)
+  var stretches = List<Stretch>(), used = 0
+  for minute, supply in @supplies {
+    used += supply.draw
+    if supply.draw > 0 and used > allowed { add_minute(edit stretches, minute) }
+  }
+
+  if used <= allowed { return }
+  timers = timer_ids.filter(timer => @supplies.any(supply => supply.drawing.has(timer)))
+  found[Complaint { matter: :overdrawn((used - allowed + 59) / 60), timers }] = stretches
+}
+
+// All that falls short, and when.
+pub fn Model.complaints(self) -> Map<Complaint, List<Stretch>> {
+  var found = Map<Complaint, List<Stretch>>()
+  for minute, supply in @supplies {
+    for complaint in supply.complaints {
+      add_minute(edit found.get_or_insert(complaint, []), minute)
+    }
+  }
+
+  @add_overdrawn_minutes(edit found)
+
+  // Those come back every week, so Sunday's last stretch runs on into Monday's first.
+  for _, edit stretches in found {
+    last = stretches.size - 1
+    if last > 0 and stretches[0].start == 0 and stretches[last].end == week_minutes {
+      stretches[last].end += stretches[0].end
+      stretches.remove(0)
+    }
+  }
+
+  @add_dry_minutes(edit found)
+  found
 }
