@@ -1,5 +1,8 @@
 // These tests run the real main on a simulated machine.
 import server/scenarios { CommandResult, run_command }
+import ./model { Model }
+import ./model_output
+import ./vineyards { Time, Vineyard }
 
 const hillside: [u8] = embed "../examples/hillside.plan"
 const hillside_report: Str = embed "../examples/hillside.report"
@@ -158,5 +161,42 @@ test "bad input is refused with exit code 2" with scenarios {
     expect run_command("at - Mon 05:30", input: "\nreservoir Dam")
       == refused("line 2: elevation= is missing")
     expect run_command("").exit_code == 2
+  })
+}
+
+// The model doesn't say in which order the problems that share their timer lines are listed.
+fn with_problems_sorted(paragraph: Str) -> Text {
+  (problems, rest) = paragraph.cut_text("\n  when: ")
+  "{problems.lines().sorted().join("\n")}\n  when: {rest else ""}"
+}
+
+test "check prints what the model does" (vineyard: Vineyard) with scenarios {
+  model = Model(vineyard)
+  expected = model_output.shortfalls(model)
+  with_tool(() => {
+    run = run_command("check -", input: vineyard.plan_text())
+    expect run.exit_code == if expected.is_empty() { 0 } else { 1 }
+
+    paragraphs = run.stdout.split_text("\n\n").list()
+    expect paragraphs.first_items(expected.size).map(it => with_problems_sorted(it)).sorted()
+      == expected
+    expect paragraphs[expected.size..].join("\n\n") == model_output.totals(model, expected.size)
+  })
+}
+
+test "timeline prints what the model does" (vineyard: Vineyard) with scenarios {
+  with_tool(() => {
+    expect run_command("timeline -", input: vineyard.plan_text())
+      == CommandResult { stdout: model_output.timeline(Model(vineyard)) }
+  })
+}
+
+test "at prints what the model does" (vineyard: Vineyard, time: Time) with scenarios {
+  model = Model(vineyard)
+  with_tool(() => {
+    for minute in [time.minute(), vineyard.programs[0].start.minute()] {
+      expect run_command("at - {model_output.day_and_time(minute)}", input: vineyard.plan_text())
+        == CommandResult { stdout: model_output.at(model, minute) }
+    }
   })
 }
