@@ -103,3 +103,25 @@ test "refills, the allowance and the season are checked too" {
   expect refusal("season 0") == `expected whole weeks, from 1 to 1000000, but found "0"`
   expect refusal("season 2\nseason 3") == "a plan can have only one season line"
 }
+
+// It has every kind of line, and every key.
+const sample: Str = embed "../examples/hillside.plan"
+const whole_plan = sample + "pipe Inlet from=Dam length=5 losses=pvc75 elevation=101 suction=4"
+
+test "a slip in any word but a new name is refused, with that line's number" {
+  lines = whole_plan.lines()
+  for index, line in lines {
+    words = line.cut('#').0.words().list()
+    for at, word in words {
+      is_new_name = at == 1 and words[0] is not "timer" | "refill" | "allowance" | "season"
+      if is_new_name { continue }
+
+      for slip in ["{word}?", "?{word}", "{word} {word}"] {
+        var slipped = words.map(it => "{it}"), text = lines.map(it => "{it}")
+        slipped[at] = slip
+        text[index] = slipped.join(" ")
+        expect read_plan(text.join("\n")) fails BadPlan { line: index + 1, .. }
+      }
+    }
+  }
+}
