@@ -41,6 +41,11 @@ pub fn Network.add(edit self, take part: Part) -> PartId {
   @parts.size - 1
 }
 
+// Whether a timer may open the part. The other valves are set by hand.
+pub fn Network.takes_timer(self, id: PartId) -> Bool {
+  id < @parts.size and @parts[id].kind is :block(_) | :valve(:timed)
+}
+
 // Whether water passes through `through` to get to the end of `id`. That includes `id` itself.
 pub spec fn Network.is_beyond(self, id: Int, through: Int) -> Bool {
   decreases id

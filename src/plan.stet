@@ -24,13 +24,28 @@ pub fn Timer.is_running(self, minute: Minute) -> Bool {
 // Water that comes into the reservoir during each of the runs.
 pub data Refill { flow: Flow, runs: List<Span> }
 
-pub data Plan {
-  reservoir: Reservoir,
-  network: Network,
-  timers: List<Timer>,
-  refills: List<Refill>,
-  allowance: Liters?,  // for each week
-  season: Weeks?,      // none if the programs repeat forever
+pub type Plan {
+  pub readonly reservoir: Reservoir,
+  pub readonly network: Network,
+  pub readonly timers: List<Timer>,
+  pub readonly refills: List<Refill>,
+  pub readonly allowance: Liters?,  // for each week
+  pub readonly season: Weeks?,      // none if the programs repeat forever
+}
+  // So no timer can open a valve that's closed by hand.
+  claim every timer in @timers { @network.takes_timer(timer.part) }
+
+pub fn Plan.new(
+  take reservoir: Reservoir,
+  take network: Network,
+  take timers: List<Timer>,
+  take refills: List<Refill>,
+  allowance: Liters?,
+  season: Weeks?,
+) -> Plan {
+  proved require every timer in timers { network.takes_timer(timer.part) }
+
+  Plan { reservoir, network, timers, refills, allowance, season }
 }
 
 pub fn Plan.name_of(self, id: PartId) -> Str { @network.parts[id].name }

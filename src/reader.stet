@@ -22,6 +22,7 @@ type Draft {
   allowance: Liters? = none,
   season: Weeks? = none,
 }
+  claim every timer in @timers { @network.takes_timer(timer.part) }
 
 pub fn read_plan(file: [u8]) -> Plan {
   var draft = Draft {}
@@ -30,14 +31,7 @@ pub fn read_plan(file: [u8]) -> Plan {
   }
 
   reservoir = draft.reservoir else fail BadPlan { line: none, message: "there's no reservoir line" }
-  Plan {
-    reservoir,
-    network: draft.network,
-    timers: draft.timers,
-    refills: draft.refills,
-    allowance: draft.allowance,
-    season: draft.season,
-  }
+  Plan(reservoir, draft.network, draft.timers, draft.refills, draft.allowance, draft.season)
 }
 
 fn Draft.add_line(edit self, number: Int, line: [u8]) {
@@ -191,10 +185,7 @@ fn read_runs(words: [Str]) -> List<Span> {
 
 fn Draft.add_timer(edit self, line: Int, name: Str, words: [Str]) {
   part = @part_ids.get(name) else fail not_above("block or valve", name)
-  if @network.parts[part].kind is not :block(_) | :valve(:timed) {
-    fail expected("a block or a timed valve", name)
-  }
-
+  if not @network.takes_timer(part) { fail expected("a block or a timed valve", name) }
   @timers.push(Timer { line, text: "timer {name} {words.join(" ")}", part, runs: read_runs(words) })
 }
 

@@ -21,9 +21,14 @@ fn is_always_open(kind: Kind) -> Bool {
 }
 
 spec fn is_closed(plan: Plan, id: Int, minute: Minute) -> Bool {
-  0 <= id < plan.network.parts.size
-    and plan.network.parts[id].kind is :block(_) | :valve(:timed) | :valve(:closed)
-    and every timer in plan.timers { not (timer.part == id and timer.is_running(minute)) }
+  if not 0 <= id < plan.network.parts.size { return false }
+  match plan.network.parts[id].kind {
+    :pipe(_) | :pump(_) | :valve(:open) => false
+    :valve(:closed) => true
+    :block(_) | :valve(:timed) => every timer in plan.timers {
+      not (timer.part == id and timer.is_running(minute))
+    }
+  }
 }
 
 pub fn Snapshot.new(plan: Plan, minute: Minute) -> Snapshot {
