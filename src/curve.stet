@@ -17,9 +17,29 @@ pub fn last_flow(curve: Curve) -> Flow { curve[curve.size - 1].flow }
 // Which way to round to the millimeter.
 pub type Rounding = down | up
 
-// Reads the straight line between two points.
+// The straight line between two points, in millimeters.
+spec fn on_line(low: Point, high: Point, flow: Int, rounding: Rounding) -> Int {
+  if high.flow <= low.flow { return 0 }
+  weighted = low.meters.units * (high.flow - flow) + high.meters.units * (flow - low.flow)
+  match rounding {
+    :down => weighted.floor_div(high.flow - low.flow)
+    :up => weighted.ceil_div(high.flow - low.flow)
+  }
+}
+
+// The curve's figure for a flow up to its end, in millimeters.
+pub spec fn reading(curve: [Point], flow: Int, rounding: Rounding) -> Int {
+  next = curve.find_where(point => point.flow >= flow) else return 0
+  if next == 0 {
+    curve[0].meters.units
+  } else {
+    on_line(curve[next - 1], curve[next], flow, rounding)
+  }
+}
+
 fn between(low: Point, high: Point, flow: Int, rounding: Rounding) -> Meters {
   require low.flow <= flow <= high.flow and low.flow < high.flow
+  claim result.units == on_line(low, high, flow, rounding)
   claim min(low.meters, high.meters) <= result <= max(low.meters, high.meters)
   claim if flow == low.flow { result == low.meters }
   claim if flow == high.flow { result == high.meters }
@@ -37,6 +57,13 @@ fn between(low: Point, high: Point, flow: Int, rounding: Rounding) -> Meters {
 // Returns none for a flow past the curve's end, where any figure would be a guess.
 pub fn look_up(curve: Curve, flow: Int, rounding: Rounding) -> Meters? {
   require flow >= 0
+  claim (result is none) == (flow > curve[curve.size - 1].flow)
+  claim if result is some(meters) { meters.units == reading(curve, flow, rounding) }
+
+  // Each point reads as it was given.
+  claim every point in curve {
+    if point.flow == flow { result == point.meters }
+  }
 
   for i in 1..curve.size {
     if flow <= curve[i].flow { return between(curve[i - 1], curve[i], flow, rounding) }

@@ -2,7 +2,7 @@
 import ./network { Network }
 
 // Whether a part and every valve upstream of it are open.
-spec fn has_open_path(network: Network, is_open: [Bool], id: Int) -> Bool {
+pub spec fn has_open_path(network: Network, is_open: [Bool], id: Int) -> Bool {
   every valve in 0..is_open.size {
     if network.is_beyond(id, valve) { is_open[valve] }
   }

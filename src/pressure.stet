@@ -1,6 +1,7 @@
 // The pressure at the far end of each part, worked out from the reservoir down.
 import ./curve
 import ./network { Network, Part, PartId, Pipe }
+import ./supply { Supply }
 import ./units { Elevation, Meters }
 
 pub type Pressure =
@@ -47,8 +48,17 @@ pub fn pressures(
   is_open: [Bool],
   flows: [Int],
 ) -> List<Pressure> {
+  require is_open.size == network.parts.size == flows.size
+  spec supply = Supply { network, surface: surface.units, is_open, flows }
+  claim result.size == network.parts.size
+  claim every id, pressure in result { supply.gives(id, pressure) }
+
   var found = List<Pressure>(), elevations = List<Elevation>()
   for id, part in network.parts {
+    invariant found.size == id == elevations.size
+    invariant every done in 0..id { elevations[done].units == supply.elevation(done) }
+    invariant every done in 0..id { supply.gives(done, found[done]) }
+
     (inlet, start) = match part.upstream {
       some(upstream) => (found[upstream], elevations[upstream])
       none => (Pressure.meters(0), surface)
