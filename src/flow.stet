@@ -19,6 +19,10 @@ pub spec fn open_outlets_beyond(network: Network, is_open: [Bool], pipe: Int) ->
     .sum(id => if network.is_beyond(id, pipe) { outflow(network, is_open, id) } else { 0 })
 }
 
+pub spec fn all_open_outlets(network: Network, is_open: [Bool]) -> Int {
+  range_list(0, network.parts.size).sum(id => outflow(network, is_open, id))
+}
+
 fn find_outflows(network: Network, is_open: [Bool]) -> List<Int> {
   require is_open.size == network.parts.size
   claim result.size == network.parts.size
@@ -75,7 +79,64 @@ pub fn flows(network: Network, is_open: [Bool]) -> List<Int> {
   totals
 }
 
-// The rest of this file is the proof of `flows`.
+// What the parts that are fed straight from the reservoir carry between them.
+pub fn draw(network: Network, flows: [Int]) -> Int {
+  require flows.size == network.parts.size
+  claim result == trunk_flows(network, flows, flows.size)
+
+  var total = 0
+  for id, part in network.parts {
+    invariant total == trunk_flows(network, flows, id)
+
+    if part.upstream is none { total += flows[id] }
+  }
+
+  total
+}
+
+pub spec fn trunk_flows(network: Network, flows: [Int], count: Int) -> Int {
+  range_list(0, count).sum(id => if is_trunk(network, id) { flows.get(id) else 0 } else { 0 })
+}
+
+spec fn is_trunk(network: Network, id: Int) -> Bool {
+  0 <= id < network.parts.size and network.parts[id].upstream is none
+}
+
+// Each open outlet is counted once in the draw.
+pub proof fn trunks_carry_all(network: Network, is_open: [Bool], flows: [Int]) {
+  require flows.size == network.parts.size
+  require every pipe, flow in flows { flow == open_outlets_beyond(network, is_open, pipe) }
+  claim trunk_flows(network, flows, flows.size) == all_open_outlets(network, is_open)
+
+  first_trunks_carry(network, is_open, flows, flows.size)
+}
+
+// The rest of this file is the proof of `trunks_carry_all`, and then of `flows`.
+
+spec fn trunk_of(network: Network, id: Int) -> Int {
+  decreases id
+  claim result <= id
+  claim if 0 <= id < network.parts.size {
+    is_trunk(network, result) and network.is_beyond(id, result)
+  }
+
+  claim every trunk in 0..network.parts.size {
+    if is_trunk(network, trunk) and network.is_beyond(id, trunk) { result == trunk }
+  }
+
+  if not 0 <= id < network.parts.size { return id }
+  if network.parts[id].upstream is some(upstream) { trunk_of(network, upstream) } else { id }
+}
+
+proof fn first_trunks_carry(network: Network, is_open: [Bool], flows: [Int], count: Int) {
+  require 0 <= count <= flows.size == network.parts.size
+  require every pipe, flow in flows { flow == open_outlets_beyond(network, is_open, pipe) }
+  claim trunk_flows(network, flows, count)
+    == range_list(0, network.parts.size)
+      .sum(id => if trunk_of(network, id) < count { outflow(network, is_open, id) } else { 0 })
+
+  if count > 0 { first_trunks_carry(network, is_open, flows, count - 1) }
+}
 
 // Whether the outflow of `id` is in the total of `pipe`, once the parts from `done` on have each
 // added their total to the one upstream.

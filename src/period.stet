@@ -1,8 +1,9 @@
 // The week as a list of periods, in each of which no valve or refill changes.
+import ./flow
 import ./network { PartId }
-import ./plan { Plan, TimerId }
+import ./plan { Plan, TimerId, is_on }
 import ./shortfall { Shortfall }
-import ./snapshot { Snapshot }
+import ./snapshot { Snapshot, state_at }
 import ./tank { Load }
 import ./week { Span }
 
@@ -12,15 +13,38 @@ pub data Period {
   shortfalls: List<Shortfall>,
 }
 
-fn Period.new(plan: Plan, span: Span) -> Period {
-  now = Snapshot(plan, span.start)
-  var draw = 0
-  for id, part in plan.network.parts {
-    if part.upstream is none { draw += now.flows[id] }
+// Whether no timer or refill starts or stops inside the span.
+spec fn is_steady(plan: Plan, span: Span) -> Bool {
+  every minute in span.start..span.end() {
+    (every timer in plan.timers { is_on(timer.runs, minute) == is_on(timer.runs, span.start) })
+      and every line in plan.refills { is_on(line.runs, minute) == is_on(line.runs, span.start) }
   }
+}
 
+pub spec fn Period.is_true_at(self, plan: Plan, minute: Int) -> Bool {
+  @load.refill == plan.inflow(minute) and @load.draw == state_at(plan, minute).draw()
+}
+
+// Whether the periods fill the week, and each is right about every one of its minutes.
+pub spec fn is_week_of(plan: Plan, periods: [Period]) -> Bool {
+  week.fills_week(periods.map(period => period.load.span)) and every period in periods {
+    every minute in period.load.span.start..period.load.span.end() {
+      period.is_true_at(plan, minute)
+    }
+  }
+}
+
+fn Period.new(plan: Plan, span: Span) -> Period {
+  claim result.load.span == span and result.is_true_at(plan, span.start)
+
+  now = Snapshot(plan, span.start)
+  proof flow.trunks_carry_all(plan.network, now.is_open, now.flows)
   Period {
-    load: Load { span, refill: plan.refill_at(span.start), draw },
+    load: Load {
+      span,
+      refill: plan.refill_at(span.start),
+      draw: flow.draw(plan.network, now.flows),
+    },
     drawing: now.drawing(plan),
     shortfalls: shortfall.find(plan, now),
   }
@@ -31,7 +55,32 @@ pub fn Period.drawing_blocks(self, plan: Plan) -> List<PartId> {
   Set.of(@drawing.map(id => plan.timers[id].part)).keys().sorted()
 }
 
-pub fn run_week(plan: Plan) -> List<Period> {
+fn divide_week(plan: Plan) -> List<Span> {
+  claim week.fills_week(result)
+  claim every span in result { is_steady(plan, span) }
+
   runs = plan.timers.flat_map(timer => timer.runs) + plan.refills.flat_map(refill => refill.runs)
-  week.divide(runs).map(span => Period(plan, span))
+  week.divide(runs)
+}
+
+pub fn run_week(plan: Plan) -> List<Period> {
+  claim is_week_of(plan, result)
+
+  spans = divide_week(plan)
+  periods = spans.map(span => Period(plan, span))
+  prove every period in periods {
+    every minute in period.load.span.start..period.load.span.end() {
+      period.is_true_at(plan, minute)
+    }
+  } by {
+    nothing_changes(plan, period.load.span, minute)
+  }
+
+  periods
+}
+
+proof fn nothing_changes(plan: Plan, span: Span, minute: Int) {
+  require is_steady(plan, span), span.start <= minute < span.end()
+  claim plan.inflow(minute) == plan.inflow(span.start)
+  claim state_at(plan, minute) == state_at(plan, span.start)
 }

@@ -12,11 +12,15 @@ pub data Timer { line: Int, text: Text, part: PartId, runs: List<Span> }
 // A position in a plan's timers.
 pub type TimerId = Size
 
-pub fn Timer.is_running(self, minute: Minute) -> Bool {
-  // It may have started this week or last week.
-  claim result == any run in @runs {
+// Whether any of the runs is under way. It may have started this week or last week.
+pub spec fn is_on(runs: [Span], minute: Int) -> Bool {
+  any run in runs {
     0 <= minute - run.start < run.length or minute + 7 * 24 * 60 - run.start < run.length
   }
+}
+
+pub fn Timer.is_running(self, minute: Minute) -> Bool {
+  claim result == is_on(@runs, minute)
 
   @runs.any(run => run.covers(minute))
 }
@@ -51,7 +55,14 @@ pub fn Plan.new(
 pub fn Plan.name_of(self, id: PartId) -> Str { @network.parts[id].name }
 pub fn Plan.is_block(self, id: PartId) -> Bool { @network.parts[id].kind is :block(_) }
 
+// Several lines add up, and overlapping runs of one line don't.
+pub spec fn Plan.inflow(self, minute: Int) -> Int {
+  @refills.sum(refill => if is_on(refill.runs, minute) { Int(refill.flow) } else { 0 })
+}
+
 pub fn Plan.refill_at(self, minute: Minute) -> Int {
+  claim result == @inflow(minute)
+
   @refills.sum(refill => if refill.runs.any(run => run.covers(minute)) {
     Int(refill.flow)
   } else {

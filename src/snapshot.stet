@@ -1,8 +1,9 @@
 // The state of the whole network in one minute of the week.
 import ./flow
 import ./network { Kind }
-import ./plan { Plan, TimerId }
+import ./plan { Plan, TimerId, is_on }
 import ./pressure { Pressure }
+import ./supply { Supply }
 import ./week { Minute }
 
 // `is_open`, `flows` and `pressures` have an item for each part.
@@ -20,18 +21,47 @@ fn is_always_open(kind: Kind) -> Bool {
   }
 }
 
-spec fn is_closed(plan: Plan, id: Int, minute: Minute) -> Bool {
+spec fn is_closed(plan: Plan, id: Int, minute: Int) -> Bool {
   if not 0 <= id < plan.network.parts.size { return false }
   match plan.network.parts[id].kind {
     :pipe(_) | :pump(_) | :valve(:open) => false
     :valve(:closed) => true
     :block(_) | :valve(:timed) => every timer in plan.timers {
-      not (timer.part == id and timer.is_running(minute))
+      not (timer.part == id and is_on(timer.runs, minute))
     }
   }
 }
 
+// How things stand in one minute, going by the plan alone. `is_running` has an item for each timer.
+pub spec data State { is_running: [Bool], supply: Supply }
+
+pub spec fn state_at(plan: Plan, minute: Int) -> State {
+  network = plan.network
+  is_open = range_list(0, network.parts.size).map(id => not is_closed(plan, id, minute))
+  flows =
+    range_list(0, network.parts.size).map(id => flow.open_outlets_beyond(network, is_open, id))
+  State {
+    is_running: plan.timers.map(timer => is_on(timer.runs, minute)),
+    supply: Supply { network, surface: plan.reservoir.elevation.units, is_open, flows },
+  }
+}
+
+// All that the open blocks ask for.
+pub spec fn State.draw(self) -> Int { flow.all_open_outlets(@supply.network, @supply.is_open) }
+
+pub spec fn Snapshot.shows(self, plan: Plan, state: State) -> Bool {
+  state.supply.network == plan.network
+    and state.is_running.size == plan.timers.size
+    and @is_open == state.supply.is_open
+    and @flows == state.supply.flows
+    and @is_open.size == @flows.size == @pressures.size == plan.network.parts.size
+    and (every id, pressure in @pressures { state.supply.gives(id, pressure) })
+    and (every id in @running { id < plan.timers.size })
+    and (every id, is_running in state.is_running { is_running == @running.any(it => it == id) })
+}
+
 pub fn Snapshot.new(plan: Plan, minute: Minute) -> Snapshot {
+  claim result.shows(plan, state_at(plan, minute))
   claim result.is_open.size == plan.network.parts.size == result.flows.size
   claim every id, is_open in result.is_open { is_open == not is_closed(plan, id, minute) }
   claim every pipe, liters in result.flows {

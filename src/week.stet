@@ -44,12 +44,18 @@ fn mark_changes(runs: [Span]) -> List<Bool> {
   is_change
 }
 
+// Whether the spans fill the week, in order, with no gap or overlap.
+pub spec fn fills_week(spans: [Span]) -> Bool {
+  spans.size > 0
+    and spans[0].start == 0
+    and spans[spans.size - 1].end() == minutes_per_week
+    and (every i in 1..spans.size { spans[i].start == spans[i - 1].end() })
+    and every span in spans { span.end() <= minutes_per_week }
+}
+
 // Divides the week into periods, wherever a run starts or stops.
 pub fn divide(runs: [Span]) -> List<Span> {
-  // The periods fill the week, in order, with no gap or overlap.
-  claim result.size > 0 and result[0].start == 0
-  claim every i in 1..result.size { result[i].start == result[i - 1].end() }
-  claim result[result.size - 1].end() == minutes_per_week
+  claim fills_week(result)
 
   // Looking at a period's first minute is as good as looking at all of them.
   claim every period in result {
