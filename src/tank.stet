@@ -48,12 +48,53 @@ fn step(capacity: Sixtieths, level: Sixtieths, load: Load) -> Step {
   Step { level: 0, unmet: -balance, dry }
 }
 
-// Returns a step for each load.
+// What the load adds to a tank that has room and doesn't run dry.
+spec fn Load.change(self) -> Int { (@refill - @draw) * @span.length }
+
+// The level after the first `count` loads.
+pub spec fn level_after(capacity: Int, start: Int, loads: [Load], count: Int) -> Int {
+  decreases count
+  claim if 0 <= start <= capacity { 0 <= result <= capacity }
+
+  if not 0 < count <= loads.size { return start }
+  max(0, min(capacity, level_after(capacity, start, loads, count - 1) + loads[count - 1].change()))
+}
+
+pub spec fn runs_dry(capacity: Int, start: Int, loads: [Load]) -> Bool {
+  any i, load in loads { level_after(capacity, start, loads, i) + load.change() < 0 }
+}
+
+// Whether there's a step for each load, which takes over the level that the one before it left.
+pub spec fn is_run(capacity: Int, start: Int, loads: [Load], steps: [Step]) -> Bool {
+  steps.size == loads.size and every i, it in steps {
+    it.level == level_after(capacity, start, loads, i + 1)
+      and it.follows(level_after(capacity, start, loads, i), loads[i])
+  }
+}
+
+// Whether the step is short by what the load asks for beyond the level, from the first such minute.
+pub spec fn Step.follows(self, level: Int, load: Load) -> Bool {
+  @unmet == max(0, -(level + load.change())) and match @dry {
+    none => @unmet == 0
+    some(dry) => load.draw > load.refill
+      and @unmet > 0
+      and dry.start == load.span.start + level / (load.draw - load.refill)
+      and dry.end() == load.span.end()
+  }
+}
+
 pub fn run(capacity: Sixtieths, start: Sixtieths, loads: [Load]) -> List<Step> {
   require 0 <= start <= capacity
+  claim is_run(capacity, start, loads, result)
 
   var steps = List<Step>(), level = start
-  for load in loads {
+  for done, load in loads {
+    invariant level == level_after(capacity, start, loads, done) and steps.size == done
+    invariant every i, it in steps {
+      it.level == level_after(capacity, start, loads, i + 1)
+        and it.follows(level_after(capacity, start, loads, i), loads[i])
+    }
+
     next = step(capacity, level, load)
     level = next.level
     steps.push(next)
@@ -67,9 +108,34 @@ pub fn final_level(steps: [Step]) -> Sixtieths { steps[steps.size - 1].level }
 // The first week has number 1.
 pub data Week { number: Int, steps: List<Step> }
 
+// The level at the start of a week, found by running every week before it.
+pub spec fn week_start(capacity: Int, start: Int, loads: [Load], number: Int) -> Int {
+  decreases number
+  claim if 0 <= start <= capacity { 0 <= result <= capacity }
+
+  if number <= 1 { return start }
+  level_after(capacity, week_start(capacity, start, loads, number - 1), loads, loads.size)
+}
+
+pub spec fn is_dry_week(capacity: Int, start: Int, loads: [Load], number: Int) -> Bool {
+  runs_dry(capacity, week_start(capacity, start, loads, number), loads)
+}
+
 // The first week in which the tank runs dry, if the same loads come every week.
 pub fn first_dry_week(capacity: Sixtieths, start: Sixtieths, loads: [Load]) -> Week? {
-  require not loads.is_empty()
+  require not loads.is_empty(), 0 <= start <= capacity
+  claim if result is some(week) {
+    week.number >= 1
+      and is_dry_week(capacity, start, loads, week.number)
+      and is_run(capacity, week_start(capacity, start, loads, week.number), loads, week.steps)
+  }
+
+  // No week before that one is dry, and if there's none, no week ever is.
+  claim every number: Int {
+    if number >= 1 and is_dry_week(capacity, start, loads, number) {
+      result is some(week) and week.number <= number
+    }
+  }
 
   first = run(capacity, start, loads)
   if first.any(it => it.unmet > 0) { return Week { number: 1, steps: first } }
@@ -80,11 +146,162 @@ pub fn first_dry_week(capacity: Sixtieths, start: Sixtieths, loads: [Load]) -> W
   // The first week may end lower just because it spilled. The second does only if more is drawn
   // than refilled, and then it spills nothing, so each later week is a copy of it, that much lower.
   weekly_loss = second_start - final_level(second)
-  if weekly_loss <= 0 { return none }
+  if weekly_loss <= 0 {
+    prove every number: Int {
+      not (number >= 2 and is_dry_week(capacity, start, loads, number))
+    } by {
+      never_falls(capacity, start, loads, number)
+    }
+
+    return none
+  }
+
   lowest = second.map(it => it.level).min() else panic("there's a step for each load")
   weeks_later = lowest / weekly_loss + 1
+  proof falling_week_spills_nothing(capacity, start, loads)
+  prove every number: Int {
+    if 2 <= number <= 2 + weeks_later {
+      week_start(capacity, start, loads, number) == second_start - (number - 2) * weekly_loss
+        and is_dry_week(capacity, start, loads, number) == (number == 2 + weeks_later)
+    }
+  } by {
+    keeps_falling(capacity, start, loads, lowest, weekly_loss, number)
+  }
+
   Week {
     number: 2 + weeks_later,
     steps: run(capacity, second_start - weeks_later * weekly_loss, loads),
   }
+}
+
+// The rest of this file is the proof of `first_dry_week`.
+
+// What the first `count` loads add up to.
+spec fn net_change(loads: [Load], count: Int) -> Int {
+  decreases count
+
+  if not 0 < count <= loads.size { return 0 }
+  net_change(loads, count - 1) + loads[count - 1].change()
+}
+
+proof fn more_stays_more(capacity: Int, low: Int, high: Int, loads: [Load], count: Int) {
+  require low <= high
+  decreases count
+  claim level_after(capacity, low, loads, count) <= level_after(capacity, high, loads, count)
+
+  if count > 0 { more_stays_more(capacity, low, high, loads, count - 1) }
+}
+
+proof fn never_falls(capacity: Int, start: Int, loads: [Load], number: Int) {
+  spec second = week_start(capacity, start, loads, 2)
+
+  require not runs_dry(capacity, second, loads)
+  require level_after(capacity, second, loads, loads.size) >= second
+  decreases number
+
+  claim if number >= 2 {
+    week_start(capacity, start, loads, number) >= second
+      and not is_dry_week(capacity, start, loads, number)
+  }
+
+  if number > 2 {
+    never_falls(capacity, start, loads, number - 1)
+    more_stays_more(
+      capacity,
+      second,
+      week_start(capacity, start, loads, number - 1),
+      loads,
+      loads.size,
+    )
+    prove every i, load in loads {
+      level_after(capacity, week_start(capacity, start, loads, number), loads, i) + load.change()
+        >= 0
+    } by {
+      more_stays_more(capacity, second, week_start(capacity, start, loads, number), loads, i)
+    }
+  }
+}
+
+// If it has spilled from the lower start, it has from the higher too, and the levels have met.
+proof fn spilling_evens_out(capacity: Int, low: Int, high: Int, loads: [Load], count: Int) {
+  require 0 <= low <= high <= capacity, 0 <= count <= loads.size, not runs_dry(capacity, low, loads)
+  decreases count
+  claim level_after(capacity, low, loads, count) == level_after(capacity, high, loads, count)
+    or every i in 0..=count {
+      level_after(capacity, low, loads, i) == low + net_change(loads, i)
+    }
+
+  if count > 0 {
+    spilling_evens_out(capacity, low, high, loads, count - 1)
+    more_stays_more(capacity, low, high, loads, count - 1)
+  }
+}
+
+proof fn falling_week_spills_nothing(capacity: Int, start: Int, loads: [Load]) {
+  spec second = week_start(capacity, start, loads, 2)
+
+  require 0 <= start <= capacity, not runs_dry(capacity, second, loads)
+  require level_after(capacity, second, loads, loads.size) < second
+
+  claim every i in 0..=loads.size {
+    level_after(capacity, second, loads, i) == second + net_change(loads, i)
+  }
+
+  if start <= second {
+    more_stays_more(capacity, start, second, loads, loads.size)
+  } else {
+    spilling_evens_out(capacity, second, start, loads, loads.size)
+  }
+}
+
+// Until it runs dry, a week that starts lower than one that spilled nothing is a copy of it.
+proof fn is_lower_copy(capacity: Int, high: Int, drop: Int, loads: [Load], count: Int) {
+  require 0 <= drop <= high <= capacity, 0 <= count <= loads.size
+  require every i in 0..=loads.size {
+    level_after(capacity, high, loads, i) == high + net_change(loads, i)
+  }
+
+  decreases count
+  claim (any i in 0..count {
+    level_after(capacity, high - drop, loads, i) + loads[i].change() < 0
+  }) == any i in 1..=count { level_after(capacity, high, loads, i) < drop }
+
+  claim if every i in 1..=count { level_after(capacity, high, loads, i) >= drop } {
+    level_after(capacity, high - drop, loads, count)
+      == level_after(capacity, high, loads, count) - drop
+  }
+
+  if count > 0 { is_lower_copy(capacity, high, drop, loads, count - 1) }
+}
+
+proof fn keeps_falling(
+  capacity: Int,
+  start: Int,
+  loads: [Load],
+  lowest: Int,
+  loss: Int,
+  number: Int,
+) {
+  spec second = week_start(capacity, start, loads, 2)
+
+  require 0 <= start <= capacity, loads.size > 0, number >= 2
+  require every i in 0..=loads.size {
+    level_after(capacity, second, loads, i) == second + net_change(loads, i)
+  }
+
+  require loss > 0, loss == second - level_after(capacity, second, loads, loads.size)
+  require every i in 1..=loads.size { level_after(capacity, second, loads, i) >= lowest }
+  require any i in 1..=loads.size { level_after(capacity, second, loads, i) == lowest }
+  require (number - 3) * loss <= lowest
+  decreases number
+
+  claim week_start(capacity, start, loads, number) == second - (number - 2) * loss
+  claim is_dry_week(capacity, start, loads, number) == ((number - 2) * loss > lowest)
+
+  if number > 2 {
+    keeps_falling(capacity, start, loads, lowest, loss, number - 1)
+    is_lower_copy(capacity, second, (number - 3) * loss, loads, loads.size)
+  }
+
+  is_lower_copy(capacity, second, (number - 2) * loss, loads, loads.size)
 }
