@@ -22,7 +22,11 @@ spec fn is_steady(plan: Plan, span: Span) -> Bool {
 }
 
 pub spec fn Period.is_true_at(self, plan: Plan, minute: Int) -> Bool {
-  @load.refill == plan.inflow(minute) and @load.draw == state_at(plan, minute).draw()
+  state = state_at(plan, minute)
+  @load.refill == plan.inflow(minute)
+    and @load.draw == state.draw()
+    and shortfall.tell_all(plan, state, @shortfalls)
+    and every id: TimerId { @drawing.has(id) == state.is_drawing(plan, id) }
 }
 
 // Whether the periods fill the week, and each is right about every one of its minutes.

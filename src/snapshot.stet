@@ -8,6 +8,7 @@ import ./week { Minute }
 
 // `is_open`, `flows` and `pressures` have an item for each part.
 pub data Snapshot {
+  minute: Minute,
   running: List<TimerId>,
   is_open: List<Bool>,
   flows: List<Int>,
@@ -36,6 +37,8 @@ spec fn is_closed(plan: Plan, id: Int, minute: Int) -> Bool {
 pub spec data State { is_running: [Bool], supply: Supply }
 
 pub spec fn state_at(plan: Plan, minute: Int) -> State {
+  opaque
+
   network = plan.network
   is_open = range_list(0, network.parts.size).map(id => not is_closed(plan, id, minute))
   flows =
@@ -49,6 +52,20 @@ pub spec fn state_at(plan: Plan, minute: Int) -> State {
 // All that the open blocks ask for.
 pub spec fn State.draw(self) -> Int { flow.all_open_outlets(@supply.network, @supply.is_open) }
 
+// Whether the timer is running, for a block that no valve has shut off.
+pub spec fn State.is_drawing(self, plan: Plan, timer: Int) -> Bool {
+  @is_asking(plan, timer)
+    and flow.has_open_path(plan.network, @supply.is_open, plan.timers[timer].part)
+}
+
+pub spec fn State.is_asking(self, plan: Plan, timer: Int) -> Bool {
+  claim if result { 0 <= timer < plan.timers.size }
+
+  0 <= timer < plan.timers.size
+    and @is_running.get(timer) == true
+    and plan.network.parts[plan.timers[timer].part].kind is :block(_)
+}
+
 pub spec fn Snapshot.shows(self, plan: Plan, state: State) -> Bool {
   state.supply.network == plan.network
     and state.is_running.size == plan.timers.size
@@ -56,12 +73,11 @@ pub spec fn Snapshot.shows(self, plan: Plan, state: State) -> Bool {
     and @flows == state.supply.flows
     and @is_open.size == @flows.size == @pressures.size == plan.network.parts.size
     and (every id, pressure in @pressures { state.supply.gives(id, pressure) })
-    and (every id in @running { id < plan.timers.size })
-    and (every id, is_running in state.is_running { is_running == @running.any(it => it == id) })
+    and every id: TimerId { @running.has(id) == (state.is_running.get(id) == true) }
 }
 
 pub fn Snapshot.new(plan: Plan, minute: Minute) -> Snapshot {
-  claim result.shows(plan, state_at(plan, minute))
+  claim result.minute == minute and result.shows(plan, state_at(plan, minute))
   claim result.is_open.size == plan.network.parts.size == result.flows.size
   claim every id, is_open in result.is_open { is_open == not is_closed(plan, id, minute) }
   claim every pipe, liters in result.flows {
@@ -93,11 +109,15 @@ pub fn Snapshot.new(plan: Plan, minute: Minute) -> Snapshot {
 
   flows = flow.flows(plan.network, is_open)
   pressures = pressure.pressures(plan.network, plan.reservoir.elevation, is_open, flows)
-  Snapshot { running, is_open, flows, pressures }
+  Snapshot { minute, running, is_open, flows, pressures }
 }
 
 // The running timers of the blocks that no valve has shut off.
 pub fn Snapshot.drawing(self, plan: Plan) -> List<TimerId> {
+  spec state = state_at(plan, @minute)
+  proved require @shows(plan, state)
+  claim every id: TimerId { result.has(id) == state.is_drawing(plan, id) }
+
   @running.filter(id => {
     part = plan.timers[id].part
     plan.is_block(part) and @pressures[part] is not :shut_off(_)

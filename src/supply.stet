@@ -24,7 +24,7 @@ spec fn gain(part: Part, flow: Int) -> Int {
   }
 }
 
-spec fn Supply.has(self, id: Int) -> Bool {
+pub spec fn Supply.has(self, id: Int) -> Bool {
   0 <= id < @network.parts.size and id < @flows.size and id < @is_open.size
 }
 
