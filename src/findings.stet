@@ -1,23 +1,71 @@
 // Gathers all that falls short, so that what comes back is reported once with all its times.
-import ./period { Period }
+import ./period { Period, has_a_period, is_week_of, position_of }
 import ./plan { Plan, TimerId }
 import ./reservoir
-import ./shortfall { Problem, Shortfall }
+import ./shortfall { Problem, Shortfall, are_true, falls_short, mention }
+import ./snapshot { state_at }
 import ./tank
-import ./week { Span }
+import ./week { Minute, Span, is_on }
 
 pub type Subject = network(List<Problem>) | dry_reservoir(week: Int) | over_allowance(liters: Int)
 
 pub data Finding { subject: Subject, timers: List<TimerId>, times: List<Span> }
 
+// Whether each finding about the network is true in all of its minutes, with just its timer lines.
+spec fn has_no_false_problem(plan: Plan, found: [Finding]) -> Bool {
+  every finding in found {
+    if finding.subject is :network(problems) {
+      finding.times.size > 0 and every minute: Minute {
+        if is_on(finding.times, minute) {
+          are_true(plan, state_at(plan, minute), problems, finding.timers)
+        }
+      }
+    }
+  }
+}
+
+// Whether each part that falls short in any minute is in a finding that lists that minute.
+spec fn has_every_problem(plan: Plan, found: [Finding]) -> Bool {
+  every minute: Minute {
+    every id in 0..plan.network.parts.size {
+      if falls_short(state_at(plan, minute).supply, id) {
+        any finding in found {
+          finding.subject is :network(problems)
+            and mention(problems, id)
+            and is_on(finding.times, minute)
+        }
+      }
+    }
+  }
+}
+
 pub fn gather(plan: Plan, periods: [Period]) -> List<Finding> {
-  var found = in_network(periods) + in_reservoir(plan, periods)
+  proved require is_week_of(plan, periods)
+  claim has_every_problem(plan, result) and has_no_false_problem(plan, result)
+
+  var found = in_network(plan, periods) + in_reservoir(plan, periods)
   if over_allowance(plan, periods) is some(finding) { found.push(finding) }
   found
 }
 
+spec fn comes_in(periods: [Period], shortfall: Shortfall, span: Span) -> Bool {
+  any period in periods {
+    period.load.span == span and period.shortfalls.has(shortfall)
+  }
+}
+
 // They come in the order in which they first show in the week.
-fn in_network(periods: [Period]) -> List<Finding> {
+fn spans_by_shortfall(periods: [Period]) -> Map<Shortfall, List<Span>> {
+  claim every shortfall, spans in result {
+    spans.size > 0 and every span in spans { comes_in(periods, shortfall, span) }
+  }
+
+  claim every period in periods {
+    every shortfall in period.shortfalls {
+      result.get(shortfall) is some(spans) and spans.has(period.load.span)
+    }
+  }
+
   var spans_of = Map<Shortfall, List<Span>>()
   for period in periods {
     for shortfall in period.shortfalls {
@@ -25,15 +73,75 @@ fn in_network(periods: [Period]) -> List<Finding> {
     }
   }
 
-  spans_of.map((shortfall, spans) => Finding {
+  spans_of
+}
+
+fn in_network(plan: Plan, periods: [Period]) -> List<Finding> {
+  proved require is_week_of(plan, periods)
+  claim every finding in result { finding.subject is :network(_) }
+  claim has_every_problem(plan, result) and has_no_false_problem(plan, result)
+
+  spans_of = spans_by_shortfall(periods)
+  prove every shortfall, spans in spans_of {
+    every minute: Minute {
+      if is_on(spans, minute) {
+        are_true(plan, state_at(plan, minute), shortfall.problems, shortfall.timers)
+      }
+    }
+  } by {
+    is_true_throughout(plan, periods, shortfall, spans, minute)
+  }
+
+  prove every minute: Minute {
+    every id in 0..plan.network.parts.size {
+      if falls_short(state_at(plan, minute).supply, id) {
+        any shortfall, spans in spans_of {
+          mention(shortfall.problems, id) and is_on(spans, minute)
+        }
+      }
+    }
+  } by {
+    has_a_period(plan, periods, minute)
+    spec current = periods[position_of(periods, minute)]
+    prove current.is_true_at(plan, minute)
+    prove every shortfall in current.shortfalls {
+      spans_of.get(shortfall) is some(spans) and is_on(spans, minute)
+    }
+  }
+
+  found = spans_of.map((shortfall, spans) => Finding {
     subject: :network(shortfall.problems),
     timers: shortfall.timers,
     times: week.join(spans),
   })
+
+  prove every i, entry in spans_of.entry_list() {
+    found[i].subject == :network(entry.key.problems)
+      and found[i].timers == entry.key.timers
+      and found[i].times.size > 0
+      and every minute: Minute { is_on(found[i].times, minute) == is_on(entry.value, minute) }
+  }
+
+  prove has_no_false_problem(plan, found)
+  found
+}
+
+proof fn is_true_throughout(
+  plan: Plan,
+  periods: [Period],
+  shortfall: Shortfall,
+  spans: [Span],
+  minute: Minute,
+) {
+  require is_week_of(plan, periods), every span in spans { comes_in(periods, shortfall, span) }
+  require is_on(spans, minute)
+  claim are_true(plan, state_at(plan, minute), shortfall.problems, shortfall.timers)
 }
 
 // Each is about one week, whose Sunday doesn't run on into its own Monday.
 fn in_reservoir(plan: Plan, periods: [Period]) -> List<Finding> {
+  claim every finding in result { finding.subject is :dry_reservoir(_) }
+
   var spans_of = Map<(Int, List<TimerId>), List<Span>>()
   for spell in reservoir.dry_spells(plan, periods) {
     spans_of.get_or_insert((spell.week, copy periods[spell.period].drawing), []).push(spell.span)
@@ -47,6 +155,8 @@ fn in_reservoir(plan: Plan, periods: [Period]) -> List<Finding> {
 // The allowance is like a tank that starts each week full and gets no refill. Every line that draws
 // in the week competes for it, and not just those that come last.
 fn over_allowance(plan: Plan, periods: [Period]) -> Finding? {
+  claim if result is some(finding) { finding.subject is :over_allowance(_) }
+
   allowance = tank.sixtieths(try plan.allowance)
   steps =
     tank.run(allowance, allowance, periods.map(period => tank.Load { ..period.load, refill: 0 }))

@@ -1,11 +1,11 @@
 // The week as a list of periods, in each of which no valve or refill changes.
 import ./flow
 import ./network { PartId }
-import ./plan { Plan, TimerId, is_on }
+import ./plan { Plan, TimerId }
 import ./shortfall { Shortfall }
 import ./snapshot { Snapshot, state_at }
 import ./tank { Load }
-import ./week { Span }
+import ./week { Minute, Span, is_on }
 
 pub data Period {
   load: Load,  // on the reservoir
@@ -36,6 +36,21 @@ pub spec fn is_week_of(plan: Plan, periods: [Period]) -> Bool {
       period.is_true_at(plan, minute)
     }
   }
+}
+
+// Which of the periods the minute is in.
+pub spec fn position_of(periods: [Period], minute: Int) -> Int {
+  periods.find_where(period => period.load.span.start <= minute < period.load.span.end()) else -1
+}
+
+pub proof fn has_a_period(plan: Plan, periods: [Period], minute: Minute) {
+  require is_week_of(plan, periods)
+
+  spec at = position_of(periods, minute)
+  claim 0 <= at < periods.size
+    and periods[at].load.span.start <= minute < periods[at].load.span.end()
+
+  week.misses_no_minute(periods.map(period => period.load.span), minute)
 }
 
 fn Period.new(plan: Plan, span: Span) -> Period {

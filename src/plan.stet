@@ -1,7 +1,7 @@
 // All that the manager supplies.
 import ./network { Network, PartId }
 import ./units { Elevation, Flow, Liters, Weeks }
-import ./week { Minute, Span }
+import ./week { Minute, Span, is_on }
 
 pub data Reservoir { name: Text, elevation: Elevation, capacity: Liters, start: Liters }
   where start <= capacity
@@ -11,13 +11,6 @@ pub data Timer { line: Int, text: Text, part: PartId, runs: List<Span> }
 
 // A position in a plan's timers.
 pub type TimerId = Size
-
-// Whether any of the runs is under way. It may have started this week or last week.
-pub spec fn is_on(runs: [Span], minute: Int) -> Bool {
-  any run in runs {
-    0 <= minute - run.start < run.length or minute + 7 * 24 * 60 - run.start < run.length
-  }
-}
 
 pub fn Timer.is_running(self, minute: Minute) -> Bool {
   claim result == is_on(@runs, minute)

@@ -72,6 +72,8 @@ spec fn Problem.involves(self, plan: Plan, state: State, timer: Int) -> Bool {
 
 // Whether there are problems, all true, and these are just the timer lines for each of them.
 pub spec fn are_true(plan: Plan, state: State, problems: [Problem], timers: [TimerId]) -> Bool {
+  opaque
+
   problems.size > 0 and every problem in problems { problem.is_true_with(plan, state, timers) }
 }
 

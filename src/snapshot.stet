@@ -1,10 +1,10 @@
 // The state of the whole network in one minute of the week.
 import ./flow
 import ./network { Kind }
-import ./plan { Plan, TimerId, is_on }
+import ./plan { Plan, TimerId }
 import ./pressure { Pressure }
 import ./supply { Supply }
-import ./week { Minute }
+import ./week { Minute, is_on }
 
 // `is_open`, `flows` and `pressures` have an item for each part.
 pub data Snapshot {

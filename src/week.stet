@@ -30,6 +30,13 @@ pub fn Span.covers(self, minute: Minute) -> Bool {
   (minute - @start).floor_mod(minutes_per_week) < @length
 }
 
+// Whether any of the runs is under way. It may have started this week or last week.
+pub spec fn is_on(runs: [Span], minute: Int) -> Bool {
+  any run in runs {
+    0 <= minute - run.start < run.length or minute + 7 * 24 * 60 - run.start < run.length
+  }
+}
+
 // Says for each minute of the week whether a run starts or stops there.
 fn mark_changes(runs: [Span]) -> List<Bool> {
   claim result.size == minutes_per_week
@@ -50,7 +57,20 @@ pub spec fn fills_week(spans: [Span]) -> Bool {
     and spans[0].start == 0
     and spans[spans.size - 1].end() == minutes_per_week
     and (every i in 1..spans.size { spans[i].start == spans[i - 1].end() })
-    and every span in spans { span.end() <= minutes_per_week }
+    and is_within_week(spans)
+}
+
+pub spec fn is_within_week(spans: [Span]) -> Bool {
+  every span in spans { span.end() <= minutes_per_week }
+}
+
+pub proof fn misses_no_minute(spans: [Span], minute: Minute) {
+  require fills_week(spans)
+  claim any span in spans { span.start <= minute < span.end() }
+
+  prove every count in 1..=spans.size {
+    minute >= spans[count - 1].end() or any span in spans { span.start <= minute < span.end() }
+  }
 }
 
 // Divides the week into periods, wherever a run starts or stops.
@@ -79,8 +99,14 @@ pub fn divide(runs: [Span]) -> List<Span> {
 
 // Joins the spans that touch. They have to be in order, within one week.
 pub fn join_within_week(spans: [Span]) -> List<Span> {
+  claim every minute: Minute { is_on(result, minute) == is_on(spans, minute) }
+  claim result.is_empty() == spans.is_empty()
+  claim if is_within_week(spans) { is_within_week(result) }
+
   var joined = List<Span>()
-  for span in spans {
+  for done, span in spans {
+    invariant every minute: Minute { is_on(joined, minute) == is_on(spans[..done], minute) }
+
     if edit joined.last() is some(last) and last.end() == span.start {
       last.length += span.length
     } else {
@@ -93,6 +119,9 @@ pub fn join_within_week(spans: [Span]) -> List<Span> {
 
 // Joins across the week's end too, so it's only for what happens alike in every week.
 pub fn join(spans: [Span]) -> List<Span> {
+  claim every minute: Minute { is_on(result, minute) == is_on(spans, minute) }
+  claim result.is_empty() == spans.is_empty()
+
   var joined = join_within_week(spans)
   if joined.size > 1
       and joined[0].start == 0
