@@ -140,6 +140,7 @@ proof fn is_true_throughout(
 
 // Each is about one week, whose Sunday doesn't run on into its own Monday.
 fn in_reservoir(plan: Plan, periods: [Period]) -> List<Finding> {
+  proved require is_week_of(plan, periods)
   claim every finding in result { finding.subject is :dry_reservoir(_) }
 
   var spans_of = Map<(Int, List<TimerId>), List<Span>>()

@@ -1,6 +1,6 @@
 // Puts the findings into words.
 import ./findings { Finding, Subject }
-import ./period { Period }
+import ./period { Period, is_week_of }
 import ./plan { Plan }
 import ./pressure { Pressure }
 import ./shortfall { Problem }
@@ -46,6 +46,8 @@ fn finding_text(plan: Plan, finding: Finding) -> Text {
 }
 
 pub fn write(plan: Plan, periods: [Period], found: [Finding]) -> Text {
+  proved require is_week_of(plan, periods)
+
   var text = ""
   for finding in found { text += "{finding_text(plan, finding)}\n" }
   text += "{summary.write(plan, periods)}\n"

@@ -1,19 +1,50 @@
 // What becomes of the reservoir as the week repeats.
-import ./period { Period }
+import ./balance { are_steps_of, has_dry_minute }
+import ./period { Period, is_week_of }
 import ./plan { Plan }
 import ./tank { Step, Week, sixtieths }
 import ./week { Span, minutes_per_week }
 
 // Returns a step for each period.
 pub fn first_week(plan: Plan, periods: [Period]) -> List<Step> {
+  proved require is_week_of(plan, periods)
+  claim are_steps_of(plan, periods, 1, result)
+
   loads = periods.map(period => period.load)
-  tank.run(sixtieths(plan.reservoir.capacity), sixtieths(plan.reservoir.start), loads)
+  steps = tank.run(sixtieths(plan.reservoir.capacity), sixtieths(plan.reservoir.start), loads)
+  proof balance.steps_agree(plan, periods, 1, steps)
+  steps
 }
 
 // It may be after the season's end.
 pub fn first_dry_week(plan: Plan, periods: [Period]) -> Week? {
+  proved require is_week_of(plan, periods)
+  claim if result is some(dry) {
+    dry.number >= 1
+      and has_dry_minute(plan, dry.number)
+      and are_steps_of(plan, periods, dry.number, dry.steps)
+  }
+
+  claim every number: Int {
+    if number >= 1 and has_dry_minute(plan, number) { result is some(dry) and dry.number <= number }
+  }
+
   loads = periods.map(period => period.load)
-  tank.first_dry_week(sixtieths(plan.reservoir.capacity), sixtieths(plan.reservoir.start), loads)
+  found =
+    tank.first_dry_week(sixtieths(plan.reservoir.capacity), sixtieths(plan.reservoir.start), loads)
+  prove every number: Int {
+    has_dry_minute(plan, number)
+      == tank.is_dry_week(60 * plan.reservoir.capacity, 60 * plan.reservoir.start, loads, number)
+  } by {
+    balance.weeks_agree(plan, periods, number)
+  }
+
+  if found is some(dry) {
+    proof balance.weeks_agree(plan, periods, dry.number)
+    proof balance.steps_agree(plan, periods, dry.number, dry.steps)
+  }
+
+  found
 }
 
 // For how many minutes of the next week the blocks' programs run on.
@@ -50,6 +81,8 @@ fn spells_in(plan: Plan, dry_week: Week, before: Int) -> List<DrySpell> {
 
 // The dry spells of the first week that has any, and of its programs that run on into the next.
 pub fn dry_spells(plan: Plan, periods: [Period]) -> List<DrySpell> {
+  proved require is_week_of(plan, periods)
+
   dry_week = first_dry_week(plan, periods) else return []
   steps = tank.run(
     sixtieths(plan.reservoir.capacity),

@@ -1,6 +1,6 @@
 // The week's totals, which follow the findings.
 import unicode
-import ./period { Period }
+import ./period { Period, is_week_of }
 import ./plan { Plan }
 import ./reservoir
 import ./tank { liters_down, liters_up }
@@ -40,6 +40,8 @@ fn demand_text(plan: Plan, periods: [Period]) -> Text {
 }
 
 fn reservoir_text(plan: Plan, periods: [Period]) -> Text {
+  proved require is_week_of(plan, periods)
+
   start = liters_text(plan.reservoir.start)
   end = liters_text(liters_down(tank.final_level(reservoir.first_week(plan, periods))))
   outlook = match reservoir.first_dry_week(plan, periods) {
@@ -58,5 +60,7 @@ fn reservoir_text(plan: Plan, periods: [Period]) -> Text {
 }
 
 pub fn write(plan: Plan, periods: [Period]) -> Text {
+  proved require is_week_of(plan, periods)
+
   blocks_text(plan, periods) + "\n" + demand_text(plan, periods) + reservoir_text(plan, periods)
 }

@@ -49,7 +49,7 @@ fn step(capacity: Sixtieths, level: Sixtieths, load: Load) -> Step {
 }
 
 // What the load adds to a tank that has room and doesn't run dry.
-spec fn Load.change(self) -> Int { (@refill - @draw) * @span.length }
+pub spec fn Load.change(self) -> Int { (@refill - @draw) * @span.length }
 
 // The level after the first `count` loads.
 pub spec fn level_after(capacity: Int, start: Int, loads: [Load], count: Int) -> Int {

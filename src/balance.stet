@@ -1,0 +1,184 @@
+// The reservoir's level a minute at a time, going by the plan alone. Only claims use this module.
+// Its lemmas show that following the level a period at a time comes to the same.
+import ./period { Period, has_a_period, is_week_of, position_of }
+import ./plan { Plan }
+import ./snapshot { state_at }
+import ./tank { Load, Step, is_run, level_after }
+import ./week { Minute, Span, minutes_per_week }
+
+// Volumes are in sixtieths of a liter, so a flow in liters per hour is also a volume per minute.
+pub spec fn capacity(plan: Plan) -> Int { 60 * plan.reservoir.capacity }
+
+spec fn gain(plan: Plan, minute: Int) -> Int {
+  opaque
+
+  plan.inflow(minute) - state_at(plan, minute).draw()
+}
+
+// The level after some minutes of a week that began at `start`.
+pub spec fn level(plan: Plan, start: Int, minutes: Int) -> Int {
+  decreases minutes
+
+  if minutes <= 0 { return start }
+  max(0, min(capacity(plan), level(plan, start, minutes - 1) + gain(plan, minutes - 1)))
+}
+
+// The first week has number 1.
+pub spec fn week_start(plan: Plan, number: Int) -> Int {
+  decreases number
+
+  if number <= 1 { return 60 * plan.reservoir.start }
+  level(plan, week_start(plan, number - 1), minutes_per_week)
+}
+
+// Whether the reservoir can't meet that minute's draw in full.
+pub spec fn is_dry(plan: Plan, number: Int, minute: Int) -> Bool {
+  opaque
+
+  level(plan, week_start(plan, number), minute) + gain(plan, minute) < 0
+}
+
+pub spec fn has_dry_minute(plan: Plan, number: Int) -> Bool {
+  any minute: Minute { is_dry(plan, number, minute) }
+}
+
+pub spec fn loads_of(periods: [Period]) -> [Load] { periods.map(period => period.load) }
+
+// Whether each step gives that week's level at its period's end, and just its period's dry minutes.
+pub spec fn are_steps_of(plan: Plan, periods: [Period], number: Int, steps: [Step]) -> Bool {
+  steps.size == periods.size and every i, step in steps {
+    step.level == level(plan, week_start(plan, number), periods[i].load.span.end())
+      and is_dry_just_when(plan, number, periods[i].load.span, step.dry)
+  }
+}
+
+pub spec fn is_dry_just_when(plan: Plan, number: Int, period: Span, dry: Span?) -> Bool {
+  (if dry is some(span) { period.start <= span.start and span.end() == period.end() })
+    and every minute in period.start..period.end() {
+      is_dry(plan, number, minute) == (dry is some(span) and span.start <= minute)
+    }
+}
+
+proof fn moves_steadily(plan: Plan, start: Int, from: Int, rate: Int, minutes: Int) {
+  require from >= 0, minutes >= 0, 0 <= level(plan, start, from) <= capacity(plan)
+  require every minute in from..from + minutes { gain(plan, minute) == rate }
+  decreases minutes
+  claim level(plan, start, from + minutes)
+    == max(0, min(capacity(plan), level(plan, start, from) + rate * minutes))
+
+  if minutes > 0 { moves_steadily(plan, start, from, rate, minutes - 1) }
+}
+
+// Whether the loads fill the week, and each has the gain of all its minutes.
+spec fn are_loads_of(plan: Plan, loads: [Load]) -> Bool {
+  week.fills_week(loads.map(load => load.span)) and every load in loads {
+    every minute in load.span.start..load.span.end() {
+      gain(plan, minute) == load.refill - load.draw
+    }
+  }
+}
+
+proof fn same_levels(plan: Plan, loads: [Load], start: Int, count: Int) {
+  require are_loads_of(plan, loads), 0 <= start <= capacity(plan), 0 <= count <= loads.size
+  decreases count
+  claim if count > 0 {
+    level_after(capacity(plan), start, loads, count)
+      == level(plan, start, loads[count - 1].span.end())
+  }
+
+  claim if count < loads.size {
+    level_after(capacity(plan), start, loads, count) == level(plan, start, loads[count].span.start)
+  }
+
+  if count > 0 {
+    spec load = loads[count - 1]
+    same_levels(plan, loads, start, count - 1)
+    moves_steadily(plan, start, load.span.start, load.refill - load.draw, load.span.length)
+  }
+}
+
+proof fn same_start(plan: Plan, loads: [Load], number: Int) {
+  require are_loads_of(plan, loads)
+  decreases number
+  claim week_start(plan, number)
+    == tank.week_start(capacity(plan), week_start(plan, 1), loads, number)
+
+  if number > 1 {
+    same_start(plan, loads, number - 1)
+    same_levels(plan, loads, week_start(plan, number - 1), loads.size)
+  }
+}
+
+proof fn dries_steadily(plan: Plan, loads: [Load], number: Int, at: Int, minute: Int) {
+  require are_loads_of(plan, loads), 0 <= at < loads.size
+
+  spec load = loads[at]
+
+  require load.span.start <= minute < load.span.end()
+
+  claim is_dry(plan, number, minute)
+    == (level_after(capacity(plan), week_start(plan, number), loads, at)
+        + (load.refill - load.draw) * (minute + 1 - load.span.start)
+      < 0)
+
+  same_start(plan, loads, number)
+  same_levels(plan, loads, week_start(plan, number), at)
+  moves_steadily(
+    plan,
+    week_start(plan, number),
+    load.span.start,
+    load.refill - load.draw,
+    minute - load.span.start,
+  )
+}
+
+pub proof fn weeks_agree(plan: Plan, periods: [Period], number: Int) {
+  require is_week_of(plan, periods)
+
+  spec loads = loads_of(periods)
+  spec start = week_start(plan, number)
+  claim start == tank.week_start(capacity(plan), week_start(plan, 1), loads, number)
+  claim has_dry_minute(plan, number) == tank.runs_dry(capacity(plan), start, loads)
+
+  prove are_loads_of(plan, loads)
+  same_start(plan, loads, number)
+  prove every minute: Minute {
+    if is_dry(plan, number, minute) { tank.runs_dry(capacity(plan), start, loads) }
+  } by {
+    has_a_period(plan, periods, minute)
+    dries_steadily(plan, loads, number, position_of(periods, minute), minute)
+  }
+
+  prove every at, load in loads {
+    is_dry(plan, number, load.span.end() - 1)
+      == (level_after(capacity(plan), start, loads, at) + load.change() < 0)
+  } by {
+    dries_steadily(plan, loads, number, at, load.span.end() - 1)
+  }
+}
+
+pub proof fn steps_agree(plan: Plan, periods: [Period], number: Int, steps: [Step]) {
+  require is_week_of(plan, periods)
+
+  spec loads = loads_of(periods)
+
+  require is_run(capacity(plan), week_start(plan, number), loads, steps)
+
+  claim are_steps_of(plan, periods, number, steps)
+
+  prove are_loads_of(plan, loads)
+  same_start(plan, loads, number)
+  prove every at, step in steps {
+    step.level == level(plan, week_start(plan, number), loads[at].span.end())
+  } by {
+    same_levels(plan, loads, week_start(plan, number), at + 1)
+  }
+
+  prove every at, step in steps {
+    every minute in loads[at].span.start..loads[at].span.end() {
+      is_dry(plan, number, minute) == (step.dry is some(span) and span.start <= minute)
+    }
+  } by {
+    dries_steadily(plan, loads, number, at, minute)
+  }
+}
