@@ -1,7 +1,8 @@
 // Gathers all that falls short, so that what comes back is reported once with all its times.
+import ./balance { is_dry }
 import ./period { Period, has_a_period, is_week_of, position_of }
 import ./plan { Plan, TimerId }
-import ./reservoir
+import ./reservoir { DrySpell, must_list }
 import ./shortfall { Problem, Shortfall, are_true, falls_short, mention }
 import ./snapshot { state_at }
 import ./tank
@@ -39,9 +40,41 @@ spec fn has_every_problem(plan: Plan, found: [Finding]) -> Bool {
   }
 }
 
+// Whether the reservoir is dry in each minute that's listed, and just the named lines are drawing.
+spec fn has_no_false_dry_minute(plan: Plan, found: [Finding]) -> Bool {
+  every finding in found {
+    if finding.subject is :dry_reservoir(number) {
+      finding.times.size > 0 and week.is_within_week(finding.times) and every minute: Minute {
+        if is_on(finding.times, minute) { is_dry_with(plan, number, minute, finding.timers) }
+      }
+    }
+  }
+}
+
+spec fn is_dry_with(plan: Plan, number: Int, minute: Int, timers: [TimerId]) -> Bool {
+  opaque
+
+  is_dry(plan, number, minute) and every id: TimerId {
+    timers.has(id) == state_at(plan, minute).is_drawing(plan, id)
+  }
+}
+
+spec fn has_every_dry_minute(plan: Plan, found: [Finding]) -> Bool {
+  every number: Int {
+    every minute: Minute {
+      if must_list(plan, number, minute) {
+        any finding in found {
+          finding.subject == :dry_reservoir(number) and is_on(finding.times, minute)
+        }
+      }
+    }
+  }
+}
+
 pub fn gather(plan: Plan, periods: [Period]) -> List<Finding> {
   proved require is_week_of(plan, periods)
   claim has_every_problem(plan, result) and has_no_false_problem(plan, result)
+  claim has_every_dry_minute(plan, result) and has_no_false_dry_minute(plan, result)
 
   var found = in_network(plan, periods) + in_reservoir(plan, periods)
   if over_allowance(plan, periods) is some(finding) { found.push(finding) }
@@ -138,19 +171,75 @@ proof fn is_true_throughout(
   claim are_true(plan, state_at(plan, minute), shortfall.problems, shortfall.timers)
 }
 
+// The keys are a week, and the timer lines that are drawing.
+fn spans_by_drawing(
+  periods: [Period],
+  spells: [DrySpell],
+) -> Map<(Int, List<TimerId>), List<Span>> {
+  require every spell in spells { spell.period < periods.size }
+  claim every key, spans in result {
+    spans.size > 0 and every span in spans {
+      any spell in spells {
+        spell.span == span and key == (spell.week, periods[spell.period].drawing)
+      }
+    }
+  }
+
+  claim every spell in spells {
+    result.get((spell.week, periods[spell.period].drawing)) is some(spans) and spans.has(spell.span)
+  }
+
+  var spans_of = Map<(Int, List<TimerId>), List<Span>>()
+  for spell in spells {
+    spans_of.get_or_insert((spell.week, copy periods[spell.period].drawing), []).push(spell.span)
+  }
+
+  spans_of
+}
+
 // Each is about one week, whose Sunday doesn't run on into its own Monday.
 fn in_reservoir(plan: Plan, periods: [Period]) -> List<Finding> {
   proved require is_week_of(plan, periods)
   claim every finding in result { finding.subject is :dry_reservoir(_) }
+  claim has_every_dry_minute(plan, result) and has_no_false_dry_minute(plan, result)
 
-  var spans_of = Map<(Int, List<TimerId>), List<Span>>()
-  for spell in reservoir.dry_spells(plan, periods) {
-    spans_of.get_or_insert((spell.week, copy periods[spell.period].drawing), []).push(spell.span)
+  spells = reservoir.dry_spells(plan, periods)
+  spans_of = spans_by_drawing(periods, spells)
+  prove every spell in spells {
+    spell.span.end() <= week.minutes_per_week
+      and every minute in spell.span.start..spell.span.end() {
+        is_dry_with(plan, spell.week, minute, periods[spell.period].drawing)
+      }
   }
 
-  spans_of.map(((number, timers), spans) => {
+  prove every key, spans in spans_of {
+    week.is_within_week(spans) and every minute: Minute {
+      if is_on(spans, minute) { is_dry_with(plan, key.0, minute, key.1) }
+    }
+  }
+
+  prove every number: Int {
+    every minute: Minute {
+      if must_list(plan, number, minute) {
+        any key, spans in spans_of { key.0 == number and is_on(spans, minute) }
+      }
+    }
+  }
+
+  found = spans_of.map(((number, timers), spans) => {
     Finding { subject: :dry_reservoir(number), timers, times: week.join_within_week(spans) }
   })
+
+  prove every i, entry in spans_of.entry_list() {
+    found[i].subject == :dry_reservoir(entry.key.0)
+      and found[i].timers == entry.key.1
+      and found[i].times.size > 0
+      and week.is_within_week(found[i].times)
+      and every minute: Minute { is_on(found[i].times, minute) == is_on(entry.value, minute) }
+  }
+
+  prove has_no_false_dry_minute(plan, found)
+  found
 }
 
 // The allowance is like a tank that starts each week full and gets no refill. Every line that draws

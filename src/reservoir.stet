@@ -1,9 +1,9 @@
 // What becomes of the reservoir as the week repeats.
-import ./balance { are_steps_of, has_dry_minute }
+import ./balance { are_steps_of, has_dry_minute, is_dry }
 import ./period { Period, is_week_of }
 import ./plan { Plan }
 import ./tank { Step, Week, sixtieths }
-import ./week { Span, minutes_per_week }
+import ./week { Minute, Span, minutes_per_week }
 
 // Returns a step for each period.
 pub fn first_week(plan: Plan, periods: [Period]) -> List<Step> {
@@ -47,8 +47,34 @@ pub fn first_dry_week(plan: Plan, periods: [Period]) -> Week? {
   found
 }
 
+// Whether one of the blocks' programs from the week before is still running.
+spec fn runs_on(plan: Plan, minute: Int) -> Bool {
+  any timer in plan.timers {
+    plan.network.parts[timer.part].kind is :block(_)
+      and any run in timer.runs { minutes_per_week + minute < run.start + run.length }
+  }
+}
+
+spec fn is_in_season(plan: Plan, number: Int, minute: Int) -> Bool {
+  weeks = plan.season else return true
+  number <= weeks or (number == weeks + 1 and runs_on(plan, minute))
+}
+
+// Whether the report has to list that minute: it's dry, in the season, and in the first dry week or
+// what runs on from it.
+pub spec fn must_list(plan: Plan, number: Int, minute: Int) -> Bool {
+  number >= 1
+    and is_dry(plan, number, minute)
+    and is_in_season(plan, number, minute)
+    and every earlier in 1..number {
+      not has_dry_minute(plan, earlier) or (earlier == number - 1 and runs_on(plan, minute))
+    }
+}
+
 // For how many minutes of the next week the blocks' programs run on.
 fn overrun(plan: Plan) -> Int {
+  claim every minute: Minute { (minute < result) == runs_on(plan, minute) }
+
   var latest_end = minutes_per_week
   for timer in plan.timers {
     if not plan.is_block(timer.part) { continue }
@@ -61,7 +87,36 @@ fn overrun(plan: Plan) -> Int {
 // `period` is a position in the week's periods.
 pub data DrySpell { week: Int, period: Size, span: Span }
 
+// Whether it's within its period, and dry in each of its minutes.
+pub spec fn DrySpell.is_true(self, plan: Plan, periods: [Period]) -> Bool {
+  @period < periods.size
+    and periods[@period].load.span.start <= @span.start
+    and @span.end() <= periods[@period].load.span.end()
+    and every minute in @span.start..@span.end() { is_dry(plan, @week, minute) }
+}
+
+pub spec fn DrySpell.has(self, number: Int, minute: Int) -> Bool {
+  @week == number and @span.start <= minute < @span.end()
+}
+
 fn spells_in(plan: Plan, dry_week: Week, before: Int) -> List<DrySpell> {
+  claim every spell in result {
+    spell.week == dry_week.number
+      and spell.period < dry_week.steps.size
+      and dry_week.steps[spell.period].dry == spell.span
+  }
+
+  claim every step in dry_week.steps {
+    every minute: Minute {
+      if step.dry is some(span)
+          and span.start <= minute < span.end()
+          and minute < before
+          and is_in_season(plan, dry_week.number, minute) {
+        any spell in result { spell.has(dry_week.number, minute) }
+      }
+    }
+  }
+
   // The season lasts until its last week's programs have finished.
   season_end = match plan.season {
     some(weeks) if dry_week.number == weeks + 1 => overrun(plan)
@@ -82,6 +137,14 @@ fn spells_in(plan: Plan, dry_week: Week, before: Int) -> List<DrySpell> {
 // The dry spells of the first week that has any, and of its programs that run on into the next.
 pub fn dry_spells(plan: Plan, periods: [Period]) -> List<DrySpell> {
   proved require is_week_of(plan, periods)
+  claim every spell in result { spell.is_true(plan, periods) }
+  claim every number: Int {
+    every minute: Minute {
+      if must_list(plan, number, minute) {
+        any spell in result { spell.has(number, minute) }
+      }
+    }
+  }
 
   dry_week = first_dry_week(plan, periods) else return []
   steps = tank.run(
@@ -91,6 +154,18 @@ pub fn dry_spells(plan: Plan, periods: [Period]) -> List<DrySpell> {
   )
 
   next_week = Week { number: dry_week.number + 1, steps }
+  proof balance.steps_agree(plan, periods, next_week.number, next_week.steps)
+  prove every minute: Minute {
+    (if is_dry(plan, dry_week.number, minute) {
+      any step in dry_week.steps { step.dry is some(span) and span.start <= minute < span.end() }
+    })
+      and if is_dry(plan, next_week.number, minute) {
+        any step in next_week.steps { step.dry is some(span) and span.start <= minute < span.end() }
+      }
+  } by {
+    period.has_a_period(plan, periods, minute)
+  }
+
   spells_in(plan, dry_week, before: minutes_per_week)
     + spells_in(plan, next_week, before: overrun(plan))
 }
