@@ -71,10 +71,24 @@ spec fn has_every_dry_minute(plan: Plan, found: [Finding]) -> Bool {
   }
 }
 
+// By how many liters the week's demand is over the allowance, counting a fraction as one.
+spec fn overdraft(plan: Plan) -> Int {
+  allowed = plan.allowance else return 0
+  max(0, period.demand(plan, 7 * 24 * 60).ceil_div(60) - allowed)
+}
+
+spec fn has_any_overdraft(plan: Plan, found: [Finding]) -> Bool {
+  (overdraft(plan) > 0) == (any finding in found { finding.subject is :over_allowance(_) })
+    and every finding in found {
+      if finding.subject is :over_allowance(liters) { liters == overdraft(plan) }
+    }
+}
+
 pub fn gather(plan: Plan, periods: [Period]) -> List<Finding> {
   proved require is_week_of(plan, periods)
   claim has_every_problem(plan, result) and has_no_false_problem(plan, result)
   claim has_every_dry_minute(plan, result) and has_no_false_dry_minute(plan, result)
+  claim has_any_overdraft(plan, result)
 
   var found = in_network(plan, periods) + in_reservoir(plan, periods)
   if over_allowance(plan, periods) is some(finding) { found.push(finding) }
@@ -245,11 +259,18 @@ fn in_reservoir(plan: Plan, periods: [Period]) -> List<Finding> {
 // The allowance is like a tank that starts each week full and gets no refill. Every line that draws
 // in the week competes for it, and not just those that come last.
 fn over_allowance(plan: Plan, periods: [Period]) -> Finding? {
-  claim if result is some(finding) { finding.subject is :over_allowance(_) }
+  proved require is_week_of(plan, periods)
+  claim (result is not none) == (overdraft(plan) > 0)
+  claim if result is some(finding) {
+    finding.subject is :over_allowance(liters) and liters == overdraft(plan)
+  }
 
   allowance = tank.sixtieths(try plan.allowance)
-  steps =
-    tank.run(allowance, allowance, periods.map(period => tank.Load { ..period.load, refill: 0 }))
+  loads = periods.map(period => tank.Load { ..period.load, refill: 0 })
+  steps = tank.run(allowance, allowance, loads)
+  prove every it in periods { it.is_true_at(plan, it.load.span.start) }
+  proof tank.only_drains(allowance, loads, steps, loads.size)
+  proof period.draws_add_up(plan, periods, periods.size)
   excess = steps.sum(step => step.unmet)
   if excess == 0 { return none }
 

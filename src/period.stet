@@ -38,6 +38,32 @@ pub spec fn is_week_of(plan: Plan, periods: [Period]) -> Bool {
   }
 }
 
+// What the blocks ask for in the week's first minutes, in sixtieths of a liter.
+pub spec fn demand(plan: Plan, minutes: Int) -> Int {
+  range_list(0, minutes).sum(minute => state_at(plan, minute).draw())
+}
+
+pub proof fn draws_add_up(plan: Plan, periods: [Period], count: Int) {
+  require is_week_of(plan, periods), 0 < count <= periods.size
+  decreases count
+  claim periods[..count].sum(period => period.load.draw * period.load.span.length)
+    == demand(plan, periods[count - 1].load.span.end())
+
+  spec load = periods[count - 1].load
+  if count > 1 { draws_add_up(plan, periods, count - 1) }
+  draws_steadily(plan, load.span.start, load.draw, load.span.length)
+}
+
+proof fn draws_steadily(plan: Plan, from: Int, draw: Int, minutes: Int) {
+  require from >= 0,
+    minutes >= 0,
+    every minute in from..from + minutes { state_at(plan, minute).draw() == draw }
+  decreases minutes
+  claim demand(plan, from + minutes) == demand(plan, from) + draw * minutes
+
+  if minutes > 0 { draws_steadily(plan, from, draw, minutes - 1) }
+}
+
 // Which of the periods the minute is in.
 pub spec fn position_of(periods: [Period], minute: Int) -> Int {
   periods.find_where(period => period.load.span.start <= minute < period.load.span.end()) else -1

@@ -50,7 +50,11 @@ pub spec fn state_at(plan: Plan, minute: Int) -> State {
 }
 
 // All that the open blocks ask for.
-pub spec fn State.draw(self) -> Int { flow.all_open_outlets(@supply.network, @supply.is_open) }
+pub spec fn State.draw(self) -> Int {
+  claim result >= 0
+
+  flow.all_open_outlets(@supply.network, @supply.is_open)
+}
 
 // Whether the timer is running, for a block that no valve has shut off.
 pub spec fn State.is_drawing(self, plan: Plan, timer: Int) -> Bool {

@@ -174,6 +174,19 @@ pub fn first_dry_week(capacity: Sixtieths, start: Sixtieths, loads: [Load]) -> W
   }
 }
 
+// With no refill, the tank is short by all that's asked for beyond what it started with.
+pub proof fn only_drains(full: Int, loads: [Load], steps: [Step], count: Int) {
+  require full >= 0, 0 <= count <= loads.size, is_run(full, full, loads, steps)
+  require every load in loads { load.refill == 0 and load.draw >= 0 }
+  decreases count
+
+  spec asked = loads[..count].sum(load => load.draw * load.span.length)
+  claim level_after(full, full, loads, count) == max(0, full - asked)
+  claim steps[..count].sum(it => it.unmet) == max(0, asked - full)
+
+  if count > 0 { only_drains(full, loads, steps, count - 1) }
+}
+
 // The rest of this file is the proof of `first_dry_week`.
 
 // What the first `count` loads add up to.
