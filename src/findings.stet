@@ -84,11 +84,19 @@ spec fn has_any_overdraft(plan: Plan, found: [Finding]) -> Bool {
     }
 }
 
+// Whether nothing at all falls short.
+pub spec fn is_sound(plan: Plan) -> Bool {
+  reservoir.lasts_the_season(plan) and overdraft(plan) == 0 and every minute: Minute {
+    every id in 0..plan.network.parts.size { not falls_short(state_at(plan, minute).supply, id) }
+  }
+}
+
 pub fn gather(plan: Plan, periods: [Period]) -> List<Finding> {
   proved require is_week_of(plan, periods)
   claim has_every_problem(plan, result) and has_no_false_problem(plan, result)
   claim has_every_dry_minute(plan, result) and has_no_false_dry_minute(plan, result)
   claim has_any_overdraft(plan, result)
+  claim if result.is_empty() { is_sound(plan) }
 
   var found = in_network(plan, periods) + in_reservoir(plan, periods)
   if over_allowance(plan, periods) is some(finding) { found.push(finding) }
@@ -215,6 +223,7 @@ fn spans_by_drawing(
 fn in_reservoir(plan: Plan, periods: [Period]) -> List<Finding> {
   proved require is_week_of(plan, periods)
   claim every finding in result { finding.subject is :dry_reservoir(_) }
+  claim if result.is_empty() { reservoir.lasts_the_season(plan) }
   claim has_every_dry_minute(plan, result) and has_no_false_dry_minute(plan, result)
 
   spells = reservoir.dry_spells(plan, periods)

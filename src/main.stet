@@ -29,17 +29,21 @@ data Outcome { output: Text, exit: Exit = :success }
 
 fn load(file: cli.FileOrDash) -> Plan { read_plan(io.reader_or_stdin(file.path()).read_all()) }
 
+fn check(plan: Plan) -> Outcome {
+  // The manager is never told that a faulty plan is fine.
+  claim if result.exit.code == 0 { findings.is_sound(plan) }
+
+  periods = period.run_week(plan)
+  found = findings.gather(plan, periods)
+  Outcome {
+    output: report.write(plan, periods, found),
+    exit: if found.is_empty() { :success } else { :shortfalls },
+  }
+}
+
 fn run(command: Command) -> Outcome {
   match command {
-    :check(file) => {
-      plan = load(file)
-      periods = period.run_week(plan)
-      found = findings.gather(plan, periods)
-      Outcome {
-        output: report.write(plan, periods, found),
-        exit: if found.is_empty() { :success } else { :shortfalls },
-      }
-    }
+    :check(file) => check(load(file))
     :timeline(file) => Outcome { output: tables.timeline(load(file)) }
     :at(file, day, time) => {
       minute = values.time_on(values.day(day), time)

@@ -60,6 +60,14 @@ spec fn is_in_season(plan: Plan, number: Int, minute: Int) -> Bool {
   number <= weeks or (number == weeks + 1 and runs_on(plan, minute))
 }
 
+pub spec fn lasts_the_season(plan: Plan) -> Bool {
+  every number: Int {
+    every minute: Minute {
+      not (number >= 1 and is_in_season(plan, number, minute) and is_dry(plan, number, minute))
+    }
+  }
+}
+
 // Whether the report has to list that minute: it's dry, in the season, and in the first dry week or
 // what runs on from it.
 pub spec fn must_list(plan: Plan, number: Int, minute: Int) -> Bool {
@@ -137,6 +145,7 @@ fn spells_in(plan: Plan, dry_week: Week, before: Int) -> List<DrySpell> {
 // The dry spells of the first week that has any, and of its programs that run on into the next.
 pub fn dry_spells(plan: Plan, periods: [Period]) -> List<DrySpell> {
   proved require is_week_of(plan, periods)
+  claim if result.is_empty() { lasts_the_season(plan) }
   claim every spell in result { spell.is_true(plan, periods) }
   claim every number: Int {
     every minute: Minute {
