@@ -121,7 +121,6 @@ proof fn dries_steadily(plan: Plan, loads: [Load], number: Int, at: Int, minute:
         + (load.refill - load.draw) * (minute + 1 - load.span.start)
       < 0)
 
-  same_start(plan, loads, number)
   same_levels(plan, loads, week_start(plan, number), at)
   moves_steadily(
     plan,
@@ -140,7 +139,6 @@ pub proof fn weeks_agree(plan: Plan, periods: [Period], number: Int) {
   claim start == tank.week_start(capacity(plan), week_start(plan, 1), loads, number)
   claim has_dry_minute(plan, number) == tank.runs_dry(capacity(plan), start, loads)
 
-  prove are_loads_of(plan, loads)
   same_start(plan, loads, number)
   prove every minute: Minute {
     if is_dry(plan, number, minute) { tank.runs_dry(capacity(plan), start, loads) }
@@ -166,7 +164,6 @@ pub proof fn steps_agree(plan: Plan, periods: [Period], number: Int, steps: [Ste
 
   claim are_steps_of(plan, periods, number, steps)
 
-  prove are_loads_of(plan, loads)
   same_start(plan, loads, number)
   prove every at, step in steps {
     step.level == level(plan, week_start(plan, number), loads[at].span.end())

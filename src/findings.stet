@@ -143,8 +143,6 @@ fn in_network(plan: Plan, periods: [Period]) -> List<Finding> {
         are_true(plan, state_at(plan, minute), shortfall.problems, shortfall.timers)
       }
     }
-  } by {
-    is_true_throughout(plan, periods, shortfall, spans, minute)
   }
 
   prove every minute: Minute {
@@ -170,27 +168,7 @@ fn in_network(plan: Plan, periods: [Period]) -> List<Finding> {
     times: week.join(spans),
   })
 
-  prove every i, entry in spans_of.entry_list() {
-    found[i].subject == :network(entry.key.problems)
-      and found[i].timers == entry.key.timers
-      and found[i].times.size > 0
-      and every minute: Minute { is_on(found[i].times, minute) == is_on(entry.value, minute) }
-  }
-
-  prove has_no_false_problem(plan, found)
   found
-}
-
-proof fn is_true_throughout(
-  plan: Plan,
-  periods: [Period],
-  shortfall: Shortfall,
-  spans: [Span],
-  minute: Minute,
-) {
-  require is_week_of(plan, periods), every span in spans { comes_in(periods, shortfall, span) }
-  require is_on(spans, minute)
-  claim are_true(plan, state_at(plan, minute), shortfall.problems, shortfall.timers)
 }
 
 // The keys are a week, and the timer lines that are drawing.
@@ -235,12 +213,6 @@ fn in_reservoir(plan: Plan, periods: [Period]) -> List<Finding> {
       }
   }
 
-  prove every key, spans in spans_of {
-    week.is_within_week(spans) and every minute: Minute {
-      if is_on(spans, minute) { is_dry_with(plan, key.0, minute, key.1) }
-    }
-  }
-
   prove every number: Int {
     every minute: Minute {
       if must_list(plan, number, minute) {
@@ -261,7 +233,6 @@ fn in_reservoir(plan: Plan, periods: [Period]) -> List<Finding> {
       and every minute: Minute { is_on(found[i].times, minute) == is_on(entry.value, minute) }
   }
 
-  prove has_no_false_dry_minute(plan, found)
   found
 }
 

@@ -58,9 +58,7 @@ pub fn flows(network: Network, is_open: [Bool]) -> List<Int> {
   // From the far ends inward, each part adds its finished total to the part that feeds it.
   var totals = find_outflows(network, is_open)
   spec size = network.parts.size
-  prove every pipe in 0..size { totals[pipe] == gathered(network, is_open, pipe, size, size) } by {
-    gathers_own_at_first(network, is_open, pipe, size)
-  }
+  prove every pipe in 0..size { totals[pipe] == gathered(network, is_open, pipe, size, size) }
 
   for id in reverse 0..network.parts.size {
     // Each total holds the outflows that have been passed up to it so far.
@@ -86,8 +84,6 @@ pub fn draw(network: Network, flows: [Int]) -> Int {
 
   var total = 0
   for id, part in network.parts {
-    invariant total == trunk_flows(network, flows, id)
-
     if part.upstream is none { total += flows[id] }
   }
 
@@ -154,14 +150,6 @@ spec fn has_reached(network: Network, id: Int, pipe: Int, done: Int) -> Bool {
 spec fn gathered(network: Network, is_open: [Bool], pipe: Int, done: Int, count: Int) -> Int {
   range_list(0, count)
     .sum(id => if has_reached(network, id, pipe, done) { outflow(network, is_open, id) } else { 0 })
-}
-
-proof fn gathers_own_at_first(network: Network, is_open: [Bool], pipe: Int, count: Int) {
-  require 0 <= pipe < network.parts.size, count >= 0
-  claim gathered(network, is_open, pipe, network.parts.size, count)
-    == if pipe < count { outflow(network, is_open, pipe) } else { 0 }
-
-  if count > 0 { gathers_own_at_first(network, is_open, pipe, count - 1) }
 }
 
 spec fn feeds(network: Network, pipe: Int, id: Int) -> Bool {

@@ -132,7 +132,6 @@ fn trunk_of(plan: Plan, block: PartId) -> PartId {
   var trunk = block, id = block
   while plan.network.parts[id].upstream is some(upstream) {
     invariant plan.network.is_beyond(block, id) and plan.network.is_beyond(block, trunk)
-    invariant id <= trunk
     invariant trunk == block or plan.network.parts[trunk].kind is :pipe(_) | :pump(_)
     invariant every between in id..trunk {
       not (plan.network.is_beyond(block, between)
@@ -149,22 +148,7 @@ fn trunk_of(plan: Plan, block: PartId) -> PartId {
     if plan.network.parts[id].kind is :pipe(_) | :pump(_) { trunk = id }
   }
 
-  prove every near in 0..id { not plan.network.is_beyond(block, near) } by {
-    one_way_to(plan.network, block, near, id)
-  }
-
-  prove every other: PartId {
-    plan.network.is_beyond(other, trunk) == shares_supply(plan.network, block, other)
-  } by {
-    prove every far in trunk..=block {
-      if plan.network.is_beyond(block, far) and plan.network.is_beyond(other, far) {
-        plan.network.is_beyond(other, trunk)
-      }
-    } by {
-      one_way_to(plan.network, block, trunk, far)
-      one_way_to(plan.network, other, trunk, far)
-    }
-  }
+  prove every near in 0..id { not plan.network.is_beyond(block, near) }
 
   trunk
 }

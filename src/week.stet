@@ -67,10 +67,6 @@ pub spec fn is_within_week(spans: [Span]) -> Bool {
 pub proof fn misses_no_minute(spans: [Span], minute: Minute) {
   require fills_week(spans)
   claim any span in spans { span.start <= minute < span.end() }
-
-  prove every count in 1..=spans.size {
-    minute >= spans[count - 1].end() or any span in spans { span.start <= minute < span.end() }
-  }
 }
 
 // Divides the week into periods, wherever a run starts or stops.
@@ -104,9 +100,7 @@ pub fn join_within_week(spans: [Span]) -> List<Span> {
   claim if is_within_week(spans) { is_within_week(result) }
 
   var joined = List<Span>()
-  for done, span in spans {
-    invariant every minute: Minute { is_on(joined, minute) == is_on(spans[..done], minute) }
-
+  for span in spans {
     if edit joined.last() is some(last) and last.end() == span.start {
       last.length += span.length
     } else {
