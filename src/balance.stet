@@ -59,6 +59,9 @@ pub spec fn is_dry_just_when(plan: Plan, number: Int, period: Span, dry: Span?) 
     }
 }
 
+// The rest of this file is lemmas, of which `weeks_agree` and `steps_agree` are the aim.
+
+// At a steady rate, stopping at empty or full each minute is the same as doing it once at the end.
 proof fn moves_steadily(plan: Plan, start: Int, from: Int, rate: Int, minutes: Int) {
   require from >= 0, minutes >= 0, 0 <= level(plan, start, from) <= capacity(plan)
   require every minute in from..from + minutes { gain(plan, minute) == rate }
@@ -131,6 +134,7 @@ proof fn dries_steadily(plan: Plan, loads: [Load], number: Int, at: Int, minute:
   )
 }
 
+// Each week starts at the tank's level, and has a dry minute just when the tank runs dry in it.
 pub proof fn weeks_agree(plan: Plan, periods: [Period], number: Int) {
   require is_week_of(plan, periods)
 
@@ -155,6 +159,7 @@ pub proof fn weeks_agree(plan: Plan, periods: [Period], number: Int) {
   }
 }
 
+// The tank's steps for a week have that week's levels and dry minutes.
 pub proof fn steps_agree(plan: Plan, periods: [Period], number: Int, steps: [Step]) {
   require is_week_of(plan, periods)
 

@@ -77,7 +77,8 @@ spec fn overdraft(plan: Plan) -> Int {
   max(0, period.demand(plan, 7 * 24 * 60).ceil_div(60) - allowed)
 }
 
-spec fn has_any_overdraft(plan: Plan, found: [Finding]) -> Bool {
+// Whether an overdraft is reported just when there is one, and with the right liters.
+spec fn has_right_overdraft(plan: Plan, found: [Finding]) -> Bool {
   (overdraft(plan) > 0) == (any finding in found { finding.subject is :over_allowance(_) })
     and every finding in found {
       if finding.subject is :over_allowance(liters) { liters == overdraft(plan) }
@@ -95,7 +96,7 @@ pub fn gather(plan: Plan, periods: [Period]) -> List<Finding> {
   proved require is_week_of(plan, periods)
   claim has_every_problem(plan, result) and has_no_false_problem(plan, result)
   claim has_every_dry_minute(plan, result) and has_no_false_dry_minute(plan, result)
-  claim has_any_overdraft(plan, result)
+  claim has_right_overdraft(plan, result)
   claim if result.is_empty() { is_sound(plan) }
 
   var found = in_network(plan, periods) + in_reservoir(plan, periods)

@@ -21,6 +21,7 @@ spec fn is_steady(plan: Plan, span: Span) -> Bool {
   }
 }
 
+// Whether all that the period says is so in that minute, going by the plan alone.
 pub spec fn Period.is_true_at(self, plan: Plan, minute: Int) -> Bool {
   state = state_at(plan, minute)
   @load.refill == plan.inflow(minute)
@@ -43,6 +44,7 @@ pub spec fn demand(plan: Plan, minutes: Int) -> Int {
   range_list(0, minutes).sum(minute => state_at(plan, minute).draw())
 }
 
+// Adding up the demand by periods gives the same as adding it up by minutes.
 pub proof fn draws_add_up(plan: Plan, periods: [Period], count: Int) {
   require is_week_of(plan, periods), 0 < count <= periods.size
   decreases count

@@ -62,6 +62,7 @@ pub spec fn State.is_drawing(self, plan: Plan, timer: Int) -> Bool {
     and flow.has_open_path(plan.network, @supply.is_open, plan.timers[timer].part)
 }
 
+// Whether the timer is running, and is a block's.
 pub spec fn State.is_asking(self, plan: Plan, timer: Int) -> Bool {
   claim if result { 0 <= timer < plan.timers.size }
 
@@ -70,6 +71,7 @@ pub spec fn State.is_asking(self, plan: Plan, timer: Int) -> Bool {
     and plan.network.parts[plan.timers[timer].part].kind is :block(_)
 }
 
+// Whether the snapshot has that state's running timers, open valves, flows and pressures.
 pub spec fn Snapshot.shows(self, plan: Plan, state: State) -> Bool {
   state.supply.network == plan.network
     and state.is_running.size == plan.timers.size

@@ -16,6 +16,7 @@ spec fn is_on_table(part: Part, flow: Int) -> Bool {
   }
 }
 
+// A pump's lift, or minus a pipe's loss, rounded against the supply.
 spec fn gain(part: Part, flow: Int) -> Int {
   match part.kind {
     :pipe(pipe) => -(curve.reading(pipe.losses, flow, :up) * pipe.length.units).ceil_div(100 * 1000)
@@ -61,6 +62,7 @@ spec fn Supply.lets_through(self, id: Int) -> Bool {
     }
 }
 
+// Whether water is known to get all the way to the part's end.
 pub spec fn Supply.reaches(self, id: Int) -> Bool {
   has_open_path(@network, @is_open, id) and every part in 0..@network.parts.size {
     if @network.is_beyond(id, part) { @lets_through(part) }
@@ -79,6 +81,7 @@ spec fn Supply.first_fails_at(self, id: Int, fault: Int) -> Bool {
     }
 }
 
+// Whether that's the closed valve nearest the reservoir, on the way to the part.
 pub spec fn Supply.is_shut_off_by(self, id: Int, valve: Int) -> Bool {
   @has(valve) and @network.is_beyond(id, valve) and not @is_open[valve] and every part in 0..valve {
     if @network.is_beyond(id, part) { @is_open[part] }

@@ -83,6 +83,7 @@ pub spec fn Step.follows(self, level: Int, load: Load) -> Bool {
   }
 }
 
+// Returns a step for each load.
 pub fn run(capacity: Sixtieths, start: Sixtieths, loads: [Load]) -> List<Step> {
   require 0 <= start <= capacity
   claim is_run(capacity, start, loads, result)
@@ -205,6 +206,7 @@ proof fn more_stays_more(capacity: Int, low: Int, high: Int, loads: [Load], coun
   if count > 0 { more_stays_more(capacity, low, high, loads, count - 1) }
 }
 
+// If week 2 ends no lower than it began, no later week is worse than it.
 proof fn never_falls(capacity: Int, start: Int, loads: [Load], number: Int) {
   spec second = week_start(capacity, start, loads, 2)
 
@@ -287,6 +289,7 @@ proof fn is_lower_copy(capacity: Int, high: Int, drop: Int, loads: [Load], count
   if count > 0 { is_lower_copy(capacity, high, drop, loads, count - 1) }
 }
 
+// Each week starts `loss` lower than the last, until that's more than week 2's lowest level.
 proof fn keeps_falling(
   capacity: Int,
   start: Int,
