@@ -58,20 +58,40 @@ season to a million weeks. [NOTES.md](NOTES.md) has the finer rules.
 
 ## What's proved, and what's tested
 
-Proved, for every plan once it has been read:
+The proofs start from a plan that has been read, and stop at the findings and figures, before they're
+put into words. Proved, for every such plan and every minute of the week:
 
-- In any minute, the flow in each pipe is the sum of the open outlets beyond it.
+- The flow in each pipe is the sum of the open outlets beyond it.
 - A block receives nothing while any valve upstream is closed, by hand or because none of its timers is
-  running.
-- A timer's run that passes the week's end covers the start of the next week.
-- Dividing the week by a list of runs leaves no gap or overlap, and none of those runs starts or stops
-  inside a period. That the list has every timer and refill in it is only tested.
-- Within a period, no water appears or vanishes in the reservoir, it stays between empty and full, and
-  it's dry from just the first minute that it can't supply. Carrying its level from period to period and
-  from week to week is only tested.
-- Given its pressure, an open block passes just when that's known and enough. Given its flow, a pump
-  passes just when that's within its limit.
+  running. No plan that's accepted has a timer for a valve that's set by hand.
+- A timer's or a refill's run that passes the week's end covers the start of the next week.
+- The periods fill the week with no gap or overlap, and each one's figures hold in all its minutes. Its
+  draw is the sum of all open outlets, and its refill is the sum of the refill lines that are running.
+- A part's pressure is the fall from the reservoir, plus each pump's lift and less each pipe's loss on
+  the way. Those are read along straight lines, and rounded against the supply. Where there's no
+  pressure, the first closed valve is blamed, or else the first part that water doesn't get through.
+- Every starved block and every overloaded pump or pipe is found, in just the minutes when it is so,
+  with the right figures and just the timer lines that NOTES.md says compete.
+- No water appears or vanishes in the reservoir. Its levels in week 1 and its first dry week, or that it
+  has none, are what following it a minute at a time, week after week, would give.
+- Each minute that's listed as dry is dry in the week that's named, and just the named lines are
+  drawing. Within the season, no dry minute is left out of the first dry week, or of what runs on from it.
+- The allowance is found to be overdrawn just when it is, and by the right number of liters.
+- `check` passes a plan only if none of those things falls short.
 
-Only tested: reading the plan, the pressures, which timer lines are named, the first dry week, the
-allowance, and gathering and printing the report. Besides examples, the findings are compared with a
-slow, separate model's on generated vineyards. Overflow and indexes are checked at run time.
+Only tested:
+
+- Reading the plan, and refusing a mistake with its line number.
+- That no dry minute is listed beyond those, such as one after the season.
+- The allowance's times and timer lines.
+- That what comes back is listed once, with touching times joined, and the order of everything.
+- The totals at the end of the report, and the Supply and Blocks columns of `timeline`.
+- Rounding for print, the wording, and handing the exit code to the shell.
+
+Besides examples, all that `check`, `timeline` and `at` print is compared with a slow, separate model's,
+apart from the order of the shortfalls and of the problems in each. Its generated vineyards have nine
+parts, one loss table and one pump curve, seven timer lines with up to four runs at any minute, and up
+to three refill lines. They may have an allowance and a season.
+
+Overflow, indexes and the shape of each table and curve are checked at run time. The proofs don't rule
+out a stop at one of those checks.
