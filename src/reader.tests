@@ -61,6 +61,11 @@ test "no word is skipped or guessed" {
   expect refusal(each("valve V\u{1b}", "# old\rvalve V")) == "the line has a control character"
 }
 
+test "a timer that an editor shows on its own line isn't lost in the comment above it" {
+  expect refusal("# night\u{2028}timer Merlot Mon 05:00 for 1h")
+    == "the line has a control character"
+}
+
 test "tables, curves and limits have to make sense" {
   expect refusal(each("losses a", "losses a 2:1 1:2", "losses a 0:1 5:2", "curve a 1:9 2:8"))
     == "expected points whose flows rise from 0"
