@@ -66,6 +66,27 @@ test "a timer that an editor shows on its own line isn't lost in the comment abo
     == "the line has a control character"
 }
 
+// Unicode's mandatory breaks (UAX #14), apart from LF.
+const breaks = [0x0b, 0x0c, 0x0d, 0x85, 0x2028, 0x2029]
+
+test "a comment may hold any character but a line break, even beside bytes that aren't UTF-8" {
+  note: List<u8> = each(copy "Rosé".bytes, ['R', 'o', 's', 0xe9])
+  for code in 0..=0xffff {
+    char = Char.of(u32(code)) else continue
+    file = concat(["reservoir Dam elevation=0 capacity=0 # ", note, "{char}season 1"])
+    if breaks.has(code) {
+      expect read_plan(file) fails BadPlan { line: 1, .. }
+    } else {
+      expect (read_plan(file).season == 1) == (char == '\n')
+    }
+  }
+}
+
+test "no line break is taken for a space" {
+  char = Char.of(u32(each(breaks))) else panic("each is a character")
+  expect refusal("season{char}1") == "the line has a control character"
+}
+
 test "tables, curves and limits have to make sense" {
   expect refusal(each("losses a", "losses a 2:1 1:2", "losses a 0:1 5:2", "curve a 1:9 2:8"))
     == "expected points whose flows rise from 0"
