@@ -48,3 +48,4 @@
   the allowance.
 - Only the first mistake in a plan is reported. Day names may be in any case or in full, and all other
   words are case-sensitive.
+- A line ends at LF or CR LF. Any other line break inside it, such as U+2028, is refused, even in a comment.

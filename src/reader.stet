@@ -37,9 +37,7 @@ pub fn read_plan(file: [u8]) -> Plan {
 fn Draft.add_line(edit self, number: Int, line: [u8]) {
   text = line.cut('#').0.utf8() else fail Mistake { message: "the line isn't UTF-8" }
   words = text.words().list()
-
-  // A CR inside a line may look like a line break in an editor, and hide a timer in a comment.
-  if line.trim().has('\r') or words.any(word => word.chars.any(c => c.is_unsafe_to_print())) {
+  if has_break(line) or words.any(word => word.chars.any(c => c.is_unsafe_to_print())) {
     fail Mistake { message: "the line has a control character" }
   }
 
@@ -58,6 +56,12 @@ fn Draft.add_line(edit self, number: Int, line: [u8]) {
     ["season", ..] => @set_season(words[1..])
     [other, ..] => fail Mistake { message: "no kind of line begins with \"{other}\"" }
   }
+}
+
+// An editor may show such a line as two, and the second would be lost in the first one's comment.
+fn has_break(line: [u8]) -> Bool {
+  text = line.trim().utf8_lossy()
+  text.chars.any(c => c is '\u{b}' | '\u{c}' | '\r' | '\u{85}' | '\u{2028}' | '\u{2029}')
 }
 
 fn name_in(words: [Str]) -> Text {
