@@ -35,7 +35,9 @@ expect_exit 0 "$PROGRAM" check - < plan
 expect_text out '0 shortfalls found.'
 
 if [ -w /dev/full ]; then
-  expect_exit 3 sh -c '"$PROGRAM" check plan > /dev/full'
+  for words in 'check plan' 'timeline plan' 'at plan Mon 00:30' --help help 'at --help'; do
+    expect_exit 3 sh -c '"$PROGRAM" $1 > /dev/full' sh "$words"
+  done
 fi
 
 expect_exit 2 "$PROGRAM" at missing Mon 00:30
