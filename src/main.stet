@@ -56,8 +56,20 @@ fn report_error(exit: Exit, message: Str) -> u8 {
   io.report(exit.code, "irrigation: {system.unquoted_line(message)}")
 }
 
+fn finish(outcome: Outcome) -> u8 {
+  io.with_stdout(add => add(outcome.output)) catch e {
+    return report_error(:output_lost, "the output is incomplete: {e}")
+  }
+
+  outcome.exit.code
+}
+
 fn main() -> u8 {
-  command = cli.read<Command>("irrigation") catch e { return cli.report(e) }
+  command = cli.read<Command>("irrigation", prints_help: false) catch e {
+    if e.reason is not :help { return cli.report(e) }
+    return finish(Outcome { output: e.help.map(line => "{line.unquoted()}\n").join("") })
+  }
+
   outcome = run(command) catch e {
     return report_error(:bad_input, match e {
       BadPlan(bad) => if bad.line is some(line) {
@@ -70,9 +82,5 @@ fn main() -> u8 {
     })
   }
 
-  io.with_stdout(add => add(outcome.output)) catch e {
-    return report_error(:output_lost, "the output is incomplete: {e}")
-  }
-
-  outcome.exit.code
+  finish(outcome)
 }
