@@ -43,3 +43,13 @@ grep -q 'the pressure falls to -99800000.00 m in pipe P1' out
 grep -q 'Reservoir P0 is dry in week 6' out
 "$PROGRAM" at pipeline Wed 12:00 > out
 [ "$(grep -c '1,000,000,000 L/h' out)" -eq 100001 ]
+
+# Each flow is in range, but a week of them all is more than 64 bits can count.
+awk 'BEGIN {
+  print "reservoir Dam elevation=0 capacity=0"
+  for (i = 1; i <= 920000; i++) print "refill 1000000000 Mon 00:00 for 168h"
+}' > flood
+code=0
+"$PROGRAM" check flood 2> err || code=$?
+[ "$code" = 2 ] || { cat err; exit 1; }
+grep -q '^irrigation: line [0-9]*: ' err
