@@ -83,6 +83,7 @@ pub proof fn has_a_period(plan: Plan, periods: [Period], minute: Minute) {
 
 fn Period.new(plan: Plan, span: Span) -> Period {
   claim result.load.span == span and result.is_true_at(plan, span.start)
+  claim tank.can_count(result.load.draw) and tank.can_count(result.load.refill)
 
   now = Snapshot(plan, span.start)
   proof flow.trunks_carry_all(plan.network, now.is_open, now.flows)

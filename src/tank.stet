@@ -1,6 +1,6 @@
 // A store of water that's drawn on and refilled through the week.
-import ./units { Liters }
-import ./week { Span, minutes_per_hour }
+import ./units { Liters, max_liters }
+import ./week { Span, minutes_per_hour, minutes_per_week }
 
 // Sixtieths of a liter. A flow of 1 L/h moves one each minute, so volumes never need rounding.
 pub type Sixtieths = Int
@@ -8,6 +8,11 @@ pub type Sixtieths = Int
 pub fn sixtieths(liters: Liters) -> Sixtieths { liters * minutes_per_hour }
 pub fn liters_down(volume: Sixtieths) -> Int { volume.floor_div(minutes_per_hour) }
 pub fn liters_up(volume: Sixtieths) -> Int { volume.ceil_div(minutes_per_hour) }
+
+// Whether a whole week of that flow, on top of the largest tank, fits in an Int.
+pub spec fn can_count(flow: Int) -> Bool {
+  flow * minutes_per_week + max_liters * minutes_per_hour <= Int.max_value()
+}
 
 // Steady flows in and out, in liters per hour.
 pub data Load { span: Span, refill: Int, draw: Int }
