@@ -54,7 +54,8 @@ and a line can only name what's above it.
 
 DAYS are like `daily`, `Mon,Thu` or `Sat-Mon`, TIMES like `05:00` or `05:00,17:30`, and a DURATION like
 `45m` or `2h30m`, up to a week. Flows go up to a billion, volumes to a trillion, meters to 100,000 and a
-season to a million weeks. [NOTES.md](NOTES.md) has the finer rules.
+season to a million weeks. The blocks' flows may add up to a trillion, and so may the refills'.
+[NOTES.md](NOTES.md) has the finer rules.
 
 ## What's proved, and what's tested
 

@@ -20,6 +20,8 @@ pub spec fn open_outlets_beyond(network: Network, is_open: [Bool], pipe: Int) ->
 }
 
 pub spec fn all_open_outlets(network: Network, is_open: [Bool]) -> Int {
+  claim result <= network.parts.sum(part => part.demand())
+
   range_list(0, network.parts.size).sum(id => outflow(network, is_open, id))
 }
 

@@ -164,6 +164,26 @@ test "bad input is refused with exit code 2" with scenarios {
   })
 }
 
+test "the blocks and the refills may each add up to a trillion liters an hour" with scenarios {
+  var plan = "reservoir Dam elevation=0 capacity=1000000000000\nallowance 0\n"
+  for id in 0..1000 {
+    plan += "block B{id} from=Dam elevation=0 flow=1000000000 needs=0\n"
+    plan += "timer B{id} Mon 00:00 for 168h\nrefill 1000000000 Mon 00:00 for 1h\n"
+  }
+
+  with_tool(() => {
+    printed = run_command("check -", input: plan).stdout
+    expect printed.contains("overdrawn by 168,000,000,000,000 L.")
+    expect printed.contains("dry in week 1, which is 166,000,000,000,000 L short.")
+
+    excess = "lines add up to more than 1000000000000 liters per hour"
+    expect run_command("check -", input: plan + "block B from=Dam elevation=0 flow=1 needs=0")
+      == refused("line 3003: the block {excess}")
+    expect run_command("check -", input: plan + "refill 1 Tue 00:00 for 1m")
+      == refused("line 3003: the refill {excess}")
+  })
+}
+
 // The model doesn't say in which order the problems that share their timer lines are listed.
 fn with_problems_sorted(paragraph: Str) -> Text {
   (problems, rest) = paragraph.cut_text("\n  when: ")

@@ -1,6 +1,6 @@
 // All that the manager supplies.
 import ./network { Network, PartId }
-import ./units { Elevation, Flow, Liters, Weeks }
+import ./units { Elevation, Flow, Liters, Weeks, max_total_flow }
 import ./week { Minute, Span, is_on }
 
 pub data Reservoir { name: Text, elevation: Elevation, capacity: Liters, start: Liters }
@@ -31,6 +31,12 @@ pub type Plan {
 }
   // So no timer can open a valve that's closed by hand.
   claim every timer in @timers { @network.takes_timer(timer.part) }
+  claim are_totals_in_range(@network, @refills)
+
+spec fn are_totals_in_range(network: Network, refills: [Refill]) -> Bool {
+  network.parts.sum(part => part.demand()) <= max_total_flow
+    and refills.sum(refill => refill.flow) <= max_total_flow
+}
 
 pub fn Plan.new(
   take reservoir: Reservoir,
@@ -41,6 +47,7 @@ pub fn Plan.new(
   season: Weeks?,
 ) -> Plan {
   proved require every timer in timers { network.takes_timer(timer.part) }
+  proved require are_totals_in_range(network, refills)
 
   Plan { reservoir, network, timers, refills, allowance, season }
 }

@@ -3,7 +3,7 @@ import ./curve { Curve, Point }
 import ./fields { Fields }
 import ./network { Block, Kind, Network, Part, PartId, Pipe, Pump, Valve }
 import ./plan { Plan, Refill, Reservoir, Timer }
-import ./units { Liters, Weeks }
+import ./units { Liters, TotalFlow, Weeks, max_total_flow }
 import ./values { Mistake, expected }
 import ./week { Span }
 
@@ -21,8 +21,12 @@ type Draft {
   refills: List<Refill> = [],
   allowance: Liters? = none,
   season: Weeks? = none,
+  total_demand: TotalFlow = 0,
+  total_refill: TotalFlow = 0,
 }
   claim every timer in @timers { @network.takes_timer(timer.part) }
+  claim @total_demand == @network.parts.sum(part => part.demand())
+  claim @total_refill == @refills.sum(refill => refill.flow)
 
 pub fn read_plan(file: [u8]) -> Plan {
   var draft = Draft {}
@@ -76,6 +80,10 @@ fn not_above(what: Str, name: Str) -> Mistake {
 }
 
 fn only_one(what: Str) -> Mistake { Mistake { message: "a plan can have only one {what} line" } }
+
+fn too_much(what: Str) -> Mistake {
+  Mistake { message: "the {what} lines add up to more than {max_total_flow} liters per hour" }
+}
 
 fn Draft.add_reservoir(edit self, name: Str, words: [Str]) {
   if @reservoir is not none { fail only_one("reservoir") }
@@ -158,8 +166,9 @@ fn Draft.is_reservoir(self, name: Str) -> Bool { @reservoir is some(it) and it.n
 
 fn Draft.add_part(edit self, name: Str, from: Str, take kind: Kind) {
   if @is_reservoir(name) or @part_ids.has(name) { fail name_taken(name) }
-  upstream = @upstream_named(from)
-  @part_ids[name] = @network.add(Part { name, upstream, kind })
+  part = Part { name, upstream: @upstream_named(from), kind }
+  @total_demand = TotalFlow.of(@total_demand + part.demand()) else fail too_much("block")
+  @part_ids[name] = @network.add(part)
 }
 
 // Returns none for the reservoir.
@@ -195,7 +204,9 @@ fn Draft.add_timer(edit self, line: Int, name: Str, words: [Str]) {
 
 fn Draft.add_refill(edit self, words: [Str]) {
   [flow, ..] = words else fail Mistake { message: "expected a flow after \"refill\"" }
-  @refills.push(Refill { flow: values.flow(flow), runs: read_runs(words[1..]) })
+  refill = Refill { flow: values.flow(flow), runs: read_runs(words[1..]) }
+  @total_refill = TotalFlow.of(@total_refill + refill.flow) else fail too_much("refill")
+  @refills.push(refill)
 }
 
 fn Draft.set_allowance(edit self, words: [Str]) {

@@ -2,10 +2,12 @@
 // there to keep sums and products from overflowing.
 
 pub const max_flow = 1_000_000_000
+pub const max_total_flow = 1_000_000_000_000
 pub const max_liters = 1_000_000_000_000
 pub const max_weeks = 1_000_000
 
-pub type Flow = Int where 0 <= it <= max_flow  // in liters per hour
+pub type Flow = Int where 0 <= it <= max_flow             // in liters per hour
+pub type TotalFlow = Int where 0 <= it <= max_total_flow  // of all the blocks, or all the refills
 pub type Liters = Int where 0 <= it <= max_liters
 pub type Weeks = Int where 1 <= it <= max_weeks
 
