@@ -16,13 +16,37 @@ expect_quick_report() {
 failed=0
 size=200000
 
-awk -v size=$size 'BEGIN {
-  print "reservoir P0 elevation=100 capacity=1000000000000"
-  print "losses thin 1:1"
-  for (i = 1; i <= size; i++) printf "pipe P%d from=P%d length=1 losses=thin elevation=0\n", i, i - 1
-  printf "block B from=P%d elevation=0 flow=2 needs=0\n", size
-  print "timer B Mon 05:00 for 1h"
-}' > plan
-expect_quick_report 'a thin main' 'is overloaded:' $size
+# Writes as many blocks as other parts, and opens them all at once. It takes awk expressions for what
+# feeds part i and what feeds block i, and then the start of a part's line.
+write_plan() {
+  awk -v size=$size -v part="$3" 'BEGIN {
+    print "reservoir P0 elevation=100 capacity=1000000000000"
+    print "losses thin 1:1"
+    print "losses wide 1000000000:1"
+    for (i = 1; i <= size; i++) printf part " from=P%d\n", i, '"$1"'
+    for (i = 1; i <= size; i++) {
+      printf "block B%d from=P%d elevation=0 flow=2 needs=101\n", i, '"$2"'
+      printf "timer B%d Mon 05:00 for 1h\n", i
+    }
+  }' > plan
+}
+
+try_layout() {
+  write_plan "$2" "$3" 'pipe P%d length=0 losses=wide elevation=0'
+  expect_quick_report "$1" 'is starved: it gets 100.00 m' $size
+
+  write_plan "$2" "$3" 'valve P%d state=closed'
+  expect_quick_report "$1" 'is starved: valve' $size
+
+  # Each of a comb's pipes would name different lines, so the report itself would be huge.
+  if [ "$1" = comb ]; then return; fi
+  write_plan "$2" "$3" 'pipe P%d length=0 losses=thin elevation=0'
+  expect_quick_report "$1" 'is overloaded:' $size
+}
+
+try_layout 'long main' 'i - 1' size
+try_layout comb 'i - 1' i
+try_layout star 0 i
+try_layout tree 'i / 50' i
 
 exit $failed
