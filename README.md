@@ -90,9 +90,9 @@ Only tested:
 - Rounding for print, the wording, and handing the exit code to the shell.
 
 Besides examples, all that `check`, `timeline` and `at` print is compared with a slow, separate model's,
-apart from the order of the shortfalls and of the problems in each. Its generated vineyards have nine
-parts, one loss table and one pump curve, seven timer lines with up to four runs at any minute, and up
-to three refill lines. They may have an allowance and a season.
+apart from the order of the shortfalls. Its generated vineyards have nine parts, one loss table and one
+pump curve, seven timer lines with up to four runs at any minute, and up to three refill lines. They
+may have an allowance and a season.
 
 Overflow, indexes and the shape of each table and curve are checked at run time. The proofs don't rule
 out a stop at one of those checks.

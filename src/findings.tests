@@ -51,8 +51,7 @@ fn as_fault(problem: Problem) -> Fault {
 
 fn as_complaint(finding: Finding) -> Complaint {
   matter: Matter = match finding.subject {
-    :network(problems) =>
-      :faults(problems.map(problem => as_fault(problem)).sorted_by(fault => fault.part()))
+    :network(problems) => :faults(problems.map(problem => as_fault(problem)))
     :dry_reservoir(number) => :dry(number)
     :over_allowance(liters) => :overdrawn(liters)
   }

@@ -138,10 +138,10 @@ proof fn first_trunks_carry(network: Network, is_open: [Bool], flows: [Int], cou
 
 // Whether the outflow of `id` is in the total of `pipe`, once the parts from `done` on have each
 // added their total to the one upstream.
-spec fn has_reached(network: Network, id: Int, pipe: Int, done: Int) -> Bool {
+pub spec fn has_reached(network: Network, id: Int, pipe: Int, done: Int) -> Bool {
   decreases id
   claim if result { pipe <= id }
-  claim if done == 0 { result == network.is_beyond(id, pipe) }
+  claim if done == 0 or done <= pipe + 1 { result == network.is_beyond(id, pipe) }
 
   if not 0 <= id < network.parts.size { return false }
   if id == pipe { return true }
@@ -158,7 +158,7 @@ spec fn feeds(network: Network, pipe: Int, id: Int) -> Bool {
   0 <= id < network.parts.size and network.parts[id].upstream is some(upstream) and upstream == pipe
 }
 
-proof fn reaches_one_more(network: Network, id: Int, pipe: Int, next: Int) {
+pub proof fn reaches_one_more(network: Network, id: Int, pipe: Int, next: Int) {
   require 0 <= next < network.parts.size
 
   decreases id

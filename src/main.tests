@@ -184,12 +184,6 @@ test "the blocks and the refills may each add up to a trillion liters an hour" w
   })
 }
 
-// The model doesn't say in which order the problems that share their timer lines are listed.
-fn with_problems_sorted(paragraph: Str) -> Text {
-  (problems, rest) = paragraph.cut_text("\n  when: ")
-  "{problems.lines().sorted().join("\n")}\n  when: {rest else ""}"
-}
-
 test "check prints what the model does" (vineyard: Vineyard) with scenarios {
   model = Model(vineyard)
   expected = model_output.shortfalls(model)
@@ -198,8 +192,7 @@ test "check prints what the model does" (vineyard: Vineyard) with scenarios {
     expect run.exit_code == if expected.is_empty() { 0 } else { 1 }
 
     paragraphs = run.stdout.split_text("\n\n").list()
-    expect paragraphs.first_items(expected.size).map(it => with_problems_sorted(it)).sorted()
-      == expected
+    expect paragraphs.first_items(expected.size).map(it => "{it}").sorted() == expected
     expect paragraphs[expected.size..].join("\n\n") == model_output.totals(model, expected.size)
   })
 }

@@ -8,12 +8,6 @@ pub type Matter = faults(List<Fault>) | dry(week: Int) | overdrawn(liters: Int)
 pub data Complaint { matter: Matter, timers: List<Int> }
 pub data Stretch { start: Int, end: Int }
 
-pub fn Fault.part(self) -> Int {
-  match self {
-    :carries(id, _) | :starved(id, _) => id
-  }
-}
-
 // The vineyard while just these timers are running.
 pub data State { vineyard: Vineyard, running: List<Int> }
 

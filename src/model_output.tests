@@ -48,7 +48,7 @@ fn fault_text(vineyard: Vineyard, fault: Fault) -> Text {
 
 fn complaint_text(vineyard: Vineyard, complaint: Complaint, stretches: [Stretch]) -> Text {
   var lines: List<Text> = match complaint.matter {
-    :faults(faults) => faults.map(fault => fault_text(vineyard, fault)).sorted()
+    :faults(faults) => faults.map(fault => fault_text(vineyard, fault))
     :dry(week) => ["Reservoir P-1 is dry in week {week.with_commas()}."]
     :overdrawn(excess) => ["The weekly allowance is overdrawn by {liters(excess)}."]
   }
@@ -57,7 +57,7 @@ fn complaint_text(vineyard: Vineyard, complaint: Complaint, stretches: [Stretch]
   (lines + timer_lines(vineyard, complaint.timers)).join("\n")
 }
 
-// The paragraphs that the report begins with. They're sorted, and so are the faults in each.
+// The paragraphs that the report begins with. They're sorted.
 pub fn shortfalls(model: Model) -> List<Text> {
   model.complaints().map((it, stretches) => complaint_text(model.vineyard, it, stretches)).sorted()
 }

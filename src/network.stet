@@ -66,16 +66,3 @@ pub proof fn one_way_to(network: Network, id: Int, near: Int, far: Int) {
     one_way_to(network, upstream, near, far)
   }
 }
-
-// Says for each part whether it's beyond `through`.
-pub fn Network.mark_beyond(self, through: PartId) -> List<Bool> {
-  claim result.size == @parts.size
-  claim every id, is_marked in result { is_marked == @is_beyond(id, through) }
-
-  var marks = List<Bool>()
-  for id, part in @parts {
-    marks.push(id == through or (part.upstream is some(upstream) and marks[upstream]))
-  }
-
-  marks
-}

@@ -1,6 +1,7 @@
 // What falls short in one state of the network, and which timer lines compete for it.
 import ./curve
 import ./network { Kind, Network, PartId, one_way_to }
+import ./outlets
 import ./plan { Plan, TimerId }
 import ./pressure { Pressure }
 import ./snapshot { Snapshot, State, state_at }
@@ -121,36 +122,51 @@ fn problem_at(id: PartId, kind: Kind, is_open: Bool, flow: Int, pressure: Pressu
   none
 }
 
-// The first pipe or pump on the way to a block, or else the block itself. Only what's drawn through
-// that part can change the block's pressure.
-fn trunk_of(plan: Plan, block: PartId) -> PartId {
-  require block < plan.network.parts.size
-  claim every other: PartId {
-    plan.network.is_beyond(other, result) == shares_supply(plan.network, block, other)
+// Whether the trunk is the first pipe or pump on the way to the part, or else the part itself.
+spec fn is_trunk_of(network: Network, id: Int, trunk: Int) -> Bool {
+  0 <= trunk < network.parts.size
+    and network.is_beyond(id, trunk)
+    and (trunk == id or network.parts[trunk].kind is :pipe(_) | :pump(_))
+    and every near in 0..trunk {
+      not (network.is_beyond(id, near) and network.parts[near].kind is :pipe(_) | :pump(_))
+    }
+}
+
+// Only what's drawn through its trunk can change a block's pressure.
+proof fn trunk_is_shared(network: Network, block: Int, trunk: Int, other: Int) {
+  require is_trunk_of(network, block, trunk)
+  claim network.is_beyond(other, trunk) == shares_supply(network, block, other)
+
+  prove every id in trunk..network.parts.size {
+    if network.is_beyond(block, id) and network.is_beyond(other, id) {
+      network.is_beyond(other, trunk)
+    }
+  } by {
+    one_way_to(network, block, trunk, id)
+    one_way_to(network, other, trunk, id)
+  }
+}
+
+fn find_trunks(network: Network) -> List<PartId> {
+  claim result.size == network.parts.size
+  claim every block, trunk in result {
+    every other: PartId {
+      network.is_beyond(other, trunk) == shares_supply(network, block, other)
+    }
+  } by {
+    trunk_is_shared(network, block, trunk, other)
   }
 
-  var trunk = block, id = block
-  while plan.network.parts[id].upstream is some(upstream) {
-    invariant plan.network.is_beyond(block, id) and plan.network.is_beyond(block, trunk)
-    invariant trunk == block or plan.network.parts[trunk].kind is :pipe(_) | :pump(_)
-    invariant every between in id..trunk {
-      not (plan.network.is_beyond(block, between)
-        and plan.network.parts[between].kind is :pipe(_) | :pump(_))
-    }
+  var trunks = List<PartId>()
+  for id, part in network.parts {
+    invariant trunks.size == id
+    invariant every done, it in trunks { is_trunk_of(network, done, it) }
 
-    prove every near in 0..id {
-      plan.network.is_beyond(block, near) == plan.network.is_beyond(id, near)
-    } by {
-      one_way_to(plan.network, block, near, id)
-    }
-
-    id = upstream
-    if plan.network.parts[id].kind is :pipe(_) | :pump(_) { trunk = id }
+    trunk = if part.upstream is some(upstream) { trunks[upstream] } else { id }
+    trunks.push(if network.parts[trunk].kind is :pipe(_) | :pump(_) { trunk } else { id })
   }
 
-  prove every near in 0..id { not plan.network.is_beyond(block, near) }
-
-  trunk
+  trunks
 }
 
 // What several problems may have in common.
@@ -174,75 +190,116 @@ spec fn Cause.explains(self, plan: Plan, state: State, problem: Problem) -> Bool
   }
 }
 
-fn cause_of(plan: Plan, problem: Problem) -> Cause {
-  match problem {
-    :pump_overloaded(id, _, _) | :pipe_overloaded(id, _, _) => :draw_through(id)
-    :starved(_, :shut_off(valve), _) => :closed(valve)
-    :starved(block, _, _) => :draw_through(trunk_of(plan, block))
+// Parts that the same lines draw through have one hub, so their problems have one cause.
+fn cause_of(problem: Problem, trunks: [PartId], hubs: [PartId?]) -> Cause {
+  part = match problem {
+    :pump_overloaded(id, _, _) | :pipe_overloaded(id, _, _) => id
+    :starved(_, :shut_off(valve), _) => return :closed(valve)
+    :starved(block, _, _) => trunks[block]
   }
+
+  :draw_through(hubs[part] else panic("a block draws through the part"))
 }
 
-fn timers_behind(plan: Plan, now: Snapshot, cause: Cause) -> List<TimerId> {
+// For each closed valve, the lines that are waiting for it, and its own, which have left a gap.
+fn timers_by_valve(plan: Plan, now: Snapshot) -> List<List<TimerId>> {
   spec state = state_at(plan, now.minute)
   proved require now.shows(plan, state)
-  claim every id: TimerId { result.has(id) == cause.involves(plan, state, id) }
+  claim result.size == plan.network.parts.size
+  claim every valve, ids in result {
+    every id: TimerId { ids.has(id) == Cause.closed(valve).involves(plan, state, id) }
+  }
 
-  match cause {
-    :draw_through(part) => {
-      is_beyond = plan.network.mark_beyond(part)
-      now.drawing(plan).filter(id => is_beyond[plan.timers[id].part])
-    }
-    // The lines that are waiting for the valve, and the valve's own, which have left a gap.
-    :closed(valve) => {
-      var ids = now.running.filter(id => {
-        part = plan.timers[id].part
-        plan.is_block(part) and now.pressures[part] == :shut_off(valve)
-      })
-
-      spec waiting = ids
-      for id, timer in plan.timers {
-        invariant every it: TimerId {
-          ids.has(it) == (waiting.has(it) or (it < id and plan.timers[it].part == valve))
-        }
-
-        if timer.part == valve { ids.push(id) }
+  var found = List.filled(plan.network.parts.size, List<TimerId>())
+  for done, id in now.running {
+    invariant found.size == plan.network.parts.size
+    invariant every closed, ids in found {
+      every it: TimerId {
+        ids.has(it)
+          == (now.running[..done].has(it)
+            and state.is_asking(plan, it)
+            and state.supply.is_shut_off_by(plan.timers[it].part, closed))
       }
-
-      ids.sorted()
     }
+
+    part = plan.timers[id].part
+    if plan.is_block(part) and now.pressures[part] is :shut_off(valve) { found[valve].push(id) }
   }
+
+  spec waiting = found
+  for id, timer in plan.timers {
+    invariant found.size == waiting.size
+    invariant every valve, ids in found {
+      every it: TimerId {
+        ids.has(it) == (waiting[valve].has(it) or (it < id and plan.timers[it].part == valve))
+      }
+    }
+
+    found[timer.part].push(id)
+  }
+
+  found
 }
 
-fn problems_by_cause(plan: Plan, now: Snapshot) -> Map<Cause, List<Problem>> {
+fn find_problems(plan: Plan, now: Snapshot) -> List<Problem> {
   spec state = state_at(plan, now.minute)
   proved require now.shows(plan, state)
-  claim every cause, problems in result {
-    problems.size > 0 and every problem in problems { cause.explains(plan, state, problem) }
-  }
-
+  claim every problem in result { problem.is_true(state.supply) }
   claim every id in 0..plan.network.parts.size {
-    if falls_short(state.supply, id) {
-      any _, problems in result { mention(problems, id) }
-    }
+    if falls_short(state.supply, id) { mention(result, id) }
   }
 
-  var by_cause = Map<Cause, List<Problem>>()
+  var problems = List<Problem>()
   for id, part in plan.network.parts {
-    invariant every cause, problems in by_cause {
-      problems.size > 0 and every problem in problems { cause.explains(plan, state, problem) }
-    }
-
+    invariant every it in problems { it.is_true(state.supply) }
     invariant every done in 0..id {
-      if falls_short(state.supply, done) {
-        any _, problems in by_cause { mention(problems, done) }
-      }
+      if falls_short(state.supply, done) { mention(problems, done) }
     }
 
     found = problem_at(id, part.kind, now.is_open[id], now.flows[id], now.pressures[id])
     prove (found is not none) == falls_short(state.supply, id)
     problem = found else continue
     prove problem.part() == id and problem.is_true(state.supply)
-    cause = cause_of(plan, problem)
+    problems.push(problem)
+  }
+
+  problems
+}
+
+fn group_by_cause(plan: Plan, now: Snapshot, problems: [Problem]) -> Map<Cause, List<Problem>> {
+  spec state = state_at(plan, now.minute)
+  proved require now.shows(plan, state)
+  proved require every problem in problems { problem.is_true(state.supply) }
+  claim every cause, listed in result {
+    listed.size > 0 and every problem in listed { cause.explains(plan, state, problem) }
+  }
+
+  claim every problem in problems {
+    any _, listed in result { listed.has(problem) }
+  }
+
+  trunks = find_trunks(plan.network)
+  hubs = outlets.hubs(plan.network, now.drawing(plan).map(id => plan.timers[id].part))
+  prove every part, found in hubs {
+    every id: TimerId {
+      if found is some(hub) and state.is_drawing(plan, id) {
+        plan.network.is_beyond(plan.timers[id].part, hub)
+          == plan.network.is_beyond(plan.timers[id].part, part)
+      }
+    }
+  }
+
+  var by_cause = Map<Cause, List<Problem>>()
+  for done, problem in problems {
+    invariant every key, listed in by_cause {
+      listed.size > 0 and every it in listed { key.explains(plan, state, it) }
+    }
+
+    invariant every it in problems[..done] {
+      any _, listed in by_cause { listed.has(it) }
+    }
+
+    cause = cause_of(problem, trunks, hubs)
     prove cause.explains(plan, state, problem)
     by_cause.get_or_insert(cause, []).push(problem)
   }
@@ -250,27 +307,53 @@ fn problems_by_cause(plan: Plan, now: Snapshot) -> Map<Cause, List<Problem>> {
   by_cause
 }
 
+// Returns the timer lines for each cause.
+fn timers_behind(plan: Plan, now: Snapshot, causes: [Cause]) -> List<List<TimerId>> {
+  spec state = state_at(plan, now.minute)
+  proved require now.shows(plan, state)
+  claim result.size == causes.size
+  claim every i, ids in result {
+    every id: TimerId { ids.has(id) == causes[i].involves(plan, state, id) }
+  }
+
+  var is_wanted = List.filled(plan.network.parts.size, false)
+  for done, cause in causes {
+    invariant every it in causes[..done] {
+      if it is :draw_through(id) { id < is_wanted.size and is_wanted[id] }
+    }
+
+    if cause is :draw_through(part) { is_wanted[part] = true }
+  }
+
+  beyond = outlets.timers_beyond(plan, now.drawing(plan), is_wanted)
+  prove every cause in causes {
+    if cause is :draw_through(part) {
+      part < beyond.size
+        and every id: TimerId { beyond[part].has(id) == cause.involves(plan, state, id) }
+    }
+  }
+
+  by_valve = timers_by_valve(plan, now)
+  causes.map(cause => {
+    ids = match cause {
+      :draw_through(part) => beyond[part]
+      :closed(valve) => by_valve[valve]
+    }
+
+    prove every id: TimerId { ids.has(id) == cause.involves(plan, state, id) }
+    ids.sorted()
+  })
+}
+
 pub fn find(plan: Plan, now: Snapshot) -> List<Shortfall> {
   spec state = state_at(plan, now.minute)
   proved require now.shows(plan, state)
   claim tell_all(plan, state, result)
 
-  by_cause = problems_by_cause(plan, now)
-  var by_timers = Map<List<TimerId>, List<Problem>>()
-  for cause, problems in by_cause {
-    invariant every timers, listed in by_timers { are_true(plan, state, listed, timers) }
-    invariant every done, given in by_cause {
-      if not _rest.has(done) {
-        every problem in given {
-          any _, listed in by_timers { listed.has(problem) }
-        }
-      }
-    }
+  problems = find_problems(plan, now)
+  if problems.is_empty() { return [] }
 
-    behind = timers_behind(plan, now, cause)
-    prove are_true(plan, state, problems, behind)
-    by_timers.get_or_insert(behind, []).extend(problems)
-  }
-
-  by_timers.map((timers, problems) => Shortfall { problems, timers })
+  groups = group_by_cause(plan, now, problems).entry_list()
+  timers = timers_behind(plan, now, groups.map(group => group.key))
+  List.filled_by(groups.size, i => Shortfall { problems: groups[i].value, timers: timers[i] })
 }

@@ -33,10 +33,10 @@ test "a starved block competes with those that share its pipes, and no others" {
 test "one liter too many overloads a pump or a pipe" {
   problems: List<Problem> = [
     :pump_overloaded(1, 2001, 2000),
+    :pipe_overloaded(2, 2001, 2000),
     :starved(3, :off_table(2), 29),
     :starved(4, :off_table(2), 0),
     :starved(6, :off_table(2), 0),
-    :pipe_overloaded(2, 2001, 2000),
   ]
   expect with_open(["A", "B", "C", "Gate"]) == [Shortfall { problems, timers: [1, 2, 3] }]
 }
