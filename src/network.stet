@@ -43,6 +43,8 @@ pub fn Network.add(edit self, take part: Part) -> PartId {
 
 // Whether a timer may open the part. The other valves are set by hand.
 pub fn Network.takes_timer(self, id: PartId) -> Bool {
+  claim if result { @parts[id].kind is not :valve(:open | :closed) }
+
   id < @parts.size and @parts[id].kind is :block(_) | :valve(:timed)
 }
 
