@@ -75,15 +75,14 @@ put into words. Proved, for every such plan and every minute of the week:
   with the right figures and just the timer lines that NOTES.md says compete.
 - No water appears or vanishes in the reservoir. Its levels in week 1 and its first dry week, or that it
   has none, are what following it a minute at a time, week after week, would give.
-- Each minute that's listed as dry is dry in the week that's named, and just the named lines are
-  drawing. Within the season, no dry minute is left out of the first dry week, or of what runs on from it.
+- The minutes listed as dry are just those of the first dry week, and of what runs on from it, that are
+  dry and within the season. Just the named lines are drawing in them. Later weeks' aren't listed.
 - The allowance is found to be overdrawn just when it is, and by the right number of liters.
-- `check` passes a plan only if none of those things falls short.
+- `check` passes a plan just when none of those things falls short.
 
 Only tested:
 
 - Reading the plan, and refusing a mistake with its line number.
-- That no dry minute is listed beyond those, such as one after the season.
 - The allowance's times and timer lines.
 - That what comes back is listed once, with touching times joined, and the order of everything.
 - The totals at the end of the report, and the Supply and Blocks columns of `timeline`.

@@ -1,5 +1,4 @@
 // Gathers all that falls short, so that what comes back is reported once with all its times.
-import ./balance { is_dry }
 import ./period { Period, has_a_period, is_week_of, position_of }
 import ./plan { Plan, TimerId }
 import ./reservoir { DrySpell, must_list }
@@ -40,7 +39,7 @@ spec fn has_every_problem(plan: Plan, found: [Finding]) -> Bool {
   }
 }
 
-// Whether the reservoir is dry in each minute that's listed, and just the named lines are drawing.
+// Whether each minute that's listed as dry has to be, and just the named lines are drawing.
 spec fn has_no_false_dry_minute(plan: Plan, found: [Finding]) -> Bool {
   every finding in found {
     if finding.subject is :dry_reservoir(number) {
@@ -54,7 +53,7 @@ spec fn has_no_false_dry_minute(plan: Plan, found: [Finding]) -> Bool {
 spec fn is_dry_with(plan: Plan, number: Int, minute: Int, timers: [TimerId]) -> Bool {
   opaque
 
-  is_dry(plan, number, minute) and every id: TimerId {
+  must_list(plan, number, minute) and every id: TimerId {
     timers.has(id) == state_at(plan, minute).is_drawing(plan, id)
   }
 }
@@ -97,11 +96,33 @@ pub fn gather(plan: Plan, periods: [Period]) -> List<Finding> {
   claim has_every_problem(plan, result) and has_no_false_problem(plan, result)
   claim has_every_dry_minute(plan, result) and has_no_false_dry_minute(plan, result)
   claim has_right_overdraft(plan, result)
-  claim if result.is_empty() { is_sound(plan) }
+  claim result.is_empty() == is_sound(plan)
 
   var found = in_network(plan, periods) + in_reservoir(plan, periods)
   if over_allowance(plan, periods) is some(finding) { found.push(finding) }
+  proof any_finding_is_a_fault(plan, found)
   found
+}
+
+proof fn any_finding_is_a_fault(plan: Plan, found: [Finding]) {
+  require has_no_false_problem(plan, found), has_no_false_dry_minute(plan, found)
+  require has_right_overdraft(plan, found)
+  claim if found.size > 0 { not is_sound(plan) }
+
+  if found.size > 0 and found[0].times.size > 0 {
+    spec minute = found[0].times[0].start
+    prove is_on(found[0].times, minute)
+    if found[0].subject is :network(problems) {
+      prove are_true(plan, state_at(plan, minute), problems, found[0].timers)
+      prove problems.size > 0 and falls_short(state_at(plan, minute).supply, problems[0].part())
+      prove 0 <= problems[0].part() < plan.network.parts.size
+    }
+
+    if found[0].subject is :dry_reservoir(number) {
+      prove is_dry_with(plan, number, minute, found[0].timers)
+      prove must_list(plan, number, minute)
+    }
+  }
 }
 
 spec fn comes_in(periods: [Period], shortfall: Shortfall, span: Span) -> Bool {

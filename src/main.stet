@@ -30,8 +30,8 @@ data Outcome { output: Text, exit: Exit = :success }
 fn load(file: cli.FileOrDash) -> Plan { read_plan(io.reader_or_stdin(file.path()).read_all()) }
 
 fn check(plan: Plan) -> Outcome {
-  // The manager is never told that a faulty plan is fine.
-  claim if result.exit.code == 0 { findings.is_sound(plan) }
+  // The manager is never told that a faulty plan is fine, or that a sound one is faulty.
+  claim result.exit.code == if findings.is_sound(plan) { 0 } else { 1 }
 
   periods = period.run_week(plan)
   found = findings.gather(plan, periods)

@@ -95,12 +95,12 @@ fn overrun(plan: Plan) -> Int {
 // `period` is a position in the week's periods.
 pub data DrySpell { week: Int, period: Size, span: Span }
 
-// Whether it's within its period, and dry in each of its minutes.
+// Whether it's within its period, and each of its minutes is a dry one that has to be listed.
 pub spec fn DrySpell.is_true(self, plan: Plan, periods: [Period]) -> Bool {
   @period < periods.size
     and periods[@period].load.span.start <= @span.start
     and @span.end() <= periods[@period].load.span.end()
-    and every minute in @span.start..@span.end() { is_dry(plan, @week, minute) }
+    and every minute in @span.start..@span.end() { must_list(plan, @week, minute) }
 }
 
 pub spec fn DrySpell.has(self, number: Int, minute: Int) -> Bool {
@@ -111,7 +111,12 @@ fn spells_in(plan: Plan, dry_week: Week, before: Int) -> List<DrySpell> {
   claim every spell in result {
     spell.week == dry_week.number
       and spell.period < dry_week.steps.size
-      and dry_week.steps[spell.period].dry == spell.span
+      and dry_week.steps[spell.period].dry is some(dry)
+      and spell.span.start == dry.start
+      and spell.span.end() <= min(dry.end(), before)
+      and every minute: Minute {
+        if minute < spell.span.end() { is_in_season(plan, spell.week, minute) }
+      }
   }
 
   claim every step in dry_week.steps {
@@ -132,9 +137,11 @@ fn spells_in(plan: Plan, dry_week: Week, before: Int) -> List<DrySpell> {
     else => minutes_per_week
   }
 
+  until = min(before, season_end)
   var spells = List<DrySpell>()
   for period, step in dry_week.steps {
-    if step.dry is some(span) and span.start < min(before, season_end) {
+    if step.dry is some(dry) and dry.start < until {
+      span = Span { ..dry, length: min(dry.length, until - dry.start) }
       spells.push(DrySpell { week: dry_week.number, period, span })
     }
   }
