@@ -77,13 +77,13 @@ put into words. Proved, for every such plan and every minute of the week:
   has none, are what following it a minute at a time, week after week, would give.
 - The minutes listed as dry are just those of the first dry week, and of what runs on from it, that are
   dry and within the season. Just the named lines are drawing in them. Later weeks' aren't listed.
-- The allowance is found to be overdrawn just when it is, and by the right number of liters.
+- The allowance is found to be overdrawn just when it is: by the right number of liters, in just the
+  minutes that draw beyond it, and with just the lines that draw at some time in the week.
 - `check` passes a plan just when none of those things falls short.
 
 Only tested:
 
 - Reading the plan, and refusing a mistake with its line number.
-- The allowance's times and timer lines.
 - That what comes back is listed once, with touching times joined, and the order of everything.
 - The totals at the end of the report, and the Supply and Blocks columns of `timeline`.
 - Rounding for print, the wording, and handing the exit code to the shell.

@@ -76,11 +76,29 @@ spec fn overdraft(plan: Plan) -> Int {
   max(0, period.demand(plan, 7 * 24 * 60).ceil_div(60) - allowed)
 }
 
-// Whether an overdraft is reported just when there is one, and with the right liters.
+// Whether any of that minute's draw is beyond the allowance.
+spec fn is_overdrawn(plan: Plan, minute: Int) -> Bool {
+  allowed = plan.allowance else return false
+  state_at(plan, minute).draw() > 0 and period.demand(plan, minute + 1) > 60 * allowed
+}
+
+// Whether the finding has just the overdrawn minutes, and just the lines that ever draw.
+spec fn Finding.details_overdraft(self, plan: Plan) -> Bool {
+  opaque
+
+  (every minute: Minute { is_on(@times, minute) == is_overdrawn(plan, minute) })
+    and every id: TimerId {
+      @timers.has(id) == any minute: Minute { state_at(plan, minute).is_drawing(plan, id) }
+    }
+}
+
+// Whether an overdraft is reported just when there is one, with the right liters, times and lines.
 spec fn has_right_overdraft(plan: Plan, found: [Finding]) -> Bool {
   (overdraft(plan) > 0) == (any finding in found { finding.subject is :over_allowance(_) })
     and every finding in found {
-      if finding.subject is :over_allowance(liters) { liters == overdraft(plan) }
+      if finding.subject is :over_allowance(liters) {
+        liters == overdraft(plan) and finding.details_overdraft(plan)
+      }
     }
 }
 
@@ -264,7 +282,9 @@ fn over_allowance(plan: Plan, periods: [Period]) -> Finding? {
   proved require is_week_of(plan, periods)
   claim (result is not none) == (overdraft(plan) > 0)
   claim if result is some(finding) {
-    finding.subject is :over_allowance(liters) and liters == overdraft(plan)
+    finding.subject is :over_allowance(liters)
+      and liters == overdraft(plan)
+      and finding.details_overdraft(plan)
   }
 
   allowance = tank.sixtieths(try plan.allowance)
@@ -278,9 +298,63 @@ fn over_allowance(plan: Plan, periods: [Period]) -> Finding? {
 
   var timers = Set<TimerId>()
   for period in periods { timers.extend(period.drawing) }
+  prove every minute: Minute {
+    every id: TimerId {
+      if state_at(plan, minute).is_drawing(plan, id) { timers.has(id) }
+    }
+  } by {
+    has_a_period(plan, periods, minute)
+  }
+
+  prove every id: TimerId {
+    if timers.has(id) {
+      any it in periods { state_at(plan, it.load.span.start).is_drawing(plan, id) }
+    }
+  }
+
+  spans = steps.filter_map(step => step.dry)
+  prove every minute: Minute { is_on(spans, minute) == is_overdrawn(plan, minute) } by {
+    has_a_period(plan, periods, minute)
+    prove every at, step in steps {
+      (step.dry is some(dry) and is_on([dry], minute))
+        == (periods[at].load.span.start <= minute < periods[at].load.span.end()
+          and is_overdrawn(plan, minute))
+    } by {
+      overdraws_in_period(plan, periods, loads, steps, at, minute)
+    }
+  }
+
   Finding {
     subject: :over_allowance(tank.liters_up(excess)),
     timers: timers.keys().sorted(),
-    times: week.join(steps.filter_map(step => step.dry)),
+    times: week.join(spans),
+  }
+}
+
+// The allowance's tank is dry in just the overdrawn minutes of a period.
+proof fn overdraws_in_period(
+  plan: Plan,
+  periods: [Period],
+  loads: [tank.Load],
+  steps: [tank.Step],
+  at: Int,
+  minute: Minute,
+) {
+  spec full = 60 * (plan.allowance else 0)
+
+  require is_week_of(plan, periods), plan.allowance is not none, 0 <= at < periods.size
+  require loads == periods.map(period => tank.Load { ..period.load, refill: 0 })
+  require tank.is_run(full, full, loads, steps)
+
+  spec span = periods[at].load.span
+  claim (steps[at].dry is some(dry) and is_on([dry], minute))
+    == (span.start <= minute < span.end() and is_overdrawn(plan, minute))
+
+  prove every it in periods { it.is_true_at(plan, it.load.span.start) }
+  tank.only_drains(full, loads, steps, at)
+  if at > 0 { period.draws_add_up(plan, periods, at) }
+  prove tank.level_after(full, full, loads, at) == max(0, full - period.demand(plan, span.start))
+  if span.start <= minute < span.end() {
+    period.draws_steadily(plan, span.start, loads[at].draw, minute + 1 - span.start)
   }
 }

@@ -56,7 +56,7 @@ pub proof fn draws_add_up(plan: Plan, periods: [Period], count: Int) {
   draws_steadily(plan, load.span.start, load.draw, load.span.length)
 }
 
-proof fn draws_steadily(plan: Plan, from: Int, draw: Int, minutes: Int) {
+pub proof fn draws_steadily(plan: Plan, from: Int, draw: Int, minutes: Int) {
   require from >= 0,
     minutes >= 0,
     every minute in from..from + minutes { state_at(plan, minute).draw() == draw }
