@@ -93,11 +93,17 @@ pub fn divide(runs: [Span]) -> List<Span> {
   periods
 }
 
+// Whether each span starts at least that many minutes after the one before it ends.
+spec fn are_apart(spans: [Span], gap: Int) -> Bool {
+  every i in 1..spans.size { spans[i - 1].end() + gap <= spans[i].start }
+}
+
 // Joins the spans that touch. They have to be in order, within one week.
 pub fn join_within_week(spans: [Span]) -> List<Span> {
   claim every minute: Minute { is_on(result, minute) == is_on(spans, minute) }
   claim result.is_empty() == spans.is_empty()
   claim if is_within_week(spans) { is_within_week(result) }
+  claim if are_apart(spans, 0) { are_apart(result, 1) }
 
   var joined = List<Span>()
   for span in spans {
@@ -115,6 +121,7 @@ pub fn join_within_week(spans: [Span]) -> List<Span> {
 pub fn join(spans: [Span]) -> List<Span> {
   claim every minute: Minute { is_on(result, minute) == is_on(spans, minute) }
   claim result.is_empty() == spans.is_empty()
+  claim if are_apart(spans, 0) { are_apart(result, 1) }
 
   var joined = join_within_week(spans)
   if joined.size > 1
