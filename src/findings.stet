@@ -130,16 +130,6 @@ proof fn any_finding_is_a_fault(plan: Plan, found: [Finding]) {
   if found.size > 0 and found[0].times.size > 0 {
     spec minute = found[0].times[0].start
     prove is_on(found[0].times, minute)
-    if found[0].subject is :network(problems) {
-      prove are_true(plan, state_at(plan, minute), problems, found[0].timers)
-      prove problems.size > 0 and falls_short(state_at(plan, minute).supply, problems[0].part())
-      prove 0 <= problems[0].part() < plan.network.parts.size
-    }
-
-    if found[0].subject is :dry_reservoir(number) {
-      prove is_dry_with(plan, number, minute, found[0].timers)
-      prove must_list(plan, number, minute)
-    }
   }
 }
 

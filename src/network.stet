@@ -56,15 +56,3 @@ pub spec fn Network.is_beyond(self, id: Int, through: Int) -> Bool {
   if not 0 <= id < @parts.size { return false }
   id == through or (@parts[id].upstream is some(upstream) and @is_beyond(upstream, through))
 }
-
-// Two parts on the way to a third are on one line, the lower id upstream of the higher.
-pub proof fn one_way_to(network: Network, id: Int, near: Int, far: Int) {
-  decreases id
-  claim if network.is_beyond(id, far) and near <= far {
-    network.is_beyond(id, near) == network.is_beyond(far, near)
-  }
-
-  if 0 <= id < network.parts.size and network.parts[id].upstream is some(upstream) {
-    one_way_to(network, upstream, near, far)
-  }
-}

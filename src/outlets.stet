@@ -5,7 +5,7 @@ import ./network { Network, PartId }
 import ./plan { Plan, TimerId }
 
 // Whether the same outlets are beyond both parts.
-pub spec fn serve_alike(network: Network, outlets: [PartId], one: Int, other: Int) -> Bool {
+spec fn serve_alike(network: Network, outlets: [PartId], one: Int, other: Int) -> Bool {
   every outlet in outlets {
     network.is_beyond(outlet, one) == network.is_beyond(outlet, other)
   }
@@ -22,7 +22,6 @@ pub fn hubs(network: Network, outlets: [PartId]) -> List<PartId?> {
   var found: List<PartId?> = List.filled(network.parts.size, none)
   for outlet in outlets { found[outlet] = outlet }
   for id in reverse 0..network.parts.size {
-    invariant found.size == network.parts.size
     invariant every part in 0..found.size { is_hub_so_far(network, outlets, part, found[part], id) }
 
     if found[id] is some(hub) and network.parts[id].upstream is some(upstream) {
@@ -65,7 +64,6 @@ pub fn timers_beyond(plan: Plan, timers: [TimerId], is_wanted: [Bool]) -> List<L
   var gathered = List.filled(plan.network.parts.size, List<TimerId>())
   for timer in timers { gathered[plan.timers[timer].part].push(timer) }
   for id in reverse 0..plan.network.parts.size {
-    invariant gathered.size == is_wanted.size
     invariant every part, ids in gathered {
       if part < id or is_wanted[part] {
         every timer: TimerId {

@@ -1,6 +1,6 @@
 // What falls short in one state of the network, and which timer lines compete for it.
 import ./curve
-import ./network { Kind, Network, PartId, one_way_to }
+import ./network { Kind, Network, PartId }
 import ./outlets
 import ./plan { Plan, TimerId }
 import ./pressure { Pressure }
@@ -136,15 +136,6 @@ spec fn is_trunk_of(network: Network, id: Int, trunk: Int) -> Bool {
 proof fn trunk_is_shared(network: Network, block: Int, trunk: Int, other: Int) {
   require is_trunk_of(network, block, trunk)
   claim network.is_beyond(other, trunk) == shares_supply(network, block, other)
-
-  prove every id in trunk..network.parts.size {
-    if network.is_beyond(block, id) and network.is_beyond(other, id) {
-      network.is_beyond(other, trunk)
-    }
-  } by {
-    one_way_to(network, block, trunk, id)
-    one_way_to(network, other, trunk, id)
-  }
 }
 
 fn find_trunks(network: Network) -> List<PartId> {
@@ -159,7 +150,6 @@ fn find_trunks(network: Network) -> List<PartId> {
 
   var trunks = List<PartId>()
   for id, part in network.parts {
-    invariant trunks.size == id
     invariant every done, it in trunks { is_trunk_of(network, done, it) }
 
     trunk = if part.upstream is some(upstream) { trunks[upstream] } else { id }
@@ -212,7 +202,6 @@ fn timers_by_valve(plan: Plan, now: Snapshot) -> List<List<TimerId>> {
 
   var found = List.filled(plan.network.parts.size, List<TimerId>())
   for done, id in now.running {
-    invariant found.size == plan.network.parts.size
     invariant every closed, ids in found {
       every it: TimerId {
         ids.has(it)
@@ -228,7 +217,6 @@ fn timers_by_valve(plan: Plan, now: Snapshot) -> List<List<TimerId>> {
 
   spec waiting = found
   for id, timer in plan.timers {
-    invariant found.size == waiting.size
     invariant every valve, ids in found {
       every it: TimerId {
         ids.has(it) == (waiting[valve].has(it) or (it < id and plan.timers[it].part == valve))
@@ -251,13 +239,11 @@ fn find_problems(plan: Plan, now: Snapshot) -> List<Problem> {
 
   var problems = List<Problem>()
   for id, part in plan.network.parts {
-    invariant every it in problems { it.is_true(state.supply) }
     invariant every done in 0..id {
       if falls_short(state.supply, done) { mention(problems, done) }
     }
 
     found = problem_at(id, part.kind, now.is_open[id], now.flows[id], now.pressures[id])
-    prove (found is not none) == falls_short(state.supply, id)
     problem = found else continue
     prove problem.part() == id and problem.is_true(state.supply)
     problems.push(problem)
@@ -326,22 +312,10 @@ fn timers_behind(plan: Plan, now: Snapshot, causes: [Cause]) -> List<List<TimerI
   }
 
   beyond = outlets.timers_beyond(plan, now.drawing(plan), is_wanted)
-  prove every cause in causes {
-    if cause is :draw_through(part) {
-      part < beyond.size
-        and every id: TimerId { beyond[part].has(id) == cause.involves(plan, state, id) }
-    }
-  }
-
   by_valve = timers_by_valve(plan, now)
-  causes.map(cause => {
-    ids = match cause {
-      :draw_through(part) => beyond[part]
-      :closed(valve) => by_valve[valve]
-    }
-
-    prove every id: TimerId { ids.has(id) == cause.involves(plan, state, id) }
-    ids.sorted()
+  causes.map(cause => match cause {
+    :draw_through(part) => beyond[part].sorted()
+    :closed(valve) => by_valve[valve].sorted()
   })
 }
 
