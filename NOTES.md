@@ -1,6 +1,19 @@
 # Notes
 
 ## Open questions about the spec
+- **Should the dry hours of later weeks be listed?** Only the first dry week's are, and it's often the
+  mildest. With 6,999 L, a block that draws 1,000 L in an hour a day and a 20-week season, `check` fails,
+  but lists one dry minute and "1 L short", though the next 19 weeks get nothing. It could list the
+  season's last week too.
+- **Does week 1 begin with what runs on from the Sunday before?** It does. So `season 1` charges a timer
+  for `Sun 22:00 for 8h` with 14 hours, and a Sunday night refill is credited on the first Monday, which
+  can let a plan pass. The alternative is a first week in which nothing has started yet.
+- **Should `suction` be limited?** It's believed on any pipe and at any size, so that a siphon can be
+  written. But `suction=40` then takes water over a 30 m ridge with no pump, where air pressure gives
+  about 10 m. It could be refused above that, or on a pipe that leads to no pump.
+- **Should `at` and `timeline` show all that `check` does?** `at` shows flows and pressures as if the
+  reservoir had water. `timeline` shows week 1, and says "ok" while the allowance is overdrawn. Each
+  could say so.
 - **What is the "water allowance"?** It's taken to be a cap on the liters that the blocks draw from
   Monday 00:00 to Sunday 24:00, apart from what the reservoir holds. If it's really a delivery into
   the reservoir, write it as a `refill` line.
@@ -25,7 +38,6 @@
 - A run includes its first minute and not its end, so back-to-back programs don't overlap. Every week has
   168 hours: clock changes are ignored.
 - Overlapping runs of one block, or of one refill line, don't add up.
-- Every week is alike, so week 1 also begins with what runs on from the Sunday before.
 - Tables and curves are read along straight lines between their points. Rounding always goes against the
   supply: losses, demands and shortages up, and pump lift, pressures and reservoir levels down.
 - A pump runs whenever water reaches it. Pumps and valves stand at the elevation where the part that
@@ -38,14 +50,14 @@
 - The lines named are those of the blocks that are drawing: through the part, for an overload; through any
   pipe or pump on its way, for a starved block; anywhere, for a dry reservoir; and at any time in the week,
   for the allowance.
-- Problems with the same figures and timer lines are one shortfall, which lists all its times.
+- Problems that come at once with the same timer lines are one shortfall, in the plan's order. It lists all
+  the times when just those problems come with the same figures. So one overload may be spread over
+  several shortfalls, if what comes with it changes.
 - The reservoir is dry in a minute whose draw it can't meet in full, so ending exactly empty is fine. A
   refill that doesn't fit is lost.
 - Dry hours are listed for the first week that has any, and for the next week's start while the blocks'
   programs run on into it. A season's last week runs on in the same way. Each time is listed under the
   week that it falls in, so a dry spell is cut at Sunday 24:00, unlike the shortfalls that come every week.
-- `at` shows flows and pressures as if the reservoir had water. `timeline` shows week 1, and leaves out
-  the allowance.
 - Only the first mistake in a plan is reported. Day names may be in any case or in full, and all other
   words are case-sensitive.
 - A line ends at LF or CR LF. Any other line break inside it, such as U+2028, is refused, even in a comment.

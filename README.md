@@ -44,7 +44,7 @@ and a line can only name what's above it.
 | `losses NAME FLOW:METERS …` | The pressure that 100 m of one kind of pipe loses, at rising flows. |
 | `curve NAME 0:METERS FLOW:METERS …` | The pressure that a pump adds, at rising flows. |
 | `pump NAME from= curve= [limit=]` | It's overloaded above the flow `limit`, which is the curve's end by default. |
-| `pipe NAME from= length= losses= elevation= [suction=]` | `elevation` is at its far end, so end a pipe at each ridge. If it leads up to a pump, `suction` is how far below zero its pressure may fall. |
+| `pipe NAME from= length= losses= elevation= [suction=]` | `elevation` is at its far end, so end a pipe at each ridge. `suction` is how far below zero its pressure may fall, as when it leads up to a pump. |
 | `valve NAME from= state=` | The state is `open`, `closed`, or `timed`, which is open only while one of its timers runs. |
 | `block NAME from= elevation= flow= needs=` | It draws `flow` while one of its timers runs, and is starved below the pressure that it `needs`. |
 | `timer NAME DAYS TIMES for DURATION` | Opens a block or a timed valve, which may have several such lines. |
@@ -80,12 +80,14 @@ put into words. Proved, for every such plan and every minute of the week:
 - The allowance is found to be overdrawn just when it is: by the right number of liters, in just the
   minutes that draw beyond it, and with just the lines that draw at some time in the week.
 - `check` passes a plan just when none of those things falls short.
+- No draw or refill is so large that a week of it wouldn't fit in 64 bits.
 
 Only tested:
 
 - Reading the plan, and refusing a mistake with its line number.
 - That what comes back is listed once, with touching times joined, and the order of everything.
 - The totals at the end of the report, and the Supply and Blocks columns of `timeline`.
+- That a large plan that's full of faults is checked quickly.
 - Rounding for print, the wording, and handing the exit code to the shell.
 
 Besides examples, all that `check`, `timeline` and `at` print is compared with a slow, separate model's,
@@ -93,5 +95,5 @@ apart from the order of the shortfalls. Its generated vineyards have nine parts,
 pump curve, seven timer lines with up to four runs at any minute, and up to three refill lines. They
 may have an allowance and a season.
 
-Overflow, indexes and the shape of each table and curve are checked at run time. The proofs don't rule
-out a stop at one of those checks.
+Overflow, indexes, the shape of each table and curve, and that some block draws through each part at
+fault are checked at run time. The proofs don't rule out a stop at one of those checks.
