@@ -44,7 +44,7 @@ and a line can only name what's above it.
 | `losses NAME FLOW:METERS …` | The pressure that 100 m of one kind of pipe loses, at rising flows. |
 | `curve NAME 0:METERS FLOW:METERS …` | The pressure that a pump adds, at rising flows. |
 | `pump NAME from= curve= [limit=]` | It's overloaded above the flow `limit`, which is the curve's end by default. |
-| `pipe NAME from= length= losses= elevation= [suction=]` | `elevation` is at its far end, so end a pipe at each ridge. `suction` is how far below zero its pressure may fall, as when it leads up to a pump. |
+| `pipe NAME from= length= losses= elevation= [suction=]` | `elevation` is at its far end, so end a pipe at each ridge. `suction` is how far below zero its pressure may fall, from 0 to 10, as in a siphon or when it leads up to a pump. |
 | `valve NAME from= state=` | The state is `open`, `closed`, or `timed`, which is open only while one of its timers runs. |
 | `block NAME from= elevation= flow= needs=` | It draws `flow` while one of its timers runs, and is starved below the pressure that it `needs`. |
 | `timer NAME DAYS TIMES for DURATION` | Opens a block or a timed valve, which may have several such lines. |

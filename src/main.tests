@@ -152,6 +152,26 @@ test "a pressure that isn't known, or that water doesn't reach, is said so" with
   })
 }
 
+fn ridge_plan(ridge: Str) -> Text {
+  """
+    reservoir Dam elevation=130 capacity=50000
+    losses pvc 5000:0.2
+    pipe Ridge from=Dam length=100 losses=pvc {ridge}
+    block Merlot from=Ridge elevation=100 flow=1000 needs=15
+    timer Merlot Wed 22:00 for 4h10m
+    season 4
+    """
+}
+
+test "a siphon passes, but one that air pressure couldn't lift is refused" with scenarios {
+  with_tool(() => {
+    expect run_command("check -", input: ridge_plan("elevation=139.9 suction=10")).exit_code == 0
+    expect run_command("check -", input: ridge_plan("elevation=160 suction=40")) == refused(
+      `line 3: expected meters of suction from 0 to 10, with up to 3 decimals, but found "40"`
+    )
+  })
+}
+
 test "bad input is refused with exit code 2" with scenarios {
   with_tool(() => {
     expect run_command("at x Mon 05:30") == refused(`"x": no such file or folder`)

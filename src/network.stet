@@ -1,12 +1,12 @@
 // The pipe layout: a tree of parts that branches out from the reservoir.
 import ./curve { Curve }
-import ./units { Distance, Elevation, Flow }
+import ./units { Distance, Elevation, Flow, Suction }
 
 pub data Pipe {
   length: Distance,
-  losses: Curve,          // per 100 m of pipe
-  elevation: Elevation,   // at its far end
-  suction: Distance = 0,  // how far below zero the pressure there may fall
+  losses: Curve,         // per 100 m of pipe
+  elevation: Elevation,  // at its far end
+  suction: Suction = 0,  // how far below zero the pressure there may fall
 }
 
 pub data Pump { lift: Curve, limit: Flow }

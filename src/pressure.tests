@@ -1,6 +1,6 @@
 import ./curve { Curve, Point }
 import ./network { Block, Kind, Pump }
-import ./units { Distance }
+import ./units { Distance, Suction }
 
 const losses: Curve = [Point { flow: 0, meters: 0 }, Point { flow: 2000, meters: 4 }]
 const lift: Curve = [Point { flow: 0, meters: 40 }, Point { flow: 3000, meters: 10 }]
@@ -8,7 +8,7 @@ const lift: Curve = [Point { flow: 0, meters: 40 }, Point { flow: 3000, meters: 
 fn pump() -> Kind { :pump(Pump { lift, limit: 3000 }) }
 fn block(elevation: Elevation) -> Kind { :block(Block { elevation, demand: 1000, needs: 0 }) }
 
-fn pipe(length: Distance, elevation: Elevation, suction: Distance = 0) -> Kind {
+fn pipe(length: Distance, elevation: Elevation, suction: Suction = 0) -> Kind {
   :pipe(Pipe { length, losses, elevation, suction })
 }
 

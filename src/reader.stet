@@ -138,7 +138,7 @@ fn Draft.add_pipe(edit self, name: Str, words: [Str]) {
     length: values.distance(fields.required("length")),
     losses: @loss_tables.get(table_name) else fail not_above("loss table", table_name),
     elevation: values.elevation(fields.required("elevation")),
-    suction: values.distance(fields.optional("suction") else "0"),
+    suction: values.suction(fields.optional("suction") else "0"),
   }
 
   @add_part(name, fields.required("from"), :pipe(pipe))

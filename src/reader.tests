@@ -102,6 +102,15 @@ test "tables, curves and limits have to make sense" {
   expect read_plan("reservoir Dam elevation=0 capacity=1 start=2") fails BadPlan { line: 1, .. }
 }
 
+test "any pipe may have a suction of up to 10 m, and none may have more" {
+  pipe = "pipe P from={each("Dam", "Main")} length=1 losses=pvc elevation=0 suction="
+  for meters in ["0", "9.999", "10", "10.000"] { expect refusal(pipe + meters) == "accepted" }
+  for meters in ["10.001", "40", "1e2", "100001", "-0.001"] {
+    expect refusal(pipe + meters)
+      == "expected meters of suction from 0 to 10, with up to 3 decimals, but found \"{meters}\""
+  }
+}
+
 test "a timer has a run for each of its days and times" {
   [timer] = read_plan("{layout}\ntimer  Merlot Mon,Sun 01:00,23:00 for 2h # night").timers
     else panic("there's one timer")

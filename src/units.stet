@@ -15,3 +15,6 @@ pub type Weeks = Int where 1 <= it <= max_weeks
 pub type Meters = Decimal(3)
 pub type Distance = Meters where 0 <= it <= 100_000
 pub type Elevation = Meters where -100_000 <= it <= 100_000
+
+// This limit is a real one: air pressure holds up about 10 m of water.
+pub type Suction = Meters where 0 <= it <= 10

@@ -1,6 +1,8 @@
 // Reads the single words of a plan: numbers, days, times and durations.
 import ./curve { Point }
-import ./units { Distance, Elevation, Flow, Liters, Meters, Weeks, max_flow, max_liters, max_weeks }
+import ./units {
+  Distance, Elevation, Flow, Liters, Meters, Suction, Weeks, max_flow, max_liters, max_weeks,
+}
 import ./week { Day, Minute, Minutes, minutes_per_day, minutes_per_hour }
 
 // Something that the manager has to correct.
@@ -33,6 +35,11 @@ pub fn distance(word: Str) -> Distance {
 pub fn elevation(word: Str) -> Elevation {
   if Meters.read(word) is some(meters) and Elevation.of(meters) is some(value) { return value }
   fail expected("meters from -100000 to 100000, with up to 3 decimals", word)
+}
+
+pub fn suction(word: Str) -> Suction {
+  if Meters.read(word) is some(meters) and Suction.of(meters) is some(value) { return value }
+  fail expected("meters of suction from 0 to 10, with up to 3 decimals", word)
 }
 
 // Such as "8000:1.25".
