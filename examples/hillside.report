@@ -42,5 +42,6 @@ Syrah         9h30m       57,000 L
 The blocks ask for 133,000 L a week, of an allowance of 130,000 L.
 Reservoir Dam goes from 120,000 L to 109,500 L in week 1.
 If the programs keep repeating, it first runs dry in week 6, which is 6,500 L short.
+Week 7 is 10,500 L short, and dry for 1h14m. No later week is worse.
 
 6 shortfalls found.

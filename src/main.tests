@@ -70,12 +70,97 @@ test "a sound plan gets just the totals" with scenarios {
     The blocks ask for 1,017 L a week.
     Reservoir Dam goes from 10,000 L to 8,983 L in week 1.
     If the programs keep repeating, it first runs dry in week 10, which is 167 L short.
+    Week 11 is 1,017 L short, and dry for 1h01m. No later week is worse.
 
     0 shortfalls found.
 
     """
   with_tool(() => {
     expect run_command("check -", input: plan) == CommandResult { stdout: expected }
+  })
+}
+
+test "a lasting shortage shows in the week after the first dry one" with scenarios {
+  plan = """
+    reservoir Dam elevation=130 capacity=6999
+    block Merlot from=Dam elevation=100 flow=1000 needs=15
+    timer Merlot daily 05:00 for 1h
+    season 20
+    """
+  expected = """
+    Reservoir Dam is dry in week 1.
+      when: Sun 05:59-06:00
+      line 3: timer Merlot daily 05:00 for 1h
+
+    Block   Draws for  Weekly demand
+    Merlot      7h00m        7,000 L
+
+    The blocks ask for 7,000 L a week.
+    Reservoir Dam goes from 6,999 L to 0 L in week 1.
+    If the programs keep repeating, it first runs dry in week 1, which is 1 L short.
+    Week 2 is 7,000 L short, and dry for 7h00m. No later week is worse.
+
+    1 shortfall found.
+
+    """
+  with_tool(() => {
+    expect run_command("check -", input: plan) == CommandResult { exit_code: 1, stdout: expected }
+  })
+}
+
+test "a shortage that passes is said to" with scenarios {
+  plan = """
+    reservoir Dam elevation=130 capacity=50000 start=500
+    block Merlot from=Dam elevation=100 flow=1000 needs=15
+    timer Merlot daily 05:00 for 1h
+    refill 2000 daily 10:00 for 1h
+    """
+  expected = """
+    Reservoir Dam is dry in week 1.
+      when: Mon 05:30-06:00
+      line 3: timer Merlot daily 05:00 for 1h
+
+    Block   Draws for  Weekly demand
+    Merlot      7h00m        7,000 L
+
+    The blocks ask for 7,000 L a week.
+    Reservoir Dam goes from 500 L to 8,000 L in week 1.
+    If the programs keep repeating, it first runs dry in week 1, which is 500 L short.
+    No later week is dry.
+
+    1 shortfall found.
+
+    """
+  with_tool(() => {
+    expect run_command("check -", input: plan) == CommandResult { exit_code: 1, stdout: expected }
+  })
+}
+
+test "all of the next week is counted, even past the season's end" with scenarios {
+  plan = """
+    reservoir Dam elevation=130 capacity=5000
+    block Merlot from=Dam elevation=100 flow=1000 needs=15
+    timer Merlot Sun 22:00 for 4h
+    season 1
+    """
+  expected = """
+    Reservoir Dam is dry in week 2.
+      when: Mon 01:00-02:00
+      line 3: timer Merlot Sun 22:00 for 4h
+
+    Block   Draws for  Weekly demand
+    Merlot      4h00m        4,000 L
+
+    The blocks ask for 4,000 L a week.
+    Reservoir Dam goes from 5,000 L to 1,000 L in week 1.
+    If the programs keep repeating, it first runs dry in week 2, which is 3,000 L short.
+    Week 3 is 4,000 L short, and dry for 4h00m. No later week is worse.
+
+    1 shortfall found.
+
+    """
+  with_tool(() => {
+    expect run_command("check -", input: plan) == CommandResult { exit_code: 1, stdout: expected }
   })
 }
 
@@ -164,8 +249,21 @@ fn ridge_plan(ridge: Str) -> Text {
 }
 
 test "a siphon passes, but one that air pressure couldn't lift is refused" with scenarios {
+  expected = """
+    Block   Draws for  Weekly demand
+    Merlot      4h10m        4,167 L
+
+    The blocks ask for 4,167 L a week.
+    Reservoir Dam goes from 50,000 L to 45,833 L in week 1.
+    If the programs keep repeating, it first runs dry in week 13, which is 4,167 L short.
+    Week 14 is 4,167 L short, and dry for 4h10m. No later week is worse.
+
+    0 shortfalls found.
+
+    """
   with_tool(() => {
-    expect run_command("check -", input: ridge_plan("elevation=139.9 suction=10")).exit_code == 0
+    expect run_command("check -", input: ridge_plan("elevation=139.9 suction=10"))
+      == CommandResult { stdout: expected }
     expect run_command("check -", input: ridge_plan("elevation=160 suction=40")) == refused(
       `line 3: expected meters of suction from 0 to 10, with up to 3 decimals, but found "40"`
     )
@@ -195,6 +293,7 @@ test "the blocks and the refills may each add up to a trillion liters an hour" w
     printed = run_command("check -", input: plan).stdout
     expect printed.contains("overdrawn by 168,000,000,000,000 L.")
     expect printed.contains("dry in week 1, which is 166,000,000,000,000 L short.")
+    expect printed.contains("Week 2 is 167,000,000,000,000 L short, and dry for 167h00m.")
 
     excess = "lines add up to more than 1000000000000 liters per hour"
     expect run_command("check -", input: plan + "block B from=Dam elevation=0 flow=1 needs=0")

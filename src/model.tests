@@ -152,6 +152,10 @@ fn Model.follow(self, number: Int, start: Int) -> ReservoirWeek {
 
 pub fn Model.first_week(self) -> ReservoirWeek { @follow(1, 60 * @vineyard.start_liters()) }
 
+pub fn Model.week_after(self, week: ReservoirWeek) -> ReservoirWeek {
+  @follow(week.number + 1, week.levels[week_minutes - 1])
+}
+
 pub fn Model.first_dry_week(self) -> ReservoirWeek? {
   var week = @first_week(), start = 60 * @vineyard.start_liters()
   while week.dry.is_empty() {
@@ -188,7 +192,7 @@ fn Model.add_dry_minutes(self, edit found: Map<Complaint, List<Stretch>>) {
 
   first = @first_dry_week() else return
   until = min(first.number, @vineyard.season else first.number) * week_minutes + overrun
-  for week in [first, @follow(first.number + 1, first.levels[week_minutes - 1])] {
+  for week in [first, @week_after(first)] {
     for minute in week.dry.filter(it => (week.number - 1) * week_minutes + it < until) {
       complaint = Complaint { matter: :dry(week.number), timers: @supplies[minute].drawing }
       add_minute(edit found.get_or_insert(complaint, []), minute)

@@ -1,6 +1,6 @@
 // What each command should print for a vineyard, going by the slow model.
 import unicode
-import ./model { Complaint, Fault, Model, Reading, Stretch }
+import ./model { Complaint, Fault, Model, Reading, ReservoirWeek, Stretch }
 import ./vineyards { Vineyard, block_ids, branches, clock, day_names, timer_ids, week_minutes }
 
 fn liters(amount: Int) -> Text { "{amount.with_commas()} L" }
@@ -67,6 +67,12 @@ fn drawing_blocks(model: Model, minute: Int) -> List<Int> {
   block_ids.filter(id => drawing.any(timer => model.vineyard.target(timer) == id))
 }
 
+fn later_weeks(next: ReservoirWeek) -> Text {
+  if next.dry.is_empty() { return "No later week is dry." }
+  "Week {next.number.with_commas()} is {liters((next.short + 59) / 60)} short, and dry for "
+    + "{next.dry.size / 60}h{(next.dry.size % 60).zero_pad(2)}m. No later week is worse."
+}
+
 // The rest of the report.
 pub fn totals(model: Model, count: Int) -> Text {
   vineyard = model.vineyard
@@ -82,14 +88,15 @@ pub fn totals(model: Model, count: Int) -> Text {
   left = model.first_week().levels[week_minutes - 1] / 60
   outlook = model.first_dry_week().map(week => {
     short = liters((week.short + 59) / 60)
-    "it first runs dry in week {week.number.with_commas()}, which is {short} short"
-  }) else "it never runs dry"
+    "it first runs dry in week {week.number.with_commas()}, which is {short} short.\n"
+      + later_weeks(model.week_after(week))
+  }) else "it never runs dry."
 
   """
     {unicode.format_table(rows, [:left, :right, :right])}
     The blocks ask for {liters((asked + 59) / 60)} a week{share}.
     Reservoir P-1 goes from {liters(vineyard.start_liters())} to {liters(left)} in week 1.
-    If the programs keep repeating, {outlook}.
+    If the programs keep repeating, {outlook}
 
     {count} shortfall{if count == 1 { "" } else { "s" }} found.
 

@@ -17,7 +17,7 @@ pub fn first_week(plan: Plan, periods: [Period]) -> List<Step> {
 }
 
 // It may be after the season's end.
-pub fn first_dry_week(plan: Plan, periods: [Period]) -> Week? {
+fn first_dry_week(plan: Plan, periods: [Period]) -> Week? {
   proved require is_week_of(plan, periods)
   claim if result is some(dry) {
     dry.number >= 1
@@ -45,6 +45,47 @@ pub fn first_dry_week(plan: Plan, periods: [Period]) -> Week? {
   }
 
   found
+}
+
+fn week_after(plan: Plan, periods: [Period], previous: Week) -> Week {
+  proved require is_week_of(plan, periods)
+  proved require previous.number >= 1
+    and are_steps_of(plan, periods, previous.number, previous.steps)
+  claim result.number == previous.number + 1
+  claim are_steps_of(plan, periods, result.number, result.steps)
+
+  steps = tank.run(
+    sixtieths(plan.reservoir.capacity),
+    tank.final_level(previous.steps),
+    periods.map(period => period.load),
+  )
+
+  proof balance.steps_agree(plan, periods, previous.number + 1, steps)
+  Week { number: previous.number + 1, steps }
+}
+
+// By how many liters a whole week falls short, rounded up, and how many of its minutes are dry.
+pub data Shortage { week: Int, liters: Int, minutes: Int }
+
+fn shortage_in(whole: Week) -> Shortage {
+  Shortage {
+    week: whole.number,
+    liters: tank.liters_up(whole.steps.sum(step => step.unmet)),
+    minutes: whole.steps.sum(step => step.dry_minutes()),
+  }
+}
+
+// The first dry week, and the week after it if that's dry too.
+pub data Outlook { first: Shortage, next: Shortage? }
+
+// It takes no notice of the season's end. A week that runs dry ends as low as any week can, so no
+// later week is worse than the next one.
+pub fn outlook(plan: Plan, periods: [Period]) -> Outlook? {
+  proved require is_week_of(plan, periods)
+
+  dry_week = try first_dry_week(plan, periods)
+  next = shortage_in(week_after(plan, periods, dry_week))
+  Outlook { first: shortage_in(dry_week), next: if next.minutes > 0 { next } else { none } }
 }
 
 // Whether one of the blocks' programs from the week before is still running.
@@ -163,14 +204,7 @@ pub fn dry_spells(plan: Plan, periods: [Period]) -> List<DrySpell> {
   }
 
   dry_week = first_dry_week(plan, periods) else return []
-  steps = tank.run(
-    sixtieths(plan.reservoir.capacity),
-    tank.final_level(dry_week.steps),
-    periods.map(period => period.load),
-  )
-
-  next_week = Week { number: dry_week.number + 1, steps }
-  proof balance.steps_agree(plan, periods, next_week.number, next_week.steps)
+  next_week = week_after(plan, periods, dry_week)
   prove every minute: Minute {
     (if is_dry(plan, dry_week.number, minute) {
       any step in dry_week.steps { step.dry is some(span) and span.start <= minute < span.end() }

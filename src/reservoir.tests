@@ -1,4 +1,6 @@
+import ./model { Model }
 import ./reader { read_plan }
+import ./vineyards { Vineyard }
 
 // The reservoir holds ten hours of the block's water.
 fn spells(lines: [Str]) -> List<Text> {
@@ -43,4 +45,16 @@ test "the season's last night is checked with the water that Sunday left" {
 test "a dry spell is followed past the week's end" {
   expect spells(["timer Merlot Sun 15:00 for 11h"])
     == ["week 1 Sun 23:00-24:00", "week 2 Mon 00:00-02:00"]
+}
+
+test "none of the model's later weeks is worse than the outlook says" (vineyard: Vineyard) {
+  model = Model(vineyard)
+  var later = model.first_dry_week() else return
+  plan = read_plan(vineyard.plan_text())
+  dry = outlook(plan, period.run_week(plan)) else panic("the model has a dry week")
+  for _ in 0..8 {
+    later = model.week_after(later)
+    expect later.short <= 60 * (dry.next?.liters else 0)
+    expect later.dry.size <= (dry.next?.minutes else 0)
+  }
 }

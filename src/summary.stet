@@ -2,7 +2,7 @@
 import unicode
 import ./period { Period, is_week_of }
 import ./plan { Plan }
-import ./reservoir
+import ./reservoir { Outlook, Shortage }
 import ./tank { liters_down, liters_up }
 import ./week { minutes_per_hour }
 import ./wording { liters_text }
@@ -39,24 +39,26 @@ fn demand_text(plan: Plan, periods: [Period]) -> Text {
   "The blocks ask for {liters_text(demand)} a week{share}.\n"
 }
 
+fn later_weeks_text(next: Shortage?) -> Text {
+  worst = next else return "No later week is dry.\n"
+  "Week {worst.week.with_commas()} is {liters_text(worst.liters)} short, "
+    + "and dry for {duration_text(worst.minutes)}. No later week is worse.\n"
+}
+
+fn outlook_text(outlook: Outlook?) -> Text {
+  dry = outlook else return "If the programs keep repeating, it never runs dry.\n"
+  "If the programs keep repeating, it first runs dry in week {dry.first.week.with_commas()}, "
+    + "which is {liters_text(dry.first.liters)} short.\n"
+    + later_weeks_text(dry.next)
+}
+
 fn reservoir_text(plan: Plan, periods: [Period]) -> Text {
   proved require is_week_of(plan, periods)
 
   start = liters_text(plan.reservoir.start)
   end = liters_text(liters_down(tank.final_level(reservoir.first_week(plan, periods))))
-  outlook = match reservoir.first_dry_week(plan, periods) {
-    none => "it never runs dry"
-    some(dry) => {
-      short = liters_up(dry.steps.sum(step => step.unmet))
-      "it first runs dry in week {dry.number.with_commas()}, which is {liters_text(short)} short"
-    }
-  }
-
-  """
-    Reservoir {plan.reservoir.name} goes from {start} to {end} in week 1.
-    If the programs keep repeating, {outlook}.
-
-    """
+  "Reservoir {plan.reservoir.name} goes from {start} to {end} in week 1.\n"
+    + outlook_text(reservoir.outlook(plan, periods))
 }
 
 pub fn write(plan: Plan, periods: [Period]) -> Text {

@@ -20,6 +20,10 @@ pub data Load { span: Span, refill: Int, draw: Int }
 // How a load leaves the tank. `dry` is the part of its span when the draw isn't met in full.
 pub data Step { level: Sixtieths, spilled: Sixtieths = 0, unmet: Sixtieths = 0, dry: Span? = none }
 
+pub fn Step.dry_minutes(self) -> Int {
+  if @dry is some(span) { span.length } else { 0 }
+}
+
 fn step(capacity: Sixtieths, level: Sixtieths, load: Load) -> Step {
   require 0 <= level <= capacity
   spec minutes = load.span.length
