@@ -1,6 +1,6 @@
 // The reservoir's level a minute at a time, going by the plan alone. Only claims use this module.
 // Its lemmas show that following the level a period at a time comes to the same.
-import ./period { Period, has_a_period, is_week_of, position_of }
+import ./period { are_loads_of }
 import ./plan { Plan }
 import ./snapshot { state_at }
 import ./tank { Load, Step, is_run, level_after }
@@ -42,13 +42,11 @@ pub spec fn has_dry_minute(plan: Plan, number: Int) -> Bool {
   any minute: Minute { is_dry(plan, number, minute) }
 }
 
-pub spec fn loads_of(periods: [Period]) -> [Load] { periods.map(period => period.load) }
-
 // Whether each step gives that week's level at its period's end, and just its period's dry minutes.
-pub spec fn are_steps_of(plan: Plan, periods: [Period], number: Int, steps: [Step]) -> Bool {
-  steps.size == periods.size and every i, step in steps {
-    step.level == level(plan, week_start(plan, number), periods[i].load.span.end())
-      and is_dry_just_when(plan, number, periods[i].load.span, step.dry)
+pub spec fn are_steps_of(plan: Plan, loads: [Load], number: Int, steps: [Step]) -> Bool {
+  steps.size == loads.size and every i, step in steps {
+    step.level == level(plan, week_start(plan, number), loads[i].span.end())
+      and is_dry_just_when(plan, number, loads[i].span, step.dry)
   }
 }
 
@@ -70,15 +68,6 @@ proof fn moves_steadily(plan: Plan, start: Int, from: Int, rate: Int, minutes: I
     == max(0, min(capacity(plan), level(plan, start, from) + rate * minutes))
 
   if minutes > 0 { moves_steadily(plan, start, from, rate, minutes - 1) }
-}
-
-// Whether the loads fill the week, and each has the gain of all its minutes.
-spec fn are_loads_of(plan: Plan, loads: [Load]) -> Bool {
-  week.fills_week(loads.map(load => load.span)) and every load in loads {
-    every minute in load.span.start..load.span.end() {
-      gain(plan, minute) == load.refill - load.draw
-    }
-  }
 }
 
 proof fn same_levels(plan: Plan, loads: [Load], start: Int, count: Int) {
@@ -135,10 +124,9 @@ proof fn dries_steadily(plan: Plan, loads: [Load], number: Int, at: Int, minute:
 }
 
 // Each week starts at the tank's level, and has a dry minute just when the tank runs dry in it.
-pub proof fn weeks_agree(plan: Plan, periods: [Period], number: Int) {
-  require is_week_of(plan, periods)
+pub proof fn weeks_agree(plan: Plan, loads: [Load], number: Int) {
+  require are_loads_of(plan, loads)
 
-  spec loads = loads_of(periods)
   spec start = week_start(plan, number)
   claim start == tank.week_start(capacity(plan), week_start(plan, 1), loads, number)
   claim has_dry_minute(plan, number) == tank.runs_dry(capacity(plan), start, loads)
@@ -147,8 +135,9 @@ pub proof fn weeks_agree(plan: Plan, periods: [Period], number: Int) {
   prove every minute: Minute {
     if is_dry(plan, number, minute) { tank.runs_dry(capacity(plan), start, loads) }
   } by {
-    has_a_period(plan, periods, minute)
-    dries_steadily(plan, loads, number, position_of(periods, minute), minute)
+    week.misses_no_minute(loads.map(load => load.span), minute)
+    spec at = loads.find_where(load => load.span.start <= minute < load.span.end()) else -1
+    dries_steadily(plan, loads, number, at, minute)
   }
 
   prove every at, load in loads {
@@ -160,14 +149,11 @@ pub proof fn weeks_agree(plan: Plan, periods: [Period], number: Int) {
 }
 
 // The tank's steps for a week have that week's levels and dry minutes.
-pub proof fn steps_agree(plan: Plan, periods: [Period], number: Int, steps: [Step]) {
-  require is_week_of(plan, periods)
-
-  spec loads = loads_of(periods)
-
+pub proof fn steps_agree(plan: Plan, loads: [Load], number: Int, steps: [Step]) {
+  require are_loads_of(plan, loads)
   require is_run(capacity(plan), week_start(plan, number), loads, steps)
 
-  claim are_steps_of(plan, periods, number, steps)
+  claim are_steps_of(plan, loads, number, steps)
 
   same_start(plan, loads, number)
   prove every at, step in steps {

@@ -234,7 +234,7 @@ fn in_reservoir(plan: Plan, periods: [Period]) -> List<Finding> {
   claim if result.is_empty() { reservoir.lasts_the_season(plan) }
   claim has_every_dry_minute(plan, result) and has_no_false_dry_minute(plan, result)
 
-  spells = reservoir.dry_spells(plan, periods)
+  spells = reservoir.dry_spells(plan, period.loads_of(periods))
   spans_of = spans_by_drawing(periods, spells)
   prove every spell in spells {
     spell.span.end() <= week.minutes_per_week

@@ -39,6 +39,17 @@ pub spec fn is_week_of(plan: Plan, periods: [Period]) -> Bool {
   }
 }
 
+// Whether the loads fill the week, and each has the refill and the draw of all its minutes.
+pub spec fn are_loads_of(plan: Plan, loads: [Load]) -> Bool {
+  week.fills_week(loads.map(load => load.span)) and every load in loads {
+    every minute in load.span.start..load.span.end() {
+      load.refill == plan.inflow(minute) and load.draw == state_at(plan, minute).draw()
+    }
+  }
+}
+
+pub fn loads_of(periods: [Period]) -> List<Load> { periods.map(period => period.load) }
+
 // What the blocks ask for in the week's first minutes, in sixtieths of a liter.
 pub spec fn demand(plan: Plan, minutes: Int) -> Int {
   range_list(0, minutes).sum(minute => state_at(plan, minute).draw())

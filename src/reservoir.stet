@@ -1,66 +1,58 @@
 // What becomes of the reservoir as the week repeats.
 import ./balance { are_steps_of, has_dry_minute, is_dry }
-import ./period { Period, is_week_of }
+import ./period { are_loads_of }
 import ./plan { Plan }
-import ./tank { Step, Week, sixtieths }
+import ./tank { Load, Step, Week, sixtieths }
 import ./week { Minute, Span, minutes_per_week }
 
 // Returns a step for each period.
-pub fn first_week(plan: Plan, periods: [Period]) -> List<Step> {
-  proved require is_week_of(plan, periods)
-  claim are_steps_of(plan, periods, 1, result)
+pub fn first_week(plan: Plan, loads: [Load]) -> List<Step> {
+  proved require are_loads_of(plan, loads)
+  claim are_steps_of(plan, loads, 1, result)
 
-  loads = periods.map(period => period.load)
   steps = tank.run(sixtieths(plan.reservoir.capacity), sixtieths(plan.reservoir.start), loads)
-  proof balance.steps_agree(plan, periods, 1, steps)
+  proof balance.steps_agree(plan, loads, 1, steps)
   steps
 }
 
 // It may be after the season's end.
-fn first_dry_week(plan: Plan, periods: [Period]) -> Week? {
-  proved require is_week_of(plan, periods)
+fn first_dry_week(plan: Plan, loads: [Load]) -> Week? {
+  proved require are_loads_of(plan, loads)
   claim if result is some(dry) {
     dry.number >= 1
       and has_dry_minute(plan, dry.number)
-      and are_steps_of(plan, periods, dry.number, dry.steps)
+      and are_steps_of(plan, loads, dry.number, dry.steps)
   }
 
   claim every number: Int {
     if number >= 1 and has_dry_minute(plan, number) { result is some(dry) and dry.number <= number }
   }
 
-  loads = periods.map(period => period.load)
   found =
     tank.first_dry_week(sixtieths(plan.reservoir.capacity), sixtieths(plan.reservoir.start), loads)
   prove every number: Int {
     has_dry_minute(plan, number)
       == tank.is_dry_week(60 * plan.reservoir.capacity, 60 * plan.reservoir.start, loads, number)
   } by {
-    balance.weeks_agree(plan, periods, number)
+    balance.weeks_agree(plan, loads, number)
   }
 
   if found is some(dry) {
-    proof balance.weeks_agree(plan, periods, dry.number)
-    proof balance.steps_agree(plan, periods, dry.number, dry.steps)
+    proof balance.weeks_agree(plan, loads, dry.number)
+    proof balance.steps_agree(plan, loads, dry.number, dry.steps)
   }
 
   found
 }
 
-fn week_after(plan: Plan, periods: [Period], previous: Week) -> Week {
-  proved require is_week_of(plan, periods)
-  proved require previous.number >= 1
-    and are_steps_of(plan, periods, previous.number, previous.steps)
+fn week_after(plan: Plan, loads: [Load], previous: Week) -> Week {
+  proved require are_loads_of(plan, loads)
+  proved require previous.number >= 1 and are_steps_of(plan, loads, previous.number, previous.steps)
   claim result.number == previous.number + 1
-  claim are_steps_of(plan, periods, result.number, result.steps)
+  claim are_steps_of(plan, loads, result.number, result.steps)
 
-  steps = tank.run(
-    sixtieths(plan.reservoir.capacity),
-    tank.final_level(previous.steps),
-    periods.map(period => period.load),
-  )
-
-  proof balance.steps_agree(plan, periods, previous.number + 1, steps)
+  steps = tank.run(sixtieths(plan.reservoir.capacity), tank.final_level(previous.steps), loads)
+  proof balance.steps_agree(plan, loads, previous.number + 1, steps)
   Week { number: previous.number + 1, steps }
 }
 
@@ -80,11 +72,11 @@ pub data Outlook { first: Shortage, next: Shortage? }
 
 // It takes no notice of the season's end. A week that runs dry ends as low as any week can, so no
 // later week is worse than the next one.
-pub fn outlook(plan: Plan, periods: [Period]) -> Outlook? {
-  proved require is_week_of(plan, periods)
+pub fn outlook(plan: Plan, loads: [Load]) -> Outlook? {
+  proved require are_loads_of(plan, loads)
 
-  dry_week = try first_dry_week(plan, periods)
-  next = shortage_in(week_after(plan, periods, dry_week))
+  dry_week = try first_dry_week(plan, loads)
+  next = shortage_in(week_after(plan, loads, dry_week))
   Outlook { first: shortage_in(dry_week), next: if next.minutes > 0 { next } else { none } }
 }
 
@@ -137,10 +129,10 @@ fn overrun(plan: Plan) -> Int {
 pub data DrySpell { week: Int, period: Size, span: Span }
 
 // Whether it's within its period, and each of its minutes is a dry one that has to be listed.
-pub spec fn DrySpell.is_true(self, plan: Plan, periods: [Period]) -> Bool {
-  @period < periods.size
-    and periods[@period].load.span.start <= @span.start
-    and @span.end() <= periods[@period].load.span.end()
+pub spec fn DrySpell.is_true(self, plan: Plan, loads: [Load]) -> Bool {
+  @period < loads.size
+    and loads[@period].span.start <= @span.start
+    and @span.end() <= loads[@period].span.end()
     and every minute in @span.start..@span.end() { must_list(plan, @week, minute) }
 }
 
@@ -191,10 +183,10 @@ fn spells_in(plan: Plan, dry_week: Week, before: Int) -> List<DrySpell> {
 }
 
 // The dry spells of the first week that has any, and of its programs that run on into the next.
-pub fn dry_spells(plan: Plan, periods: [Period]) -> List<DrySpell> {
-  proved require is_week_of(plan, periods)
+pub fn dry_spells(plan: Plan, loads: [Load]) -> List<DrySpell> {
+  proved require are_loads_of(plan, loads)
   claim if result.is_empty() { lasts_the_season(plan) }
-  claim every spell in result { spell.is_true(plan, periods) }
+  claim every spell in result { spell.is_true(plan, loads) }
   claim every number: Int {
     every minute: Minute {
       if must_list(plan, number, minute) {
@@ -203,8 +195,8 @@ pub fn dry_spells(plan: Plan, periods: [Period]) -> List<DrySpell> {
     }
   }
 
-  dry_week = first_dry_week(plan, periods) else return []
-  next_week = week_after(plan, periods, dry_week)
+  dry_week = first_dry_week(plan, loads) else return []
+  next_week = week_after(plan, loads, dry_week)
   prove every minute: Minute {
     (if is_dry(plan, dry_week.number, minute) {
       any step in dry_week.steps { step.dry is some(span) and span.start <= minute < span.end() }
@@ -213,7 +205,7 @@ pub fn dry_spells(plan: Plan, periods: [Period]) -> List<DrySpell> {
         any step in next_week.steps { step.dry is some(span) and span.start <= minute < span.end() }
       }
   } by {
-    period.has_a_period(plan, periods, minute)
+    week.misses_no_minute(loads.map(load => load.span), minute)
   }
 
   spells_in(plan, dry_week, before: minutes_per_week)

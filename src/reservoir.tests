@@ -9,7 +9,8 @@ fn spells(lines: [Str]) -> List<Text> {
     block Merlot from=Dam elevation=0 flow=1000 needs=15
     {lines.join("\n")}
     """)
-  dry_spells(plan, period.run_week(plan)).map(spell => "week {spell.week} {spell.span.text()}")
+  dry_spells(plan, period.loads_of(period.run_week(plan)))
+    .map(spell => "week {spell.week} {spell.span.text()}")
 }
 
 test "the hours when it's dry are found" {
@@ -51,7 +52,7 @@ test "none of the model's later weeks is worse than the outlook says" (vineyard:
   model = Model(vineyard)
   var later = model.first_dry_week() else return
   plan = read_plan(vineyard.plan_text())
-  dry = outlook(plan, period.run_week(plan)) else panic("the model has a dry week")
+  dry = outlook(plan, period.loads_of(period.run_week(plan))) else panic("the model has a dry week")
   for _ in 0..8 {
     later = model.week_after(later)
     expect later.short <= 60 * (dry.next?.liters else 0)

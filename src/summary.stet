@@ -55,10 +55,11 @@ fn outlook_text(outlook: Outlook?) -> Text {
 fn reservoir_text(plan: Plan, periods: [Period]) -> Text {
   proved require is_week_of(plan, periods)
 
+  loads = period.loads_of(periods)
   start = liters_text(plan.reservoir.start)
-  end = liters_text(liters_down(tank.final_level(reservoir.first_week(plan, periods))))
+  end = liters_text(liters_down(tank.final_level(reservoir.first_week(plan, loads))))
   "Reservoir {plan.reservoir.name} goes from {start} to {end} in week 1.\n"
-    + outlook_text(reservoir.outlook(plan, periods))
+    + outlook_text(reservoir.outlook(plan, loads))
 }
 
 pub fn write(plan: Plan, periods: [Period]) -> Text {

@@ -53,7 +53,7 @@ pub fn at_minute(plan: Plan, minute: Minute) -> Text {
 pub fn timeline(plan: Plan) -> Text {
   periods = period.run_week(plan)
   var rows: List<List<Text>> = [["Period", "Draw", "Refill", "Left at end", "Supply", "Blocks"]]
-  for index, step in reservoir.first_week(plan, periods) {
+  for index, step in reservoir.first_week(plan, period.loads_of(periods)) {
     current = periods[index]
     rows.push([
       current.load.span.text(),
