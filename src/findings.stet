@@ -1,10 +1,10 @@
 // Gathers all that falls short, so that what comes back is reported once with all its times.
+import ./allowance { is_overdrawn, overdraft }
 import ./period { Period, has_a_period, is_week_of, position_of }
 import ./plan { Plan, TimerId }
 import ./reservoir { DrySpell, must_list }
 import ./shortfall { Problem, Shortfall, are_true, falls_short, mention }
 import ./snapshot { state_at }
-import ./tank
 import ./week { Minute, Span, is_on }
 
 pub type Subject = network(List<Problem>) | dry_reservoir(week: Int) | over_allowance(liters: Int)
@@ -68,18 +68,6 @@ spec fn has_every_dry_minute(plan: Plan, found: [Finding]) -> Bool {
       }
     }
   }
-}
-
-// By how many liters the week's demand is over the allowance, counting a fraction as one.
-spec fn overdraft(plan: Plan) -> Int {
-  allowed = plan.allowance else return 0
-  max(0, period.demand(plan, 7 * 24 * 60).ceil_div(60) - allowed)
-}
-
-// Whether any of that minute's draw is beyond the allowance.
-spec fn is_overdrawn(plan: Plan, minute: Int) -> Bool {
-  allowed = plan.allowance else return false
-  state_at(plan, minute).draw() > 0 and period.demand(plan, minute + 1) > 60 * allowed
 }
 
 // Whether the finding has just the overdrawn minutes, and just the lines that ever draw.
@@ -266,8 +254,7 @@ fn in_reservoir(plan: Plan, periods: [Period]) -> List<Finding> {
   found
 }
 
-// The allowance is like a tank that starts each week full and gets no refill. Every line that draws
-// in the week competes for it, and not just those that come last.
+// Every line that draws in the week competes for the allowance, and not just those that come last.
 fn over_allowance(plan: Plan, periods: [Period]) -> Finding? {
   proved require is_week_of(plan, periods)
   claim (result is not none) == (overdraft(plan) > 0)
@@ -277,15 +264,7 @@ fn over_allowance(plan: Plan, periods: [Period]) -> Finding? {
       and finding.details_overdraft(plan)
   }
 
-  allowance = tank.sixtieths(try plan.allowance)
-  loads = periods.map(period => tank.Load { ..period.load, refill: 0 })
-  steps = tank.run(allowance, allowance, loads)
-  prove every it in periods { it.is_true_at(plan, it.load.span.start) }
-  proof tank.only_drains(allowance, loads, steps, loads.size)
-  proof period.draws_add_up(plan, periods, periods.size)
-  excess = steps.sum(step => step.unmet)
-  if excess == 0 { return none }
-
+  excess = try allowance.excess(plan, period.loads_of(periods))
   var timers = Set<TimerId>()
   for period in periods { timers.extend(period.drawing) }
   prove every minute: Minute {
@@ -302,49 +281,9 @@ fn over_allowance(plan: Plan, periods: [Period]) -> Finding? {
     }
   }
 
-  spans = steps.filter_map(step => step.dry)
-  prove every minute: Minute { is_on(spans, minute) == is_overdrawn(plan, minute) } by {
-    has_a_period(plan, periods, minute)
-    prove every at, step in steps {
-      (step.dry is some(dry) and is_on([dry], minute))
-        == (periods[at].load.span.start <= minute < periods[at].load.span.end()
-          and is_overdrawn(plan, minute))
-    } by {
-      overdraws_in_period(plan, periods, loads, steps, at, minute)
-    }
-  }
-
   Finding {
-    subject: :over_allowance(tank.liters_up(excess)),
+    subject: :over_allowance(excess.liters),
     timers: timers.keys().sorted(),
-    times: week.join(spans),
-  }
-}
-
-// The allowance's tank is dry in just the overdrawn minutes of a period.
-proof fn overdraws_in_period(
-  plan: Plan,
-  periods: [Period],
-  loads: [tank.Load],
-  steps: [tank.Step],
-  at: Int,
-  minute: Minute,
-) {
-  spec full = 60 * (plan.allowance else 0)
-
-  require is_week_of(plan, periods), plan.allowance is not none, 0 <= at < periods.size
-  require loads == periods.map(period => tank.Load { ..period.load, refill: 0 })
-  require tank.is_run(full, full, loads, steps)
-
-  spec span = periods[at].load.span
-  claim (steps[at].dry is some(dry) and is_on([dry], minute))
-    == (span.start <= minute < span.end() and is_overdrawn(plan, minute))
-
-  prove every it in periods { it.is_true_at(plan, it.load.span.start) }
-  tank.only_drains(full, loads, steps, at)
-  if at > 0 { period.draws_add_up(plan, periods, at) }
-  prove tank.level_after(full, full, loads, at) == max(0, full - period.demand(plan, span.start))
-  if span.start <= minute < span.end() {
-    period.draws_steadily(plan, span.start, loads[at].draw, minute + 1 - span.start)
+    times: week.join(excess.times()),
   }
 }

@@ -56,14 +56,14 @@ pub spec fn demand(plan: Plan, minutes: Int) -> Int {
 }
 
 // Adding up the demand by periods gives the same as adding it up by minutes.
-pub proof fn draws_add_up(plan: Plan, periods: [Period], count: Int) {
-  require is_week_of(plan, periods), 0 < count <= periods.size
+pub proof fn draws_add_up(plan: Plan, loads: [Load], count: Int) {
+  require are_loads_of(plan, loads), 0 < count <= loads.size
   decreases count
-  claim periods[..count].sum(period => period.load.draw * period.load.span.length)
-    == demand(plan, periods[count - 1].load.span.end())
+  claim loads[..count].sum(load => load.draw * load.span.length)
+    == demand(plan, loads[count - 1].span.end())
 
-  spec load = periods[count - 1].load
-  if count > 1 { draws_add_up(plan, periods, count - 1) }
+  spec load = loads[count - 1]
+  if count > 1 { draws_add_up(plan, loads, count - 1) }
   draws_steadily(plan, load.span.start, load.draw, load.span.length)
 }
 

@@ -1,0 +1,76 @@
+// What the blocks draw beyond the week's allowance.
+import ./period { are_loads_of }
+import ./plan { Plan }
+import ./snapshot { state_at }
+import ./tank { Load, Step }
+import ./week { Minute, Span, is_on }
+
+// By how many liters the week's demand is over the allowance, counting a fraction as one.
+pub spec fn overdraft(plan: Plan) -> Int {
+  allowed = plan.allowance else return 0
+  max(0, period.demand(plan, 7 * 24 * 60).ceil_div(60) - allowed)
+}
+
+// Whether any of that minute's draw is beyond the allowance.
+pub spec fn is_overdrawn(plan: Plan, minute: Int) -> Bool {
+  allowed = plan.allowance else return false
+  state_at(plan, minute).draw() > 0 and period.demand(plan, minute + 1) > 60 * allowed
+}
+
+// `by_period` has the overdrawn part of each period, if it has one.
+pub data Excess { liters: Int, by_period: List<Span?> }
+
+pub fn Excess.times(self) -> List<Span> { @by_period.filter_map(span => span) }
+
+// The allowance is like a tank that starts each week full and gets no refill.
+pub fn excess(plan: Plan, loads: [Load]) -> Excess? {
+  proved require are_loads_of(plan, loads)
+  claim (result is not none) == (overdraft(plan) > 0)
+  claim if result is some(found) {
+    found.liters == overdraft(plan)
+      and every minute: Minute { is_on(found.times(), minute) == is_overdrawn(plan, minute) }
+  }
+
+  full = tank.sixtieths(try plan.allowance)
+  draws = loads.map(load => Load { ..load, refill: 0 })
+  steps = tank.run(full, full, draws)
+  prove every load in loads { load.draw == state_at(plan, load.span.start).draw() }
+  proof tank.only_drains(full, draws, steps, draws.size)
+  proof period.draws_add_up(plan, loads, loads.size)
+  unmet = steps.sum(step => step.unmet)
+  if unmet == 0 { return none }
+
+  found = Excess { liters: tank.liters_up(unmet), by_period: steps.map(step => step.dry) }
+  prove every minute: Minute { is_on(found.times(), minute) == is_overdrawn(plan, minute) } by {
+    week.misses_no_minute(loads.map(load => load.span), minute)
+    prove every at, step in steps {
+      (step.dry is some(dry) and is_on([dry], minute))
+        == (loads[at].span.start <= minute < loads[at].span.end() and is_overdrawn(plan, minute))
+    } by {
+      overdraws_in_period(plan, loads, steps, at, minute)
+    }
+  }
+
+  found
+}
+
+// The allowance's tank is dry in just the overdrawn minutes of a period.
+proof fn overdraws_in_period(plan: Plan, loads: [Load], steps: [Step], at: Int, minute: Minute) {
+  spec full = 60 * (plan.allowance else 0)
+  spec draws = loads.map(load => Load { ..load, refill: 0 })
+
+  require are_loads_of(plan, loads), plan.allowance is not none, 0 <= at < loads.size
+  require tank.is_run(full, full, draws, steps)
+
+  spec span = loads[at].span
+  claim (steps[at].dry is some(dry) and is_on([dry], minute))
+    == (span.start <= minute < span.end() and is_overdrawn(plan, minute))
+
+  prove every load in loads { load.draw == state_at(plan, load.span.start).draw() }
+  tank.only_drains(full, draws, steps, at)
+  if at > 0 { period.draws_add_up(plan, loads, at) }
+  prove tank.level_after(full, full, draws, at) == max(0, full - period.demand(plan, span.start))
+  if span.start <= minute < span.end() {
+    period.draws_steadily(plan, span.start, loads[at].draw, minute + 1 - span.start)
+  }
+}
