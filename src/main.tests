@@ -187,6 +187,56 @@ test "timeline has a row for each period" with scenarios {
   })
 }
 
+test "timeline shows dry, then short, then over, then ok" with scenarios {
+  plan = """
+    reservoir Dam elevation=130 capacity=4500
+    block Merlot from=Dam elevation=100 flow=1000 needs=15
+    block Syrah from=Dam elevation=120 flow=1000 needs=15
+    timer Merlot Mon,Tue,Thu,Fri 05:00 for 1h
+    timer Syrah Wed 05:00 for 1h
+    allowance 1500
+    """
+  expected = """
+    Period                    Draw  Refill  Left at end  Supply  Blocks
+    Mon 00:00-05:00          0 L/h   0 L/h      4,500 L  ok
+    Mon 05:00-06:00      1,000 L/h   0 L/h      3,500 L  ok      Merlot
+    Mon 06:00-Tue 05:00      0 L/h   0 L/h      3,500 L  ok
+    Tue 05:00-06:00      1,000 L/h   0 L/h      2,500 L  over    Merlot
+    Tue 06:00-Wed 05:00      0 L/h   0 L/h      2,500 L  ok
+    Wed 05:00-06:00      1,000 L/h   0 L/h      1,500 L  short   Syrah
+    Wed 06:00-Thu 05:00      0 L/h   0 L/h      1,500 L  ok
+    Thu 05:00-06:00      1,000 L/h   0 L/h        500 L  over    Merlot
+    Thu 06:00-Fri 05:00      0 L/h   0 L/h        500 L  ok
+    Fri 05:00-06:00      1,000 L/h   0 L/h          0 L  dry     Merlot
+    Fri 06:00-Sun 24:00      0 L/h   0 L/h          0 L  ok
+
+    """
+  with_tool(() => {
+    expect run_command("timeline -", input: plan) == CommandResult { stdout: expected }
+  })
+}
+
+test "a period is over from a fraction of a liter, and not for using the allowance up"
+    with scenarios {
+  plan = """
+    reservoir Dam elevation=20 capacity=3000
+    block Merlot from=Dam elevation=0 flow=1 needs=15
+    timer Merlot Mon 00:00 for 1h
+    timer Merlot Sun 23:59 for 1m
+    allowance 1
+    """
+  expected = """
+    Period                Draw  Refill  Left at end  Supply  Blocks
+    Mon 00:00-01:00      1 L/h   0 L/h      2,999 L  ok      Merlot
+    Mon 01:00-Sun 23:59  0 L/h   0 L/h      2,999 L  ok
+    Sun 23:59-24:00      1 L/h   0 L/h      2,998 L  over    Merlot
+
+    """
+  with_tool(() => {
+    expect run_command("timeline -", input: plan) == CommandResult { stdout: expected }
+  })
+}
+
 // The levels are 100 2/3 L, 101 5/6 L and 101 2/3 L.
 test "timeline adds up the refill lines, and rounds what's left down" with scenarios {
   plan = """

@@ -8,6 +8,11 @@ pub type Matter = faults(List<Fault>) | dry(week: Int) | overdrawn(liters: Int)
 pub data Complaint { matter: Matter, timers: List<Int> }
 pub data Stretch { start: Int, end: Int }
 
+// It may run on past the week's end.
+pub fn Stretch.has(self, minute: Int) -> Bool {
+  @start <= minute < @end or minute + week_minutes < @end
+}
+
 // The vineyard while just these timers are running.
 pub data State { vineyard: Vineyard, running: List<Int> }
 

@@ -112,11 +112,21 @@ pub fn timeline(model: Model) -> Text {
   }
 
   week = model.first_week()
+  var overdrawn = List<Stretch>()
+  for complaint, stretches in model.complaints() {
+    if complaint.matter is :overdrawn(_) { overdrawn.extend(stretches) }
+  }
+
   var rows: List<List<Text>> = [["Period", "Draw", "Refill", "Left at end", "Supply", "Blocks"]]
   var start = 0
   for end in ends.keys().filter(minute => minute > 0).sorted() {
     last = model.supplies[end - 1]
-    supply = if last.complaints.is_empty() { "ok" } else { "short" }
+    var supply = "ok"
+    for minute in start..end {
+      if overdrawn.any(stretch => stretch.has(minute)) { supply = "over" }
+    }
+
+    if not last.complaints.is_empty() { supply = "short" }
     rows.push([
       stretch_text(Stretch { start, end }),
       rate(last.draw),

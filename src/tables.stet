@@ -7,6 +7,7 @@ import ./pressure { Pressure }
 import ./reservoir
 import ./snapshot { Snapshot }
 import ./tank
+import ./warnings
 import ./week { Minute }
 import ./wording { flow_text, liters_text, pressure_text, timer_text }
 
@@ -52,6 +53,7 @@ pub fn at_minute(plan: Plan, minute: Minute) -> Text {
 // A row for each period of the first week.
 pub fn timeline(plan: Plan) -> Text {
   periods = period.run_week(plan)
+  verdicts = warnings.verdicts(plan, periods)
   var rows: List<List<Text>> = [["Period", "Draw", "Refill", "Left at end", "Supply", "Blocks"]]
   for index, step in reservoir.first_week(plan, period.loads_of(periods)) {
     current = periods[index]
@@ -60,13 +62,7 @@ pub fn timeline(plan: Plan) -> Text {
       flow_text(current.load.draw),
       flow_text(current.load.refill),
       liters_text(tank.liters_down(step.level)),
-      if step.dry is not none {
-        "dry"
-      } else if current.shortfalls.is_empty() {
-        "ok"
-      } else {
-        "short"
-      },
+      verdicts[index].name,
       current.drawing_blocks(plan).map(id => plan.name_of(id)).join(" "),
     ])
   }

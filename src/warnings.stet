@@ -1,0 +1,32 @@
+// What the tables repeat of the shortfalls that `check` lists.
+import ./allowance
+import ./period { Period, is_week_of }
+import ./plan { Plan }
+import ./reservoir
+
+// The worst that happens in a period. Its name is the word that `timeline` shows.
+pub type Verdict = dry | short | over | ok
+
+table verdict(is_dry: Bool, is_short: Bool, is_over: Bool) -> Verdict {
+  true | _    | _    => :dry
+  _    | true | _    => :short
+  _    | _    | true => :over
+  _    | _    | _    => :ok
+}
+
+// Returns one for each period of week 1.
+pub fn verdicts(plan: Plan, periods: [Period]) -> List<Verdict> {
+  proved require is_week_of(plan, periods)
+
+  loads = period.loads_of(periods)
+  steps = reservoir.first_week(plan, loads)
+  excess = allowance.excess(plan, loads)
+  List.filled_by(
+    periods.size,
+    i => verdict(
+      is_dry: steps[i].dry is not none,
+      is_short: not periods[i].shortfalls.is_empty(),
+      is_over: excess is some(it) and it.by_period[i] is not none,
+    ),
+  )
+}
