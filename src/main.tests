@@ -40,6 +40,57 @@ test "at shows each part's flow and pressure" with scenarios {
   })
 }
 
+test "at warns of the dry weeks and the allowance in just the minutes that check lists"
+    with scenarios {
+  plan = """
+    reservoir Dam elevation=130 capacity=5000 start=250
+    block Merlot from=Dam elevation=100 flow=1000 needs=15
+    timer Merlot Sun 22:00 for 4h
+    allowance 400
+    """
+  state = """
+    Part    Kind         From       Flow  Pressure
+    Merlot  block, open  Dam   1,000 L/h   30.00 m
+
+    1 timer line is running.
+      line 3: timer Merlot Sun 22:00 for 4h
+
+    """
+  first = "Reservoir Dam is dry in week 1.\n"
+  second = "Reservoir Dam is dry in week 2.\n"
+  over = "The weekly allowance is overdrawn by 3,600 L.\n"
+  endings: List<(Text, Text)> = [
+    ("Mon 00:00", second),
+    ("Mon 00:14", second),
+    ("Mon 00:15", first + second),
+    ("Mon 00:23", first + second),
+    ("Mon 00:24", first + second + over),
+    ("Mon 00:30", first + second + over),
+    ("Sun 23:59", first + over),
+  ]
+  with_tool(() => {
+    for (time, ending) in endings {
+      expect run_command("at - {time}", input: plan)
+        == CommandResult { stdout: "{state}\n{ending}" }
+    }
+
+    expect run_command("at - Mon 02:00", input: plan).stdout.ends_with("lines are running.\n")
+  })
+}
+
+test "at doesn't warn of a dry minute after the season" with scenarios {
+  plan = """
+    reservoir Dam elevation=130 capacity=5000
+    block Merlot from=Dam elevation=100 flow=1000 needs=15
+    timer Merlot Sun 22:00 for 4h
+    season 1
+    """
+  with_tool(() => {
+    expect run_command("at - Mon 01:00", input: plan).stdout.ends_with("dry in week 2.\n")
+    expect run_command("at - Sun 22:00", input: plan).stdout.ends_with("Sun 22:00 for 4h\n")
+  })
+}
+
 test "check reports each shortfall, and exits with 1" with scenarios {
   with_tool(() => {
     expect run_command("check hillside.plan")
@@ -377,6 +428,25 @@ test "at prints what the model does" (vineyard: Vineyard, time: Time) with scena
   model = Model(vineyard)
   with_tool(() => {
     for minute in [time.minute(), vineyard.programs[0].start.minute()] {
+      expect run_command("at - {model_output.day_and_time(minute)}", input: vineyard.plan_text())
+        == CommandResult { stdout: model_output.at(model, minute) }
+    }
+  })
+}
+
+test "at prints what the model does on both sides of a warning's ends" (vineyard: Vineyard)
+    with scenarios {
+  model = Model(vineyard)
+  var minutes = Set<Int>()
+  for complaint, stretches in model.complaints() {
+    if complaint.matter is :faults(_) { continue }
+    for edge in [stretches[0].start, stretches[stretches.size - 1].end] {
+      minutes.extend([edge - 1, edge].map(minute => minute.floor_mod(vineyards.week_minutes)))
+    }
+  }
+
+  with_tool(() => {
+    for minute in minutes {
       expect run_command("at - {model_output.day_and_time(minute)}", input: vineyard.plan_text())
         == CommandResult { stdout: model_output.at(model, minute) }
     }

@@ -151,6 +151,20 @@ fn reading_text(reading: Reading) -> Text {
   }
 }
 
+// A blank line, and the first line of each shortfall of water that the report lists in that minute.
+fn warning_lines(model: Model, minute: Int) -> List<Text> {
+  var ranked = List<(Int, Text)>()
+  for complaint, stretches in model.complaints() {
+    if complaint.matter is :faults(_) or not stretches.any(it => it.has(minute)) { continue }
+    rank = if complaint.matter is :dry(week) { week } else { Int.max_value() }
+    ranked.push((rank, complaint_text(model.vineyard, complaint, stretches).lines()[0]))
+  }
+
+  var lines = ranked.sorted().map(((_, line)) => line)
+  if not lines.is_empty() { lines.insert(0, "") }
+  lines
+}
+
 pub fn at(model: Model, minute: Int) -> Text {
   state = model.supplies[minute].state
   var rows: List<List<Text>> = [["Part", "Kind", "From", "Flow", "Pressure"]]
@@ -172,5 +186,6 @@ pub fn at(model: Model, minute: Int) -> Text {
     unicode.format_table(rows, [:left, :left, :left, :right, :right]),
     "{count} timer {if count == 1 { "line is" } else { "lines are" }} running.",
   ]
-  (lines + timer_lines(model.vineyard, state.running)).join("\n") + "\n"
+  (lines + timer_lines(model.vineyard, state.running) + warning_lines(model, minute)).join("\n")
+    + "\n"
 }

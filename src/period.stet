@@ -92,18 +92,18 @@ pub proof fn has_a_period(plan: Plan, periods: [Period], minute: Minute) {
   week.misses_no_minute(periods.map(period => period.load.span), minute)
 }
 
+fn load_in(plan: Plan, span: Span, now: Snapshot) -> Load {
+  proof flow.trunks_carry_all(plan.network, now.is_open, now.flows)
+  Load { span, refill: plan.refill_at(span.start), draw: flow.draw(plan.network, now.flows) }
+}
+
 fn Period.new(plan: Plan, span: Span) -> Period {
   claim result.load.span == span and result.is_true_at(plan, span.start)
   claim tank.can_count(result.load.draw) and tank.can_count(result.load.refill)
 
   now = Snapshot(plan, span.start)
-  proof flow.trunks_carry_all(plan.network, now.is_open, now.flows)
   Period {
-    load: Load {
-      span,
-      refill: plan.refill_at(span.start),
-      draw: flow.draw(plan.network, now.flows),
-    },
+    load: load_in(plan, span, now),
     drawing: now.drawing(plan),
     shortfalls: shortfall.find(plan, now),
   }
@@ -136,6 +136,13 @@ pub fn run_week(plan: Plan) -> List<Period> {
   }
 
   periods
+}
+
+// The loads of `run_week`, without the shortfalls, which can cost far more to find.
+pub fn week_loads(plan: Plan) -> List<Load> {
+  claim are_loads_of(plan, result)
+
+  divide_week(plan).map(span => load_in(plan, span, Snapshot(plan, span.start)))
 }
 
 proof fn nothing_changes(plan: Plan, span: Span, minute: Int) {

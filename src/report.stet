@@ -30,7 +30,7 @@ fn problem_text(plan: Plan, problem: Problem) -> Text {
   }
 }
 
-fn subject_text(plan: Plan, subject: Subject) -> Text {
+pub fn subject_text(plan: Plan, subject: Subject) -> Text {
   match subject {
     :network(problems) => problems.map(problem => problem_text(plan, problem)).join("\n")
     :dry_reservoir(week) => "Reservoir {plan.reservoir.name} is dry in week {week.with_commas()}."

@@ -4,6 +4,7 @@ import ./network { Kind }
 import ./period
 import ./plan { Plan }
 import ./pressure { Pressure }
+import ./report
 import ./reservoir
 import ./snapshot { Snapshot }
 import ./tank
@@ -30,7 +31,7 @@ fn pressure_cell(pressure: Pressure) -> Text {
   }
 }
 
-// Every part's flow and pressure in one minute.
+// Every part's flow and pressure in one minute, and any warning that the water isn't there.
 pub fn at_minute(plan: Plan, minute: Minute) -> Text {
   now = Snapshot(plan, minute)
   var rows: List<List<Text>> = [["Part", "Kind", "From", "Flow", "Pressure"]]
@@ -47,6 +48,10 @@ pub fn at_minute(plan: Plan, minute: Minute) -> Text {
   var text = unicode.format_table(rows, [:left, :left, :left, :right, :right])
   text += "\n{now.running.size.with_noun("timer line is", "timer lines are")} running.\n"
   for id in now.running { text += "  {timer_text(plan.timers[id])}\n" }
+
+  subjects = warnings.at_minute(plan, minute)
+  if not subjects.is_empty() { text += "\n" }
+  for subject in subjects { text += "{report.subject_text(plan, subject)}\n" }
   text
 }
 

@@ -1,8 +1,10 @@
 // What the tables repeat of the shortfalls that `check` lists.
 import ./allowance
+import ./findings { Subject }
 import ./period { Period, is_week_of }
 import ./plan { Plan }
 import ./reservoir
+import ./week { Minute }
 
 // The worst that happens in a period. Its name is the word that `timeline` shows.
 pub type Verdict = dry | short | over | ok
@@ -29,4 +31,20 @@ pub fn verdicts(plan: Plan, periods: [Period]) -> List<Verdict> {
       is_over: excess is some(it) and it.by_period[i] is not none,
     ),
   )
+}
+
+// What `check` lists in that minute for the reservoir, week by week, and then for the allowance.
+pub fn at_minute(plan: Plan, minute: Minute) -> List<Subject> {
+  loads = period.week_loads(plan)
+  var subjects = List<Subject>()
+  for spell in reservoir.dry_spells(plan, loads) {
+    if spell.span.covers(minute) { subjects.push(:dry_reservoir(spell.week)) }
+  }
+
+  if allowance.excess(plan, loads) is some(excess)
+      and excess.times().any(span => span.covers(minute)) {
+    subjects.push(:over_allowance(excess.liters))
+  }
+
+  subjects
 }

@@ -49,4 +49,11 @@ try_layout comb 'i - 1' i
 try_layout star 0 i
 try_layout tree 'i / 50' i
 
+# `at` follows the reservoir through the week, but mustn't work out the comb's huge report for that.
+write_plan 'i - 1' i 'pipe P%d length=0 losses=thin elevation=0'
+if ! timeout 20 "$PROGRAM" at plan Mon 05:59 > out || ! grep -q 'P0 is dry in week' out; then
+  echo "comb: expected at to warn of the reservoir within 20 s"
+  failed=1
+fi
+
 exit $failed

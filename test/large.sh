@@ -25,6 +25,8 @@ grep -q 'Pump P0 is overloaded: it carries 120,000 L/h' out
 grep -q 'ask for 14,000,000 L a week' out
 "$PROGRAM" timeline estate > out
 [ "$(wc -l < out)" -eq 10081 ]
+"$PROGRAM" at estate Sun 12:00 > out
+[ "$(tail -n 1 out)" = 'Reservoir Dam is dry in week 8.' ]
 
 # 100,000 pipes in a row, with each figure at its limit.
 awk 'BEGIN {
