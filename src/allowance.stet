@@ -72,5 +72,7 @@ proof fn overdraws_in_period(plan: Plan, loads: [Load], steps: [Step], at: Int, 
   prove tank.level_after(full, full, draws, at) == max(0, full - period.demand(plan, span.start))
   if span.start <= minute < span.end() {
     period.draws_steadily(plan, span.start, loads[at].draw, minute + 1 - span.start)
+    prove is_overdrawn(plan, minute)
+      == (loads[at].draw * (minute + 1 - span.start) > tank.level_after(full, full, draws, at))
   }
 }

@@ -93,6 +93,11 @@ pub proof fn has_a_period(plan: Plan, periods: [Period], minute: Minute) {
 }
 
 fn load_in(plan: Plan, span: Span, now: Snapshot) -> Load {
+  proved require now.shows(plan, state_at(plan, span.start))
+  claim result.span == span and result.refill == plan.inflow(span.start)
+  claim result.draw == state_at(plan, span.start).draw()
+  claim tank.can_count(result.draw) and tank.can_count(result.refill)
+
   proof flow.trunks_carry_all(plan.network, now.is_open, now.flows)
   Load { span, refill: plan.refill_at(span.start), draw: flow.draw(plan.network, now.flows) }
 }
@@ -142,7 +147,16 @@ pub fn run_week(plan: Plan) -> List<Period> {
 pub fn week_loads(plan: Plan) -> List<Load> {
   claim are_loads_of(plan, result)
 
-  divide_week(plan).map(span => load_in(plan, span, Snapshot(plan, span.start)))
+  loads = divide_week(plan).map(span => load_in(plan, span, Snapshot(plan, span.start)))
+  prove every load in loads {
+    every minute in load.span.start..load.span.end() {
+      load.refill == plan.inflow(minute) and load.draw == state_at(plan, minute).draw()
+    }
+  } by {
+    nothing_changes(plan, load.span, minute)
+  }
+
+  loads
 }
 
 proof fn nothing_changes(plan: Plan, span: Span, minute: Int) {
