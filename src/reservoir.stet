@@ -1,9 +1,10 @@
 // What becomes of the reservoir as the week repeats.
-import ./balance { are_steps_of, has_dry_minute, is_dry }
+import ./balance { are_steps_of, dry_count, has_dry_minute, is_dry, unmet }
 import ./period { are_loads_of }
 import ./plan { Plan }
 import ./tank { Load, Step, Week, sixtieths }
 import ./week { Minute, Span, minutes_per_week }
+import ./worst_week
 
 // Returns a step for each period.
 pub fn first_week(plan: Plan, loads: [Load]) -> List<Step> {
@@ -59,6 +60,12 @@ fn week_after(plan: Plan, loads: [Load], previous: Week) -> Week {
 // By how many liters a whole week falls short, rounded up, and how many of its minutes are dry.
 pub data Shortage { week: Int, liters: Int, minutes: Int }
 
+spec fn Shortage.is_true(self, plan: Plan) -> Bool {
+  has_dry_minute(plan, @week)
+    and @liters == unmet(plan, @week, 7 * 24 * 60).ceil_div(60)
+    and @minutes == dry_count(plan, @week, 7 * 24 * 60)
+}
+
 fn shortage_in(whole: Week) -> Shortage {
   Shortage {
     week: whole.number,
@@ -70,14 +77,51 @@ fn shortage_in(whole: Week) -> Shortage {
 // The first dry week, and the week after it if that's dry too.
 pub data Outlook { first: Shortage, next: Shortage? }
 
+// Whether that week is no worse than the outlook says of the weeks after the first dry one.
+spec fn Outlook.holds_for(self, plan: Plan, number: Int) -> Bool {
+  worst = @next else return not has_dry_minute(plan, number)
+  unmet(plan, number, 7 * 24 * 60) <= 60 * worst.liters
+    and dry_count(plan, number, 7 * 24 * 60) <= worst.minutes
+}
+
 // It takes no notice of the season's end. A week that runs dry ends as low as any week can, so no
 // later week is worse than the next one.
 pub fn outlook(plan: Plan, loads: [Load]) -> Outlook? {
   proved require are_loads_of(plan, loads)
+  claim if result is some(dry) {
+    dry.first.week >= 1
+      and dry.first.is_true(plan)
+      and if dry.next is some(next) { next.week == dry.first.week + 1 and next.is_true(plan) }
+  }
+
+  claim every number: Int {
+    if number >= 1 and has_dry_minute(plan, number) {
+      result is some(dry) and dry.first.week <= number
+    }
+  }
+
+  // What the report says of later weeks is true.
+  claim every number: Int {
+    if result is some(dry) and number > dry.first.week { dry.holds_for(plan, number) }
+  }
 
   dry_week = try first_dry_week(plan, loads)
-  next = shortage_in(week_after(plan, loads, dry_week))
-  Outlook { first: shortage_in(dry_week), next: if next.minutes > 0 { next } else { none } }
+  next_week = week_after(plan, loads, dry_week)
+  proof balance.steps_add_up(plan, loads, dry_week.number, dry_week.steps, loads.size)
+  proof balance.steps_add_up(plan, loads, next_week.number, next_week.steps, loads.size)
+  worst = shortage_in(next_week)
+  found = Outlook {
+    first: shortage_in(dry_week),
+    next: if worst.minutes > 0 { worst } else { none },
+  }
+
+  prove every number: Int {
+    if number > dry_week.number { found.holds_for(plan, number) }
+  } by {
+    worst_week.follows_a_dry_one(plan, dry_week.number, number)
+  }
+
+  found
 }
 
 // Whether one of the blocks' programs from the week before is still running.
