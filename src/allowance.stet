@@ -17,6 +17,12 @@ pub spec fn is_overdrawn(plan: Plan, minute: Int) -> Bool {
   state_at(plan, minute).draw() > 0 and period.demand(plan, minute + 1) > 60 * allowed
 }
 
+pub spec fn is_overdrawn_in(plan: Plan, span: Span) -> Bool {
+  opaque
+
+  any minute in span.start..span.end() { is_overdrawn(plan, minute) }
+}
+
 // `by_period` has the overdrawn part of each period, if it has one.
 pub data Excess { liters: Int, by_period: List<Span?> }
 
@@ -31,12 +37,30 @@ pub fn excess(plan: Plan, loads: [Load]) -> Excess? {
       and every minute: Minute { is_on(found.times(), minute) == is_overdrawn(plan, minute) }
   }
 
+  claim if result is some(found) { found.by_period.size == loads.size }
+  claim every at, load in loads {
+    is_overdrawn_in(plan, load.span) == (result is some(found) and found.by_period[at] is not none)
+  }
+
   full = tank.sixtieths(try plan.allowance)
   draws = loads.map(load => Load { ..load, refill: 0 })
   steps = tank.run(full, full, draws)
   prove every load in loads { load.draw == state_at(plan, load.span.start).draw() }
   proof tank.only_drains(full, draws, steps, draws.size)
   proof period.draws_add_up(plan, loads, loads.size)
+  prove every at, step in steps {
+    is_overdrawn_in(plan, loads[at].span) == (step.dry is not none)
+  } by {
+    spec span = loads[at].span
+    prove every minute in span.start..span.end() {
+      if is_overdrawn(plan, minute) { step.dry is not none }
+    } by {
+      overdraws_in_period(plan, loads, steps, at, minute)
+    }
+
+    overdraws_in_period(plan, loads, steps, at, span.end() - 1)
+  }
+
   unmet = steps.sum(step => step.unmet)
   if unmet == 0 { return none }
 

@@ -97,12 +97,49 @@ pub spec fn is_sound(plan: Plan) -> Bool {
   }
 }
 
+pub spec fn has_problem(plan: Plan, minute: Int) -> Bool {
+  opaque
+
+  any id in 0..plan.network.parts.size { falls_short(state_at(plan, minute).supply, id) }
+}
+
+// Whether the report has to list that minute for the reservoir or the allowance, in those words.
+pub spec fn must_warn(plan: Plan, minute: Int, subject: Subject) -> Bool {
+  match subject {
+    :network(_) => false
+    :dry_reservoir(number) => must_list(plan, number, minute)
+    :over_allowance(liters) =>
+      liters == overdraft(plan) and liters > 0 and is_overdrawn(plan, minute)
+  }
+}
+
+// What the findings come to, for someone who looks up one minute in them.
+spec fn are_right_at(plan: Plan, found: [Finding], minute: Int) -> Bool {
+  (every finding in found {
+    if is_on(finding.times, minute) {
+      if finding.subject is :network(_) {
+        has_problem(plan, minute)
+      } else {
+        must_warn(plan, minute, finding.subject)
+      }
+    }
+  })
+    and every subject: Subject {
+      if must_warn(plan, minute, subject) {
+        any finding in found { finding.subject == subject and is_on(finding.times, minute) }
+      }
+    }
+}
+
 pub fn gather(plan: Plan, periods: [Period]) -> List<Finding> {
   proved require is_week_of(plan, periods)
   claim has_every_problem(plan, result) and has_no_false_problem(plan, result)
   claim has_every_dry_minute(plan, result) and has_no_false_dry_minute(plan, result)
   claim has_right_overdraft(plan, result)
   claim result.is_empty() == is_sound(plan)
+  claim every minute: Minute { are_right_at(plan, result, minute) } by {
+    each_minute_is_right(plan, result, minute)
+  }
 
   var found = in_network(plan, periods) + in_reservoir(plan, periods)
   if over_allowance(plan, periods) is some(finding) { found.push(finding) }
@@ -119,6 +156,12 @@ proof fn any_finding_is_a_fault(plan: Plan, found: [Finding]) {
     spec minute = found[0].times[0].start
     prove is_on(found[0].times, minute)
   }
+}
+
+proof fn each_minute_is_right(plan: Plan, found: [Finding], minute: Minute) {
+  require has_no_false_problem(plan, found), has_right_overdraft(plan, found)
+  require has_every_dry_minute(plan, found), has_no_false_dry_minute(plan, found)
+  claim are_right_at(plan, found, minute)
 }
 
 spec fn comes_in(periods: [Period], shortfall: Shortfall, span: Span) -> Bool {

@@ -98,6 +98,16 @@ pub spec fn tell_all(plan: Plan, state: State, shortfalls: [Shortfall]) -> Bool 
     }
 }
 
+pub proof fn are_none_if_sound(plan: Plan, state: State, shortfalls: [Shortfall]) {
+  require tell_all(plan, state, shortfalls), state.supply.network == plan.network
+  claim (shortfalls.size > 0)
+    == any id in 0..state.supply.network.parts.size { falls_short(state.supply, id) }
+
+  if shortfalls.size > 0 {
+    prove falls_short(state.supply, shortfalls[0].problems[0].part())
+  }
+}
+
 fn problem_at(id: PartId, kind: Kind, is_open: Bool, flow: Int, pressure: Pressure) -> Problem? {
   // An open block passes only if its pressure is known, and is enough.
   claim if is_open and kind is :block(block) {

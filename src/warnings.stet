@@ -1,10 +1,13 @@
 // What the tables repeat of the shortfalls that `check` lists.
-import ./allowance
-import ./findings { Subject }
+import ./allowance { is_overdrawn_in }
+import ./balance
+import ./findings { Subject, has_problem, must_warn }
 import ./period { Period, is_week_of }
 import ./plan { Plan }
 import ./reservoir
-import ./week { Minute }
+import ./shortfall
+import ./snapshot { state_at }
+import ./week { Minute, Span, is_on }
 
 // The worst that happens in a period. Its name is the word that `timeline` shows.
 pub type Verdict = dry | short | over | ok
@@ -16,13 +19,38 @@ table verdict(is_dry: Bool, is_short: Bool, is_over: Bool) -> Verdict {
   _    | _    | _    => :ok
 }
 
+// The verdict on that part of week 1, going by the plan alone.
+spec fn verdict_on(plan: Plan, span: Span) -> Verdict {
+  if any minute in span.start..span.end() { balance.is_dry(plan, 1, minute) } { return :dry }
+  if any minute in span.start..span.end() { has_problem(plan, minute) } { return :short }
+  if is_overdrawn_in(plan, span) { return :over }
+  :ok
+}
+
 // Returns one for each period of week 1.
 pub fn verdicts(plan: Plan, periods: [Period]) -> List<Verdict> {
   proved require is_week_of(plan, periods)
+  claim result.size == periods.size
+  claim every i, it in result { it == verdict_on(plan, periods[i].load.span) }
 
   loads = period.loads_of(periods)
   steps = reservoir.first_week(plan, loads)
   excess = allowance.excess(plan, loads)
+  prove every i, load in loads {
+    (steps[i].dry is not none)
+      == any minute in load.span.start..load.span.end() { balance.is_dry(plan, 1, minute) }
+  } by {
+    prove (steps[i].dry is not none) == balance.is_dry(plan, 1, load.span.end() - 1)
+  }
+
+  prove every it in periods {
+    it.shortfalls.is_empty()
+      == not any minute in it.load.span.start..it.load.span.end() { has_problem(plan, minute) }
+  } by {
+    shortfall.are_none_if_sound(plan, state_at(plan, it.load.span.start), it.shortfalls)
+    prove it.shortfalls.is_empty() == not has_problem(plan, it.load.span.start)
+  }
+
   List.filled_by(
     periods.size,
     i => verdict(
@@ -33,12 +61,40 @@ pub fn verdicts(plan: Plan, periods: [Period]) -> List<Verdict> {
   )
 }
 
+// All that `check` can list in a period that's "ok" is a dry reservoir in a later week.
+pub proof fn ok_hides_nothing(plan: Plan, periods: [Period], at: Size, minute: Minute) {
+  require is_week_of(plan, periods), at < periods.size
+  require periods[at].load.span.start <= minute < periods[at].load.span.end()
+  claim if findings.gather(plan, periods) returns found and verdicts(plan, periods) returns words {
+    every finding in found {
+      if words[at] == :ok and is_on(finding.times, minute) {
+        finding.subject is :dry_reservoir(number) and number > 1
+      }
+    }
+  }
+}
+
 // What `check` lists in that minute for the reservoir, week by week, and then for the allowance.
 pub fn at_minute(plan: Plan, minute: Minute) -> List<Subject> {
+  claim every subject: Subject { result.has(subject) == must_warn(plan, minute, subject) }
+
   loads = period.week_loads(plan)
   var subjects = List<Subject>()
-  for spell in reservoir.dry_spells(plan, loads) {
+  spells = reservoir.dry_spells(plan, loads)
+  prove every spell in spells { spell.span.end() <= week.minutes_per_week }
+  for done, spell in spells {
+    invariant every subject: Subject {
+      subjects.has(subject)
+        == (subject is :dry_reservoir(number)
+          and any it in spells[..done] { it.has(number, minute) })
+    }
+
     if spell.span.covers(minute) { subjects.push(:dry_reservoir(spell.week)) }
+  }
+
+  prove every subject: Subject {
+    subjects.has(subject)
+      == (subject is :dry_reservoir(number) and reservoir.must_list(plan, number, minute))
   }
 
   if allowance.excess(plan, loads) is some(excess)
@@ -47,4 +103,13 @@ pub fn at_minute(plan: Plan, minute: Minute) -> List<Subject> {
   }
 
   subjects
+}
+
+// `at` warns of the reservoir or the allowance in just the minutes that `check` lists for them.
+pub proof fn at_agrees_with_check(plan: Plan, periods: [Period], minute: Minute, subject: Subject) {
+  require is_week_of(plan, periods), subject is not :network(_)
+  claim if findings.gather(plan, periods) returns found and at_minute(plan, minute) returns warned {
+    warned.has(subject)
+      == any finding in found { finding.subject == subject and is_on(finding.times, minute) }
+  }
 }
