@@ -18,6 +18,12 @@ Monday's:
       line 18: timer Merlot Mon,Thu 05:00 for 3h
       line 21: timer Syrah Sun 22:00 for 8h
 
+The totals after the shortfalls name the first week in which the reservoir would run dry, whatever the
+season, and say how the next one fares, since no later week is worse. `timeline` calls each period of
+week 1 `dry`, `short` (a part is starved or overloaded), `over` (the allowance) or `ok`, whichever comes
+first. `at` gives the flows and pressures as if the water were there, and then warns if `check` lists
+that minute for the reservoir or the allowance.
+
 A plan named `-` is read from standard input. The exit code is 1 if `check` finds a shortfall, 2 for a
 mistake in the plan or the command, 3 if the output couldn't be written, and otherwise 0.
 
@@ -40,7 +46,7 @@ and a line can only name what's above it.
 
 | Line | Meaning |
 |-|-|
-| `reservoir NAME elevation= capacity= [start=]` | The one source. Give the elevation of its lowest water level. It starts full unless `start` says otherwise. |
+| `reservoir NAME elevation= capacity= [start=]` | The one source. Give the elevation of its lowest water level. It starts full unless `start` says otherwise. `start` is the level at Monday 00:00 of week 1, which begins with the programs already under way: the timers and refills that run on from the Sunday before count. |
 | `losses NAME FLOW:METERS …` | The pressure that 100 m of one kind of pipe loses, at rising flows. |
 | `curve NAME 0:METERS FLOW:METERS …` | The pressure that a pump adds, at rising flows. |
 | `pump NAME from= curve= [limit=]` | It's overloaded above the flow `limit`, which is the curve's end by default. |
@@ -77,16 +83,24 @@ put into words. Proved, for every such plan and every minute of the week:
   has none, are what following it a minute at a time, week after week, would give.
 - The minutes listed as dry are just those of the first dry week, and of what runs on from it, that are
   dry and within the season. Just the named lines are drawing in them. Later weeks' aren't listed.
-- The allowance is found to be overdrawn just when it is: by the right number of liters, in just the
+- The liters that the first dry week and the next are short, and the next one's dry time, are what
+  following each minute would give. No later week is more liters short than that next one, or dry for
+  longer. If it isn't dry, no later week is.
+ to be overdrawn just when it is: by the right number of liters, in just the
   minutes that draw beyond it, and with just the lines that draw at some time in the week.
 - `check` passes a plan just when none of those things falls short.
-- No draw or refill is so large that a week of it wouldn't fit in 64 bits.
+- Each period's Supply in `timeline` is the first of `dry`, `short` and `over` that holds in any of its
+  minutes in week 1, or else `ok`. In an `ok` period, all that `check` can list is a later dry week.
+- `at` warns of the reservoir or the allowance in just the minutes that `check` lists for them, with the
+  same weeks and liters.
+ is so large that a week of it wouldn't fit in 64 bits.
 
 Only tested:
 
-- Reading the plan, and refusing a mistake with its line number.
+- Reading the plan, and refusing a mistake, such as too much suction, with its line number.
 - That what comes back is listed once, with touching times joined, and the order of everything.
-- The totals at the end of the report, and the Supply and Blocks columns of `timeline`.
+- That `at` gives each warning once, and in order.
+- The hours and liters that the totals say the blocks draw, and the Blocks column of `timeline`.
 - That a large plan that's full of faults is checked quickly.
 - Rounding for print, the wording, and handing the exit code to the shell.
 
