@@ -71,6 +71,7 @@ pub fn excess(plan: Plan, loads: [Load]) -> Excess? {
       (step.dry is some(dry) and is_on([dry], minute))
         == (loads[at].span.start <= minute < loads[at].span.end() and is_overdrawn(plan, minute))
     } by {
+      // The minute lies in one period, and this settles it there.
       overdraws_in_period(plan, loads, steps, at, minute)
     }
   }
@@ -93,7 +94,6 @@ proof fn overdraws_in_period(plan: Plan, loads: [Load], steps: [Step], at: Int, 
   prove every load in loads { load.draw == state_at(plan, load.span.start).draw() }
   tank.only_drains(full, draws, steps, at)
   if at > 0 { period.draws_add_up(plan, loads, at) }
-  prove tank.level_after(full, full, draws, at) == max(0, full - period.demand(plan, span.start))
   if span.start <= minute < span.end() {
     period.draws_steadily(plan, span.start, loads[at].draw, minute + 1 - span.start)
     prove is_overdrawn(plan, minute)

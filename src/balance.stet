@@ -204,7 +204,6 @@ pub proof fn steps_agree(plan: Plan, loads: [Load], number: Int, steps: [Step]) 
       == unmet(plan, number, loads[at].span.end()) - unmet(plan, number, loads[at].span.start)
   } by {
     spec load = loads[at]
-    same_levels(plan, loads, week_start(plan, number), at)
     falls_short_steadily(plan, number, load.span.start, load.refill - load.draw, load.span.length)
   }
 

@@ -39,7 +39,6 @@ fn first_dry_week(plan: Plan, loads: [Load]) -> Week? {
   }
 
   if found is some(dry) {
-    proof balance.weeks_agree(plan, loads, dry.number)
     proof balance.steps_agree(plan, loads, dry.number, dry.steps)
   }
 

@@ -102,10 +102,6 @@ pub proof fn are_none_if_sound(plan: Plan, state: State, shortfalls: [Shortfall]
   require tell_all(plan, state, shortfalls), state.supply.network == plan.network
   claim (shortfalls.size > 0)
     == any id in 0..state.supply.network.parts.size { falls_short(state.supply, id) }
-
-  if shortfalls.size > 0 {
-    prove falls_short(state.supply, shortfalls[0].problems[0].part())
-  }
 }
 
 fn problem_at(id: PartId, kind: Kind, is_open: Bool, flow: Int, pressure: Pressure) -> Problem? {

@@ -81,7 +81,6 @@ pub fn at_minute(plan: Plan, minute: Minute) -> List<Subject> {
   loads = period.week_loads(plan)
   var subjects = List<Subject>()
   spells = reservoir.dry_spells(plan, loads)
-  prove every spell in spells { spell.span.end() <= week.minutes_per_week }
   for done, spell in spells {
     invariant every subject: Subject {
       subjects.has(subject)
