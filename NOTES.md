@@ -16,6 +16,10 @@ None.
    liters short, or dry for longer, than week N+1.
 9. `timeline` never says "ok" of a period in which `check` lists a shortfall for week 1.
 10. `at` warns of the reservoir or the allowance in just the minutes that `check` lists for them.
+11. `fit` never makes a plan worse. No block draws for less time, and nothing is starved or overloaded in a
+    minute when it wasn't. The allowance and the reservoir fare no worse, as the rules for a shift put it.
+12. `check` accepts the plan that `fit` prints, and finds no clash for any moved line.
+13. Running `fit` on its own output moves nothing.
 
 ## Other rules that a user would notice
 - A run includes its first minute and not its end, so back-to-back programs don't overlap. Every week has
@@ -60,3 +64,23 @@ None.
 - Only the first mistake in a plan is reported. Day names may be in any case or in full, and all other
   words are case-sensitive.
 - A line ends at LF or CR LF. Any other line break inside it, such as U+2028, is refused, even in a comment.
+- Windows and `fixed` change nothing that `check`, `timeline` or `at` finds. They quote `fixed` with its line.
+- A line clashes if `check` names it for a starved block or an overloaded pump or pipe. The reservoir, the
+  allowance or lying outside the windows is no reason to move it.
+- `fit` goes through the lines from last to first. It moves each block's line that isn't `fixed`, and clashes
+  as the plan then stands, by the smallest allowed shift. Earlier wins a tie. It repeats that until a whole
+  pass moves nothing.
+- A shift moves all of a line's runs alike, by a multiple of 15 minutes, up to 84 hours either way, around the
+  week's end if need be. It's allowed if, with the other lines as they then stand:
+  1. All its start times change by the same number of days, even on a `daily` line.
+  2. Every minute of its runs is in a window, if there are any, and in no run of that block's other lines.
+  3. It no longer clashes.
+  4. No block is starved, and no pump or pipe overloaded, in a minute when it wasn't before this move.
+  5. The allowance is overdrawn by no more liters than before this move.
+  6. If `check` lists the reservoir, it did before this move too, and the totals' first dry week is now
+     later, or the same and no more liters short.
+- `fit` prints the plan byte for byte, but for the DAYS and TIMES of moved lines. Their times are written as
+  HH:MM, in their old order. DAYS stay as written if the set of days is the same, and are otherwise listed
+  from Monday on.
+- `fit` ends the plan's last line if need be. That line end and its own comments' are LF, even in a plan that
+  has CR LF. The comments of an earlier `fit` stay, like any others.
