@@ -87,14 +87,14 @@ put into words. Proved, for every such plan and every minute of the week:
 - The liters that the first dry week and the next are short, and the next one's dry time, are what
   following each minute would give. No later week is more liters short than that next one, or dry for
   longer. If it isn't dry, no later week is.
- to be overdrawn just when it is: by the right number of liters, in just the
+- The allowance is found to be overdrawn just when it is: by the right number of liters, in just the
   minutes that draw beyond it, and with just the lines that draw at some time in the week.
 - `check` passes a plan just when none of those things falls short.
 - Each period's Supply in `timeline` is the first of `dry`, `short` and `over` that holds in any of its
   minutes in week 1, or else `ok`. In an `ok` period, all that `check` can list is a later dry week.
 - `at` warns of the reservoir or the allowance in just the minutes that `check` lists for them, with the
   same weeks and liters.
- is so large that a week of it wouldn't fit in 64 bits.
+- No draw or refill is so large that a week of it wouldn't fit in 64 bits.
 
 Only tested:
 
