@@ -54,7 +54,8 @@ and a line can only name what's above it.
 | `pipe NAME from= length= losses= elevation= [suction=]` | `elevation` is at its far end, so end a pipe at each ridge. `suction` is how far below zero its pressure may fall, from 0 to 10, as in a siphon or when it leads up to a pump. |
 | `valve NAME from= state=` | The state is `open`, `closed`, or `timed`, which is open only while one of its timers runs. |
 | `block NAME from= elevation= flow= needs=` | It draws `flow` while one of its timers runs, and is starved below the pressure that it `needs`. |
-| `timer NAME DAYS TIMES for DURATION` | Opens a block or a timed valve, which may have several such lines. |
+| `timer NAME DAYS TIMES for DURATION [fixed]` | Opens a block or a timed valve, which may have several such lines. A `fixed` line never moves, and nor does a valve's. |
+| `window DAYS TIMES for DURATION` | Hours that a line may move into, such as a night tariff's. Several add up, and one may run past the week's end. With none, any hour will do. |
 | `refill FLOW DAYS TIMES for DURATION` | Water that comes into the reservoir. Several lines add up. |
 | `allowance LITERS` | The most that the blocks may draw in a week. There's no cap by default. |
 | `season WEEKS` | How long the reservoir has to last. By default that's forever. |

@@ -371,6 +371,45 @@ test "a siphon passes, but one that air pressure couldn't lift is refused" with 
   })
 }
 
+test "check quotes fixed with its line, and takes no notice of a window" with scenarios {
+  plan = """
+    reservoir Dam elevation=100 capacity=1000000
+    curve small 0:48 16000:38
+    pump P from=Dam curve=small limit=10000
+    block Merlot from=P elevation=100 flow=8000 needs=15
+    block Syrah from=P elevation=100 flow=8000 needs=15
+    timer Merlot Mon 05:00 for 2h fixed
+    timer Syrah Mon 06:00 for 2h
+    window daily 22:00 for 4h
+    refill 32000 Tue 00:00 for 1h
+    """
+  expected = """
+    Pump P is overloaded: it carries 16,000 L/h, and its limit is 10,000 L/h.
+      when: Mon 06:00-07:00
+      line 6: timer Merlot Mon 05:00 for 2h fixed
+      line 7: timer Syrah Mon 06:00 for 2h
+
+    Block   Draws for  Weekly demand
+    Merlot      2h00m       16,000 L
+    Syrah       2h00m       16,000 L
+
+    The blocks ask for 32,000 L a week.
+    Reservoir Dam goes from 1,000,000 L to 1,000,000 L in week 1.
+    If the programs keep repeating, it never runs dry.
+
+    1 shortfall found.
+
+    """
+  plain = plan.replace(" fixed", "").replace("window", "# window")
+  with_tool(() => {
+    expect run_command("check -", input: plan) == CommandResult { exit_code: 1, stdout: expected }
+    expect run_command("timeline -", input: plan) == run_command("timeline -", input: plain)
+    expect run_command("at - Mon 06:30", input: plan).stdout
+      == run_command("at - Mon 06:30", input: plain).stdout
+        .replace("05:00 for 2h", "05:00 for 2h fixed")
+  })
+}
+
 test "bad input is refused with exit code 2" with scenarios {
   with_tool(() => {
     expect run_command("at x Mon 05:30") == refused(`"x": no such file or folder`)

@@ -7,7 +7,7 @@ pub data Reservoir { name: Text, elevation: Elevation, capacity: Liters, start: 
   where start <= capacity
 
 // One line of a weekly program, which holds a block or a timed valve open during each of its runs.
-pub data Timer { line: Int, text: Text, part: PartId, runs: List<Span> }
+pub data Timer { line: Int, text: Text, part: PartId, runs: List<Span>, is_fixed: Bool }
 
 // A position in a plan's timers.
 pub type TimerId = Size
@@ -26,8 +26,9 @@ pub type Plan {
   pub readonly network: Network,
   pub readonly timers: List<Timer>,
   pub readonly refills: List<Refill>,
-  pub readonly allowance: Liters?,  // for each week
-  pub readonly season: Weeks?,      // none if the programs repeat forever
+  pub readonly windows: List<Span>,  // the hours that a line may move into, or any if it's empty
+  pub readonly allowance: Liters?,   // for each week
+  pub readonly season: Weeks?,       // none if the programs repeat forever
 }
   // So no timer can open a valve that's closed by hand.
   claim every timer in @timers { @network.takes_timer(timer.part) }
@@ -43,13 +44,14 @@ pub fn Plan.new(
   take network: Network,
   take timers: List<Timer>,
   take refills: List<Refill>,
+  take windows: List<Span>,
   allowance: Liters?,
   season: Weeks?,
 ) -> Plan {
   proved require every timer in timers { network.takes_timer(timer.part) }
   proved require are_totals_in_range(network, refills)
 
-  Plan { reservoir, network, timers, refills, allowance, season }
+  Plan { reservoir, network, timers, refills, windows, allowance, season }
 }
 
 pub fn Plan.name_of(self, id: PartId) -> Str { @network.parts[id].name }

@@ -19,6 +19,7 @@ type Draft {
   pump_curves: Map<Text, Curve> = Map(),
   timers: List<Timer> = [],
   refills: List<Refill> = [],
+  windows: List<Span> = [],
   allowance: Liters? = none,
   season: Weeks? = none,
   total_demand: TotalFlow = 0,
@@ -35,7 +36,10 @@ pub fn read_plan(file: [u8]) -> Plan {
   }
 
   reservoir = draft.reservoir else fail BadPlan { line: none, message: "there's no reservoir line" }
-  Plan(reservoir, draft.network, draft.timers, draft.refills, draft.allowance, draft.season)
+  Plan(
+    reservoir, draft.network, draft.timers, draft.refills, draft.windows, draft.allowance,
+    draft.season,
+  )
 }
 
 fn Draft.add_line(edit self, number: Int, line: [u8]) {
@@ -56,6 +60,7 @@ fn Draft.add_line(edit self, number: Int, line: [u8]) {
     ["block", ..] => @add_block(name_in(words), words[2..])
     ["timer", ..] => @add_timer(number, name_in(words), words[2..])
     ["refill", ..] => @add_refill(words[1..])
+    ["window", ..] => @windows.extend(read_runs(words[1..]))
     ["allowance", ..] => @set_allowance(words[1..])
     ["season", ..] => @set_season(words[1..])
     [other, ..] => fail Mistake { message: "no kind of line begins with \"{other}\"" }
@@ -199,7 +204,9 @@ fn read_runs(words: [Str]) -> List<Span> {
 fn Draft.add_timer(edit self, line: Int, name: Str, words: [Str]) {
   part = @part_ids.get(name) else fail not_above("block or valve", name)
   if not @network.takes_timer(part) { fail expected("a block or a timed valve", name) }
-  @timers.push(Timer { line, text: "timer {name} {words.join(" ")}", part, runs: read_runs(words) })
+  is_fixed = words is [_, _, _, _, "fixed"]
+  runs = read_runs(if is_fixed { words[..4] } else { words })
+  @timers.push(Timer { line, text: "timer {name} {words.join(" ")}", part, runs, is_fixed })
 }
 
 fn Draft.add_refill(edit self, words: [Str]) {

@@ -119,6 +119,30 @@ test "a timer has a run for each of its days and times" {
   expect timer.runs == [60, 1380, 8700, 10020].map(start => Span { start, length: 120 })
 }
 
+test "a timer line may end with fixed, and no other line may" {
+  plan = read_plan("{layout}\ntimer Merlot Mon 01:00 for 2h  fixed\ntimer Gate Mon 01:00 for 2h")
+  expect plan.timers.map(timer => timer.is_fixed) == [true, false]
+  expect plan.timers[0].text == "timer Merlot Mon 01:00 for 2h fixed"
+  expect plan.timers[0].runs == plan.timers[1].runs
+
+  expect refusal("timer Gate Mon 01:00 for 2h fixed") == "accepted"
+  expect refusal(
+    each(
+      "timer Merlot Mon 01:00 for 2h Fixed",
+      "timer Merlot Mon 01:00 fixed for 2h",
+      "window daily 22:00 for 8h fixed",
+      "refill 500 daily 22:00 for 8h fixed",
+    )
+  ).starts_with("expected days, times and")
+}
+
+test "windows add up" {
+  plan = read_plan("{layout}\nwindow Sun 22:00 for 6h\nwindow Mon,Tue 04:00 for 1h")
+  expect plan.windows.map(span => span.text())
+    == ["Sun 22:00-next Mon 04:00", "Mon 04:00-05:00", "Tue 04:00-05:00"]
+  expect refusal("window").starts_with("expected days, times and")
+}
+
 test "only a block or a timed valve takes a timer" {
   expect refusal("timer Gate daily 01:00 for 1h") == "accepted"
   expect refusal("timer Main daily 01:00 for 1h")
@@ -141,14 +165,19 @@ test "refills, the allowance and the season are checked too" {
 
 // It has every kind of line, and every key.
 const sample: Str = embed "../examples/hillside.plan"
-const whole_plan = sample + "pipe Inlet from=Dam length=5 losses=pvc75 elevation=101 suction=4"
+const whole_plan = sample + """
+  pipe Inlet from=Dam length=5 losses=pvc75 elevation=101 suction=4
+  timer Merlot Sat 05:00 for 1h fixed
+  window daily 22:00 for 8h
+  """
 
 test "a slip in any word but a new name is refused, with that line's number" {
   lines = whole_plan.lines()
   for index, line in lines {
     words = line.cut('#').0.words().list()
     for at, word in words {
-      is_new_name = at == 1 and words[0] is not "timer" | "refill" | "allowance" | "season"
+      is_new_name =
+        at == 1 and words[0] is not "timer" | "refill" | "window" | "allowance" | "season"
       if is_new_name { continue }
 
       for slip in ["{word}?", "?{word}", "{word} {word}"] {
