@@ -119,7 +119,7 @@ pub fn Period.drawing_blocks(self, plan: Plan) -> List<PartId> {
   Set.of(@drawing.map(id => plan.timers[id].part)).keys().sorted()
 }
 
-fn divide_week(plan: Plan) -> List<Span> {
+pub fn divide_week(plan: Plan) -> List<Span> {
   claim week.fills_week(result)
   claim every span in result { is_steady(plan, span) }
 
