@@ -54,6 +54,9 @@ pub fn Plan.new(
   Plan { reservoir, network, timers, refills, windows, allowance, season }
 }
 
+// The line's `text` stays as the manager wrote it.
+pub fn Plan.set_runs(edit self, id: TimerId, take runs: List<Span>) { @timers[id].runs = runs }
+
 pub fn Plan.name_of(self, id: PartId) -> Str { @network.parts[id].name }
 pub fn Plan.is_block(self, id: PartId) -> Bool { @network.parts[id].kind is :block(_) }
 

@@ -128,6 +128,14 @@ fn problem_at(id: PartId, kind: Kind, is_open: Bool, flow: Int, pressure: Pressu
   none
 }
 
+// Says for each part whether it's overloaded or starved.
+pub fn parts_short(plan: Plan, now: Snapshot) -> List<Bool> {
+  List.filled_by(plan.network.parts.size, id => {
+    kind = plan.network.parts[id].kind
+    problem_at(id, kind, now.is_open[id], now.flows[id], now.pressures[id]) is not none
+  })
+}
+
 // Whether the trunk is the first pipe or pump on the way to the part, or else the part itself.
 spec fn is_trunk_of(network: Network, id: Int, trunk: Int) -> Bool {
   0 <= trunk < network.parts.size

@@ -93,6 +93,13 @@ pub fn divide(runs: [Span]) -> List<Span> {
   periods
 }
 
+// Says for each minute of the week which of the spans it's in. They have to fill the week.
+pub fn positions(spans: [Span]) -> List<Size> {
+  var found = List<Size>()
+  for at, span in spans { found.grow_by(span.length, at) }
+  found
+}
+
 // Whether each span starts at least that many minutes after the one before it ends.
 spec fn are_apart(spans: [Span], gap: Int) -> Bool {
   every i in 1..spans.size { spans[i - 1].end() + gap <= spans[i].start }
