@@ -23,6 +23,11 @@ pub spec fn is_overdrawn_in(plan: Plan, span: Span) -> Bool {
   any minute in span.start..span.end() { is_overdrawn(plan, minute) }
 }
 
+pub fn overdrawn_liters(plan: Plan, loads: [Load]) -> Int {
+  allowed = plan.allowance else return 0
+  max(0, tank.liters_up(loads.sum(load => load.draw * load.span.length)) - allowed)
+}
+
 // `by_period` has the overdrawn part of each period, if it has one.
 pub data Excess { liters: Int, by_period: List<Span?> }
 

@@ -225,6 +225,13 @@ fn spells_in(plan: Plan, dry_week: Week, before: Int) -> List<DrySpell> {
   spells
 }
 
+// The first dry week, if the report lists any of its minutes.
+pub fn listed_shortage(plan: Plan, loads: [Load]) -> Shortage? {
+  dry_week = try first_dry_week(plan, loads)
+  if spells_in(plan, dry_week, before: minutes_per_week).is_empty() { return none }
+  shortage_in(dry_week)
+}
+
 // The dry spells of the first week that has any, and of its programs that run on into the next.
 pub fn dry_spells(plan: Plan, loads: [Load]) -> List<DrySpell> {
   proved require are_loads_of(plan, loads)

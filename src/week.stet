@@ -30,6 +30,13 @@ pub fn Span.covers(self, minute: Minute) -> Bool {
   (minute - @start).floor_mod(minutes_per_week) < @length
 }
 
+// The same span that many minutes later, around the week's end if need be.
+pub fn Span.shifted(self, minutes: Int) -> Span {
+  Span { start: (@start + minutes).floor_mod(minutes_per_week), length: @length }
+}
+
+pub fn Span.overlaps(self, other: Span) -> Bool { @covers(other.start) or other.covers(@start) }
+
 // Whether any of the runs is under way. It may have started this week or last week.
 pub spec fn is_on(runs: [Span], minute: Int) -> Bool {
   any run in runs {

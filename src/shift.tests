@@ -1,0 +1,72 @@
+import ./reader { read_plan }
+import ./period
+
+// The pump can feed only one block at a time.
+const network = """
+  curve small 0:48 16000:38
+  pump P from=Dam curve=small limit=10000
+  valve Gate from=P state=timed
+  block Merlot from=P elevation=100 flow=6000 needs=15
+  block Syrah from=P elevation=100 flow=6000 needs=15
+  block Gated from=Gate elevation=100 flow=6000 needs=15
+  """
+
+// The shift in minutes for the last of the timer lines.
+fn shift_for(lines: [Str], tank: Str = "capacity=1000000000") -> Int? {
+  plan = read_plan("reservoir Dam elevation=100 {tank}\n{network}\n{lines.join("\n")}")
+  find(plan, period.week_loads(plan), plan.timers.size - 1)?.shift
+}
+
+const merlot = "timer Merlot Wed 05:00 for 1h"
+const syrah = "timer Syrah Wed 05:00 for 1h"
+
+test "the smallest multiple of 15 minutes is chosen, and earlier wins a tie" {
+  expect shift_for([merlot, syrah]) == -60
+  expect shift_for([merlot, "timer Syrah Wed 05:00 for 61m"]) == 60
+  expect shift_for([merlot, "timer Syrah Wed 05:44 for 1h"]) == 30
+}
+
+test "a shift goes around the week's end, and as far as 84 hours" {
+  expect shift_for([merlot, syrah, "window Sun 23:30 for 1h"]) == -(53 * 60 + 30)
+  expect shift_for([merlot, syrah, "window Sat 17:00 for 1h"]) == -84 * 60
+  expect shift_for([merlot, syrah, "window Sat 16:45 for 1h"]) == 83 * 60 + 45
+}
+
+test "all of a line's start times change by the same number of days" {
+  expect shift_for(["timer Merlot daily 00:15 for 1h", "timer Syrah daily 00:15 for 1h"]) == -60
+  expect shift_for(["timer Merlot daily 00:15 for 1h", "timer Syrah daily 00:15,12:00 for 1h"])
+    == 60
+}
+
+test "every minute has to be in a window, and windows add up" {
+  expect shift_for([merlot, syrah, "window Wed 08:00 for 59m"]) is none
+  expect shift_for([merlot, syrah, "window Wed 08:00 for 59m", "window Wed 08:59 for 1m"]) == 180
+}
+
+test "a line keeps out of its block's other lines, though its own runs may overlap" {
+  expect shift_for([merlot, "timer Syrah Wed 03:01 for 1h", syrah]) == 60
+  expect shift_for([merlot, "timer Syrah Wed 05:00,05:30 for 1h"]) == 60
+}
+
+test "the allowance may be overdrawn, but by no more liters" {
+  gated = ["timer Gate Wed 06:00 for 1h", "timer Gated Wed 05:00 for 1h"]
+  expect shift_for([gated[0], gated[1], "allowance 6000", "season 1"]) == 60
+  expect shift_for([gated[0], gated[1], "allowance 5999", "season 1"]) is none
+  expect shift_for([merlot, syrah, "allowance 0"]) == -60
+}
+
+test "a reservoir that lasts the season has to go on lasting it" {
+  gated = ["timer Gate Wed 06:00 for 1h", "timer Gated Wed 05:00 for 1h"]
+  expect shift_for([gated[0], gated[1], "season 2"], tank: "capacity=12000") == 60
+  expect shift_for([gated[0], gated[1], "season 3"], tank: "capacity=12000") is none
+  expect shift_for([gated[0], gated[1]], tank: "capacity=1000000000") is none
+}
+
+test "a dry reservoir may be no more liters short, unless it's first dry in a later week" {
+  expect shift_for([merlot, syrah], tank: "capacity=0") == -60
+  expect shift_for([merlot, syrah, "refill 9000 Wed 05:00 for 2h"], tank: "capacity=0") == 60
+
+  // Week 1 was 1 L short. Now week 2 is the first dry one, and is 1,001 L short.
+  lines = [merlot, syrah, "refill 5500 Wed 06:00 for 1h", "window Wed 06:00 for 1h"]
+  expect shift_for(lines, tank: "capacity=11999") == 60
+}
