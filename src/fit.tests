@@ -1,0 +1,49 @@
+import ./reader { read_plan }
+import ./week
+
+// The pump can feed only one block at a time.
+const network = """
+  reservoir Dam elevation=100 capacity=1000000
+  curve small 0:48 16000:38
+  pump P from=Dam curve=small limit=10000
+  valve Gate from=P state=timed
+  block Merlot from=P elevation=100 flow=8000 needs=15
+  block Syrah from=Gate elevation=100 flow=8000 needs=15
+  block Riesling from=P elevation=100 flow=8000 needs=15
+  season 4
+  """
+
+// Each timer line's fate, and its first start afterward.
+fn outcome(lines: [Str]) -> List<Text> {
+  fitted = move_lines(read_plan("{network}\n{lines.join("\n")}"))
+  List.filled_by(fitted.fates.size, id => {
+    "{fitted.fates[id].name} {week.minute_text(fitted.plan.timers[id].runs[0].start)}"
+  })
+}
+
+test "the last line moves first, and the one that it clashed with then stays" {
+  expect outcome(["timer Merlot Mon 05:00 for 1h", "timer Riesling Mon 05:00 for 1h"])
+    == ["left_alone Mon 05:00", "moved Mon 04:00"]
+}
+
+test "a fixed line never moves, and nor does a valve's" {
+  expect outcome(["timer Merlot Mon 05:00 for 1h", "timer Riesling Mon 05:00 for 1h fixed"])
+    == ["moved Mon 04:00", "left_alone Mon 05:00"]
+  expect outcome(["timer Syrah Mon 05:00 for 2h", "timer Gate Mon 05:00 for 1h"])
+    == ["no_room Mon 05:00", "left_alone Mon 05:00"]
+}
+
+test "the reservoir, the allowance and the windows are no reason to move a line" {
+  expect outcome(["timer Merlot daily 05:00 for 20h", "allowance 0", "window Mon 00:00 for 1h"])
+    == ["left_alone Mon 05:00"]
+}
+
+test "a line gets the room that a later move frees" {
+  lines = [
+    "timer Gate Mon 04:00 for 4h",
+    "timer Riesling Mon 04:00 for 2h fixed",
+    "timer Merlot Mon 03:30 for 3h",
+    "timer Syrah Mon 03:00 for 2h",
+  ]
+  expect outcome(lines)[2..] == ["moved Mon 01:00", "moved Mon 06:00"]
+}
