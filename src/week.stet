@@ -148,7 +148,8 @@ pub fn join(spans: [Span]) -> List<Span> {
   joined
 }
 
-fn clock_text(minutes: Int) -> Text {
+// Such as "05:30".
+pub fn clock_text(minutes: Int) -> Text {
   "{(minutes / minutes_per_hour).zero_pad(2)}:{(minutes % minutes_per_hour).zero_pad(2)}"
 }
 

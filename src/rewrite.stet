@@ -1,0 +1,71 @@
+// Writes a plan's file again, with the lines that `fit` has moved. It works on bytes, since a
+// comment needn't be UTF-8.
+import ./fit { Fitted }
+import ./plan { Plan, Timer }
+import ./week { Day, Span, minutes_per_day }
+
+// The DAYS and TIMES of a timer line.
+data When { days: Text, times: Text }
+
+fn as_written(timer: Timer) -> When {
+  words = timer.text.words().list()
+  When { days: words[2], times: words[3] }
+}
+
+fn days_of(runs: [Span]) -> List<Day> {
+  Day.all.filter(day => runs.any(run => run.start / minutes_per_day == Int(day)))
+}
+
+fn as_moved(before: Timer, runs: [Span]) -> When {
+  written = as_written(before)
+  days = days_of(runs)
+
+  // A line's first runs are those of one day, with its times in their order.
+  one_day = runs[..written.times.split(',').count()]
+  When {
+    days: if days == days_of(before.runs) {
+      written.days
+    } else {
+      days.map(day => day.short_name).join(",")
+    },
+    times: one_day.map(run => week.clock_text(run.start % minutes_per_day)).join(","),
+  }
+}
+
+// Replaces the line's third and fourth words, and keeps the spaces around them.
+fn with_when(line: [u8], when: When) -> List<u8> {
+  words = line.words().list()
+  var written = List<u8>(), rest = line
+  for at, new_word in [words[0], words[1], when.days.bytes, when.times.bytes] {
+    (spaces, some(after)) = rest.cut_bytes(words[at]) else panic("it's the line's next word")
+    written.extend(concat([spaces, new_word]))
+    rest = after
+  }
+
+  concat([written, rest])
+}
+
+// `original` is the plan that was read from the file.
+pub fn write(file: [u8], original: Plan, fitted: Fitted, shortfalls_left: Int) -> List<u8> {
+  var lines = (file.strip_suffix("\n") else file).split('\n').map(line => copy line), comments = ""
+  for id, timer in original.timers {
+    label = "line {timer.line} ({original.name_of(timer.part)})"
+    match fitted.fates[id] {
+      :left_alone => {}
+      :no_room => comments += "# No room for {label}.\n"
+      :moved => {
+        from = as_written(timer)
+        to = as_moved(timer, fitted.plan.timers[id].runs)
+        lines[timer.line - 1] = with_when(lines[timer.line - 1], to)
+        comments += "# Moved {label} from {from.days} {from.times} to {to.days} {to.times}.\n"
+      }
+    }
+  }
+
+  concat([
+    lines.join("\n"),
+    "\n",
+    comments,
+    "# Shortfalls left: {shortfalls_left.with_commas()}.\n",
+  ])
+}
