@@ -5,8 +5,10 @@ import system
 import ./reader { BadPlan, read_plan }
 import ./plan { Plan }
 import ./findings
+import ./fit
 import ./period
 import ./report
+import ./rewrite
 import ./tables
 import ./values { Mistake }
 
@@ -22,12 +24,14 @@ type Command =
   | check(plan: cli.FileOrDash)  // report when and where the supply falls short
   | timeline(plan: cli.FileOrDash)  // list the first week, divided at every valve change
   | at(plan: cli.FileOrDash, day: Text, time: Text)  // show flows and pressures at, say, Mon 05:30
+  | fit(plan: cli.FileOrDash)  // print the plan with its clashing timer lines moved
 
 Command is cli.Cli
 
-data Outcome { output: Text, exit: Exit = :success }
+data Outcome { output: List<u8>, exit: Exit = :success }
 
-fn load(file: cli.FileOrDash) -> Plan { read_plan(io.reader_or_stdin(file.path()).read_all()) }
+fn read_file(file: cli.FileOrDash) -> List<u8> { io.reader_or_stdin(file.path()).read_all() }
+fn load(file: cli.FileOrDash) -> Plan { read_plan(read_file(file)) }
 
 fn check(plan: Plan) -> Outcome {
   // The manager is never told that a faulty plan is fine, or that a sound one is faulty.
@@ -36,7 +40,16 @@ fn check(plan: Plan) -> Outcome {
   periods = period.run_week(plan)
   found = findings.gather(plan, periods)
   Outcome {
-    output: report.write(plan, periods, found),
+    output: report.write(plan, periods, found).into_bytes(),
+    exit: if found.is_empty() { :success } else { :shortfalls },
+  }
+}
+
+fn fit_plan(file: [u8], plan: Plan) -> Outcome {
+  fitted = fit.move_lines(plan)
+  found = findings.gather(fitted.plan, period.run_week(fitted.plan))
+  Outcome {
+    output: rewrite.write(file, plan, fitted, shortfalls_left: found.size),
     exit: if found.is_empty() { :success } else { :shortfalls },
   }
 }
@@ -44,10 +57,14 @@ fn check(plan: Plan) -> Outcome {
 fn run(command: Command) -> Outcome {
   match command {
     :check(file) => check(load(file))
-    :timeline(file) => Outcome { output: tables.timeline(load(file)) }
+    :timeline(file) => Outcome { output: tables.timeline(load(file)).into_bytes() }
     :at(file, day, time) => {
       minute = values.time_on(values.day(day), time)
-      Outcome { output: tables.at_minute(load(file), minute) }
+      Outcome { output: tables.at_minute(load(file), minute).into_bytes() }
+    }
+    :fit(file) => {
+      contents = read_file(file)
+      fit_plan(contents, read_plan(contents))
     }
   }
 }
@@ -67,7 +84,8 @@ fn finish(outcome: Outcome) -> u8 {
 fn main() -> u8 {
   command = cli.read<Command>("irrigation", prints_help: false) catch e {
     if e.reason is not :help { return cli.report(e) }
-    return finish(Outcome { output: e.help.map(line => "{line.unquoted()}\n").join("") })
+    help = e.help.map(line => "{line.unquoted()}\n").join("")
+    return finish(Outcome { output: help.into_bytes() })
   }
 
   outcome = run(command) catch e {

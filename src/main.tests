@@ -443,6 +443,138 @@ test "the blocks and the refills may each add up to a trillion liters an hour" w
   })
 }
 
+// The pump can feed only one of the blocks at a time.
+const two_blocks = """
+  reservoir Dam elevation=100 capacity=1000000
+  curve small 0:48 16000:38
+  pump P from=Dam curve=small limit=10000
+  block Merlot from=P elevation=100 flow=8000 needs=15
+  block Syrah from=P elevation=100 flow=8000 needs=15
+
+  """
+
+// Expects the plan back, with each of the `moves` as a change to its text, and then the comments.
+fn expect_fit(plan: Str, moves: [(Str, Str)], comments: [Str], exit_code: Int = 0) {
+  var stdout = "{plan}\n"
+  for (from, to) in moves { stdout = stdout.replace(from, to) }
+  for comment in comments { stdout += "# {comment}\n" }
+  with_tool(() => {
+    for input in ["{plan}", "{plan}\n"] {
+      expect run_command("fit -", input) == CommandResult { exit_code, stdout }
+    }
+  })
+}
+
+test "fit changes just the days and times of a line that it moves" with scenarios {
+  plan = two_blocks + """
+
+    timer Merlot Mon,Thu 01:00 for 2h
+    timer Syrah  Mon,Thu  1:00 for 120m  # young vines
+    season 4
+    """
+  expect_fit(
+    plan,
+    [("Syrah  Mon,Thu  1:00", "Syrah  Wed,Sun  23:00")],
+    ["Moved line 8 (Syrah) from Mon,Thu 1:00 to Wed,Sun 23:00.", "Shortfalls left: 0."],
+  )
+}
+
+test "fit moves a line around a fixed one, into windows that add up" with scenarios {
+  plan = two_blocks + """
+    timer Merlot Sun 23:00 for 3h
+    timer Syrah Mon 00:00 for 2h fixed
+    window Sun 22:00 for 6h
+    window Mon 04:00 for 1h
+    season 4
+    """
+  expect_fit(
+    plan,
+    [("Merlot Sun 23:00", "Merlot Mon 02:00")],
+    ["Moved line 6 (Merlot) from Sun 23:00 to Mon 02:00.", "Shortfalls left: 0."],
+  )
+}
+
+test "fit comes back to a line that had no room at first" with scenarios {
+  plan = """
+    reservoir Dam elevation=100 capacity=1000000
+    curve small 0:48 16000:38
+    pump P from=Dam curve=small limit=10000
+    valve Gate from=P state=timed
+    block Merlot from=P elevation=100 flow=8000 needs=15
+    block Syrah from=Gate elevation=100 flow=8000 needs=15
+    block Riesling from=P elevation=100 flow=8000 needs=15
+    timer Gate Mon 04:00 for 4h
+    timer Riesling Mon 04:00 for 2h fixed
+    timer Merlot Mon 03:30 for 3h
+    timer Syrah Mon 03:00 for 2h
+    season 4
+    """
+  expect_fit(
+    plan,
+    [("Mon 03:30", "Mon 01:00"), ("Mon 03:00", "Mon 06:00")],
+    [
+      "Moved line 10 (Merlot) from Mon 03:30 to Mon 01:00.",
+      "Moved line 11 (Syrah) from Mon 03:00 to Mon 06:00.",
+      "Shortfalls left: 0.",
+    ],
+  )
+}
+
+test "fit doesn't take just one of a line's times past midnight" with scenarios {
+  plan = two_blocks + """
+    timer Merlot daily 00:30 for 1h
+    timer Syrah daily 12:20,0:20 for 1h
+    season 4
+    """
+  expect_fit(
+    plan,
+    [("12:20,0:20", "13:35,01:35")],
+    ["Moved line 7 (Syrah) from daily 12:20,0:20 to daily 13:35,01:35.", "Shortfalls left: 0."],
+  )
+}
+
+test "fit passes over a time when the reservoir would run dry" with scenarios {
+  plan = two_blocks.replace("capacity=1000000", "capacity=4000") + """
+    timer Merlot Wed 05:00 for 1h
+    timer Syrah Wed 05:00 for 1h
+    refill 12000 Wed 05:00 for 2h
+    """
+  expect_fit(
+    plan,
+    [("Syrah Wed 05:00", "Syrah Wed 06:00")],
+    ["Moved line 7 (Syrah) from Wed 05:00 to Wed 06:00.", "Shortfalls left: 0."],
+  )
+}
+
+test "fit says which lines have no room, and exits as check would" with scenarios {
+  plan = """
+    reservoir Dam elevation=130 capacity=1000000
+    valve East from=Dam state=timed
+    valve West from=Dam state=timed
+    block Merlot from=East elevation=100 flow=8000 needs=15
+    block Syrah from=West elevation=100 flow=1000 needs=15
+    timer East Wed 04:00 for 2h
+    timer Merlot Wed 03:00 for 2h
+    timer West Mon 04:00 for 4h
+    timer Syrah Mon 04:00 for 4h
+    timer Syrah Tue 04:00 for 2h
+    allowance 19999
+    season 4
+    """
+  comments = ["No room for line 7 (Merlot).", "No room for line 10 (Syrah).", "Shortfalls left: 2."]
+  expect_fit(plan, [], comments, exit_code: 1)
+}
+
+test "fit refuses a mistake as check does" with scenarios {
+  plan = two_blocks + "timer Merlot Mon 05:00 for 2h\nwindow daily 22:00 for 8h fixed\n"
+  with_tool(() => {
+    run = run_command("fit -", input: plan)
+    expect run.exit_code == 2 and run.stdout == "" and run.stderr.contains("line 7")
+    expect run == run_command("check -", input: plan)
+    expect run_command("fit missing.plan") == run_command("check missing.plan")
+  })
+}
+
 test "check prints what the model does" (vineyard: Vineyard) with scenarios {
   model = Model(vineyard)
   expected = model_output.shortfalls(model)

@@ -34,8 +34,13 @@ echo 'season 2' >> plan
 expect_exit 0 "$PROGRAM" check - < plan
 expect_text out '0 shortfalls found.'
 
+# A comment in Latin-1 comes out as it went in.
+printf '# Ros\351\r\n' >> plan
+expect_exit 0 "$PROGRAM" fit plan
+{ cat plan; echo '# Shortfalls left: 0.'; } | cmp - out
+
 if [ -w /dev/full ]; then
-  for words in 'check plan' 'timeline plan' 'at plan Mon 00:30' --help help 'at --help'; do
+  for words in 'check plan' 'timeline plan' 'at plan Mon 00:30' 'fit plan' --help help 'at --help'; do
     expect_exit 3 sh -c '"$PROGRAM" $1 > /dev/full' sh "$words"
   done
 fi
