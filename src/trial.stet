@@ -9,7 +9,7 @@ import ./plan { Plan, TimerId }
 import ./shortfall
 import ./snapshot { Snapshot }
 import ./tank { Load }
-import ./week { Minute, Span }
+import ./week { Minute, Span, minutes_per_week }
 
 // What the blocks draw in a minute, unless the move is ruled out by what happens in it.
 type Effect = draws(Int) | ruled_out
@@ -68,14 +68,22 @@ fn Trial.effect_at(
 // short in a minute when it didn't before.
 pub fn Trial.loads_after(edit self, before: Plan, after: Plan) -> List<Load>? {
   timer = after.timers[@id]
-  var loads = List<Load>()
-  for stretch in week.divide(timer.runs) {
-    is_running = timer.is_running(stretch.start)
-    var start: Int = stretch.start
-    while start < stretch.end() {
+
+  // Most shifts fail at one end of a run, and looking there first saves working out the rest.
+  for run in timer.runs {
+    for minute in [run.start, (run.end() - 1) % minutes_per_week] {
+      if @effect_at(before, after, minute, is_running: true) is :ruled_out { return none }
+    }
+  }
+
+  var loads = List<Load>(), start = 0
+  while start < minutes_per_week {
+    is_running = timer.is_running(start)
+    change = week.next_change(timer.runs, start)
+    while start < change {
       :draws(draw) = @effect_at(before, after, start, is_running) else return none
       slot = @slots[@slot_at[start]]
-      end = min(slot.span.end(), stretch.end())
+      end = min(slot.span.end(), change)
       loads.push(Load { span: Span { start, length: end - start }, refill: slot.refill, draw })
       start = end
     }

@@ -100,6 +100,18 @@ pub fn divide(runs: [Span]) -> List<Span> {
   periods
 }
 
+// The first minute after this one in which a run starts or stops, or else the week's end.
+pub fn next_change(runs: [Span], minute: Minute) -> Int {
+  var next = minutes_per_week
+  for run in runs {
+    for edge in [run.start, run.end() % minutes_per_week] {
+      if minute < edge < next { next = edge }
+    }
+  }
+
+  next
+}
+
 // Says for each minute of the week which of the spans it's in. They have to fill the week.
 pub fn positions(spans: [Span]) -> List<Size> {
   var found = List<Size>()
