@@ -18,8 +18,12 @@ type Effect = draws(Int) | ruled_out
 // known.
 data Slot { span: Span, refill: Int, if_on: Effect?, if_off: Effect? }
 
-// `slot_at` has a position in `slots` for each minute of the week.
-pub type Trial { id: TimerId, slots: List<Slot>, slot_at: List<Size> }
+pub type Trial {
+  id: TimerId,
+  slots: List<Slot>,
+  slot_at: List<Size>,        // a position in `slots` for each minute of the week
+  bad_minutes: List<Minute>,  // some in which the line can't run
+}
 
 pub fn Trial.new(before: Plan, loads: [Load], id: TimerId) -> Trial {
   spans = period.divide_week(before)
@@ -31,7 +35,7 @@ pub fn Trial.new(before: Plan, loads: [Load], id: TimerId) -> Trial {
     Slot { span, refill: load.refill, if_on: none, if_off }
   })
 
-  Trial { id, slots, slot_at: week.positions(spans) }
+  Trial { id, slots, slot_at: week.positions(spans), bad_minutes: [] }
 }
 
 // Even where the line stops running, a block can lose pressure, since a pump's curve may rise.
@@ -61,6 +65,7 @@ fn Trial.effect_at(
 
   effect = effect_in(before, after, @id, minute)
   if is_running { @slots[at].if_on = effect } else { @slots[at].if_off = effect }
+  if is_running and effect is :ruled_out { @bad_minutes.push(minute) }
   effect
 }
 
@@ -69,7 +74,9 @@ fn Trial.effect_at(
 pub fn Trial.loads_after(edit self, before: Plan, after: Plan) -> List<Load>? {
   timer = after.timers[@id]
 
-  // Most shifts fail at one end of a run, and looking there first saves working out the rest.
+  // Most shifts fail where an earlier one did, or at one end of a run. Looking there first saves
+  // working out the rest.
+  if @bad_minutes.any(minute => timer.is_running(minute)) { return none }
   for run in timer.runs {
     for minute in [run.start, (run.end() - 1) % minutes_per_week] {
       if @effect_at(before, after, minute, is_running: true) is :ruled_out { return none }
