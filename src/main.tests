@@ -1,6 +1,7 @@
 // These tests run the real main on a simulated machine.
 import server/scenarios { CommandResult, run_command }
 import ./model { Model }
+import ./model_fit { Estate }
 import ./model_output
 import ./vineyards { Time, Vineyard }
 
@@ -622,4 +623,43 @@ test "at prints what the model does on both sides of a warning's ends" (vineyard
         == CommandResult { stdout: model_output.at(model, minute) }
     }
   })
+}
+
+// It also tries the rules that must hold of `fit`, whatever moves it chooses.
+fn expect_fit_as_model(estate: Estate) {
+  fitted = estate.fitted()
+  before = Model(estate.vineyard)
+  after = Model(fitted.vineyard)
+  count = after.complaints().size
+  exit_code = if count == 0 { 0 } else { 1 }
+  stdout = estate.printed(fitted)
+  with_tool(() => {
+    expect run_command("fit -", input: estate.plan_lines().join("\n"))
+      == CommandResult { exit_code, stdout }
+
+    checked = run_command("check -", input: stdout)
+    expect checked.exit_code == exit_code
+      and checked.stdout.ends_with(model_output.totals(after, count))
+
+    unmoved = stdout.lines().filter(line => line.starts_with("# No") or line.starts_with("# Short"))
+    expect run_command("fit -", input: stdout)
+      == CommandResult { exit_code, stdout: "{stdout}{unmoved.join("\n")}\n" }
+  })
+
+  expect model_fit.is_no_worse(before, after)
+  for timer, program in fitted.vineyard.programs {
+    block = estate.vineyard.target(timer)
+    expect after.minutes_drawing(block) >= before.minutes_drawing(block)
+    expect program == estate.vineyard.programs[timer] or not model_fit.clashes(after, timer)
+  }
+}
+
+test "fit prints what the model does" (estate: Estate) with scenarios {
+  set_time_limit(120s)
+  expect_fit_as_model(estate)
+}
+
+test "fit prints what the model does in a crowded week" (estate: Estate) with scenarios {
+  set_time_limit(120s)
+  expect_fit_as_model(estate.crowded())
 }

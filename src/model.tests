@@ -8,6 +8,12 @@ pub type Matter = faults(List<Fault>) | dry(week: Int) | overdrawn(liters: Int)
 pub data Complaint { matter: Matter, timers: List<Int> }
 pub data Stretch { start: Int, end: Int }
 
+pub fn Fault.part(self) -> Int {
+  match self {
+    :carries(id, _) | :starved(id, _) => id
+  }
+}
+
 // It may run on past the week's end.
 pub fn Stretch.has(self, minute: Int) -> Bool {
   @start <= minute < @end or minute + week_minutes < @end
@@ -94,7 +100,7 @@ fn State.complaints(self) -> List<Complaint> {
 }
 
 // Says for each minute of the week whether the program is on.
-fn minutes_on(program: Program) -> List<Bool> {
+pub fn minutes_on(program: Program) -> List<Bool> {
   var is_on = List.filled(week_minutes, false)
   for start in program.starts() {
     for minute in start..start + program.length() { is_on[minute % week_minutes] = true }
@@ -133,6 +139,10 @@ pub fn Model.new(vineyard: Vineyard) -> Model {
   }
 
   Model { vineyard, supplies, refills }
+}
+
+pub fn Model.minutes_drawing(self, block: Int) -> Int {
+  @supplies.count(it => it.drawing.any(timer => @vineyard.target(timer) == block))
 }
 
 // `levels` has the level after each minute. Volumes are in sixtieths of a liter.
@@ -203,6 +213,12 @@ fn Model.add_dry_minutes(self, edit found: Map<Complaint, List<Stretch>>) {
       add_minute(edit found.get_or_insert(complaint, []), minute)
     }
   }
+}
+
+pub fn Model.lists_reservoir(self) -> Bool {
+  var found = Map<Complaint, List<Stretch>>()
+  @add_dry_minutes(edit found)
+  not found.is_empty()
 }
 
 fn Model.add_overdrawn_minutes(self, edit found: Map<Complaint, List<Stretch>>) {

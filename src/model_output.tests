@@ -78,7 +78,7 @@ pub fn totals(model: Model, count: Int) -> Text {
   vineyard = model.vineyard
   var rows: List<List<Text>> = [["Block", "Draws for", "Weekly demand"]], asked = 0
   for id in block_ids {
-    minutes = model.supplies.count(it => it.drawing.any(timer => vineyard.target(timer) == id))
+    minutes = model.minutes_drawing(id)
     duration = if minutes == 0 { "never" } else { "{minutes / 60}h{(minutes % 60).zero_pad(2)}m" }
     rows.push(["P{id}", duration, liters((minutes * vineyard.demand(id) + 59) / 60)])
     asked += minutes * vineyard.demand(id)

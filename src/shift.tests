@@ -62,6 +62,12 @@ test "a reservoir that lasts the season has to go on lasting it" {
   expect shift_for([gated[0], gated[1]], tank: "capacity=1000000000") is none
 }
 
+test "a reservoir may not run dry in an earlier week, even by fewer liters" {
+  // Week 3 is 5,899 L short, and week 2 would be 99 L short.
+  lines = [merlot, "timer Gate Thu 06:00 for 1m", "timer Gated Thu 05:00 for 1m"]
+  expect shift_for(lines, tank: "capacity=12101") is none
+}
+
 test "a dry reservoir may be no more liters short, unless it's first dry in a later week" {
   expect shift_for([merlot, syrah], tank: "capacity=0") == -60
   expect shift_for([merlot, syrah, "refill 9000 Wed 05:00 for 2h"], tank: "capacity=0") == 60

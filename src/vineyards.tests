@@ -48,11 +48,15 @@ pub fn Time.minute(self) -> Int {
   (@slot * slot_minutes + offset + week_minutes) % week_minutes
 }
 
-fn Program.days(self) -> List<Int> {
+pub fn Time.at(minute: Int) -> Time {
+  Time { slot: minute / slot_minutes, offset: :late(minute % slot_minutes) }
+}
+
+pub fn Program.days(self) -> List<Int> {
   if @other_day is some(day) { [@start.minute() / 1440, day] } else { [@start.minute() / 1440] }
 }
 
-fn Program.times(self) -> List<Int> {
+pub fn Program.times(self) -> List<Int> {
   first = @start.minute() % 1440
   if @again is some(time) { [first, time.minute() % 1440] } else { [first] }
 }
@@ -64,13 +68,27 @@ pub fn Program.starts(self) -> List<Int> {
 // From a minute to a whole week.
 pub fn Program.length(self) -> Int { (@extra.minute() + slot_minutes - 1) % week_minutes + 1 }
 
+// Whether that holds in each minute that the program is on.
+pub fn Program.is_always(self, holds: fn(Int) -> Bool) -> Bool {
+  for start in @starts() {
+    for minute in start..start + @length() {
+      if not holds(minute % week_minutes) { return false }
+    }
+  }
+
+  true
+}
+
 pub fn Program.refill_flow(self) -> Int { @target * 200 }
 
 pub fn clock(minutes: Int) -> Text { "{(minutes / 60).zero_pad(2)}:{(minutes % 60).zero_pad(2)}" }
 
-fn Program.words(self) -> Text {
-  days = @days().map(day => day_names[day]).join(",")
-  "{days} {@times().map(time => clock(time)).join(",")} for {@length() / 60}h{@length() % 60}m"
+pub fn when_text(days: [Int], times: [Int]) -> Text {
+  "{days.map(day => day_names[day]).join(",")} {times.map(time => clock(time)).join(",")}"
+}
+
+pub fn Program.words(self) -> Text {
+  "{when_text(@days(), @times())} for {@length() / 60}h{@length() % 60}m"
 }
 
 pub fn Vineyard.parent(self, id: Int) -> Int {
