@@ -14,7 +14,7 @@ test "a line clashes for the network, and not for the reservoir or the allowance
     timer Merlot Mon 01:00 for 1h
     allowance 0
     """)
-  expect find_all(plan, period.run_week(plan)) == [true, true, false]
+  expect find_all(plan, period.run_week(plan)) == Set.of([0, 1])
   expect [0, 1, 2].map(id => is_clashing(plan, id)) == [true, true, false]
 }
 
@@ -25,6 +25,6 @@ test "a block's line clashes just if the model names it for a fault" (vineyard: 
   for id, timer in plan.timers {
     if not plan.is_block(timer.part) { continue }
     expected = complaints.any((it, _) => it.matter is :faults(_) and it.timers.has(id))
-    expect found[id] == expected and is_clashing(plan, id) == expected
+    expect found.has(id) == expected and is_clashing(plan, id) == expected
   }
 }

@@ -18,10 +18,10 @@ fn may_move(plan: Plan, id: TimerId) -> Bool {
 // none moves twice.
 pub fn move_lines(original: Plan) -> Fitted {
   periods = period.run_week(original)
-  is_clashing = clash.find_all(original, periods)
+  clashing = clash.find_all(original, periods)
   var fates: List<Fate> = List.filled_by(
     original.timers.size,
-    id => if may_move(original, id) and is_clashing[id] { Fate.no_room } else { Fate.left_alone },
+    id => if may_move(original, id) and clashing.has(id) { Fate.no_room } else { Fate.left_alone },
   )
 
   var plan = original, loads = period.loads_of(periods), has_moved = true

@@ -32,10 +32,17 @@ pub type Network { pub readonly parts: List<Part> }
     if part.upstream is some(upstream) { upstream < id }
   }
 
+  // A block feeds nothing.
+  claim every part in @parts {
+    if part.upstream is some(upstream) { @parts[upstream].kind is not :block(_) }
+  }
+
 pub fn Network.new() -> Network { Network { parts: [] } }
 
 pub fn Network.add(edit self, take part: Part) -> PartId {
-  require if part.upstream is some(upstream) { upstream < @parts.size }
+  require if part.upstream is some(upstream) {
+    upstream < @parts.size and @parts[upstream].kind is not :block(_)
+  }
 
   @parts.push(part)
   @parts.size - 1
@@ -55,4 +62,13 @@ pub spec fn Network.is_beyond(self, id: Int, through: Int) -> Bool {
 
   if not 0 <= id < @parts.size { return false }
   id == through or (@parts[id].upstream is some(upstream) and @is_beyond(upstream, through))
+}
+
+pub proof fn Network.ends_at_blocks(self, id: Int, through: Int) {
+  decreases id
+  claim if @is_beyond(id, through) and id != through { @parts[through].kind is not :block(_) }
+
+  if 0 <= id < @parts.size and @parts[id].upstream is some(upstream) {
+    @ends_at_blocks(upstream, through)
+  }
 }

@@ -14,7 +14,7 @@ pub data Period {
 }
 
 // Whether no timer or refill starts or stops inside the span.
-spec fn is_steady(plan: Plan, span: Span) -> Bool {
+pub spec fn is_steady(plan: Plan, span: Span) -> Bool {
   every minute in span.start..span.end() {
     (every timer in plan.timers { is_on(timer.runs, minute) == is_on(timer.runs, span.start) })
       and every line in plan.refills { is_on(line.runs, minute) == is_on(line.runs, span.start) }
@@ -159,7 +159,7 @@ pub fn week_loads(plan: Plan) -> List<Load> {
   loads
 }
 
-proof fn nothing_changes(plan: Plan, span: Span, minute: Int) {
+pub proof fn nothing_changes(plan: Plan, span: Span, minute: Int) {
   require is_steady(plan, span), span.start <= minute < span.end()
   claim plan.inflow(minute) == plan.inflow(span.start)
   claim state_at(plan, minute) == state_at(plan, span.start)

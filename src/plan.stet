@@ -54,6 +54,11 @@ pub fn Plan.new(
   Plan { reservoir, network, timers, refills, windows, allowance, season }
 }
 
+// Whether there's such a line, and it's a block's and not a valve's.
+pub spec fn Plan.is_block_line(self, id: Int) -> Bool {
+  0 <= id < @timers.size and @network.parts[@timers[id].part].kind is :block(_)
+}
+
 // The line's `text` stays as the manager wrote it.
 pub fn Plan.set_runs(edit self, id: TimerId, take runs: List<Span>) { @timers[id].runs = runs }
 

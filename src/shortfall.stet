@@ -1,5 +1,6 @@
 // What falls short in one state of the network, and which timer lines compete for it.
 import ./curve
+import ./flow
 import ./network { Kind, Network, PartId }
 import ./outlets
 import ./plan { Plan, TimerId }
@@ -104,6 +105,55 @@ pub proof fn are_none_if_sound(plan: Plan, state: State, shortfalls: [Shortfall]
     == any id in 0..state.supply.network.parts.size { falls_short(state.supply, id) }
 }
 
+// Whether a block's line is named for that part: its block is that part and is shut off, or else it
+// draws on what the part is short of.
+pub spec fn blames(plan: Plan, state: State, id: Int, timer: Int) -> Bool {
+  if not state.is_asking(plan, timer) or not falls_short(state.supply, id) { return false }
+  block = plan.timers[timer].part
+  if not state.is_drawing(plan, timer) { return id == block }
+  if state.supply.network.parts[id].kind is not :block(_) {
+    return plan.network.is_beyond(block, id)
+  }
+
+  flow.has_open_path(plan.network, state.supply.is_open, id)
+    and shares_supply(plan.network, id, block)
+}
+
+pub proof fn names_just_the_blamed(
+  plan: Plan,
+  minute: Int,
+  problems: [Problem],
+  timers: [TimerId],
+  timer: TimerId,
+) {
+  spec state = state_at(plan, minute)
+
+  require plan.is_block_line(timer), are_true(plan, state, problems, timers)
+
+  claim if timers.has(timer) {
+    any id in 0..plan.network.parts.size { blames(plan, state, id, timer) }
+  }
+
+  claim every id in 0..plan.network.parts.size {
+    if mention(problems, id) and blames(plan, state, id, timer) { timers.has(timer) }
+  }
+
+  snapshot.asking_opens_block(plan, minute, timer)
+  prove problems[0].is_true_with(plan, state, timers)
+  plan.network.ends_at_blocks(problems[0].part(), plan.timers[timer].part)
+  prove if timers.has(timer) {
+    blames(plan, state, problems[0].part(), timer)
+      or blames(plan, state, plan.timers[timer].part, timer)
+  }
+
+  prove every problem in problems {
+    if blames(plan, state, problem.part(), timer) { timers.has(timer) }
+  } by {
+    prove problem.is_true_with(plan, state, timers)
+    prove problem.involves(plan, state, timer)
+  }
+}
+
 fn problem_at(id: PartId, kind: Kind, is_open: Bool, flow: Int, pressure: Pressure) -> Problem? {
   // An open block passes only if its pressure is known, and is enough.
   claim if is_open and kind is :block(block) {
@@ -130,6 +180,11 @@ fn problem_at(id: PartId, kind: Kind, is_open: Bool, flow: Int, pressure: Pressu
 
 // Says for each part whether it's overloaded or starved.
 pub fn parts_short(plan: Plan, now: Snapshot) -> List<Bool> {
+  spec state = state_at(plan, now.minute)
+  proved require now.shows(plan, state)
+  claim result.size == plan.network.parts.size
+  claim every id, is_short in result { is_short == falls_short(state.supply, id) }
+
   List.filled_by(plan.network.parts.size, id => {
     kind = plan.network.parts[id].kind
     problem_at(id, kind, now.is_open[id], now.flows[id], now.pressures[id]) is not none

@@ -71,6 +71,17 @@ pub spec fn State.is_asking(self, plan: Plan, timer: Int) -> Bool {
     and plan.network.parts[plan.timers[timer].part].kind is :block(_)
 }
 
+pub proof fn asking_opens_block(plan: Plan, minute: Int, timer: Int) {
+  require plan.is_block_line(timer)
+
+  spec state = state_at(plan, minute)
+  claim state.supply.network == plan.network
+    and state.supply.is_open.size == plan.network.parts.size
+  claim state.supply.flows.size == plan.network.parts.size
+  claim state.is_asking(plan, timer) == is_on(plan.timers[timer].runs, minute)
+  claim if state.is_asking(plan, timer) { state.supply.is_open[plan.timers[timer].part] }
+}
+
 // Whether the snapshot has that state's running timers, open valves, flows and pressures.
 pub spec fn Snapshot.shows(self, plan: Plan, state: State) -> Bool {
   state.supply.network == plan.network
