@@ -59,8 +59,37 @@ pub spec fn Plan.is_block_line(self, id: Int) -> Bool {
   0 <= id < @timers.size and @network.parts[@timers[id].part].kind is :block(_)
 }
 
+// Whether the plans are the same, apart from when their timers run.
+pub spec fn Plan.is_like(self, other: Plan) -> Bool {
+  @reservoir == other.reservoir
+    and @network == other.network
+    and @refills == other.refills
+    and @windows == other.windows
+    and @allowance == other.allowance
+    and @season == other.season
+    and @timers.size == other.timers.size
+    and every id, timer in @timers {
+      was = other.timers[id]
+      timer.line == was.line
+        and timer.text == was.text
+        and timer.part == was.part
+        and timer.is_fixed == was.is_fixed
+    }
+}
+
+// Whether they're the same, apart from when that one line runs.
+pub spec fn Plan.differs_only_in(self, other: Plan, id: Int) -> Bool {
+  0 <= id < @timers.size
+    and @is_like(other)
+    and every it, timer in @timers { it == id or timer.runs == other.timers[it].runs }
+}
+
 // The line's `text` stays as the manager wrote it.
-pub fn Plan.set_runs(edit self, id: TimerId, take runs: List<Span>) { @timers[id].runs = runs }
+pub fn Plan.set_runs(edit self, id: TimerId, take runs: List<Span>) {
+  claim @differs_only_in(old self, id) and @timers[id].runs == old runs
+
+  @timers[id].runs = runs
+}
 
 pub fn Plan.name_of(self, id: PartId) -> Str { @network.parts[id].name }
 pub fn Plan.is_block(self, id: PartId) -> Bool { @network.parts[id].kind is :block(_) }

@@ -64,7 +64,7 @@ pub fn find(before: Plan, loads: [Load], id: TimerId) -> Move? {
       if shifted.any(run => barred.any(span => run.overlaps(span))) { continue }
 
       after.set_runs(id, shifted)
-      new_loads = trial.loads_after(before, after) else continue
+      new_loads = trial.loads_after(after) else continue
       if Water(after, new_loads).is_no_worse_than(water) {
         return Move { shift, plan: after, loads: new_loads }
       }

@@ -71,6 +71,20 @@ pub spec fn State.is_asking(self, plan: Plan, timer: Int) -> Bool {
     and plan.network.parts[plan.timers[timer].part].kind is :block(_)
 }
 
+// All that matters of the time is which timers are running.
+pub proof fn same_timers_same_state(one: Plan, minute: Int, other: Plan, other_minute: Int) {
+  require one.is_like(other)
+  require every id, timer in one.timers {
+    is_on(timer.runs, minute) == is_on(other.timers[id].runs, other_minute)
+  }
+
+  claim state_at(one, minute) == state_at(other, other_minute)
+
+  prove every id in 0..one.network.parts.size {
+    is_closed(one, id, minute) == is_closed(other, id, other_minute)
+  }
+}
+
 pub proof fn asking_opens_block(plan: Plan, minute: Int, timer: Int) {
   require plan.is_block_line(timer)
 

@@ -2,46 +2,123 @@
 //
 // Within a period, all that a move can change is whether the line is running. So each period is
 // worked out at most twice, however many shifts are tried.
-import ./clash
+import ./clash { clashes_at }
 import ./flow
-import ./period
+import ./period { are_loads_of, is_steady }
 import ./plan { Plan, TimerId }
-import ./shortfall
-import ./snapshot { Snapshot }
+import ./shortfall { falls_short }
+import ./snapshot { Snapshot, state_at }
 import ./tank { Load }
-import ./week { Minute, Span, minutes_per_week }
+import ./week { Minute, Span, is_on, minutes_per_week }
+
+// Whether each part that's starved or overloaded in that minute was so before.
+pub spec fn has_no_new_fault(before: Plan, after: Plan, minute: Int) -> Bool {
+  opaque
+
+  every part in 0..after.network.parts.size {
+    if falls_short(state_at(after, minute).supply, part) {
+      falls_short(state_at(before, minute).supply, part)
+    }
+  }
+}
+
+pub spec fn suits_network(before: Plan, after: Plan, id: Int, minute: Int) -> Bool {
+  not clashes_at(after, id, minute) and has_no_new_fault(before, after, minute)
+}
 
 // What the blocks draw in a minute, unless the move is ruled out by what happens in it.
 type Effect = draws(Int) | ruled_out
+
+spec fn Effect.is_true(self, before: Plan, after: Plan, id: Int, minute: Int) -> Bool {
+  match self {
+    :draws(draw) =>
+      suits_network(before, after, id, minute) and draw == state_at(after, minute).draw()
+    :ruled_out => not suits_network(before, after, id, minute)
+  }
+}
+
+// Whether it's true in that minute for every move that has the line on then, or else off.
+spec fn Effect.is_certain(self, before: Plan, id: Int, minute: Int, is_running: Bool) -> Bool {
+  opaque
+
+  every after: Plan {
+    if after.differs_only_in(before, id) and is_on(after.timers[id].runs, minute) == is_running {
+      @is_true(before, after, id, minute)
+    }
+  }
+}
 
 // A period of the week before the move, and its effects with the line on and off, once they're
 // known.
 data Slot { span: Span, refill: Int, if_on: Effect?, if_off: Effect? }
 
+spec fn Slot.is_true(self, before: Plan, id: Int) -> Bool {
+  opaque
+
+  is_steady(before, @span)
+    and @span.end() <= minutes_per_week
+    and every minute in @span.start..@span.end() {
+      @refill == before.inflow(minute)
+        and (if @if_on is some(effect) { effect.is_certain(before, id, minute, true) })
+        and if @if_off is some(effect) { effect.is_certain(before, id, minute, false) }
+    }
+}
+
+fn Slot.new(before: Plan, id: TimerId, span: Span, load: Load) -> Slot {
+  proved require before.is_block_line(id), is_steady(before, span), span.end() <= minutes_per_week
+  proved require load.refill == before.inflow(span.start),
+    load.draw == state_at(before, span.start).draw()
+  claim result.span == span and result.is_true(before, id)
+
+  prove every minute in span.start..span.end() { load.refill == before.inflow(minute) } by {
+    period.nothing_changes(before, span, minute)
+  }
+
+  var slot = Slot { span, refill: load.refill, if_on: none, if_off: none }
+  if not before.timers[id].is_running(span.start) {
+    effect = Effect.draws(load.draw)
+    proof snapshot.asking_opens_block(before, span.start, id)
+    prove effect.is_true(before, before, id, span.start)
+    proof holds_all_period(effect, before, before, id, span, span.start)
+    slot.if_off = effect
+  }
+
+  slot
+}
+
 pub type Trial {
-  id: TimerId,
+  pub readonly before: read Plan,
+  pub readonly id: TimerId,
   slots: List<Slot>,
   slot_at: List<Size>,        // a position in `slots` for each minute of the week
   bad_minutes: List<Minute>,  // some in which the line can't run
 }
+  claim @before.is_block_line(@id)
+  claim every slot in @slots { slot.is_true(@before, @id) }
+  claim @slot_at.size == minutes_per_week and every minute, at in @slot_at {
+    at < @slots.size and @slots[at].span.start <= minute < @slots[at].span.end()
+  }
+
+  claim every minute in @bad_minutes { Effect.ruled_out.is_certain(@before, @id, minute, true) }
 
 pub fn Trial.new(before: Plan, loads: [Load], id: TimerId) -> Trial {
+  proved require are_loads_of(before, loads), before.is_block_line(id)
+  claim identical(result.before, before) and result.id == id
+
   spans = period.divide_week(before)
   load_at = week.positions(loads.map(load => load.span))
-  slots = spans.map(span => {
-    load = loads[load_at[span.start]]
-    is_running = before.timers[id].is_running(span.start)
-    if_off: Effect? = if is_running { none } else { :draws(load.draw) }
-    Slot { span, refill: load.refill, if_on: none, if_off }
-  })
-
-  Trial { id, slots, slot_at: week.positions(spans), bad_minutes: [] }
+  slots = spans.map(span => Slot(before, id, span, loads[load_at[span.start]]))
+  Trial { before, id, slots, slot_at: week.positions(spans), bad_minutes: [] }
 }
 
 // Even where the line stops running, a block can lose pressure, since a pump's curve may rise.
 fn effect_in(before: Plan, after: Plan, id: TimerId, minute: Minute) -> Effect {
+  proved require after.is_like(before), after.is_block_line(id)
+  claim result.is_true(before, after, id, minute)
+
   now = Snapshot(after, minute)
   shortfalls = shortfall.find(after, now)
+  proof clash.named_if_clashing(after, minute, shortfalls, id)
   if clash.is_named(shortfalls, id) { return :ruled_out }
   if not shortfalls.is_empty() {
     was_short = shortfall.parts_short(before, Snapshot(before, minute))
@@ -50,51 +127,116 @@ fn effect_in(before: Plan, after: Plan, id: TimerId, minute: Minute) -> Effect {
     }
   }
 
+  proof flow.trunks_carry_all(after.network, now.is_open, now.flows)
   :draws(flow.draw(after.network, now.flows))
 }
 
-fn Trial.effect_at(
-  edit self,
-  before: Plan,
-  after: Plan,
-  minute: Minute,
-  is_running: Bool,
-) -> Effect {
+fn Trial.effect_at(edit self, after: Plan, minute: Minute, is_running: Bool) -> Effect {
+  proved require after.differs_only_in(@before, @id)
+  proved require is_running == is_on(after.timers[@id].runs, minute)
+  claim identical(@before, old @before) and @id == old @id
+  claim result.is_true(@before, after, @id, minute)
+  claim every it in minute..@slots[@slot_at[minute]].span.end() {
+    result.is_certain(@before, @id, it, is_running)
+  }
+
   at = @slot_at[minute]
   if (if is_running { @slots[at].if_on } else { @slots[at].if_off }) is some(known) { return known }
 
-  effect = effect_in(before, after, @id, minute)
+  effect = effect_in(@before, after, @id, minute)
+  proof holds_all_period(effect, @before, after, @id, @slots[at].span, minute)
   if is_running { @slots[at].if_on = effect } else { @slots[at].if_off = effect }
   if is_running and effect is :ruled_out { @bad_minutes.push(minute) }
   effect
 }
 
-// Returns the week's loads after the move. It's none if the line would clash, or a part would fall
-// short in a minute when it didn't before.
-pub fn Trial.loads_after(edit self, before: Plan, after: Plan) -> List<Load>? {
-  timer = after.timers[@id]
-
-  // Most shifts fail where an earlier one did, or at one end of a run. Looking there first saves
-  // working out the rest.
-  if @bad_minutes.any(minute => timer.is_running(minute)) { return none }
-  for run in timer.runs {
-    for minute in [run.start, (run.end() - 1) % minutes_per_week] {
-      if @effect_at(before, after, minute, is_running: true) is :ruled_out { return none }
-    }
+// Most shifts fail where an earlier one did, or at one end of a run. Looking there first saves
+// working out the rest.
+fn Trial.fails_quickly(edit self, after: Plan) -> Bool {
+  proved require after.differs_only_in(@before, @id)
+  claim identical(@before, old @before) and @id == old @id
+  claim if result {
+    any minute: Minute { not suits_network(@before, after, @id, minute) }
   }
 
-  var loads = List<Load>(), start = 0
+  timer = after.timers[@id]
+  if @bad_minutes.any(minute => timer.is_running(minute)) { return true }
+  for run in timer.runs {
+    last = (run.end() - 1) % minutes_per_week
+    if @effect_at(after, run.start, is_running: true) is :ruled_out { return true }
+    if @effect_at(after, last, is_running: true) is :ruled_out { return true }
+  }
+
+  false
+}
+
+// Whether the load is right about each of its minutes after the move, and they suit the network.
+spec fn is_good_load(before: Plan, after: Plan, id: Int, load: Load) -> Bool {
+  opaque
+
+  every minute in load.span.start..load.span.end() {
+    suits_network(before, after, id, minute)
+      and load.refill == after.inflow(minute)
+      and load.draw == state_at(after, minute).draw()
+  }
+}
+
+// Returns the week's loads after the move. It's none if the line would clash, or a part would fall
+// short in a minute when it didn't before.
+pub fn Trial.loads_after(edit self, after: Plan) -> List<Load>? {
+  proved require after.differs_only_in(@before, @id)
+  claim identical(@before, old @before) and @id == old @id
+  claim (result is not none) == every minute: Minute { suits_network(@before, after, @id, minute) }
+  claim if result is some(loads) { are_loads_of(after, loads) }
+
+  if @fails_quickly(after) { return none }
+
+  timer = after.timers[@id]
+  var loads = List<Load>(), start = 0, change = 0, is_running = false
   while start < minutes_per_week {
-    is_running = timer.is_running(start)
-    change = week.next_change(timer.runs, start)
-    while start < change {
-      :draws(draw) = @effect_at(before, after, start, is_running) else return none
-      slot = @slots[@slot_at[start]]
-      end = min(slot.span.end(), change)
-      loads.push(Load { span: Span { start, length: end - start }, refill: slot.refill, draw })
-      start = end
+    invariant identical(@before, old @before) and @id == old @id
+    invariant 0 <= start <= change <= minutes_per_week
+    invariant every minute in start..change { is_on(timer.runs, minute) == is_running }
+    invariant week.fills_until(loads.map(load => load.span), start)
+    invariant every load in loads { is_good_load(@before, after, @id, load) }
+    invariant every minute in 0..start { suits_network(@before, after, @id, minute) }
+
+    if start == change {
+      is_running = timer.is_running(start)
+      change = week.next_change(timer.runs, start)
     }
+
+    :draws(draw) = @effect_at(after, start, is_running) else return none
+    slot = @slots[@slot_at[start]]
+    end = min(slot.span.end(), change)
+    load = Load { span: Span { start, length: end - start }, refill: slot.refill, draw }
+    prove every minute in start..end { Effect.draws(draw).is_true(@before, after, @id, minute) }
+    prove is_good_load(@before, after, @id, load)
+    loads.push(load)
+    start = end
   }
 
   loads
+}
+
+// What's found for one move in one minute holds for the whole period, and for other moves.
+proof fn holds_all_period(effect: Effect, before: Plan, tried: Plan, id: Int, span: Span, at: Int) {
+  require tried.differs_only_in(before, id), is_steady(before, span), span.start <= at < span.end()
+  require effect.is_true(before, tried, id, at)
+  claim every minute in span.start..span.end() {
+    effect.is_certain(before, id, minute, is_on(tried.timers[id].runs, at))
+  } by {
+    prove every after: Plan {
+      if after.differs_only_in(before, id)
+          and is_on(after.timers[id].runs, minute) == is_on(tried.timers[id].runs, at) {
+        effect.is_true(before, after, id, minute)
+      }
+    } by {
+      period.nothing_changes(before, span, minute)
+      period.nothing_changes(before, span, at)
+      snapshot.same_timers_same_state(after, minute, tried, at)
+      prove clashes_at(after, id, minute) == clashes_at(tried, id, at)
+      prove has_no_new_fault(before, after, minute) == has_no_new_fault(before, tried, at)
+    }
+  }
 }

@@ -7,7 +7,7 @@ fn draws_if_moved(text: Str, start: Minute, length: Int) -> List<Int>? {
   id = before.timers.size - 1
   var after = copy before, trial = Trial(before, period.week_loads(before), id)
   after.set_runs(id, [Span { start, length }])
-  (try trial.loads_after(before, after)).map(load => load.draw)
+  (try trial.loads_after(after)).map(load => load.draw)
 }
 
 // Syrah gets 10 m by itself, and 20 m beside Merlot. Dead is always starved.
@@ -46,9 +46,9 @@ test "what's remembered from other tries changes nothing" (vineyard: Vineyard, t
   var after = copy before, trial = Trial(before, period.week_loads(before), id)
   for time in times {
     after.set_runs(id, [Span { start: time.minute(), length: 400 }])
-    found = trial.loads_after(before, after)
+    found = trial.loads_after(after)
     var fresh = Trial(before, period.week_loads(before), id)
-    expect found == fresh.loads_after(before, after)
+    expect found == fresh.loads_after(after)
     if found is some(loads) {
       expect rates_by_minute(loads) == rates_by_minute(period.week_loads(after))
     }

@@ -67,6 +67,15 @@ pub spec fn fills_week(spans: [Span]) -> Bool {
     and is_within_week(spans)
 }
 
+// Whether they do so as far as that minute.
+pub spec fn fills_until(spans: [Span], end: Int) -> Bool {
+  if spans.size == 0 { return end == 0 }
+  spans[0].start == 0
+    and spans[spans.size - 1].end() == end
+    and (every i in 1..spans.size { spans[i].start == spans[i - 1].end() })
+    and is_within_week(spans)
+}
+
 pub spec fn is_within_week(spans: [Span]) -> Bool {
   every span in spans { span.end() <= minutes_per_week }
 }
@@ -102,20 +111,35 @@ pub fn divide(runs: [Span]) -> List<Span> {
 
 // The first minute after this one in which a run starts or stops, or else the week's end.
 pub fn next_change(runs: [Span], minute: Minute) -> Int {
+  claim minute < result <= minutes_per_week
+  claim every later in minute..result { is_on(runs, later) == is_on(runs, minute) }
+
   var next = minutes_per_week
   for run in runs {
-    for edge in [run.start, run.end() % minutes_per_week] {
-      if minute < edge < next { next = edge }
-    }
+    end = run.end() % minutes_per_week
+    if minute < run.start < next { next = run.start }
+    if minute < end < next { next = end }
   }
 
   next
 }
 
-// Says for each minute of the week which of the spans it's in. They have to fill the week.
+// Says for each minute of the week which of the spans it's in.
 pub fn positions(spans: [Span]) -> List<Size> {
+  proved require fills_week(spans)
+  claim result.size == minutes_per_week
+  claim every minute, at in result {
+    at < spans.size and spans[at].start <= minute < spans[at].end()
+  }
+
   var found = List<Size>()
-  for at, span in spans { found.grow_by(span.length, at) }
+  for at, span in spans {
+    invariant found.size == if at == 0 { 0 } else { spans[at - 1].end() }
+    invariant every minute, it in found { it < at and spans[it].start <= minute < spans[it].end() }
+
+    found.grow_by(span.length, at)
+  }
+
   found
 }
 
