@@ -24,6 +24,10 @@ pub spec fn is_overdrawn_in(plan: Plan, span: Span) -> Bool {
 }
 
 pub fn overdrawn_liters(plan: Plan, loads: [Load]) -> Int {
+  proved require are_loads_of(plan, loads)
+  claim result == overdraft(plan)
+
+  proof period.draws_add_up(plan, loads, loads.size)
   allowed = plan.allowance else return 0
   max(0, tank.liters_up(loads.sum(load => load.draw * load.span.length)) - allowed)
 }

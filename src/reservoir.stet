@@ -59,9 +59,13 @@ fn week_after(plan: Plan, loads: [Load], previous: Week) -> Week {
 // By how many liters a whole week falls short, rounded up, and how many of its minutes are dry.
 pub data Shortage { week: Int, liters: Int, minutes: Int }
 
+pub spec fn liters_short(plan: Plan, number: Int) -> Int {
+  unmet(plan, number, 7 * 24 * 60).ceil_div(60)
+}
+
 spec fn Shortage.is_true(self, plan: Plan) -> Bool {
   has_dry_minute(plan, @week)
-    and @liters == unmet(plan, @week, 7 * 24 * 60).ceil_div(60)
+    and @liters == liters_short(plan, @week)
     and @minutes == dry_count(plan, @week, 7 * 24 * 60)
 }
 
@@ -225,10 +229,35 @@ fn spells_in(plan: Plan, dry_week: Week, before: Int) -> List<DrySpell> {
   spells
 }
 
+// Whether that's the first dry week, or else none just because the reservoir lasts the season.
+pub spec fn is_listed_shortage(plan: Plan, listed: Shortage?) -> Bool {
+  dry = listed else return lasts_the_season(plan)
+  not lasts_the_season(plan)
+    and dry.week >= 1
+    and dry.is_true(plan)
+    and every earlier in 1..dry.week { not has_dry_minute(plan, earlier) }
+}
+
 // The first dry week, if the report lists any of its minutes.
 pub fn listed_shortage(plan: Plan, loads: [Load]) -> Shortage? {
+  proved require are_loads_of(plan, loads)
+  claim is_listed_shortage(plan, result)
+
   dry_week = try first_dry_week(plan, loads)
-  if spells_in(plan, dry_week, before: minutes_per_week).is_empty() { return none }
+  prove every minute: Minute {
+    if is_dry(plan, dry_week.number, minute) {
+      any step in dry_week.steps { step.dry is some(span) and span.start <= minute < span.end() }
+    }
+  } by {
+    week.misses_no_minute(loads.map(load => load.span), minute)
+  }
+
+  spells = spells_in(plan, dry_week, before: minutes_per_week)
+  if spells.is_empty() { return none }
+
+  prove is_dry(plan, dry_week.number, spells[0].span.start)
+    and is_in_season(plan, dry_week.number, spells[0].span.start)
+  proof balance.steps_add_up(plan, loads, dry_week.number, dry_week.steps, loads.size)
   shortage_in(dry_week)
 }
 

@@ -35,13 +35,25 @@ pub fn Span.shifted(self, minutes: Int) -> Span {
   Span { start: (@start + minutes).floor_mod(minutes_per_week), length: @length }
 }
 
-pub fn Span.overlaps(self, other: Span) -> Bool { @covers(other.start) or other.covers(@start) }
+fn Span.overlaps(self, other: Span) -> Bool {
+  claim result == any minute: Minute { @covers(minute) and other.covers(minute) }
+
+  prove @covers(@start) and other.covers(other.start)
+  @covers(other.start) or other.covers(@start)
+}
 
 // Whether any of the runs is under way. It may have started this week or last week.
 pub spec fn is_on(runs: [Span], minute: Int) -> Bool {
   any run in runs {
     0 <= minute - run.start < run.length or minute + 7 * 24 * 60 - run.start < run.length
   }
+}
+
+// Whether there's a minute in which both are under way.
+pub fn overlap(runs: [Span], others: [Span]) -> Bool {
+  claim result == any minute: Minute { is_on(runs, minute) and is_on(others, minute) }
+
+  runs.any(run => others.any(other => run.overlaps(other)))
 }
 
 // Says for each minute of the week whether a run starts or stops there.
@@ -107,6 +119,19 @@ pub fn divide(runs: [Span]) -> List<Span> {
 
   periods.push(Span { start, length: minutes_per_week - start })
   periods
+}
+
+// The parts of the week in which none of the runs is under way.
+pub fn gaps(runs: [Span]) -> List<Span> {
+  claim every minute: Minute { is_on(result, minute) == not is_on(runs, minute) }
+
+  periods = divide(runs)
+  found = periods.filter(period => not runs.any(run => run.covers(period.start)))
+  prove every minute: Minute { is_on(found, minute) == not is_on(runs, minute) } by {
+    misses_no_minute(periods, minute)
+  }
+
+  found
 }
 
 // The first minute after this one in which a run starts or stops, or else the week's end.
