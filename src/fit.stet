@@ -1,8 +1,11 @@
 // Moves the lines that clash, one at a time.
-import ./clash
-import ./period
+import ./clash { clashes }
+import ./harm { is_no_worse }
+import ./period { are_loads_of }
 import ./plan { Plan, TimerId }
 import ./shift
+import ./shift_rules { can_shift }
+import ./tank { Load }
 
 // What became of a timer line. It has `no_room` if it may move, and still clashes.
 pub type Fate = left_alone | moved | no_room
@@ -10,35 +13,119 @@ pub type Fate = left_alone | moved | no_room
 // `fates` has an item for each timer line.
 pub data Fitted { plan: Plan, fates: List<Fate> }
 
-fn may_move(plan: Plan, id: TimerId) -> Bool {
-  plan.is_block(plan.timers[id].part) and not plan.timers[id].is_fixed
+spec fn is_movable(plan: Plan, id: Int) -> Bool {
+  plan.is_block_line(id) and not plan.timers[id].is_fixed
 }
 
-// A move never makes another line clash. So a line that's clear needn't be looked at again, and
-// none moves twice.
-pub fn move_lines(original: Plan) -> Fitted {
-  periods = period.run_week(original)
-  clashing = clash.find_all(original, periods)
-  var fates: List<Fate> = List.filled_by(
-    original.timers.size,
-    id => if may_move(original, id) and clashing.has(id) { Fate.no_room } else { Fate.left_alone },
-  )
+// Whether `fit` would move that line, as the plan stands.
+spec fn is_due(plan: Plan, id: Int) -> Bool {
+  is_movable(plan, id) and clashes(plan, id) and any shift: Int { can_shift(plan, id, shift) }
+}
 
-  var plan = original, loads = period.loads_of(periods), has_moved = true
-  while has_moved {
-    has_moved = false
-    for id in reverse 0..fates.size {
-      if fates[id] != :no_room { continue }
-      if not clash.is_clashing(plan, id) {
-        fates[id] = :left_alone
-      } else if shift.find(plan, loads, id) is some(move) {
-        plan = move.plan
-        loads = move.loads
-        fates[id] = :moved
-        has_moved = true
+spec fn is_settled(plan: Plan) -> Bool {
+  every id in 0..plan.timers.size { not is_due(plan, id) }
+}
+
+// Whether that's what has become of the line. One that has no room is only known to have clashed
+// at first.
+spec fn Fate.is_true_so_far(self, original: Plan, plan: Plan, id: Int) -> Bool {
+  0 <= id < plan.timers.size == original.timers.size and match self {
+    :left_alone => plan.timers[id].runs == original.timers[id].runs
+      and not (is_movable(original, id) and clashes(plan, id))
+    :moved => is_movable(original, id)
+      and clashes(original, id)
+      and not clashes(plan, id)
+      and any shift: Int {
+        shift_rules.are_shifted(original.timers[id].runs, plan.timers[id].runs, shift)
       }
+    :no_room => plan.timers[id].runs == original.timers[id].runs
+      and is_movable(original, id)
+      and clashes(original, id)
+  }
+}
+
+// Whether only the moved lines have changed, each fate is true so far, and no harm has been done.
+spec fn Fitted.comes_from(self, original: Plan) -> Bool {
+  @plan.is_like(original)
+    and is_no_worse(original, @plan)
+    and @fates.size == original.timers.size
+    and every id, fate in @fates { fate.is_true_so_far(original, @plan, id) }
+}
+
+fn first_fate(plan: Plan, id: TimerId, clashing: Set<TimerId>) -> Fate {
+  may_move = plan.is_block(plan.timers[id].part) and not plan.timers[id].is_fixed
+  if may_move and clashing.has(id) { :no_room } else { :left_alone }
+}
+
+// Goes through the lines once, and returns whether any moved. A move never makes another line
+// clash. So a line that's clear needn't be looked at again, and none moves twice.
+fn Fitted.make_pass(edit self, edit loads: List<Load>, original: Plan) -> Bool {
+  proved require @comes_from(original), are_loads_of(@plan, loads)
+  claim @comes_from(original) and are_loads_of(@plan, loads)
+  claim if is_settled(old @plan) { not result }
+  claim if not result {
+    identical(@plan, old @plan) and every id, fate in @fates {
+      (fate == :moved) == ((old @fates)[id] == :moved)
+        and if fate == :no_room { clashes(@plan, id) and not is_due(@plan, id) }
     }
   }
 
-  Fitted { plan, fates }
+  var has_moved = false
+  for id in reverse 0..@fates.size {
+    invariant @comes_from(original) and are_loads_of(@plan, loads)
+    invariant if is_settled(old @plan) { not has_moved }
+    invariant if not has_moved {
+      identical(@plan, old @plan) and every it, fate in @fates {
+        (fate == :moved) == ((old @fates)[it] == :moved)
+          and if it >= id and fate == :no_room { clashes(@plan, it) and not is_due(@plan, it) }
+      }
+    }
+
+    if @fates[id] != :no_room { continue }
+    if not clash.is_clashing(@plan, id) {
+      @fates[id] = :left_alone
+    } else if shift.find(@plan, loads, id) is some(move) {
+      prove can_shift(@plan, id, move.shift) and is_due(@plan, id)
+      prove shift_rules.is_shifted(@plan, move.plan, id, move.shift)
+      proof harm.moving_does_no_harm(original, @plan, move.plan, id, move.shift)
+      proof harm.moving_makes_no_clash(@plan, move.plan, id, move.shift)
+      @plan = move.plan
+      loads = move.loads
+      @fates[id] = :moved
+      has_moved = true
+    }
+  }
+
+  has_moved
+}
+
+pub fn move_lines(original: Plan) -> Fitted {
+  // `fit` never makes a plan worse.
+  claim is_no_worse(original, result.plan)
+  claim result.comes_from(original)
+
+  // No moved line clashes, and "No room" is said of just those that may move and still do.
+  claim every id, fate in result.fates {
+    (fate == :no_room) == (is_movable(original, id) and clashes(result.plan, id))
+  }
+
+  // So running it on its own result moves nothing.
+  claim is_settled(result.plan)
+  claim if is_settled(original) {
+    identical(result.plan, original) and not result.fates.has(:moved)
+  }
+
+  periods = period.run_week(original)
+  clashing = clash.find_all(original, periods)
+  fates = List.filled_by(original.timers.size, id => first_fate(original, id, clashing))
+  var fitted = Fitted { plan: original, fates }, loads = period.loads_of(periods)
+  proof harm.staying_does_no_harm(original)
+  loop {
+    invariant fitted.comes_from(original) and are_loads_of(fitted.plan, loads)
+    invariant if is_settled(original) {
+      identical(fitted.plan, original) and not fitted.fates.has(:moved)
+    }
+
+    if not fitted.make_pass(edit loads, original) { return fitted }
+  }
 }

@@ -46,6 +46,10 @@ fn check(plan: Plan) -> Outcome {
 }
 
 fn fit_plan(file: [u8], plan: Plan) -> Outcome {
+  claim if fit.move_lines(plan) returns fitted {
+    result.exit.code == if findings.is_sound(fitted.plan) { 0 } else { 1 }
+  }
+
   fitted = fit.move_lines(plan)
   found = findings.gather(fitted.plan, period.run_week(fitted.plan))
   Outcome {

@@ -100,3 +100,8 @@ pub proof fn has_one_outcome(before: Plan, after: Plan, id: Int, shift: Int) {
     prove identical(other, after)
   }
 }
+
+pub proof fn water_fares_no_worse_in_turn(first: Plan, second: Plan, third: Plan) {
+  require water_fares_no_worse(first, second), water_fares_no_worse(second, third)
+  claim water_fares_no_worse(first, third)
+}
