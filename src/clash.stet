@@ -30,7 +30,6 @@ pub proof fn agrees_with_check(plan: Plan, periods: [Period], id: TimerId) {
       if it.subject is :network(problems) and it.timers.has(id) { clashes(plan, id) }
     } by {
       spec minute = it.times[0].start
-      prove is_on(it.times, minute)
       if it.subject is :network(listed) and is_on(it.times, minute) {
         names_just_the_blamed(plan, minute, listed, it.timers, id)
       }
@@ -105,7 +104,6 @@ pub fn find_all(plan: Plan, periods: [Period]) -> Set<TimerId> {
     prove every current in periods {
       if are_naming(current.shortfalls, id) { clashes(plan, id) }
     } by {
-      prove current.is_true_at(plan, current.load.span.start)
       named_if_clashing(plan, current.load.span.start, current.shortfalls, id)
     }
 
@@ -113,9 +111,6 @@ pub fn find_all(plan: Plan, periods: [Period]) -> Set<TimerId> {
       if clashes_at(plan, id, minute) { named.has(id) }
     } by {
       period.has_a_period(plan, periods, minute)
-      spec current = periods[period.position_of(periods, minute)]
-      prove current.is_true_at(plan, minute)
-      named_if_clashing(plan, minute, current.shortfalls, id)
     }
   }
 
@@ -145,7 +140,6 @@ pub fn is_clashing(plan: Plan, id: TimerId) -> Bool {
       any span in spans { clashes_at(plan, id, span.start) }
     }
   } by {
-    week.misses_no_minute(spans, minute)
     if spans.first_where(span => span.start <= minute < span.end()) is some(span) {
       period.nothing_changes(plan, span, minute)
     }

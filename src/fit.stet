@@ -73,7 +73,6 @@ fn Fitted.make_pass(edit self, edit loads: List<Load>, original: Plan) -> Bool {
   var has_moved = false
   for id in reverse 0..@fates.size {
     invariant @comes_from(original) and are_loads_of(@plan, loads)
-    invariant if is_settled(old @plan) { not has_moved }
     invariant if not has_moved {
       identical(@plan, old @plan) and every it, fate in @fates {
         (fate == :moved) == ((old @fates)[it] == :moved)

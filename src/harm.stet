@@ -37,12 +37,7 @@ pub spec fn is_no_worse(before: Plan, after: Plan) -> Bool {
 
 // The rest of this file is lemmas, of which the public ones are the aim.
 
-pub proof fn staying_does_no_harm(plan: Plan) {
-  claim is_no_worse(plan, plan)
-
-  prove every minute: Minute { has_no_new_fault(plan, plan, minute) }
-  prove water_fares_no_worse(plan, plan)
-}
+pub proof fn staying_does_no_harm(plan: Plan) { claim is_no_worse(plan, plan) }
 
 // The rules compare each move with the plan just before it, and that's enough.
 pub proof fn moving_does_no_harm(original: Plan, before: Plan, after: Plan, id: Int, shift: Int) {
@@ -59,11 +54,7 @@ pub proof fn moving_does_no_harm(original: Plan, before: Plan, after: Plan, id: 
     runs_as_long(before.timers[id].runs, after.timers[id].runs, shift)
   }
 
-  prove every minute: Minute { has_no_new_fault(original, after, minute) } by {
-    prove has_no_new_fault(original, before, minute) and has_no_new_fault(before, after, minute)
-  }
-
-  shift_rules.water_fares_no_worse_in_turn(original, before, after)
+  prove every minute: Minute { has_no_new_fault(original, after, minute) }
 }
 
 // A line that's named after the move was named before it, for the same part in the same minute.
@@ -93,9 +84,7 @@ proof fn was_blamed(before: Plan, after: Plan, id: Int, other: Int, part: Int, m
 
   snapshot.asking_opens_block(before, minute, other)
   snapshot.asking_opens_block(after, minute, other)
-  prove shortfall.falls_short(state_at(before, minute).supply, part)
   keeps_its_path(before, after, id, before.timers[other].part, minute)
-  keeps_its_path(before, after, id, part, minute)
 }
 
 // The valves' lines don't move, so only a block's own timers can change whether it draws.
@@ -173,8 +162,6 @@ proof fn changes_in_a_minute(
   if is_running {
     prove not clashes_at(after, id, minute)
     prove not blames(after, state_at(after, minute), block, id)
-    prove shift_rules.is_free(before, id, minute)
-    prove was_running or not state_at(before, minute).supply.is_open[block]
   } else if is_own and not was_running {
     snapshot.same_timers_same_state(after, minute, before, minute)
   }
@@ -186,14 +173,6 @@ proof fn runs_as_long(before: [Span], after: [Span], shift: Int) {
   claim time_on(after, minutes_per_week) == time_on(before, minutes_per_week)
 
   spec cut = shift.floor_mod(minutes_per_week)
-  prove every minute: Minute {
-    is_on(after, minute)
-      == is_on(before, if minute < cut { minute - cut + minutes_per_week } else { minute - cut })
-  } by {
-    prove every i, run in after {
-      run.start == before[i].start + cut or run.start == before[i].start + cut - minutes_per_week
-    }
-  }
 
   slides(before, 0, after, cut, minutes_per_week - cut)
   slides(before, minutes_per_week - cut, after, 0, cut)

@@ -25,17 +25,7 @@ fn barred_spans(plan: Plan, id: TimerId) -> List<Span> {
   claim every minute: Minute { is_on(result, minute) == not is_free(plan, id, minute) }
 
   var barred = if plan.windows.is_empty() { List<Span>() } else { week.gaps(plan.windows) }
-  spec outside = barred
   for other, timer in plan.timers {
-    invariant every minute: Minute {
-      is_on(barred, minute)
-        == (is_on(outside, minute) or any it in 0..other {
-          it != id
-            and plan.timers[it].part == plan.timers[id].part
-            and is_on(plan.timers[it].runs, minute)
-        })
-    }
-
     if other != id and timer.part == plan.timers[id].part { barred.extend(timer.runs) }
   }
 
@@ -137,9 +127,6 @@ pub fn find(before: Plan, loads: [Load], id: TimerId) -> Move? {
   water = Water(before, loads)
   var trial = Trial(before, loads, id), after = copy before
   for steps in 1..max_steps + 1 {
-    invariant identical(trial.before, before)
-      and trial.id == id
-      and after.differs_only_in(before, id)
     invariant every shift: Int {
       if can_shift(before, id, shift) { max(shift, -shift) >= 15 * steps }
     }

@@ -96,12 +96,5 @@ pub proof fn has_one_outcome(before: Plan, after: Plan, id: Int, shift: Int) {
     if is_allowed(before, other, id, shift) { is_allowed(before, after, id, shift) }
   } by {
     prove other.timers[id].runs == after.timers[id].runs
-    prove other.timers == after.timers
-    prove identical(other, after)
   }
-}
-
-pub proof fn water_fares_no_worse_in_turn(first: Plan, second: Plan, third: Plan) {
-  require water_fares_no_worse(first, second), water_fares_no_worse(second, third)
-  claim water_fares_no_worse(first, third)
 }

@@ -141,16 +141,11 @@ pub proof fn names_just_the_blamed(
   snapshot.asking_opens_block(plan, minute, timer)
   prove problems[0].is_true_with(plan, state, timers)
   plan.network.ends_at_blocks(problems[0].part(), plan.timers[timer].part)
-  prove if timers.has(timer) {
-    blames(plan, state, problems[0].part(), timer)
-      or blames(plan, state, plan.timers[timer].part, timer)
-  }
 
   prove every problem in problems {
     if blames(plan, state, problem.part(), timer) { timers.has(timer) }
   } by {
     prove problem.is_true_with(plan, state, timers)
-    prove problem.involves(plan, state, timer)
   }
 }
 

@@ -79,10 +79,6 @@ pub proof fn same_timers_same_state(one: Plan, minute: Int, other: Plan, other_m
   }
 
   claim state_at(one, minute) == state_at(other, other_minute)
-
-  prove every id in 0..one.network.parts.size {
-    is_closed(one, id, minute) == is_closed(other, id, other_minute)
-  }
 }
 
 pub proof fn asking_opens_block(plan: Plan, minute: Int, timer: Int) {

@@ -70,15 +70,9 @@ fn Slot.new(before: Plan, id: TimerId, span: Span, load: Load) -> Slot {
     load.draw == state_at(before, span.start).draw()
   claim result.span == span and result.is_true(before, id)
 
-  prove every minute in span.start..span.end() { load.refill == before.inflow(minute) } by {
-    period.nothing_changes(before, span, minute)
-  }
-
   var slot = Slot { span, refill: load.refill, if_on: none, if_off: none }
   if not before.timers[id].is_running(span.start) {
     effect = Effect.draws(load.draw)
-    proof snapshot.asking_opens_block(before, span.start, id)
-    prove effect.is_true(before, before, id, span.start)
     proof holds_all_period(effect, before, before, id, span, span.start)
     slot.if_off = effect
   }
@@ -194,11 +188,9 @@ pub fn Trial.loads_after(edit self, after: Plan) -> List<Load>? {
   timer = after.timers[@id]
   var loads = List<Load>(), start = 0, change = 0, is_running = false
   while start < minutes_per_week {
-    invariant identical(@before, old @before) and @id == old @id
     invariant 0 <= start <= change <= minutes_per_week
     invariant every minute in start..change { is_on(timer.runs, minute) == is_running }
     invariant week.fills_until(loads.map(load => load.span), start)
-    invariant every load in loads { is_good_load(@before, after, @id, load) }
     invariant every minute in 0..start { suits_network(@before, after, @id, minute) }
 
     if start == change {

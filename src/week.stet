@@ -38,7 +38,6 @@ pub fn Span.shifted(self, minutes: Int) -> Span {
 fn Span.overlaps(self, other: Span) -> Bool {
   claim result == any minute: Minute { @covers(minute) and other.covers(minute) }
 
-  prove @covers(@start) and other.covers(other.start)
   @covers(other.start) or other.covers(@start)
 }
 
@@ -160,7 +159,6 @@ pub fn positions(spans: [Span]) -> List<Size> {
   var found = List<Size>()
   for at, span in spans {
     invariant found.size == if at == 0 { 0 } else { spans[at - 1].end() }
-    invariant every minute, it in found { it < at and spans[it].start <= minute < spans[it].end() }
 
     found.grow_by(span.length, at)
   }
