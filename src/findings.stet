@@ -12,7 +12,7 @@ pub type Subject = network(List<Problem>) | dry_reservoir(week: Int) | over_allo
 pub data Finding { subject: Subject, timers: List<TimerId>, times: List<Span> }
 
 // Whether each finding about the network is true in all of its minutes, with just its timer lines.
-pub spec fn has_no_false_problem(plan: Plan, found: [Finding]) -> Bool {
+spec fn has_no_false_problem(plan: Plan, found: [Finding]) -> Bool {
   every finding in found {
     if finding.subject is :network(problems) {
       finding.times.size > 0 and every minute: Minute {
@@ -25,7 +25,7 @@ pub spec fn has_no_false_problem(plan: Plan, found: [Finding]) -> Bool {
 }
 
 // Whether each part that falls short in any minute is in a finding that lists that minute.
-pub spec fn has_every_problem(plan: Plan, found: [Finding]) -> Bool {
+spec fn has_every_problem(plan: Plan, found: [Finding]) -> Bool {
   every minute: Minute {
     every id in 0..plan.network.parts.size {
       if falls_short(state_at(plan, minute).supply, id) {
