@@ -1,7 +1,10 @@
 # Notes
 
 ## Open questions about the spec
-None.
+- Should the comments that `fit` adds end in CR LF if the plan's lines do? The ticket doesn't say. They end
+  in LF, which every command accepts.
+- Should `fit` look past the first dry week? Its rule 6 doesn't, so a move may leave the week after it more
+  liters short. It may also bring a dry week forward, so long as that's still after the season.
 
 ## Rules that must always hold
 1. The flow in each pipe equals the sum of the open outlets beyond it, in whole liters per hour.
@@ -64,7 +67,7 @@ None.
 - Only the first mistake in a plan is reported. Day names may be in any case or in full, and all other
   words are case-sensitive.
 - A line ends at LF or CR LF. Any other line break inside it, such as U+2028, is refused, even in a comment.
-- Windows and `fixed` change nothing that `check`, `timeline` or `at` finds. They quote `fixed` with its line.
+- Windows and `fixed` change nothing that `check`, `timeline` or `at` finds. `fixed` is quoted with its line.
 - A line clashes if `check` names it for a starved block or an overloaded pump or pipe. The reservoir, the
   allowance or lying outside the windows is no reason to move it.
 - `fit` goes through the lines from last to first. It moves each block's line that isn't `fixed`, and clashes

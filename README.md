@@ -9,6 +9,7 @@ Build it with `stet release -o out/irrigation`, and then:
     out/irrigation check examples/hillside.plan           # what falls short, and the week's totals
     out/irrigation timeline examples/hillside.plan        # the week, divided at every valve change
     out/irrigation at examples/hillside.plan Mon 05:30    # every flow and pressure in one minute
+    out/irrigation fit examples/hillside.plan > new.plan  # the plan, with its clashing lines moved
 
 The [first one's report](examples/hillside.report) begins with a Sunday night program that runs into
 Monday's:
@@ -25,8 +26,30 @@ first. `at` gives the flows and pressures as if the water were there, and then w
 that minute for the reservoir or the allowance. It follows the whole week for that, so on a huge plan it
 can take nearly as long as `timeline`.
 
-A plan named `-` is read from standard input. The exit code is 1 if `check` finds a shortfall, 2 for a
-mistake in the plan or the command, 3 if the output couldn't be written, and otherwise 0.
+A plan named `-` is read from standard input. The exit code is 1 if `check` finds a shortfall, or would in
+the plan that `fit` prints, 2 for a mistake in the plan or the command, 3 if the output couldn't be
+written, and otherwise 0.
+
+## Moving the lines that clash
+
+A line *clashes* if `check` names it for a starved block or an overloaded pump or pipe. `fit` moves each
+such line by as little as it can, in steps of 15 minutes and up to 84 hours either way, to a time when it
+doesn't clash and nothing else gets worse. A `window` line limits where it may go, and a line that ends
+with `fixed` stays put, as a valve's does. It prints the whole plan, with just those lines' days and times
+changed, and ends with what it did:
+
+    # Moved line 18 (Merlot) from Mon,Thu 05:00 to Mon,Thu 08:00.
+    # Moved line 19 (Riesling) from Mon,Thu 07:00 to Mon,Thu 08:00.
+    # No room for line 20 (Syrah).
+    # Shortfalls left: 3.
+
+It moves one line at a time, from the last to the first, so "No room" doesn't mean that no schedule
+exists. Moving two lines together, a line that doesn't clash or a valve's line may still make room.
+[NOTES.md](NOTES.md) has the rules for a move.
+
+An estate of 200 blocks and 400 timer lines takes a few seconds. It can take half a minute if the lines
+start at odd minutes and the reservoir rules out nearly every move, or if each move makes room for just
+one more.
 
 ## Writing a plan
 
@@ -96,6 +119,14 @@ put into words. Proved, for every such plan and every minute of the week:
 - `at` warns of the reservoir or the allowance in just the minutes that `check` lists for them, with the
   same weeks and liters.
 - No draw or refill is so large that a week of it wouldn't fit in 64 bits.
+- `fit` never makes a plan worse. No block draws for less time, and nothing is starved or overloaded in a
+  minute when it wasn't. The allowance is overdrawn by no more liters. If `check` lists the reservoir, it
+  did before, and the first dry week is now later, or the same and no more liters short.
+- `fit` moves only blocks' lines that clash and aren't `fixed`, and all of a line's runs alike. The shift
+  that it finds for a line is the smallest that the six rules in NOTES.md allow, and the earlier of a tie.
+- In the fitted plan, `check` finds no clash for any moved line. "No room" is said of just the lines that
+  may move and still clash, and none of them has an allowed shift. So fitting it again moves nothing.
+- `fit` passes the fitted plan just when `check` would.
 
 Only tested:
 
@@ -103,13 +134,17 @@ Only tested:
 - That what comes back is listed once, with touching times joined, and the order of everything.
 - That `at` gives each warning once, and in order.
 - The hours and liters that the totals say the blocks draw, and the Blocks column of `timeline`.
-- That a large plan that's full of faults is checked quickly.
+- That `fit` takes the lines from last to first, and its count of the shortfalls that are left.
+- That `fit` keeps the plan's other bytes, and that `check` and `fit` accept what it prints and read it as
+  the fitted plan.
+- That a large plan that's full of faults is checked quickly, and that `fit` finishes, in seconds.
 - Rounding for print, the wording, and handing the exit code to the shell.
 
-Besides examples, all that `check`, `timeline` and `at` print is compared with a slow, separate model's,
-apart from the order of the shortfalls. Its generated vineyards have nine parts, one loss table and one
-pump curve, seven timer lines with up to four runs at any minute, and up to three refill lines. They
-may have an allowance and a season.
+Besides examples, all that `check`, `timeline`, `at` and `fit` print is compared with a slow, separate
+model's, apart from the order of the shortfalls. Its generated vineyards have nine parts, one loss table
+and one pump curve, seven timer lines with up to four runs at any minute, and up to three refill lines.
+They may have an allowance and a season, and for `fit`, fixed lines and up to two windows.
 
-Overflow, indexes, the shape of each table and curve, and that some block draws through each part at
-fault are checked at run time. The proofs don't rule out a stop at one of those checks.
+Overflow, indexes, the shape of each table and curve, that a block feeds nothing, that some block draws
+through each part at fault and that a moved line's words are in the file are checked at run time. The
+proofs don't rule out a stop at one of those checks.

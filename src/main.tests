@@ -566,6 +566,17 @@ test "fit says which lines have no room, and exits as check would" with scenario
   expect_fit(plan, [], comments, exit_code: 1)
 }
 
+test "fit does to the example what README.md shows" with scenarios {
+  moves: List<(Str, Str)> = [("Mon,Thu 05:00", "Mon,Thu 08:00"), ("Mon,Thu 07:00", "Mon,Thu 08:00")]
+  comments = [
+    "Moved line 18 (Merlot) from Mon,Thu 05:00 to Mon,Thu 08:00.",
+    "Moved line 19 (Riesling) from Mon,Thu 07:00 to Mon,Thu 08:00.",
+    "No room for line 20 (Syrah).",
+    "Shortfalls left: 3.",
+  ]
+  expect_fit(hillside.utf8_lossy().trim_end(), moves, comments, exit_code: 1)
+}
+
 test "fit refuses a mistake as check does" with scenarios {
   plan = two_blocks + "timer Merlot Mon 05:00 for 2h\nwindow daily 22:00 for 8h fixed\n"
   with_tool(() => {
