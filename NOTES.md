@@ -1,10 +1,10 @@
 # Notes
 
 ## Open questions about the spec
-- Should the comments that `fit` adds end in CR LF if the plan's lines do? The ticket doesn't say. They end
-  in LF, which every command accepts.
-- Should `fit` look past the first dry week? Its rule 6 doesn't, so a move may leave the week after it more
-  liters short. It may also bring a dry week forward, so long as that's still after the season.
+- May `fit` take a valve's opening away from a block that's already starved? The ticket for `opens` asks for
+  the same six rules, and they allow it: a block that drew at low pressure, and is now shut off, is starved
+  in no new minute. But it then draws for less time, which rule 11 below forbids. So shifts have a seventh
+  rule, which refuses just those, and the line goes farther or gets "No room".
 
 ## Rules that must always hold
 1. The flow in each pipe equals the sum of the open outlets beyond it, in whole liters per hour.
@@ -23,6 +23,8 @@
     minute when it wasn't. The allowance and the reservoir fare no worse, as the rules for a shift put it.
 12. `check` accepts the plan that `fit` prints, and finds no clash for any moved line.
 13. Running `fit` on its own output moves nothing.
+14. A timed valve is open in just the minutes when one of its own lines, or a line that opens it, is running.
+15. A plan without `opens` gets the same answers as it did before there was `opens`.
 
 ## Other rules that a user would notice
 - A run includes its first minute and not its end, so back-to-back programs don't overlap. Every week has
@@ -44,7 +46,11 @@
   starved, however low they lie.
 - A `suction` above 10 m is refused. Up to 10 is allowed on any pipe, so that a siphon can be written.
 - A block whose timer runs behind a closed valve is starved. The closed valve nearest the reservoir is
-  named, with all its timer lines and the running lines of the blocks that it shuts off.
+  named, with all its own timer lines and the running lines of the blocks that it shuts off.
+- A line that `opens` a valve is still its block's line, and is named just when it would be without `opens`.
+  It isn't one of the valve's own lines. It holds the valve open even while its block is shut off by another.
+- `opens` takes one name, that of a timed valve between the reservoir and the line's block. The word after
+  `opens` is always that name, even if it's `fixed`. No valve's line, `window` or `refill` may have `opens`.
 - A block with no timer isn't a shortfall. The totals show that it never draws.
 - The lines named are those of the blocks that are drawing: through the part, for an overload; through any
   pipe or pump on its way, for a starved block; anywhere, for a dry reservoir; and at any time in the week,
@@ -67,21 +73,25 @@
 - Only the first mistake in a plan is reported. Day names may be in any case or in full, and all other
   words are case-sensitive.
 - A line ends at LF or CR LF. Any other line break inside it, such as U+2028, is refused, even in a comment.
-- Windows and `fixed` change nothing that `check`, `timeline` or `at` finds. `fixed` is quoted with its line.
+- Windows and `fixed` change nothing that `check`, `timeline` or `at` finds. A line is quoted whole,
+  with any `opens` and `fixed`.
 - A line clashes if `check` names it for a starved block or an overloaded pump or pipe. The reservoir, the
   allowance or lying outside the windows is no reason to move it.
 - `fit` goes through the lines from last to first. It moves each block's line that isn't `fixed`, and clashes
   as the plan then stands, by the smallest allowed shift. Earlier wins a tie. It repeats that until a whole
   pass moves nothing.
 - A shift moves all of a line's runs alike, by a multiple of 15 minutes, up to 84 hours either way, around the
-  week's end if need be. It's allowed if, with the other lines as they then stand:
+  week's end if need be. The opening of a valve that it `opens` moves with it. It's allowed if, with the
+  other lines as they then stand:
   1. All its start times change by the same number of days, even on a `daily` line.
   2. Every minute of its runs is in a window, if there are any, and in no run of that block's other lines.
   3. It no longer clashes.
   4. No block is starved, and no pump or pipe overloaded, in a minute when it wasn't before this move.
   5. The allowance is overdrawn by no more liters than before this move.
   6. If `check` lists the reservoir, it did before this move too, and the totals' first dry week is now
-     later, or the same and no more liters short.
+     later, or the same and no more liters short. The weeks after the first dry one aren't looked at.
+  7. No block draws for less time in the week than in the plan that `fit` was given. Only a line with `opens`
+     can break this rule and keep the other six.
 - `fit` prints the plan byte for byte, but for the DAYS and TIMES of moved lines. Their times are written as
   HH:MM, in their old order. DAYS stay as written if the set of days is the same, and are otherwise listed
   from Monday on.
