@@ -587,6 +587,171 @@ test "fit refuses a mistake as check does" with scenarios {
   })
 }
 
+// The pump can feed Syrah and Malbec together, but not Syrah and Merlot.
+const hill_gate = """
+  reservoir Dam elevation=100 capacity=1000000
+  curve small 0:48 16000:38
+  pump P from=Dam curve=small limit=10000
+  valve HillGate from=P state=timed
+  block Merlot from=P elevation=100 flow=8000 needs=15
+  block Syrah from=HillGate elevation=110 flow=6000 needs=15
+  block Malbec from=HillGate elevation=105 flow=2000 needs=15
+  season 4
+
+  """
+
+test "a line opens its valve for every block beyond it, and isn't listed as the valve's"
+    with scenarios {
+  plan = hill_gate + """
+    timer Syrah Sun 22:00 for 8h opens HillGate
+    timer Malbec Mon 05:00 for 2h
+    timer HillGate Thu 06:00 for 1h
+    """
+  expected = """
+    Block Malbec is starved: valve HillGate is closed.
+      when: Mon 06:00-07:00
+      line 10: timer Malbec Mon 05:00 for 2h
+      line 11: timer HillGate Thu 06:00 for 1h
+
+    Block   Draws for  Weekly demand
+    Merlot      never            0 L
+    Syrah       8h00m       48,000 L
+    Malbec      1h00m        2,000 L
+
+    The blocks ask for 50,000 L a week.
+    Reservoir Dam goes from 1,000,000 L to 950,000 L in week 1.
+    If the programs keep repeating, it first runs dry in week 21, which is 50,000 L short.
+    Week 22 is 50,000 L short, and dry for 8h00m. No later week is worse.
+
+    1 shortfall found.
+
+    """
+  with_tool(() => {
+    expect run_command("check -", input: plan) == CommandResult { exit_code: 1, stdout: expected }
+  })
+}
+
+test "a line that opens one valve leaves the others as they are" with scenarios {
+  plan = """
+    reservoir Dam elevation=130 capacity=1000000
+    valve Master from=Dam state=timed
+    valve HillGate from=Master state=timed
+    block Syrah from=HillGate elevation=100 flow=1000 needs=15
+    season 4
+    timer Syrah Tue 05:00 for 2h opens HillGate
+    timer Master Tue 05:30 for 3h
+    """
+  expected = """
+    Block Syrah is starved: valve Master is closed.
+      when: Tue 05:00-05:30
+      line 6: timer Syrah Tue 05:00 for 2h opens HillGate
+      line 7: timer Master Tue 05:30 for 3h
+
+    Block  Draws for  Weekly demand
+    Syrah      1h30m        1,500 L
+
+    The blocks ask for 1,500 L a week.
+    Reservoir Dam goes from 1,000,000 L to 998,500 L in week 1.
+    If the programs keep repeating, it first runs dry in week 667, which is 500 L short.
+    Week 668 is 1,500 L short, and dry for 1h30m. No later week is worse.
+
+    1 shortfall found.
+
+    """
+  with_tool(() => {
+    expect run_command("check -", input: plan) == CommandResult { exit_code: 1, stdout: expected }
+  })
+}
+
+test "several lines may open one valve, beside its own" with scenarios {
+  plan = hill_gate + """
+    timer Syrah Mon 05:00 for 2h opens HillGate
+    timer Malbec Mon 06:00 for 2h opens HillGate
+    timer Malbec Mon 09:00 for 1h
+    timer HillGate Mon 09:00 for 1h
+    """
+  expected = """
+    Period                    Draw  Refill  Left at end  Supply  Blocks
+    Mon 00:00-05:00          0 L/h   0 L/h  1,000,000 L  ok
+    Mon 05:00-06:00      6,000 L/h   0 L/h    994,000 L  ok      Syrah
+    Mon 06:00-07:00      8,000 L/h   0 L/h    986,000 L  ok      Syrah Malbec
+    Mon 07:00-08:00      2,000 L/h   0 L/h    984,000 L  ok      Malbec
+    Mon 08:00-09:00          0 L/h   0 L/h    984,000 L  ok
+    Mon 09:00-10:00      2,000 L/h   0 L/h    982,000 L  ok      Malbec
+    Mon 10:00-Sun 24:00      0 L/h   0 L/h    982,000 L  ok
+
+    """
+  with_tool(() => {
+    expect run_command("timeline -", input: plan) == CommandResult { stdout: expected }
+  })
+}
+
+test "at shows the opened valve, and quotes the line whole" with scenarios {
+  plan = hill_gate + """
+    timer Syrah Sun 22:00 for 8h opens HillGate fixed
+    timer Malbec Mon 05:00 for 1h
+    """
+  expected = """
+    Part      Kind           From           Flow  Pressure
+    P         pump           Dam       8,000 L/h   43.00 m
+    HillGate  valve, open    P         8,000 L/h   43.00 m
+    Merlot    block, closed  P             0 L/h  shut off
+    Syrah     block, open    HillGate  6,000 L/h   33.00 m
+    Malbec    block, open    HillGate  2,000 L/h   38.00 m
+
+    2 timer lines are running.
+      line 9: timer Syrah Sun 22:00 for 8h opens HillGate fixed
+      line 10: timer Malbec Mon 05:00 for 1h
+
+    """
+  with_tool(() => {
+    expect run_command("at - Mon 05:30", input: plan) == CommandResult { stdout: expected }
+  })
+}
+
+test "a line can't open a valve that's off its way, or set by hand" with scenarios {
+  off_the_way = hill_gate + "timer Merlot Mon 05:00 for 3h opens HillGate\n"
+  by_hand = """
+    reservoir Dam elevation=130 capacity=1000000
+    valve Master from=Dam state=closed
+    valve HillGate from=Master state=timed
+    block Syrah from=HillGate elevation=100 flow=1000 needs=15
+    season 4
+    timer Syrah Tue 05:00 for 2h opens Master
+    """
+  wanted = "expected a timed valve between the reservoir and"
+  with_tool(() => {
+    expect run_command("check -", input: off_the_way)
+      == refused("line 9: {wanted} Merlot, but found \"HillGate\"")
+    expect run_command("check -", input: by_hand)
+      == refused("line 6: {wanted} Syrah, but found \"Master\"")
+  })
+}
+
+test "fit moves a valve's opening with its line, and keeps the words from for on" with scenarios {
+  plan = hill_gate + """
+    timer Merlot Mon,Thu 05:00 for 3h fixed
+    timer Syrah  Sun 22:00 for 8h  opens HillGate  # the top rows
+    """
+  expect_fit(
+    plan,
+    [("Sun 22:00", "Sun 21:00")],
+    ["Moved line 10 (Syrah) from Sun 22:00 to Sun 21:00.", "Shortfalls left: 0."],
+  )
+}
+
+test "fit moves a line around a fixed one that opens a valve" with scenarios {
+  plan = hill_gate + """
+    timer Merlot Mon 05:00 for 3h
+    timer Syrah Mon 07:00 for 2h opens HillGate fixed
+    """
+  expect_fit(
+    plan,
+    [("Mon 05:00", "Mon 04:00")],
+    ["Moved line 9 (Merlot) from Mon 05:00 to Mon 04:00.", "Shortfalls left: 0."],
+  )
+}
+
 test "check prints what the model does" (vineyard: Vineyard) with scenarios {
   model = Model(vineyard)
   expected = model_output.shortfalls(model)

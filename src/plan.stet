@@ -7,7 +7,14 @@ pub data Reservoir { name: Text, elevation: Elevation, capacity: Liters, start: 
   where start <= capacity
 
 // One line of a weekly program, which holds a block or a timed valve open during each of its runs.
-pub data Timer { line: Int, text: Text, part: PartId, runs: List<Span>, is_fixed: Bool }
+pub data Timer {
+  line: Int,
+  text: Text,
+  part: PartId,
+  opens: PartId?,  // a valve that a block's line holds open as well
+  runs: List<Span>,
+  is_fixed: Bool,
+}
 
 // A position in a plan's timers.
 pub type TimerId = Size
@@ -73,6 +80,7 @@ pub spec fn Plan.is_like(self, other: Plan) -> Bool {
       timer.line == was.line
         and timer.text == was.text
         and timer.part == was.part
+        and timer.opens == was.opens
         and timer.is_fixed == was.is_fixed
     }
 }

@@ -3,6 +3,7 @@ import ./curve { Curve, Point }
 import ./fields { Fields }
 import ./network { Block, Kind, Network, Part, PartId, Pipe, Pump, Valve }
 import ./plan { Plan, Refill, Reservoir, Timer }
+import ./shortcuts { Shortcuts }
 import ./units { Liters, TotalFlow, Weeks, max_total_flow }
 import ./values { Mistake, expected }
 import ./week { Span }
@@ -14,6 +15,7 @@ pub data BadPlan { line: Int?, message: Text }
 type Draft {
   reservoir: Reservoir? = none,
   network: Network = Network(),
+  shortcuts: Shortcuts = Shortcuts(),
   part_ids: Map<Text, PartId> = Map(),
   loss_tables: Map<Text, Curve> = Map(),
   pump_curves: Map<Text, Curve> = Map(),
@@ -173,6 +175,7 @@ fn Draft.add_part(edit self, name: Str, from: Str, take kind: Kind) {
   if @is_reservoir(name) or @part_ids.has(name) { fail name_taken(name) }
   part = Part { name, upstream: @upstream_named(from), kind }
   @total_demand = TotalFlow.of(@total_demand + part.demand()) else fail too_much("block")
+  @shortcuts.add(part.upstream)
   @part_ids[name] = @network.add(part)
 }
 
@@ -204,9 +207,32 @@ fn read_runs(words: [Str]) -> List<Span> {
 fn Draft.add_timer(edit self, line: Int, name: Str, words: [Str]) {
   part = @part_ids.get(name) else fail not_above("block or valve", name)
   if not @network.takes_timer(part) { fail expected("a block or a timed valve", name) }
-  is_fixed = words is [_, _, _, _, "fixed"]
-  runs = read_runs(if is_fixed { words[..4] } else { words })
-  @timers.push(Timer { line, text: "timer {name} {words.join(" ")}", part, runs, is_fixed })
+  is_fixed = words is [_, _, _, _, "fixed"] | [_, _, _, _, "opens", _, "fixed"]
+  has_opens = words is [_, _, _, _, "opens", ..]
+  runs = read_runs(if is_fixed or has_opens { words[..4] } else { words })
+  opens: PartId? = if has_opens {
+    @valve_opened_by(part, if is_fixed { words[5..6] } else { words[5..] })
+  } else {
+    none
+  }
+
+  @timers.push(Timer { line, text: "timer {name} {words.join(" ")}", part, opens, runs, is_fixed })
+}
+
+// Reads the words after "opens" on a line for that part.
+fn Draft.valve_opened_by(self, part: PartId, words: [Str]) -> PartId {
+  if @network.parts[part].kind is not :block(_) {
+    fail Mistake { message: "only a block's line can have \"opens\"" }
+  }
+
+  [name] = words else fail expected("one name after \"opens\"", words.join(" "))
+  if @part_ids.get(name) is some(valve)
+      and @network.parts[valve].kind is :valve(:timed)
+      and @shortcuts.is_beyond(@network, part, valve) {
+    return valve
+  }
+
+  fail expected("a timed valve between the reservoir and {@network.parts[part].name}", name)
 }
 
 fn Draft.add_refill(edit self, words: [Str]) {

@@ -136,6 +136,61 @@ test "a timer line may end with fixed, and no other line may" {
   ).starts_with("expected days, times and")
 }
 
+test "a block's line may open a valve, after the duration and before any fixed" {
+  ending = each("", " fixed")
+  timer = read_plan("{layout}\ntimer Merlot Mon 01:00 for 2h  opens  Gate{ending}").timers[0]
+  expect timer.part == 3 and timer.opens == 2 and timer.is_fixed == (ending != "")
+  expect timer.text == "timer Merlot Mon 01:00 for 2h opens Gate{ending}"
+  expect timer.runs == [Span { start: 60, length: 120 }]
+}
+
+test "the word after opens is a name, even if it's fixed or opens" {
+  name = each("fixed", "opens")
+  ending = each("", " fixed")
+  text = "{layout}\ntimer Merlot Mon 01:00 for 2h opens Gate{ending}".replace("Gate", name)
+  timer = read_plan(text).timers[0]
+  expect timer.opens == 2 and timer.is_fixed == (ending != "")
+}
+
+test "a line can open only a timed valve on the way to its block" {
+  line = """
+    valve Side from=Gate state=timed
+    valve Open from=Gate state=open
+    valve Shut from=Open state=closed
+    valve Near from=Shut state=timed
+    block Syrah from=Near elevation=0 flow=1 needs=0
+    valve Later from=Near state=timed
+    timer Syrah Mon 01:00 for 2h opens
+    """
+  for name in ["Gate", "Near"] { expect refusal("{line} {name}") == "accepted" }
+  for name in "Side Later Open Shut Dam Pump Main Syrah Merlot gate Gate,Near fixed".words() {
+    expect refusal("{line} {name}")
+      == "expected a timed valve between the reservoir and Syrah, but found \"{name}\""
+  }
+}
+
+test "opens takes one name, in one place, and only on a block's line" {
+  for words in ["", "Gate Gate", "Gate opens Gate", "Gate fixed fixed"] {
+    expect refusal("timer Merlot Mon 01:00 for 2h opens {words}")
+      == "expected one name after \"opens\", but found \"{words}\""
+  }
+
+  for valve in ["Gate", "Near"] {
+    expect refusal("valve Near from=Gate state=timed\ntimer {valve} Mon 01:00 for 2h opens Gate")
+      == `only a block's line can have "opens"`
+  }
+
+  expect refusal(
+    each(
+      "timer Merlot Mon 01:00 for 2h fixed opens Gate",
+      "timer Merlot Mon 01:00 opens Gate for 2h",
+      "timer Merlot Mon 01:00 for 2h Opens Gate",
+      "window daily 22:00 for 8h opens Gate",
+      "refill 500 daily 22:00 for 8h opens Gate",
+    )
+  ).starts_with("expected days, times and")
+}
+
 test "windows add up" {
   plan = read_plan("{layout}\nwindow Sun 22:00 for 6h\nwindow Mon,Tue 04:00 for 1h")
   expect plan.windows.map(span => span.text())
@@ -168,6 +223,8 @@ const sample: Str = embed "../examples/hillside.plan"
 const whole_plan = sample + """
   pipe Inlet from=Dam length=5 losses=pvc75 elevation=101 suction=4
   timer Merlot Sat 05:00 for 1h fixed
+  timer Syrah Sat 09:00 for 1h opens HillGate
+  timer Syrah Sat 11:00 for 1h opens HillGate fixed
   window daily 22:00 for 8h
   """
 

@@ -28,7 +28,7 @@ spec fn is_closed(plan: Plan, id: Int, minute: Int) -> Bool {
     :pipe(_) | :pump(_) | :valve(:open) => false
     :valve(:closed) => true
     :block(_) | :valve(:timed) => every timer in plan.timers {
-      not (timer.part == id and is_on(timer.runs, minute))
+      not ((timer.part == id or timer.opens == id) and is_on(timer.runs, minute))
     }
   }
 }
@@ -124,13 +124,15 @@ pub fn Snapshot.new(plan: Plan, minute: Minute) -> Snapshot {
     invariant every part in 0..is_open.size {
       is_open[part]
         == (is_always_open(plan.network.parts[part].kind) or any done in 0..id {
-          plan.timers[done].part == part and plan.timers[done].is_running(minute)
+          (plan.timers[done].part == part or plan.timers[done].opens == part)
+            and plan.timers[done].is_running(minute)
         })
     }
 
     if timer.is_running(minute) {
       running.push(id)
       is_open[timer.part] = true
+      if timer.opens is some(valve) { is_open[valve] = true }
     }
   }
 
