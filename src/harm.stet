@@ -1,6 +1,7 @@
 // What `fit` must never do to a plan, and why an allowed shift doesn't. Only claims use this
 // module.
 import ./clash { clashes, clashes_at }
+import ./drawing_time { is_drawing, time_drawing }
 import ./flow { has_open_path }
 import ./plan { Plan }
 import ./shift_rules { are_shifted, is_allowed, water_fares_no_worse }
@@ -8,20 +9,6 @@ import ./shortfall { blames }
 import ./snapshot { state_at }
 import ./trial { has_no_new_fault }
 import ./week { Minute, Span, is_on, minutes_per_week }
-
-spec fn is_drawing(plan: Plan, block: Int, minute: Int) -> Bool {
-  opaque
-
-  has_open_path(plan.network, state_at(plan, minute).supply.is_open, block)
-}
-
-// For how many of the week's first minutes the block draws.
-spec fn time_drawing(plan: Plan, block: Int, minutes: Int) -> Int {
-  decreases minutes
-
-  if minutes <= 0 { return 0 }
-  time_drawing(plan, block, minutes - 1) + if is_drawing(plan, block, minutes - 1) { 1 } else { 0 }
-}
 
 pub spec fn is_no_worse(before: Plan, after: Plan) -> Bool {
   opaque

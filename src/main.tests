@@ -752,6 +752,16 @@ test "fit moves a line around a fixed one that opens a valve" with scenarios {
   )
 }
 
+// The first six rules would move Syrah to 04:00, and Malbec would then never draw.
+test "fit doesn't take a valve's opening from a block that's already starved" with scenarios {
+  plan = hill_gate.replace("flow=2000 needs=15", "flow=2000 needs=50") + """
+    timer Malbec Mon 06:00 for 1h fixed
+    timer Syrah Mon 05:00 for 2h opens HillGate
+    """
+  comments = ["No room for line 10 (Syrah).", "Shortfalls left: 1."]
+  expect_fit(plan, [], comments, exit_code: 1)
+}
+
 test "check prints what the model does" (vineyard: Vineyard) with scenarios {
   model = Model(vineyard)
   expected = model_output.shortfalls(model)

@@ -14,7 +14,8 @@ const network = """
 // The shift in minutes for the last of the timer lines.
 fn shift_for(lines: [Str], tank: Str = "capacity=1000000000") -> Int? {
   plan = read_plan("reservoir Dam elevation=100 {tank}\n{network}\n{lines.join("\n")}")
-  find(plan, period.week_loads(plan), plan.timers.size - 1)?.shift
+  gains = drawing_time.no_gains(plan)
+  find(plan, plan, period.week_loads(plan), gains, plan.timers.size - 1)?.shift
 }
 
 const merlot = "timer Merlot Wed 05:00 for 1h"
@@ -75,4 +76,31 @@ test "a dry reservoir may be no more liters short, unless it's first dry in a la
   // Week 1 was 1 L short. Now week 2 is the first dry one, and is 1,001 L short.
   lines = [merlot, syrah, "refill 5500 Wed 06:00 for 1h", "window Wed 06:00 for 1h"]
   expect shift_for(lines, tank: "capacity=11999") == 60
+}
+
+// Young is watered only through Gate. It gets 30 m or more, so it's starved just if it needs more.
+fn young(needs: Int, when: Str) -> Text {
+  "block Young from=Gate elevation=100 flow=100 needs={needs}\ntimer Young {when}\nseason 1"
+}
+
+const opener = "timer Gated Wed 05:00 for 2h opens Gate"
+
+test "a line keeps a valve open for a block that relies on it" {
+  expect shift_for([merlot, opener]) == 60
+  expect shift_for([merlot, young(15, "Wed 06:00 for 1h"), opener]) == 60
+  expect shift_for([merlot, young(15, "Wed 05:59 for 1h"), opener]) is none
+  expect shift_for([merlot, young(15, "Wed 05:59 for 1h"), "timer Gate Wed 05:59 for 1m", opener])
+    == 60
+}
+
+test "a line may not shut off a starved block, if that leaves it less time" {
+  expect shift_for([young(99, "Wed 05:00 for 1m"), opener]) is none
+  expect shift_for([young(99, "Wed 05:00 for 1m"), "timer Gate Wed 05:00 for 1m", opener]) == 15
+}
+
+test "a starved block may be shut off, if the line gives it as much time elsewhere" {
+  // Young is starved only beside Merlot and Gated. On Thursday, Gate is closed.
+  lines = ["timer Merlot Wed 05:00 for 2h", young(42, "Wed 05:00 for 30m")]
+  expect shift_for([lines[0], lines[1], "timer Young Thu 05:00 for 30m", opener]) == 22 * 60 + 30
+  expect shift_for([lines[0], lines[1], "timer Young Thu 05:00 for 29m", opener]) is none
 }
