@@ -833,9 +833,11 @@ fn expect_fit_as_model(estate: Estate) {
   })
 
   expect model_fit.is_no_worse(before, after)
-  for timer, program in fitted.vineyard.programs {
-    block = estate.vineyard.target(timer)
+  for block in vineyards.block_ids {
     expect after.minutes_drawing(block) >= before.minutes_drawing(block)
+  }
+
+  for timer, program in fitted.vineyard.programs {
     expect program == estate.vineyard.programs[timer] or not model_fit.clashes(after, timer)
   }
 }
@@ -848,4 +850,9 @@ test "fit prints what the model does" (estate: Estate) with scenarios {
 test "fit prints what the model does in a crowded week" (estate: Estate) with scenarios {
   set_time_limit(120s)
   expect_fit_as_model(estate.crowded())
+}
+
+test "fit prints what the model does when blocks share a valve" (estate: Estate) with scenarios {
+  set_time_limit(120s)
+  expect_fit_as_model(estate.gated())
 }

@@ -22,20 +22,17 @@ pub fn Stretch.has(self, minute: Int) -> Bool {
 // The vineyard while just these timers are running.
 pub data State { vineyard: Vineyard, running: List<Int> }
 
-// From the reservoir out to the part itself.
-fn State.path(self, id: Int) -> List<Int> {
-  if id < 0 { [] } else { @path(@vineyard.parent(id)) + [id] }
-}
-
 pub fn State.is_open(self, id: Int) -> Bool {
   @vineyard.shape(id) is some(:pipe | :pump | :open)
-    or @running.any(timer => @vineyard.target(timer) == id)
+    or @running.any(timer => @vineyard.target(timer) == id or @vineyard.opened_valve(timer) == id)
 }
 
-fn State.first_closed(self, id: Int) -> Int? { @path(id).first_where(part => not @is_open(part)) }
+fn State.first_closed(self, id: Int) -> Int? {
+  @vineyard.path(id).first_where(part => not @is_open(part))
+}
 
 fn State.draws_through(self, id: Int, part: Int) -> Bool {
-  id >= branches and (part < 0 or @path(id).has(part)) and @first_closed(id) is none
+  id >= branches and (part < 0 or @vineyard.path(id).has(part)) and @first_closed(id) is none
 }
 
 pub fn State.flow(self, part: Int) -> Int {
@@ -50,7 +47,7 @@ pub fn State.reading(self, part: Int) -> Reading {
   if @first_closed(part) is some(valve) { return :shut_off(valve) }
 
   var head = 8000, height = 8000
-  for id in @path(part) {
+  for id in @vineyard.path(part) {
     flow = @flow(id)
     if @vineyard.shape(id) == :pump {
       if flow > 1700 { return :off_table(id) }
@@ -71,7 +68,8 @@ pub fn State.reading(self, part: Int) -> Reading {
 
 fn State.blamed_for_starving(self, block: Int) -> List<Int> {
   valve = @first_closed(block) else return @rivals(
-    @path(block).filter(part => part == block or @vineyard.shape(part) is some(:pipe | :pump))
+    @vineyard.path(block)
+      .filter(part => part == block or @vineyard.shape(part) is some(:pipe | :pump))
   )
 
   timer_ids.filter(timer => {

@@ -1,7 +1,7 @@
 // A slow model of `fit`, from the rules in NOTES.md. Like the checker's model, which it builds on,
 // it calls none of the program's code. It looks at every line in every pass, and at every minute.
 import ./model { Model, minutes_on }
-import ./vineyards { Digit, Program, Time, Vineyard, branches, timer_ids, week_minutes }
+import ./vineyards { Digit, Program, Time, Vineyard, block_ids, branches, timer_ids, week_minutes }
 
 // A line is fixed if its digit is 9.
 pub data Estate { vineyard: Vineyard, locks: [Digit; 7], windows: [Program?; 2] }
@@ -21,6 +21,22 @@ pub fn Estate.crowded(self) -> Estate {
   }
 
   for edit vines in estate.vineyard.blocks { vines.height = 0 }
+  estate
+}
+
+// Few generated lines open a valve that another block relies on. This puts all the blocks behind
+// a pump and a timed valve, and has most lines open it. Some blocks lie too high.
+pub fn Estate.gated(self) -> Estate {
+  var estate = @crowded()
+  for edit branch in estate.vineyard.branches { branch.from = 0 }
+  for edit vines in estate.vineyard.blocks {
+    vines.from = vines.from % 4
+    if vines.needs == 9 { vines.height = 9 }
+  }
+
+  estate.vineyard.branches[0].shape = :pump
+  estate.vineyard.branches[1].shape = :timed
+  for timer in [0, 2, 4, 6] { estate.vineyard.openings[timer] = 0 }
   estate
 }
 
@@ -106,7 +122,12 @@ pub fn is_no_worse(before: Model, after: Model) -> Bool {
   true
 }
 
-fn Estate.smallest_move(self, before: Model, timer: Int) -> Program? {
+// Rule 7.
+fn keeps_drawing_time(original: Model, after: Model) -> Bool {
+  block_ids.all(block => after.minutes_drawing(block) >= original.minutes_drawing(block))
+}
+
+fn Estate.smallest_move(self, original: Model, before: Model, timer: Int) -> Program? {
   is_allowed = @allowed_minutes(timer)
   shifts = List.filled_by(673, i => 15 * (i - 336)).sorted_by(shift => (shift.abs(), shift))
   for shift in shifts {
@@ -116,20 +137,27 @@ fn Estate.smallest_move(self, before: Model, timer: Int) -> Program? {
     var vineyard = @vineyard
     vineyard.programs[timer] = program
     after = Model(vineyard)
-    if not clashes(after, timer) and is_no_worse(before, after) { return program }
+    if not clashes(after, timer)
+        and is_no_worse(before, after)
+        and keeps_drawing_time(original, after) {
+      return program
+    }
   }
 
   none
 }
 
 pub fn Estate.fitted(self) -> Estate {
+  original = Model(@vineyard)
   var estate = self
   loop {
     at_start = estate
     for timer in timer_ids.reversed() {
       model = Model(estate.vineyard)
       if not estate.may_move(timer) or not clashes(model, timer) { continue }
-      if estate.smallest_move(model, timer) is some(it) { estate.vineyard.programs[timer] = it }
+      if estate.smallest_move(original, model, timer) is some(it) {
+        estate.vineyard.programs[timer] = it
+      }
     }
 
     if estate == at_start { return estate }

@@ -30,6 +30,7 @@ pub data Vineyard {
   branches: [Branch; 5],
   blocks: [Vines; 4],
   programs: [Program; 7],
+  openings: [Digit?; 7],  // which of the timed valves on its block's way each line opens
   refills: [Program?; 3],
   capacity: Digit,
   used: Digit,  // how much of the reservoir is gone at the start, in ninths
@@ -108,8 +109,21 @@ pub fn Vineyard.target(self, timer: Int) -> Int {
   if @shape(wish) == :timed { wish } else { branches + wish % 4 }
 }
 
+// From the reservoir out to the part itself.
+pub fn Vineyard.path(self, id: Int) -> List<Int> {
+  if id < 0 { [] } else { @path(@parent(id)) + [id] }
+}
+
+pub fn Vineyard.opened_valve(self, timer: Int) -> Int? {
+  wish = try @openings[timer]
+  valves = @path(@target(timer)).filter(id => @shape(id) == :timed)
+  if @target(timer) < branches or valves.is_empty() { return none }
+  valves[wish % valves.size]
+}
+
 pub fn Vineyard.timer_line(self, timer: Int) -> Text {
-  "timer P{@target(timer)} {@programs[timer].words()}"
+  opens = @opened_valve(timer).map(valve => " opens P{valve}") else ""
+  "timer P{@target(timer)} {@programs[timer].words()}{opens}"
 }
 
 pub fn Vineyard.plan_lines(self) -> List<Text> {
