@@ -49,3 +49,30 @@ expect_quick_fit 'a crowded week, at odd minutes' 1 90 231
 # There's room everywhere, but a line that left its twin would draw more, so every shift is tried.
 write_plan 6000 'pairs[int(i / 2) % 7 + 1]' 'int(i / 2) * 15 % 600' 120
 expect_quick_fit 'no water to spare' 1 0 400
+
+# The first estate again, behind a valve that each line opens for itself.
+write_plan 3000 '"Mon"' 300 60
+awk '/^pump/ { sub(/P0/, "Pump"); $0 = $0 "\nvalve P0 from=Pump state=timed" }
+  /^timer/ { $0 = $0 " opens P0" }
+  { print }
+  END { print "season 4" }' plan > gated
+mv gated plan
+expect_quick_fit 'behind one valve' 0 394 0
+
+# Each line that may move opens a valve for a block that's always starved. Nearly every shift keeps
+# the first six rules, and leaves that block less time.
+awk 'BEGIN {
+  print "reservoir Dam elevation=100 capacity=100000000\nlosses wide 1000000:1\nseason 4"
+  for (i = 0; i < 100; i++) {
+    printf "valve V%d from=Dam state=timed\n", i
+    printf "pipe P%d from=V%d length=1 losses=wide elevation=0\n", i, i
+    printf "block Low%d from=P%d elevation=0 flow=10 needs=1\n", i, i
+    printf "block High%d from=P%d elevation=200 flow=10 needs=1\n", i, i
+    time = sprintf("%d:%02d", i * 37 % 1440 / 60, i * 37 % 60)
+    for (j = 0; j < 2; j++) {
+      printf "timer High%d %s %s for 30m fixed\n", i, j ? "Mon" : "Thu", time
+      printf "timer Low%d %s %s for 1h opens V%d\n", i, j ? "Mon" : "Thu", time, i
+    }
+  }
+}' > plan
+expect_quick_fit 'no time to spare' 1 0 200

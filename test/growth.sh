@@ -56,4 +56,10 @@ if ! timeout 20 "$PROGRAM" at plan Mon 05:59 > out || ! grep -q 'P0 is dry in we
   failed=1
 fi
 
+# Each line opens a different valve of one long main, which mustn't be searched for every line.
+write_plan 'i - 1' size 'valve P%d state=timed'
+awk '/^timer/ { $0 = $0 " opens P" ++count } { print }' plan > opened
+mv opened plan
+expect_quick_report 'opened main' 'is starved: it gets 100.00 m' $size
+
 exit $failed
