@@ -1,6 +1,6 @@
 // Moves the lines that clash, one at a time.
 import ./clash { clashes }
-import ./drawing_time
+import ./drawing_time { are_gains }
 import ./harm { is_no_worse }
 import ./period { are_loads_of }
 import ./plan { Plan, TimerId }
@@ -68,8 +68,10 @@ fn Fitted.make_pass(
   edit gains: List<Int>,
   original: Plan,
 ) -> Bool {
-  proved require @comes_from(original), are_loads_of(@plan, loads)
-  claim @comes_from(original) and are_loads_of(@plan, loads)
+  proved require @comes_from(original),
+    are_loads_of(@plan, loads),
+    are_gains(original, @plan, gains)
+  claim @comes_from(original) and are_loads_of(@plan, loads) and are_gains(original, @plan, gains)
   claim if is_settled(original, old @plan) { not result }
   claim if not result {
     identical(@plan, old @plan) and every id, fate in @fates {
@@ -81,6 +83,7 @@ fn Fitted.make_pass(
   var has_moved = false
   for id in reverse 0..@fates.size {
     invariant @comes_from(original) and are_loads_of(@plan, loads)
+    invariant are_gains(original, @plan, gains)
     invariant if not has_moved {
       identical(@plan, old @plan) and every it, fate in @fates {
         (fate == :moved) == ((old @fates)[it] == :moved)
@@ -122,7 +125,7 @@ pub fn move_lines(original: Plan) -> Fitted {
   claim is_settled(original, result.plan)
 
   // So running it on its own result moves nothing.
-  claim is_settled(result.plan, result.plan)
+  claim is_settled(result.plan, result.plan) by { stays_settled(original, result.plan) }
   claim if is_settled(original, original) {
     identical(result.plan, original) and not result.fates.has(:moved)
   }
@@ -135,10 +138,27 @@ pub fn move_lines(original: Plan) -> Fitted {
   proof harm.staying_does_no_harm(original)
   loop {
     invariant fitted.comes_from(original) and are_loads_of(fitted.plan, loads)
+    invariant are_gains(original, fitted.plan, gains)
     invariant if is_settled(original, original) {
       identical(fitted.plan, original) and not fitted.fates.has(:moved)
     }
 
     if not fitted.make_pass(edit loads, edit gains, original) { return fitted }
+  }
+}
+
+// No block has less time than at first, so rule 7 is at least as strict in a second run.
+proof fn stays_settled(original: Plan, plan: Plan) {
+  require plan.is_like(original), is_no_worse(original, plan), is_settled(original, plan)
+  claim is_settled(plan, plan)
+
+  prove every after: Plan {
+    if drawing_time.is_kept(plan, after) { drawing_time.is_kept(original, after) }
+  }
+
+  prove every id in 0..plan.timers.size {
+    every shift: Int {
+      if can_shift(plan, plan, id, shift) { can_shift(original, plan, id, shift) }
+    }
   }
 }

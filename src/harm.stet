@@ -1,13 +1,13 @@
 // What `fit` must never do to a plan, and why an allowed shift doesn't. Only claims use this
 // module.
 import ./clash { clashes, clashes_at }
-import ./drawing_time { is_drawing, time_drawing }
+import ./drawing_time { is_drawing, is_kept, time_drawing }
 import ./flow { has_open_path }
 import ./plan { Plan }
 import ./shift_rules { are_shifted, is_allowed, water_fares_no_worse }
-import ./shortfall { blames }
+import ./shortfall { blames, falls_short, shares_supply }
 import ./snapshot { state_at }
-import ./trial { has_no_new_fault }
+import ./trial { has_no_new_fault, suits_network }
 import ./week { Minute, Span, is_on, minutes_per_week }
 
 pub spec fn is_no_worse(before: Plan, after: Plan) -> Bool {
@@ -26,25 +26,16 @@ pub spec fn is_no_worse(before: Plan, after: Plan) -> Bool {
 
 pub proof fn staying_does_no_harm(plan: Plan) { claim is_no_worse(plan, plan) }
 
-// The rules compare each move with the plan just before it, and that's enough.
+// Rules 4 to 6 compare each move with the plan just before it, and that's enough.
 pub proof fn moving_does_no_harm(original: Plan, before: Plan, after: Plan, id: Int, shift: Int) {
   require before.is_like(original), is_no_worse(original, before)
-  require before.is_block_line(id), is_allowed(before, after, id, shift)
+  require before.is_block_line(id), is_allowed(before, after, id, shift), is_kept(original, after)
   claim is_no_worse(original, after)
-
-  prove every block, part in before.network.parts {
-    if part.kind is :block(_) {
-      time_drawing(after, block, minutes_per_week) >= time_drawing(before, block, minutes_per_week)
-    }
-  } by {
-    loses_no_time(before, after, id, shift, block, minutes_per_week)
-    runs_as_long(before.timers[id].runs, after.timers[id].runs, shift)
-  }
 
   prove every minute: Minute { has_no_new_fault(original, after, minute) }
 }
 
-// A line that's named after the move was named before it, for the same part in the same minute.
+// A line that's named after the move was named before it, in the same minute.
 pub proof fn moving_makes_no_clash(before: Plan, after: Plan, id: Int, shift: Int) {
   require before.is_block_line(id), is_allowed(before, after, id, shift)
   claim not clashes(after, id)
@@ -64,22 +55,110 @@ pub proof fn moving_makes_no_clash(before: Plan, after: Plan, id: Int, shift: In
 }
 
 proof fn was_blamed(before: Plan, after: Plan, id: Int, other: Int, part: Int, minute: Int) {
+  spec was = state_at(before, minute)
+  spec now = state_at(after, minute)
+
   require before.is_block_line(id), before.is_block_line(other), other != id
-  require after.differs_only_in(before, id), has_no_new_fault(before, after, minute)
-  require 0 <= part < after.network.parts.size, blames(after, state_at(after, minute), part, other)
-  claim blames(before, state_at(before, minute), part, other)
+  require after.differs_only_in(before, id), suits_network(before, after, id, minute)
+  require 0 <= part < after.network.parts.size, blames(after, now, part, other)
+
+  claim blames(before, was, part, other) or blames(before, was, before.timers[other].part, other)
 
   snapshot.asking_opens_block(before, minute, other)
   snapshot.asking_opens_block(after, minute, other)
-  keeps_its_path(before, after, id, before.timers[other].part, minute)
+  prove falls_short(was.supply, part)
+  if was.is_drawing(before, other)
+      and now.is_drawing(after, other)
+      and before.network.parts[part].kind is :block(_)
+      and not has_open_path(before.network, was.supply.is_open, part) {
+    waters_no_rival(before, after, id, other, part, minute)
+  }
 }
 
-// The valves' lines don't move, so only a block's own timers can change whether it draws.
+// If the moved line lets water through to a block that's then starved, no line that drew before
+// shares a pipe or a pump with that block. The moved line would share it too, and so would clash.
+proof fn waters_no_rival(before: Plan, after: Plan, id: Int, other: Int, block: Int, minute: Int) {
+  spec network = before.network
+  spec was = state_at(before, minute)
+  spec now = state_at(after, minute)
+
+  require before.is_block_line(id), before.is_block_line(other), after.differs_only_in(before, id)
+  require not clashes_at(after, id, minute), was.is_drawing(before, other)
+  require 0 <= block < network.parts.size, network.parts[block].kind is :block(_)
+  require falls_short(was.supply, block), not has_open_path(network, was.supply.is_open, block)
+  require falls_short(now.supply, block), has_open_path(network, now.supply.is_open, block)
+
+  claim not shares_supply(network, block, before.timers[other].part)
+
+  spec own = before.timers[id].part
+  spec rival = before.timers[other].part
+  snapshot.asking_opens_block(before, minute, id)
+  snapshot.asking_opens_block(after, minute, id)
+  changes_just_its_own(before, after, id, minute)
+  network.ends_at_blocks(block, own)
+  network.ends_at_blocks(rival, block)
+  prove before.timers[id].opens is not none
+  if before.timers[id].opens is some(valve) {
+    prove network.is_beyond(block, valve) and network.is_beyond(own, valve)
+    prove not network.is_beyond(rival, valve) and now.is_asking(after, id)
+    prove not blames(after, now, own, id) and not blames(after, now, block, id)
+    prove not shares_supply(network, block, own)
+    prove every shared in 0..network.parts.size {
+      if network.is_beyond(block, shared) and network.is_beyond(rival, shared) {
+        network.is_beyond(own, shared)
+      }
+    } by {
+      network.has_one_way(block, shared, valve)
+      network.has_one_way(rival, shared, valve)
+      network.has_one_way(block, valve, shared)
+      network.has_one_way(own, valve, shared)
+    }
+  }
+}
+
+// A move opens or closes only the line's block and the valve that it opens.
+proof fn changes_just_its_own(before: Plan, after: Plan, id: Int, minute: Int) {
+  spec was_open = state_at(before, minute).supply.is_open
+  spec is_open = state_at(after, minute).supply.is_open
+
+  require before.is_block_line(id), after.differs_only_in(before, id)
+
+  claim is_open.size == was_open.size == before.network.parts.size
+  claim every part in 0..is_open.size {
+    if is_open[part] != was_open[part] {
+      (part == before.timers[id].part or before.timers[id].opens == part)
+        and is_open[part] == is_on(after.timers[id].runs, minute)
+    }
+  }
+}
+
+// Rule 7 refuses no shift that the other six allow, unless the line opens a valve. So a plan
+// without `opens` is fitted by those six alone.
+pub proof fn needs_no_rule_7(original: Plan, before: Plan, after: Plan, id: Int, shift: Int) {
+  require before.is_like(original), is_no_worse(original, before)
+  require before.is_block_line(id), is_allowed(before, after, id, shift)
+  claim if before.timers[id].opens is none { is_kept(original, after) }
+
+  if before.timers[id].opens is none {
+    prove every block, part in before.network.parts {
+      if part.kind is :block(_) {
+        time_drawing(after, block, minutes_per_week)
+          >= time_drawing(before, block, minutes_per_week)
+      }
+    } by {
+      loses_no_time(before, after, id, shift, block, minutes_per_week)
+      runs_as_long(before.timers[id].runs, after.timers[id].runs, shift)
+    }
+  }
+}
+
+// If the line opens no valve, only a block's own timers can change whether it draws.
 proof fn keeps_its_path(before: Plan, after: Plan, id: Int, block: Int, minute: Int) {
   spec was_open = state_at(before, minute).supply.is_open
   spec is_open = state_at(after, minute).supply.is_open
 
   require before.is_block_line(id),
+    before.timers[id].opens is none,
     after.differs_only_in(before, id),
     0 <= block < before.network.parts.size
 
@@ -88,10 +167,7 @@ proof fn keeps_its_path(before: Plan, after: Plan, id: Int, block: Int, minute: 
   }
 
   before.network.ends_at_blocks(block, before.timers[id].part)
-  prove is_open.size == was_open.size == before.network.parts.size
-  prove every part in 0..is_open.size {
-    part == before.timers[id].part or is_open[part] == was_open[part]
-  }
+  changes_just_its_own(before, after, id, minute)
 }
 
 // For how many of the week's first minutes a line runs.
@@ -105,6 +181,7 @@ spec fn time_on(runs: [Span], minutes: Int) -> Int {
 // The moved line's block draws in all of its new minutes, and none of them is another line's.
 proof fn loses_no_time(before: Plan, after: Plan, id: Int, shift: Int, block: Int, minutes: Int) {
   require before.is_block_line(id), is_allowed(before, after, id, shift)
+  require before.timers[id].opens is none
   require 0 <= block < before.network.parts.size, minutes <= minutes_per_week
   decreases minutes
 
@@ -130,6 +207,7 @@ proof fn changes_in_a_minute(
   minute: Minute,
 ) {
   require before.is_block_line(id),
+    before.timers[id].opens is none,
     is_allowed(before, after, id, shift),
     0 <= block < before.network.parts.size
 

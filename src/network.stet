@@ -44,6 +44,13 @@ pub fn Network.add(edit self, take part: Part) -> PartId {
     upstream < @parts.size and @parts[upstream].kind is not :block(_)
   }
 
+  claim result == (old @parts).size and @parts == old @parts + [old part]
+  claim every id in 0..result {
+    every through: Int { @is_beyond(id, through) == (old self).is_beyond(id, through) }
+  } by {
+    @keeps_old_ways(old self, id, through)
+  }
+
   @parts.push(part)
   @parts.size - 1
 }
@@ -53,6 +60,14 @@ pub fn Network.takes_timer(self, id: PartId) -> Bool {
   claim if result { @parts[id].kind is not :valve(:open | :closed) }
 
   id < @parts.size and @parts[id].kind is :block(_) | :valve(:timed)
+}
+
+// Whether a line for that part may open the valve too: it's a block, and that's a timed valve on
+// its way.
+pub spec fn Network.may_open(self, block: Int, valve: Int) -> Bool {
+  @is_beyond(block, valve)
+    and @parts[block].kind is :block(_)
+    and @parts[valve].kind is :valve(:timed)
 }
 
 // Whether water passes through `through` to get to the end of `id`. That includes `id` itself.
@@ -71,4 +86,23 @@ pub proof fn Network.ends_at_blocks(self, id: Int, through: Int) {
   if 0 <= id < @parts.size and @parts[id].upstream is some(upstream) {
     @ends_at_blocks(upstream, through)
   }
+}
+
+// There's only one way to a part, so up to `far` it's the way to `far`.
+pub proof fn Network.has_one_way(self, id: Int, far: Int, near: Int) {
+  decreases id
+  claim if @is_beyond(id, far) and near <= far { @is_beyond(id, near) == @is_beyond(far, near) }
+
+  if 0 <= id < @parts.size and @parts[id].upstream is some(upstream) {
+    @has_one_way(upstream, far, near)
+  }
+}
+
+proof fn Network.keeps_old_ways(self, shorter: Network, id: Int, through: Int) {
+  require 0 <= id < shorter.parts.size <= @parts.size
+  require every it, part in shorter.parts { @parts[it] == part }
+  decreases id
+  claim @is_beyond(id, through) == shorter.is_beyond(id, through)
+
+  if @parts[id].upstream is some(upstream) { @keeps_old_ways(shorter, upstream, through) }
 }

@@ -39,7 +39,14 @@ pub type Plan {
 }
   // So no timer can open a valve that's closed by hand.
   claim every timer in @timers { @network.takes_timer(timer.part) }
+  claim are_openings_allowed(@network, @timers)
   claim are_totals_in_range(@network, @refills)
+
+pub spec fn are_openings_allowed(network: Network, timers: [Timer]) -> Bool {
+  every timer in timers {
+    if timer.opens is some(valve) { network.may_open(timer.part, valve) }
+  }
+}
 
 spec fn are_totals_in_range(network: Network, refills: [Refill]) -> Bool {
   network.parts.sum(part => part.demand()) <= max_total_flow
@@ -56,6 +63,7 @@ pub fn Plan.new(
   season: Weeks?,
 ) -> Plan {
   proved require every timer in timers { network.takes_timer(timer.part) }
+  proved require are_openings_allowed(network, timers)
   proved require are_totals_in_range(network, refills)
 
   Plan { reservoir, network, timers, refills, windows, allowance, season }

@@ -2,7 +2,7 @@
 import ./curve { Curve, Point }
 import ./fields { Fields }
 import ./network { Block, Kind, Network, Part, PartId, Pipe, Pump, Valve }
-import ./plan { Plan, Refill, Reservoir, Timer }
+import ./plan { Plan, Refill, Reservoir, Timer, are_openings_allowed }
 import ./shortcuts { Shortcuts }
 import ./units { Liters, TotalFlow, Weeks, max_total_flow }
 import ./values { Mistake, expected }
@@ -28,6 +28,7 @@ type Draft {
   total_refill: TotalFlow = 0,
 }
   claim every timer in @timers { @network.takes_timer(timer.part) }
+  claim are_openings_allowed(@network, @timers) and @shortcuts.are_of(@network)
   claim @total_demand == @network.parts.sum(part => part.demand())
   claim @total_refill == @refills.sum(refill => refill.flow)
 
@@ -175,8 +176,7 @@ fn Draft.add_part(edit self, name: Str, from: Str, take kind: Kind) {
   if @is_reservoir(name) or @part_ids.has(name) { fail name_taken(name) }
   part = Part { name, upstream: @upstream_named(from), kind }
   @total_demand = TotalFlow.of(@total_demand + part.demand()) else fail too_much("block")
-  @shortcuts.add(part.upstream)
-  @part_ids[name] = @network.add(part)
+  @part_ids[name] = @shortcuts.add(edit @network, part)
 }
 
 // Returns none for the reservoir.
@@ -221,6 +221,9 @@ fn Draft.add_timer(edit self, line: Int, name: Str, words: [Str]) {
 
 // Reads the words after "opens" on a line for that part.
 fn Draft.valve_opened_by(self, part: PartId, words: [Str]) -> PartId {
+  proved require part < @network.parts.size
+  claim if succeeds { @network.may_open(part, result) }
+
   if @network.parts[part].kind is not :block(_) {
     fail Mistake { message: "only a block's line can have \"opens\"" }
   }

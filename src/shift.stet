@@ -1,6 +1,6 @@
 // Finds the smallest allowed shift for one block's line. The rules are numbered as in NOTES.md.
 import ./allowance
-import ./drawing_time { Tally }
+import ./drawing_time { Tally, are_gains, is_kept }
 import ./period { are_loads_of }
 import ./plan { Plan, TimerId }
 import ./reservoir { Shortage }
@@ -89,14 +89,19 @@ fn try_shift(
     is_on(barred, minute) == not is_free(trial.before, trial.id, minute)
   }
 
+  proved require identical(tally.before, trial.before), tally.id == trial.id
   proved require shift % 15 == 0, 0 < max(shift, -shift) <= 84 * 60
   claim identical(trial.before, old trial.before) and trial.id == old trial.id
+  claim identical(tally.before, old tally.before) and tally.id == old tally.id
+  claim identical(tally.original, old tally.original)
   claim after.differs_only_in(trial.before, trial.id)
   claim (result is not none) == can_shift(tally.original, trial.before, trial.id, shift)
   claim if result is some(move) {
     move.shift == shift
       and is_allowed(trial.before, move.plan, trial.id, shift)
+      and is_kept(tally.original, move.plan)
       and are_loads_of(move.plan, move.loads)
+      and are_gains(tally.original, move.plan, move.gains)
   }
 
   runs = trial.before.timers[trial.id].runs
@@ -118,8 +123,12 @@ fn try_shift(
 
 pub fn find(original: Plan, before: Plan, loads: [Load], gains: [Int], id: TimerId) -> Move? {
   proved require are_loads_of(before, loads), before.is_block_line(id)
+  proved require before.network == original.network, are_gains(original, before, gains)
   claim if result is some(move) {
-    is_allowed(before, move.plan, id, move.shift) and are_loads_of(move.plan, move.loads)
+    is_allowed(before, move.plan, id, move.shift)
+      and is_kept(original, move.plan)
+      and are_loads_of(move.plan, move.loads)
+      and are_gains(original, move.plan, move.gains)
   }
 
   claim every shift: Int {

@@ -5,8 +5,7 @@ test "shortcuts give what going up a part at a time does" (steps: [u8; 60]) {
   var network = Network(), shortcuts = Shortcuts(), ways = List<List<Int>>()
   for id, step in steps {
     upstream = PartId.of(id - 1 - if step < 240 { Int(step % 3) } else { Int(step - 240) })
-    shortcuts.add(upstream)
-    _ = network.add(Part { name: "valve", upstream, kind: :valve(:timed) })
+    _ = shortcuts.add(edit network, Part { name: "valve", upstream, kind: :valve(:timed) })
     ways.push(if upstream is some(feeder) { ways[feeder] + [id] } else { [id] })
   }
 

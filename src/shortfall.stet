@@ -50,7 +50,7 @@ spec fn Problem.is_true(self, supply: Supply) -> Bool {
 }
 
 // Whether `other` draws through a pipe or a pump on the way to the block, or is that block.
-spec fn shares_supply(network: Network, block: Int, other: Int) -> Bool {
+pub spec fn shares_supply(network: Network, block: Int, other: Int) -> Bool {
   any id, part in network.parts {
     (id == block or part.kind is :pipe(_) | :pump(_))
       and network.is_beyond(block, id)

@@ -111,6 +111,15 @@ pub fn Snapshot.new(plan: Plan, minute: Minute) -> Snapshot {
     liters == flow.open_outlets_beyond(plan.network, result.is_open, pipe)
   }
 
+  // A timed valve is open just while one of its own lines, or a line that opens it, is running.
+  claim every valve, part in plan.network.parts {
+    if part.kind is :valve(:timed) {
+      result.is_open[valve]
+        == ((any own in plan.timers { own.part == valve and is_on(own.runs, minute) })
+          or any line in plan.timers { line.opens == valve and is_on(line.runs, minute) })
+    }
+  }
+
   // A block receives nothing while any valve upstream is closed.
   claim every block, liters in result.flows {
     every valve in 0..plan.network.parts.size {
