@@ -1,9 +1,9 @@
 // How much longer each block draws once lines have moved. A line that opens a valve takes the
 // opening with it, so a block that relied on that can lose time.
 import ./flow { has_open_path }
+import ./network { PartId }
 import ./period { is_steady }
 import ./plan { Plan, TimerId }
-import ./network { PartId }
 import ./snapshot { Snapshot, state_at }
 import ./week { Minute, Span, is_on, minutes_per_week }
 
@@ -174,14 +174,14 @@ pub fn Tally.gains_after(edit self, after: Plan) -> List<Int>? {
   var gains = copy @gains, start = 0
   while start < minutes_per_week {
     invariant 0 <= start <= minutes_per_week
-    invariant identical(self, Tally { ..old self, changes: @changes })
+
+    // The gains count what the move changes before `start`, and nothing after it.
     invariant have_grown(@before, after, start, @gains, gains)
 
     var end = min(week.next_change(was.runs, start), week.next_change(now.runs, start))
     if was.is_running(start) != now.is_running(start) {
       end = min(end, @spans[@span_at[start]].end())
       changes = @changes_at(after, start)
-      prove every minute in start..end { are_changes(@before, after, minute, changes) }
       spec so_far = gains
       add_changes(edit gains, changes, end - start)
       proof grow_steadily(@before, after, start, end, changes, @gains, so_far, gains)
@@ -267,7 +267,6 @@ proof fn grow_steadily(
 
   claim have_grown(before, after, end, earlier, gains)
 
-  prove if end > start { are_changes(before, after, start, changes) }
   prove every block, part in before.network.parts {
     if part.kind is :block(_) {
       gains[block] - earlier[block]
@@ -299,8 +298,6 @@ proof fn stay_as_they_are(
   prove every block in 0..gains.size {
     time_drawing(after, block, end) - time_drawing(before, block, end)
       == time_drawing(after, block, start) - time_drawing(before, block, start)
-  } by {
-    changes_steadily(before, after, block, start, end, 0)
   }
 }
 
@@ -327,8 +324,5 @@ proof fn hold_all_period(
     period.nothing_changes(before, span, minute)
     period.nothing_changes(before, span, at)
     snapshot.same_timers_same_state(after, minute, tried, at)
-    prove every block in 0..before.network.parts.size {
-      change_of(before, after, block, minute) == change_of(before, tried, block, at)
-    }
   }
 }

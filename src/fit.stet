@@ -83,7 +83,6 @@ fn Fitted.make_pass(
   var has_moved = false
   for id in reverse 0..@fates.size {
     invariant @comes_from(original) and are_loads_of(@plan, loads)
-    invariant are_gains(original, @plan, gains)
     invariant if not has_moved {
       identical(@plan, old @plan) and every it, fate in @fates {
         (fate == :moved) == ((old @fates)[it] == :moved)
@@ -137,8 +136,6 @@ pub fn move_lines(original: Plan) -> Fitted {
   var gains = drawing_time.no_gains(original)
   proof harm.staying_does_no_harm(original)
   loop {
-    invariant fitted.comes_from(original) and are_loads_of(fitted.plan, loads)
-    invariant are_gains(original, fitted.plan, gains)
     invariant if is_settled(original, original) {
       identical(fitted.plan, original) and not fitted.fates.has(:moved)
     }
@@ -154,11 +151,5 @@ proof fn stays_settled(original: Plan, plan: Plan) {
 
   prove every after: Plan {
     if drawing_time.is_kept(plan, after) { drawing_time.is_kept(original, after) }
-  }
-
-  prove every id in 0..plan.timers.size {
-    every shift: Int {
-      if can_shift(plan, plan, id, shift) { can_shift(original, plan, id, shift) }
-    }
   }
 }

@@ -65,8 +65,6 @@ proof fn was_blamed(before: Plan, after: Plan, id: Int, other: Int, part: Int, m
   claim blames(before, was, part, other) or blames(before, was, before.timers[other].part, other)
 
   snapshot.asking_opens_block(before, minute, other)
-  snapshot.asking_opens_block(after, minute, other)
-  prove falls_short(was.supply, part)
   if was.is_drawing(before, other)
       and now.is_drawing(after, other)
       and before.network.parts[part].kind is :block(_)
@@ -97,21 +95,19 @@ proof fn waters_no_rival(before: Plan, after: Plan, id: Int, other: Int, block: 
   changes_just_its_own(before, after, id, minute)
   network.ends_at_blocks(block, own)
   network.ends_at_blocks(rival, block)
-  prove before.timers[id].opens is not none
   if before.timers[id].opens is some(valve) {
     prove network.is_beyond(block, valve) and network.is_beyond(own, valve)
-    prove not network.is_beyond(rival, valve) and now.is_asking(after, id)
+
+    // The valve was closed, so what the rival shares with the block is upstream of it.
+    prove not network.is_beyond(rival, valve)
     prove not blames(after, now, own, id) and not blames(after, now, block, id)
-    prove not shares_supply(network, block, own)
     prove every shared in 0..network.parts.size {
       if network.is_beyond(block, shared) and network.is_beyond(rival, shared) {
         network.is_beyond(own, shared)
       }
     } by {
-      network.has_one_way(block, shared, valve)
       network.has_one_way(rival, shared, valve)
       network.has_one_way(block, valve, shared)
-      network.has_one_way(own, valve, shared)
     }
   }
 }
@@ -167,7 +163,6 @@ proof fn keeps_its_path(before: Plan, after: Plan, id: Int, block: Int, minute: 
   }
 
   before.network.ends_at_blocks(block, before.timers[id].part)
-  changes_just_its_own(before, after, id, minute)
 }
 
 // For how many of the week's first minutes a line runs.

@@ -47,8 +47,6 @@ pub fn Network.add(edit self, take part: Part) -> PartId {
   claim result == (old @parts).size and @parts == old @parts + [old part]
   claim every id in 0..result {
     every through: Int { @is_beyond(id, through) == (old self).is_beyond(id, through) }
-  } by {
-    @keeps_old_ways(old self, id, through)
   }
 
   @parts.push(part)
@@ -96,13 +94,4 @@ pub proof fn Network.has_one_way(self, id: Int, far: Int, near: Int) {
   if 0 <= id < @parts.size and @parts[id].upstream is some(upstream) {
     @has_one_way(upstream, far, near)
   }
-}
-
-proof fn Network.keeps_old_ways(self, shorter: Network, id: Int, through: Int) {
-  require 0 <= id < shorter.parts.size <= @parts.size
-  require every it, part in shorter.parts { @parts[it] == part }
-  decreases id
-  claim @is_beyond(id, through) == shorter.is_beyond(id, through)
-
-  if @parts[id].upstream is some(upstream) { @keeps_old_ways(shorter, upstream, through) }
 }

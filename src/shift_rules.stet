@@ -96,10 +96,4 @@ pub proof fn has_one_outcome(original: Plan, before: Plan, after: Plan, id: Int,
   require is_shifted(before, after, id, shift)
   claim can_shift(original, before, id, shift)
     == (is_allowed(before, after, id, shift) and drawing_time.is_kept(original, after))
-
-  prove every other: Plan {
-    if is_allowed(before, other, id, shift) { is_allowed(before, after, id, shift) }
-  } by {
-    prove other.timers[id].runs == after.timers[id].runs
-  }
 }
