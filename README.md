@@ -47,9 +47,13 @@ It moves one line at a time, from the last to the first, so "No room" doesn't me
 exists. Moving two lines together, a line that doesn't clash or a valve's line may still make room.
 [NOTES.md](NOTES.md) has the rules for a move.
 
+A line that `opens` its valve takes the opening with it, so it's far easier to fit than one that waits for
+a valve's own line. But it won't move if that would starve another block that relies on the opening, or
+leave any block less time than it had. Give each line behind the valve its own `opens` to avoid that.
+
 An estate of 200 blocks and 400 timer lines takes a few seconds. It can take half a minute if the lines
-start at odd minutes and the reservoir rules out nearly every move, or if each move makes room for just
-one more.
+start at odd minutes and nearly every move is ruled out by the reservoir or by a block's lost time, or if
+each move makes room for just one more.
 
 ## Writing a plan
 
@@ -75,9 +79,9 @@ and a line can only name what's above it.
 | `curve NAME 0:METERS FLOW:METERS …` | The pressure that a pump adds, at rising flows. |
 | `pump NAME from= curve= [limit=]` | It's overloaded above the flow `limit`, which is the curve's end by default. |
 | `pipe NAME from= length= losses= elevation= [suction=]` | `elevation` is at its far end, so end a pipe at each ridge. `suction` is how far below zero its pressure may fall, from 0 to 10, as in a siphon or when it leads up to a pump. |
-| `valve NAME from= state=` | The state is `open`, `closed`, or `timed`, which is open only while one of its timers runs. |
+| `valve NAME from= state=` | The state is `open`, `closed`, or `timed`, which is open just while one of its own lines, or a line that `opens` it, runs. |
 | `block NAME from= elevation= flow= needs=` | It draws `flow` while one of its timers runs, and is starved below the pressure that it `needs`. |
-| `timer NAME DAYS TIMES for DURATION [fixed]` | Opens a block or a timed valve, which may have several such lines. A `fixed` line never moves, and nor does a valve's. |
+| `timer NAME DAYS TIMES for DURATION [opens VALVE] [fixed]` | Opens a block or a timed valve, which may have several such lines. With `opens`, a block's line holds that valve open too. A `fixed` line never moves, and nor does a valve's. |
 | `window DAYS TIMES for DURATION` | Hours that a line may move into, such as a night tariff's. Several add up, and one may run past the week's end. With none, any hour will do. |
 | `refill FLOW DAYS TIMES for DURATION` | Water that comes into the reservoir. Several lines add up. |
 | `allowance LITERS` | The most that the blocks may draw in a week. There's no cap by default. |
@@ -88,14 +92,26 @@ DAYS are like `daily`, `Mon,Thu` or `Sat-Mon`, TIMES like `05:00` or `05:00,17:3
 season to a million weeks. The blocks' flows may add up to a trillion, and so may the refills'.
 [NOTES.md](NOTES.md) has the finer rules.
 
+A block behind a timed valve needn't have each run written twice. This does the work of the example's two
+Sunday lines:
+
+    timer Syrah Sun 22:00 for 8h opens HillGate
+
+`opens` names one timed valve between the reservoir and the block. The line holds it open during each of
+its runs, for every block beyond it, and other valves on the way stay as they are. Several lines may open
+one valve, and it may have lines of its own as well, or none. The line is still the block's, so it isn't
+listed among a closed valve's own lines.
+
 ## What's proved, and what's tested
 
 The proofs start from a plan that has been read, and stop at the findings and figures, before they're
 put into words. Proved, for every such plan and every minute of the week:
 
 - The flow in each pipe is the sum of the open outlets beyond it.
-- A block receives nothing while any valve upstream is closed, by hand or because none of its timers is
-  running. No plan that's accepted has a timer for a valve that's set by hand.
+- A timed valve is open just when one of its own lines, or a line that opens it, is running.
+- A block receives nothing while any valve upstream is closed, by hand or because no line holds it open. No
+  plan that's accepted has a timer for a valve that's set by hand, or an `opens` other than a block's for a
+  timed valve on its way.
 - A timer's or a refill's run that passes the week's end covers the start of the next week.
 - The periods fill the week with no gap or overlap, and each one's figures hold in all its minutes. Its
   draw is the sum of all open outlets, and its refill is the sum of the refill lines that are running.
@@ -123,7 +139,8 @@ put into words. Proved, for every such plan and every minute of the week:
   minute when it wasn't. The allowance is overdrawn by no more liters. If `check` lists the reservoir, it
   did before, and the first dry week is now later, or the same and no more liters short.
 - `fit` moves only blocks' lines that clash and aren't `fixed`, and all of a line's runs alike. The shift
-  that it finds for a line is the smallest that the six rules in NOTES.md allow, and the earlier of a tie.
+  that it finds for a line is the smallest that the seven rules in NOTES.md allow, and the earlier of a tie.
+  For a line without `opens`, the seventh refuses nothing that the other six allow.
 - In the fitted plan, `check` finds no clash for any moved line. "No room" is said of just the lines that
   may move and still clash, and none of them has an allowed shift. So fitting it again moves nothing.
 - `fit` passes the fitted plan just when `check` would.
@@ -131,6 +148,7 @@ put into words. Proved, for every such plan and every minute of the week:
 Only tested:
 
 - Reading the plan, and refusing a mistake, such as too much suction, with its line number.
+- That a plan without `opens` gets the answers that it did before there was `opens`.
 - That what comes back is listed once, with touching times joined, and the order of everything.
 - That `at` gives each warning once, and in order.
 - The hours and liters that the totals say the blocks draw, and the Blocks column of `timeline`.
@@ -143,7 +161,8 @@ Only tested:
 Besides examples, all that `check`, `timeline`, `at` and `fit` print is compared with a slow, separate
 model's, apart from the order of the shortfalls. Its generated vineyards have nine parts, one loss table
 and one pump curve, seven timer lines with up to four runs at any minute, and up to three refill lines.
-They may have an allowance and a season, and for `fit`, fixed lines and up to two windows.
+They may have lines that open valves, an allowance and a season, and for `fit`, fixed lines and up to two
+windows.
 
 Overflow, indexes, the shape of each table and curve, that a block feeds nothing, that some block draws
 through each part at fault and that a moved line's words are in the file are checked at run time. The
