@@ -34,9 +34,9 @@ written, and otherwise 0.
 
 A line *clashes* if `check` names it for a starved block or an overloaded pump or pipe. `fit` moves each
 such line by as little as it can, in steps of 15 minutes and up to 84 hours either way, to a time when it
-doesn't clash and nothing else gets worse. A `window` line limits where it may go, and a line that ends
-with `fixed` stays put, as a valve's does. It prints the whole plan, with just those lines' days and times
-changed, and ends with what it did:
+doesn't clash and starves or overloads nothing new. A `window` line limits where it may go, and a line that
+ends with `fixed` stays put, as a valve's does. It prints the whole plan, with just those lines' days and
+times changed, and ends with what it did:
 
     # Moved line 18 (Merlot) from Mon,Thu 05:00 to Mon,Thu 08:00.
     # Moved line 19 (Riesling) from Mon,Thu 07:00 to Mon,Thu 08:00.
@@ -49,11 +49,13 @@ exists. Moving two lines together, a line that doesn't clash or a valve's line m
 
 A line that `opens` its valve takes the opening with it, so it's far easier to fit than one that waits for
 a valve's own line. But it won't move if that would starve another block that relies on the opening, or
-leave any block less time than it had. Give each line behind the valve its own `opens` to avoid that.
+leave any block less time than it had. A block that's already starved can still lose the opening, if it
+gains as much time at other hours. Give each line behind the valve its own `opens` to avoid all that.
 
 An estate of 200 blocks and 400 timer lines takes a few seconds. It can take half a minute if the lines
 start at odd minutes and nearly every move is ruled out by the reservoir or by a block's lost time, or if
-each move makes room for just one more.
+each move makes room for just one more. If such lines also start a dozen times a day, it can take two
+minutes.
 
 ## Writing a plan
 
@@ -105,45 +107,63 @@ listed among a closed valve's own lines.
 ## What's proved, and what's tested
 
 The proofs start from a plan that has been read, and stop at the findings and figures, before they're
-put into words. Proved, for every such plan and every minute of the week:
+put into words. They hold for every such plan and every minute of the week. In all of them, a block
+*draws* its full flow whenever its timer runs and no valve shuts it off, even if the pressure is too low
+or no water gets there.
+
+Proved of the pipes and timers:
 
 - The flow in each pipe is the sum of the open outlets beyond it.
 - A timed valve is open just when one of its own lines, or a line that opens it, is running.
-- A block receives nothing while any valve upstream is closed, by hand or because no line holds it open. No
-  plan that's accepted has a timer for a valve that's set by hand, or an `opens` other than a block's for a
-  timed valve on its way.
+- A block receives nothing while any valve upstream is closed, by hand or because no line holds it open.
+- In an accepted plan, no timer works a valve that's set by hand. Each `opens` is on a block's line, and
+  names a timed valve on the way to that block.
 - A timer's or a refill's run that passes the week's end covers the start of the next week.
-- The periods fill the week with no gap or overlap, and each one's figures hold in all its minutes. Its
-  draw is the sum of all open outlets, and its refill is the sum of the refill lines that are running.
+- The week is divided into periods with no gap or overlap, and each one's figures hold in all its minutes.
+  Its draw is the sum of all open outlets, and its refill is the sum of the refill lines that are running.
 - A part's pressure is the fall from the reservoir, plus each pump's lift and less each pipe's loss on
-  the way. Those are read along straight lines, and rounded against the supply. Where there's no
-  pressure, the first closed valve is blamed, or else the first part that water doesn't get through.
+  the way. Those are read along straight lines between the tables' points, and rounded against the supply.
+  Where there's no pressure, the first closed valve is blamed, or else the first part that water doesn't
+  get through.
 - Every starved block and every overloaded pump or pipe is found, in just the minutes when it is so,
   with the right figures and just the timer lines that NOTES.md says compete.
+
+Proved of the reservoir and the allowance:
+
 - No water appears or vanishes in the reservoir. Its levels in week 1 and its first dry week, or that it
   has none, are what following it a minute at a time, week after week, would give.
-- The minutes listed as dry are just those of the first dry week, and of what runs on from it, that are
-  dry and within the season. Just the named lines are drawing in them. Later weeks' aren't listed.
+- Every minute that's listed as dry is dry, and is listed with just the lines that draw in it. The list has
+  all of the first dry week's, and those of its programs that run on into the next week, up to the season's
+  end. It has no later ones.
 - The liters that the first dry week and the next are short, and the next one's dry time, are what
   following each minute would give. No later week is more liters short than that next one, or dry for
   longer. If it isn't dry, no later week is.
 - The allowance is found to be overdrawn just when it is: by the right number of liters, in just the
   minutes that draw beyond it, and with just the lines that draw at some time in the week.
-- `check` passes a plan just when none of those things falls short.
+- No draw or refill is so large that a week of it wouldn't fit in 64 bits.
+
+Proved of `check`, `timeline` and `at`:
+
+- `check` passes a plan just when nothing is starved or overloaded, the allowance isn't overdrawn and the
+  reservoir lasts the season. A block with no timer doesn't count as starved.
 - Each period's Supply in `timeline` is the first of `dry`, `short` and `over` that holds in any of its
   minutes in week 1, or else `ok`. In an `ok` period, all that `check` can list is a later dry week.
 - `at` warns of the reservoir or the allowance in just the minutes that `check` lists for them, with the
   same weeks and liters.
-- No draw or refill is so large that a week of it wouldn't fit in 64 bits.
-- `fit` never makes a plan worse. No block draws for less time, and nothing is starved or overloaded in a
-  minute when it wasn't. The allowance is overdrawn by no more liters. If `check` lists the reservoir, it
-  did before, and the first dry week is now later, or the same and no more liters short.
-- `fit` moves only blocks' lines that clash and aren't `fixed`, and all of a line's runs alike. The shift
-  that it finds for a line is the smallest that the seven rules in NOTES.md allow, and the earlier of a tie.
-  For a line without `opens`, the seventh refuses nothing that the other six allow.
+
+Proved of `fit`:
+
+- No block draws for less time in the week, and nothing is starved or overloaded in a minute when it
+  wasn't. But a block that was already starved may get less water than before, or none.
+- The allowance is overdrawn by no more liters.
+- If the reservoir lasted the season, it still does. If it still doesn't last, its first dry week is later, or
+  the same and no more liters short. The weeks after that one, or after the season, may be worse.
+- It moves only blocks' lines that clash and aren't `fixed`, and all of a line's runs alike.
+- The shift that it finds for a line is the smallest that the seven rules in NOTES.md allow, and the earlier
+  of a tie. The seventh, that no block loses time, only ever holds back a line with `opens`.
 - In the fitted plan, `check` finds no clash for any moved line. "No room" is said of just the lines that
   may move and still clash, and none of them has an allowed shift. So fitting it again moves nothing.
-- `fit` passes the fitted plan just when `check` would.
+- It passes the fitted plan just when `check` would.
 
 Only tested:
 
