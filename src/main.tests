@@ -762,6 +762,32 @@ test "fit doesn't take a valve's opening from a block that's already starved" wi
   expect_fit(plan, [], comments, exit_code: 1)
 }
 
+// C gets 14 m from 05:00. If A's line took V's opening to 04:00, no water would reach C beside D.
+test "fit doesn't swap a starved block's hour for one when no water reaches it" with scenarios {
+  plan = """
+    reservoir Dam elevation=100 capacity=100000
+    losses t 1000:1 2000:30
+    valve V from=Dam state=timed
+    valve W from=V state=timed
+    block A from=W elevation=80 flow=1000 needs=15
+    pipe P from=V length=100 losses=t elevation=85
+    block C from=P elevation=85 flow=1000 needs=15
+    block D from=P elevation=85 flow=1000 needs=15
+    timer W Mon 04:00 for 1h
+    timer C Mon 04:00 for 2h
+    timer D Mon 04:00 for 1h
+    timer A Mon 05:00 for 1h opens V
+    season 1
+    """
+  comments = [
+    "No room for line 10 (C).",
+    "No room for line 11 (D).",
+    "No room for line 12 (A).",
+    "Shortfalls left: 3.",
+  ]
+  expect_fit(plan, [], comments, exit_code: 1)
+}
+
 test "check prints what the model does" (vineyard: Vineyard) with scenarios {
   model = Model(vineyard)
   expected = model_output.shortfalls(model)
