@@ -47,6 +47,16 @@ spec fn Fate.is_true_so_far(self, original: Plan, plan: Plan, id: Int) -> Bool {
   }
 }
 
+// Whether each block draws whenever it did, unless one of its own lines has moved.
+spec fn Fitted.spares_bystanders(self, original: Plan) -> Bool {
+  every block, part in original.network.parts {
+    if part.kind is :block(_) {
+      harm.keeps_its_minutes(original, @plan, block)
+        or any id, timer in original.timers { timer.part == block and @fates.get(id) == :moved }
+    }
+  }
+}
+
 // Whether only the moved lines have changed, each fate is true so far, and no harm has been done.
 spec fn Fitted.comes_from(self, original: Plan) -> Bool {
   @plan.is_like(original)
@@ -114,6 +124,7 @@ fn Fitted.make_pass(
 pub fn move_lines(original: Plan) -> Fitted {
   // `fit` never makes a plan worse.
   claim is_no_worse(original, result.plan)
+  claim result.spares_bystanders(original)
   claim result.comes_from(original)
 
   // No moved line clashes, and "No room" is said of just those that may move and still do.

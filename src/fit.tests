@@ -1,4 +1,5 @@
 import ./reader { read_plan }
+import ./snapshot { Snapshot }
 import ./week
 
 // The pump can feed only one block at a time.
@@ -59,4 +60,42 @@ test "a block may lose time that an earlier move gave it, but none that it had a
   ]
   monday = if lines[3].contains("1h") { "moved Mon 04:00" } else { "no_room Mon 05:00" }
   expect outcome(lines)[3..] == [monday, "moved Thu 04:00"]
+}
+
+// The pump can feed only one of its blocks at a time, and High is always starved.
+const behind_gate = """
+  reservoir Dam elevation=100 capacity=1000000
+  curve small 0:48 16000:38
+  valve Gate from=Dam state=timed
+  pump P from=Gate curve=small limit=10000
+  block merlot from=P elevation=100 flow=8000 needs=15
+  block syrah from=P elevation=100 flow=8000 needs=15
+  block High from=Gate elevation=86 flow=100 needs=15
+  timer High Mon 00:00 for 8h
+  season 1
+  """
+
+type Block = merlot | syrah
+type Hours = Int where 1 <= it <= 4
+data Line { block: Block, start: Hours, length: Hours, opens: Bool }
+
+fn Line.words(self) -> Text {
+  "timer {@block.name} Mon {@start}:00 for {@length}h{if @opens { " opens Gate" } else { "" }}"
+}
+
+test "a block whose own lines stay put draws whenever it did" (lines: [Line; 4]) {
+  given = read_plan("{behind_gate}\n{lines.map(line => line.words()).join("\n")}")
+  fitted = move_lines(given)
+  var moved_blocks = Set<Int>()
+  for id, fate in fitted.fates {
+    if fate == :moved { moved_blocks.add(given.timers[id].part) }
+  }
+
+  for minute in 0..8 * 60 by 15 {
+    was = Snapshot(given, minute)
+    now = Snapshot(fitted.plan, minute)
+    for timer in given.timers {
+      expect moved_blocks.has(timer.part) or now.flows[timer.part] >= was.flows[timer.part]
+    }
+  }
 }

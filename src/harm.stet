@@ -22,6 +22,15 @@ pub spec fn is_no_worse(before: Plan, after: Plan) -> Bool {
     and water_fares_no_worse(before, after)
 }
 
+// Whether the block still draws in every minute when it did.
+pub spec fn keeps_its_minutes(before: Plan, after: Plan, block: Int) -> Bool {
+  opaque
+
+  every minute: Minute {
+    if is_drawing(before, block, minute) { is_drawing(after, block, minute) }
+  }
+}
+
 // The rest of this file is lemmas, of which the public ones are the aim.
 
 pub proof fn staying_does_no_harm(plan: Plan) { claim is_no_worse(plan, plan) }

@@ -123,11 +123,19 @@ pub fn is_no_worse(before: Model, after: Model) -> Bool {
 }
 
 // Rule 7.
-fn keeps_drawing_time(original: Model, after: Model) -> Bool {
-  block_ids.all(block => after.minutes_drawing(block) >= original.minutes_drawing(block))
+fn shuts_off_no_other(before: Model, after: Model, timer: Int) -> Bool {
+  vineyard = before.vineyard
+  for minute, supply in before.supplies {
+    for other in supply.drawing {
+      if vineyard.target(other) == vineyard.target(timer) { continue }
+      if not after.supplies[minute].drawing.has(other) { return false }
+    }
+  }
+
+  true
 }
 
-fn Estate.smallest_move(self, original: Model, before: Model, timer: Int) -> Program? {
+fn Estate.smallest_move(self, before: Model, timer: Int) -> Program? {
   is_allowed = @allowed_minutes(timer)
   shifts = List.filled_by(673, i => 15 * (i - 336)).sorted_by(shift => (shift.abs(), shift))
   for shift in shifts {
@@ -139,7 +147,7 @@ fn Estate.smallest_move(self, original: Model, before: Model, timer: Int) -> Pro
     after = Model(vineyard)
     if not clashes(after, timer)
         and is_no_worse(before, after)
-        and keeps_drawing_time(original, after) {
+        and shuts_off_no_other(before, after, timer) {
       return program
     }
   }
@@ -148,16 +156,13 @@ fn Estate.smallest_move(self, original: Model, before: Model, timer: Int) -> Pro
 }
 
 pub fn Estate.fitted(self) -> Estate {
-  original = Model(@vineyard)
   var estate = self
   loop {
     at_start = estate
     for timer in timer_ids.reversed() {
       model = Model(estate.vineyard)
       if not estate.may_move(timer) or not clashes(model, timer) { continue }
-      if estate.smallest_move(original, model, timer) is some(it) {
-        estate.vineyard.programs[timer] = it
-      }
+      if estate.smallest_move(model, timer) is some(it) { estate.vineyard.programs[timer] = it }
     }
 
     if estate == at_start { return estate }
