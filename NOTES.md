@@ -1,10 +1,7 @@
 # Notes
 
 ## Open questions about the spec
-- May `fit` take a valve's opening away from a block that's already starved? The ticket for `opens` asks for
-  the same six rules, and they allow it: a block that drew at low pressure, and is now shut off, is starved
-  in no new minute. But it then draws for less time, which rule 11 below forbids. So shifts have a seventh
-  rule, which refuses just those, and the line goes farther or gets "No room".
+None.
 
 ## Rules that must always hold
 1. The flow in each pipe equals the sum of the open outlets beyond it, in whole liters per hour.
@@ -90,8 +87,8 @@
   5. The allowance is overdrawn by no more liters than before this move.
   6. If `check` lists the reservoir, it did before this move too, and the totals' first dry week is now
      later, or the same and no more liters short. The weeks after the first dry one aren't looked at.
-  7. No block draws for less time in the week than in the plan that `fit` was given. Only a line with `opens`
-     can break this rule and keep the other six.
+  7. No other block is shut off in a minute when it drew before this move. Only a line with `opens` can
+     break this rule.
 - `fit` prints the plan byte for byte, but for the DAYS and TIMES of moved lines. Their times are written as
   HH:MM, in their old order. DAYS stay as written if the set of days is the same, and are otherwise listed
   from Monday on.

@@ -48,12 +48,11 @@ exists. Moving two lines together, a line that doesn't clash or a valve's line m
 [NOTES.md](NOTES.md) has the rules for a move.
 
 A line that `opens` its valve takes the opening with it, so it's far easier to fit than one that waits for
-a valve's own line. But it won't move if that would starve another block that relies on the opening, or
-leave any block less time than it had. A block that's already starved can still lose the opening, if it
-gains as much time at other hours. Give each line behind the valve its own `opens` to avoid all that.
+a valve's own line. But it won't move if that would shut off another block in a minute when it drew, even
+one that's already starved. Give each line behind the valve its own `opens` to avoid that.
 
 An estate of 200 blocks and 400 timer lines takes a few seconds. It can take half a minute if the lines
-start at odd minutes and nearly every move is ruled out by the reservoir or by a block's lost time, or if
+start at odd minutes and nearly every move is ruled out by the reservoir or by a block's lost opening, or if
 each move makes room for just one more. If such lines also start a dozen times a day, it can take two
 minutes.
 
@@ -154,13 +153,14 @@ Proved of `check`, `timeline` and `at`:
 Proved of `fit`:
 
 - No block draws for less time in the week, and nothing is starved or overloaded in a minute when it
-  wasn't. But a block that was already starved may get less water than before, or none.
+  wasn't. But a block that was already starved may get less pressure than before.
+- A block draws in every minute that it did, unless one of its own lines has moved.
 - The allowance is overdrawn by no more liters.
 - If the reservoir lasted the season, it still does. If it still doesn't last, its first dry week is later, or
   the same and no more liters short. The weeks after that one, or after the season, may be worse.
 - It moves only blocks' lines that clash and aren't `fixed`, and all of a line's runs alike.
 - The shift that it finds for a line is the smallest that the seven rules in NOTES.md allow, and the earlier
-  of a tie. The seventh, that no block loses time, only ever holds back a line with `opens`.
+  of a tie. The seventh, that no other block is shut off, only ever holds back a line with `opens`.
 - In the fitted plan, `check` finds no clash for any moved line. "No room" is said of just the lines that
   may move and still clash, and none of them has an allowed shift. So fitting it again moves nothing.
 - It passes the fitted plan just when `check` would.

@@ -1,6 +1,5 @@
 // Moves the lines that clash, one at a time.
 import ./clash { clashes }
-import ./drawing_time { are_gains }
 import ./harm { is_no_worse }
 import ./period { are_loads_of }
 import ./plan { Plan, TimerId }
@@ -18,15 +17,13 @@ spec fn is_movable(plan: Plan, id: Int) -> Bool {
   plan.is_block_line(id) and not plan.timers[id].is_fixed
 }
 
-// Whether `fit` would move that line as the plan stands, if it had been given `original`.
-spec fn is_due(original: Plan, plan: Plan, id: Int) -> Bool {
-  is_movable(plan, id)
-    and clashes(plan, id)
-    and any shift: Int { can_shift(original, plan, id, shift) }
+// Whether `fit` would move that line as the plan stands.
+spec fn is_due(plan: Plan, id: Int) -> Bool {
+  is_movable(plan, id) and clashes(plan, id) and any shift: Int { can_shift(plan, id, shift) }
 }
 
-spec fn is_settled(original: Plan, plan: Plan) -> Bool {
-  every id in 0..plan.timers.size { not is_due(original, plan, id) }
+spec fn is_settled(plan: Plan) -> Bool {
+  every id in 0..plan.timers.size { not is_due(plan, id) }
 }
 
 // Whether that's what has become of the line. One that has no room is only known to have clashed
@@ -61,6 +58,7 @@ spec fn Fitted.spares_bystanders(self, original: Plan) -> Bool {
 spec fn Fitted.comes_from(self, original: Plan) -> Bool {
   @plan.is_like(original)
     and is_no_worse(original, @plan)
+    and @spares_bystanders(original)
     and @fates.size == original.timers.size
     and every id, fate in @fates { fate.is_true_so_far(original, @plan, id) }
 }
@@ -72,21 +70,14 @@ fn first_fate(plan: Plan, id: TimerId, clashing: Set<TimerId>) -> Fate {
 
 // Goes through the lines once, and returns whether any moved. A move never makes another line
 // clash. So a line that's clear needn't be looked at again, and none moves twice.
-fn Fitted.make_pass(
-  edit self,
-  edit loads: List<Load>,
-  edit gains: List<Int>,
-  original: Plan,
-) -> Bool {
-  proved require @comes_from(original),
-    are_loads_of(@plan, loads),
-    are_gains(original, @plan, gains)
-  claim @comes_from(original) and are_loads_of(@plan, loads) and are_gains(original, @plan, gains)
-  claim if is_settled(original, old @plan) { not result }
+fn Fitted.make_pass(edit self, edit loads: List<Load>, original: Plan) -> Bool {
+  proved require @comes_from(original), are_loads_of(@plan, loads)
+  claim @comes_from(original) and are_loads_of(@plan, loads)
+  claim if is_settled(old @plan) { not result }
   claim if not result {
     identical(@plan, old @plan) and every id, fate in @fates {
       (fate == :moved) == ((old @fates)[id] == :moved)
-        and if fate == :no_room { clashes(@plan, id) and not is_due(original, @plan, id) }
+        and if fate == :no_room { clashes(@plan, id) and not is_due(@plan, id) }
     }
   }
 
@@ -96,23 +87,21 @@ fn Fitted.make_pass(
     invariant if not has_moved {
       identical(@plan, old @plan) and every it, fate in @fates {
         (fate == :moved) == ((old @fates)[it] == :moved)
-          and if it >= id and fate == :no_room {
-            clashes(@plan, it) and not is_due(original, @plan, it)
-          }
+          and if it >= id and fate == :no_room { clashes(@plan, it) and not is_due(@plan, it) }
       }
     }
 
     if @fates[id] != :no_room { continue }
     if not clash.is_clashing(@plan, id) {
       @fates[id] = :left_alone
-    } else if shift.find(original, @plan, loads, gains, id) is some(move) {
-      prove can_shift(original, @plan, id, move.shift) and is_due(original, @plan, id)
+    } else if shift.find(@plan, loads, id) is some(move) {
+      prove can_shift(@plan, id, move.shift) and is_due(@plan, id)
       prove shift_rules.is_shifted(@plan, move.plan, id, move.shift)
       proof harm.moving_does_no_harm(original, @plan, move.plan, id, move.shift)
+      proof harm.moving_spares_others(original, @plan, move.plan, id, move.shift)
       proof harm.moving_makes_no_clash(@plan, move.plan, id, move.shift)
       @plan = move.plan
       loads = move.loads
-      gains = move.gains
       @fates[id] = :moved
       has_moved = true
     }
@@ -132,11 +121,9 @@ pub fn move_lines(original: Plan) -> Fitted {
     (fate == :no_room) == (is_movable(original, id) and clashes(result.plan, id))
   }
 
-  claim is_settled(original, result.plan)
-
-  // So running it on its own result moves nothing.
-  claim is_settled(result.plan, result.plan) by { stays_settled(original, result.plan) }
-  claim if is_settled(original, original) {
+  // Running it on its own result moves nothing.
+  claim is_settled(result.plan)
+  claim if is_settled(original) {
     identical(result.plan, original) and not result.fates.has(:moved)
   }
 
@@ -144,23 +131,12 @@ pub fn move_lines(original: Plan) -> Fitted {
   clashing = clash.find_all(original, periods)
   fates = List.filled_by(original.timers.size, id => first_fate(original, id, clashing))
   var fitted = Fitted { plan: original, fates }, loads = period.loads_of(periods)
-  var gains = drawing_time.no_gains(original)
   proof harm.staying_does_no_harm(original)
   loop {
-    invariant if is_settled(original, original) {
+    invariant if is_settled(original) {
       identical(fitted.plan, original) and not fitted.fates.has(:moved)
     }
 
-    if not fitted.make_pass(edit loads, edit gains, original) { return fitted }
-  }
-}
-
-// No block has less time than at first, so rule 7 is at least as strict in a second run.
-proof fn stays_settled(original: Plan, plan: Plan) {
-  require plan.is_like(original), is_no_worse(original, plan), is_settled(original, plan)
-  claim is_settled(plan, plan)
-
-  prove every after: Plan {
-    if drawing_time.is_kept(plan, after) { drawing_time.is_kept(original, after) }
+    if not fitted.make_pass(edit loads, original) { return fitted }
   }
 }

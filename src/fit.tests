@@ -49,7 +49,7 @@ test "a line gets the room that a later move frees" {
   expect outcome(lines)[2..] == ["moved Mon 01:00", "moved Mon 06:00"]
 }
 
-test "a block may lose time that an earlier move gave it, but none that it had at first" {
+test "a block keeps its hour, however much time an earlier move gave it" {
   lines = [
     "block Young from=Gate elevation=100 flow=100 needs=40",  // starved if the pump is overloaded
     "timer Merlot Mon,Thu 05:00 for 1h fixed",
@@ -58,8 +58,7 @@ test "a block may lose time that an earlier move gave it, but none that it had a
     "timer Syrah Mon 05:00 for 1h opens Gate",
     "timer Syrah Thu 05:00 for 1h opens Gate",
   ]
-  monday = if lines[3].contains("1h") { "moved Mon 04:00" } else { "no_room Mon 05:00" }
-  expect outcome(lines)[3..] == [monday, "moved Thu 04:00"]
+  expect outcome(lines)[3..] == ["no_room Mon 05:00", "moved Thu 04:00"]
 }
 
 // The pump can feed only one of its blocks at a time, and High is always starved.

@@ -1,7 +1,7 @@
 // What `fit` must never do to a plan, and why an allowed shift doesn't. Only claims use this
 // module.
 import ./clash { clashes, clashes_at }
-import ./drawing_time { is_drawing, is_kept, time_drawing }
+import ./drawing_time { is_drawing, time_drawing }
 import ./flow { has_open_path }
 import ./plan { Plan }
 import ./shift_rules { are_shifted, is_allowed, water_fares_no_worse }
@@ -35,13 +35,26 @@ pub spec fn keeps_its_minutes(before: Plan, after: Plan, block: Int) -> Bool {
 
 pub proof fn staying_does_no_harm(plan: Plan) { claim is_no_worse(plan, plan) }
 
-// Rules 4 to 6 compare each move with the plan just before it, and that's enough.
+// Rules 4 to 7 compare each move with the plan just before it, and that's enough.
 pub proof fn moving_does_no_harm(original: Plan, before: Plan, after: Plan, id: Int, shift: Int) {
   require before.is_like(original), is_no_worse(original, before)
-  require before.is_block_line(id), is_allowed(before, after, id, shift), is_kept(original, after)
+  require before.is_block_line(id), is_allowed(before, after, id, shift)
   claim is_no_worse(original, after)
 
   prove every minute: Minute { has_no_new_fault(original, after, minute) }
+
+  keeps_drawing_time(before, after, id, shift)
+}
+
+pub proof fn moving_spares_others(original: Plan, before: Plan, after: Plan, id: Int, shift: Int) {
+  require before.is_block_line(id), is_allowed(before, after, id, shift)
+  claim every block, part in before.network.parts {
+    if part.kind is :block(_)
+        and block != before.timers[id].part
+        and keeps_its_minutes(original, before, block) {
+      keeps_its_minutes(original, after, block)
+    }
+  }
 }
 
 // A line that's named after the move was named before it, in the same minute.
@@ -137,41 +150,16 @@ proof fn changes_just_its_own(before: Plan, after: Plan, id: Int, minute: Int) {
   }
 }
 
-// Rule 7 refuses no shift that the other six allow, unless the line opens a valve. So a plan
-// without `opens` is fitted by those six alone.
-pub proof fn needs_no_rule_7(original: Plan, before: Plan, after: Plan, id: Int, shift: Int) {
-  require before.is_like(original), is_no_worse(original, before)
+proof fn keeps_drawing_time(before: Plan, after: Plan, id: Int, shift: Int) {
   require before.is_block_line(id), is_allowed(before, after, id, shift)
-  claim if before.timers[id].opens is none { is_kept(original, after) }
-
-  if before.timers[id].opens is none {
-    prove every block, part in before.network.parts {
-      if part.kind is :block(_) {
-        time_drawing(after, block, minutes_per_week)
-          >= time_drawing(before, block, minutes_per_week)
-      }
-    } by {
-      loses_no_time(before, after, id, shift, block, minutes_per_week)
-      runs_as_long(before.timers[id].runs, after.timers[id].runs, shift)
+  claim every block, part in before.network.parts {
+    if part.kind is :block(_) {
+      time_drawing(after, block, minutes_per_week) >= time_drawing(before, block, minutes_per_week)
     }
+  } by {
+    loses_no_time(before, after, id, shift, block, minutes_per_week)
+    runs_as_long(before.timers[id].runs, after.timers[id].runs, shift)
   }
-}
-
-// If the line opens no valve, only a block's own timers can change whether it draws.
-proof fn keeps_its_path(before: Plan, after: Plan, id: Int, block: Int, minute: Int) {
-  spec was_open = state_at(before, minute).supply.is_open
-  spec is_open = state_at(after, minute).supply.is_open
-
-  require before.is_block_line(id),
-    before.timers[id].opens is none,
-    after.differs_only_in(before, id),
-    0 <= block < before.network.parts.size
-
-  claim if block != before.timers[id].part or is_open[block] == was_open[block] {
-    has_open_path(after.network, is_open, block) == has_open_path(before.network, was_open, block)
-  }
-
-  before.network.ends_at_blocks(block, before.timers[id].part)
 }
 
 // For how many of the week's first minutes a line runs.
@@ -185,8 +173,8 @@ spec fn time_on(runs: [Span], minutes: Int) -> Int {
 // The moved line's block draws in all of its new minutes, and none of them is another line's.
 proof fn loses_no_time(before: Plan, after: Plan, id: Int, shift: Int, block: Int, minutes: Int) {
   require before.is_block_line(id), is_allowed(before, after, id, shift)
-  require before.timers[id].opens is none
-  require 0 <= block < before.network.parts.size, minutes <= minutes_per_week
+  require 0 <= block < before.network.parts.size, before.network.parts[block].kind is :block(_)
+  require minutes <= minutes_per_week
   decreases minutes
 
   claim time_drawing(after, block, minutes) - time_drawing(before, block, minutes)
@@ -210,23 +198,20 @@ proof fn changes_in_a_minute(
   block: Int,
   minute: Minute,
 ) {
-  require before.is_block_line(id),
-    before.timers[id].opens is none,
-    is_allowed(before, after, id, shift),
-    0 <= block < before.network.parts.size
+  require before.is_block_line(id), is_allowed(before, after, id, shift)
+  require 0 <= block < before.network.parts.size, before.network.parts[block].kind is :block(_)
 
   spec is_own = block == before.timers[id].part
   spec was_running = is_own and is_on(before.timers[id].runs, minute)
   spec is_running = is_own and is_on(after.timers[id].runs, minute)
-  claim if is_running == was_running {
-    is_drawing(after, block, minute) == is_drawing(before, block, minute)
+  claim if is_drawing(before, block, minute) and not was_running {
+    is_drawing(after, block, minute)
   }
 
   claim if is_running {
     is_drawing(after, block, minute) and (was_running or not is_drawing(before, block, minute))
   }
 
-  keeps_its_path(before, after, id, block, minute)
   snapshot.asking_opens_block(after, minute, id)
   if is_running {
     prove not clashes_at(after, id, minute)

@@ -112,6 +112,10 @@ pub fn is_no_worse(before: Model, after: Model) -> Bool {
     if week < was_week or (week == was_week and liters > was_liters) { return false }
   }
 
+  has_no_new_fault(before, after)
+}
+
+fn has_no_new_fault(before: Model, after: Model) -> Bool {
   for minute, supply in after.supplies {
     for it in supply.complaints {
       :faults(faults) = it.matter else continue
@@ -133,6 +137,13 @@ fn shuts_off_no_other(before: Model, after: Model, timer: Int) -> Bool {
   }
 
   true
+}
+
+// Rules 3, 4 and 7.
+pub fn suits_network(before: Model, after: Model, timer: Int) -> Bool {
+  not clashes(after, timer)
+    and has_no_new_fault(before, after)
+    and shuts_off_no_other(before, after, timer)
 }
 
 fn Estate.smallest_move(self, before: Model, timer: Int) -> Program? {

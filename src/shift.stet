@@ -1,6 +1,5 @@
 // Finds the smallest allowed shift for one block's line. The rules are numbered as in NOTES.md.
 import ./allowance
-import ./drawing_time { Tally, are_gains, is_kept }
 import ./period { are_loads_of }
 import ./plan { Plan, TimerId }
 import ./reservoir { Shortage }
@@ -65,9 +64,8 @@ proof fn compares_rightly(before: Plan, was: Water, after: Plan, now: Water) {
   claim now.is_no_worse_than(was) == shift_rules.water_fares_no_worse(before, after)
 }
 
-// The plan with the line moved by `shift` minutes, its week's loads, and the minutes that each
-// block has gained since the original plan.
-pub data Move { shift: Int, plan: Plan, loads: List<Load>, gains: List<Int> }
+// The plan with the line moved by `shift` minutes, and its week's loads.
+pub data Move { shift: Int, plan: Plan, loads: List<Load> }
 
 // Whether the shift is smaller than the other, or as small and no later.
 spec fn comes_first(shift: Int, other: Int) -> Bool {
@@ -78,7 +76,6 @@ spec fn comes_first(shift: Int, other: Int) -> Bool {
 // plan for each shift.
 fn try_shift(
   edit trial: Trial,
-  edit tally: Tally,
   barred: [Span],
   water: Water,
   edit after: Plan,
@@ -89,24 +86,19 @@ fn try_shift(
     is_on(barred, minute) == not is_free(trial.before, trial.id, minute)
   }
 
-  proved require identical(tally.before, trial.before), tally.id == trial.id
   proved require shift % 15 == 0, 0 < max(shift, -shift) <= 84 * 60
   claim identical(trial.before, old trial.before) and trial.id == old trial.id
-  claim identical(tally.before, old tally.before) and tally.id == old tally.id
-  claim identical(tally.original, old tally.original)
   claim after.differs_only_in(trial.before, trial.id)
-  claim (result is not none) == can_shift(tally.original, trial.before, trial.id, shift)
+  claim (result is not none) == can_shift(trial.before, trial.id, shift)
   claim if result is some(move) {
     move.shift == shift
       and is_allowed(trial.before, move.plan, trial.id, shift)
-      and is_kept(tally.original, move.plan)
       and are_loads_of(move.plan, move.loads)
-      and are_gains(tally.original, move.plan, move.gains)
   }
 
   runs = trial.before.timers[trial.id].runs
   after.set_runs(trial.id, runs.map(run => run.shifted(shift)))
-  proof shift_rules.has_one_outcome(tally.original, trial.before, after, trial.id, shift)
+  proof shift_rules.has_one_outcome(trial.before, after, trial.id, shift)
   if not stays_one_line(runs, shift) { return none }
 
   is_barred = week.overlap(after.timers[trial.id].runs, barred)
@@ -118,42 +110,32 @@ fn try_shift(
   new_water = Water(after, loads)
   proof compares_rightly(trial.before, water, after, new_water)
   if not new_water.is_no_worse_than(water) { return none }
-  Move { shift, plan: after, loads, gains: try tally.gains_after(after) }
+  Move { shift, plan: after, loads }
 }
 
-pub fn find(original: Plan, before: Plan, loads: [Load], gains: [Int], id: TimerId) -> Move? {
+pub fn find(before: Plan, loads: [Load], id: TimerId) -> Move? {
   proved require are_loads_of(before, loads), before.is_block_line(id)
-  proved require before.network == original.network, are_gains(original, before, gains)
   claim if result is some(move) {
-    is_allowed(before, move.plan, id, move.shift)
-      and is_kept(original, move.plan)
-      and are_loads_of(move.plan, move.loads)
-      and are_gains(original, move.plan, move.gains)
+    is_allowed(before, move.plan, id, move.shift) and are_loads_of(move.plan, move.loads)
   }
 
   claim every shift: Int {
-    if can_shift(original, before, id, shift) {
-      result is some(move) and comes_first(move.shift, shift)
-    }
+    if can_shift(before, id, shift) { result is some(move) and comes_first(move.shift, shift) }
   }
 
   barred = barred_spans(before, id)
   water = Water(before, loads)
-  var trial = Trial(before, loads, id), tally = Tally(original, before, gains, id)
+  var trial = Trial(before, loads, id)
   var after = copy before
   for steps in 1..max_steps + 1 {
     invariant every shift: Int {
-      if can_shift(original, before, id, shift) { max(shift, -shift) >= 15 * steps }
+      if can_shift(before, id, shift) { max(shift, -shift) >= 15 * steps }
     }
 
     size = steps * step_minutes
-    if try_shift(edit trial, edit tally, barred, water, edit after, -size) is some(move) {
-      return move
-    }
+    if try_shift(edit trial, barred, water, edit after, -size) is some(move) { return move }
 
-    if try_shift(edit trial, edit tally, barred, water, edit after, size) is some(move) {
-      return move
-    }
+    if try_shift(edit trial, barred, water, edit after, size) is some(move) { return move }
   }
 
   none

@@ -14,8 +14,7 @@ const network = """
 // The shift in minutes for the last of the timer lines.
 fn shift_for(lines: [Str], tank: Str = "capacity=1000000000") -> Int? {
   plan = read_plan("reservoir Dam elevation=100 {tank}\n{network}\n{lines.join("\n")}")
-  gains = drawing_time.no_gains(plan)
-  find(plan, plan, period.week_loads(plan), gains, plan.timers.size - 1)?.shift
+  find(plan, period.week_loads(plan), plan.timers.size - 1)?.shift
 }
 
 const merlot = "timer Merlot Wed 05:00 for 1h"
@@ -93,14 +92,20 @@ test "a line keeps a valve open for a block that relies on it" {
     == 60
 }
 
-test "a line may not shut off a starved block, if that leaves it less time" {
+test "a line may not shut off a starved block" {
   expect shift_for([young(99, "Wed 05:00 for 1m"), opener]) is none
   expect shift_for([young(99, "Wed 05:00 for 1m"), "timer Gate Wed 05:00 for 1m", opener]) == 15
 }
 
-test "a starved block may be shut off, if the line gives it as much time elsewhere" {
+test "a starved block may not be shut off, even if the line gives it as much time elsewhere" {
   // Young is starved only beside Merlot and Gated. On Thursday, Gate is closed.
   lines = ["timer Merlot Wed 05:00 for 2h", young(42, "Wed 05:00 for 30m")]
-  expect shift_for([lines[0], lines[1], "timer Young Thu 05:00 for 30m", opener]) == 22 * 60 + 30
+  expect shift_for([lines[0], lines[1], "timer Young Thu 05:00 for 30m", opener]) is none
   expect shift_for([lines[0], lines[1], "timer Young Thu 05:00 for 29m", opener]) is none
+}
+
+test "a line may shut off its own block's other line, but only where it was starved already" {
+  own_opener = "timer Young Wed 05:00 for 2h opens Gate"
+  expect shift_for([merlot, syrah, young(42, "Wed 05:00 for 1h"), own_opener]) == 60
+  expect shift_for([merlot, syrah, young(15, "Wed 05:00 for 1h"), own_opener]) is none
 }

@@ -2,7 +2,6 @@
 // numbered as in NOTES.md.
 import ./allowance { overdraft }
 import ./balance { has_dry_minute }
-import ./drawing_time
 import ./plan { Plan }
 import ./reservoir { lasts_the_season, liters_short }
 import ./trial { suits_network }
@@ -69,7 +68,7 @@ spec fn is_dry_no_sooner(before: Plan, after: Plan) -> Bool {
   }
 }
 
-// Whether that shift of that line turns one plan into the other, and keeps rules 1 to 6.
+// Whether that shift of that line turns one plan into the other, and keeps all the rules.
 pub spec fn is_allowed(before: Plan, after: Plan, id: Int, shift: Int) -> Bool {
   opaque
 
@@ -82,18 +81,14 @@ pub spec fn is_allowed(before: Plan, after: Plan, id: Int, shift: Int) -> Bool {
     and water_fares_no_worse(before, after)
 }
 
-// Whether the shift keeps those, and rule 7 too. `original` is the plan that `fit` was given.
-pub spec fn can_shift(original: Plan, plan: Plan, id: Int, shift: Int) -> Bool {
+pub spec fn can_shift(plan: Plan, id: Int, shift: Int) -> Bool {
   opaque
 
-  any after: Plan {
-    is_allowed(plan, after, id, shift) and drawing_time.is_kept(original, after)
-  }
+  any after: Plan { is_allowed(plan, after, id, shift) }
 }
 
 // A shift leads to only one plan, so it's enough to try that one.
-pub proof fn has_one_outcome(original: Plan, before: Plan, after: Plan, id: Int, shift: Int) {
+pub proof fn has_one_outcome(before: Plan, after: Plan, id: Int, shift: Int) {
   require is_shifted(before, after, id, shift)
-  claim can_shift(original, before, id, shift)
-    == (is_allowed(before, after, id, shift) and drawing_time.is_kept(original, after))
+  claim can_shift(before, id, shift) == is_allowed(before, after, id, shift)
 }

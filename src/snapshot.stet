@@ -1,6 +1,6 @@
 // The state of the whole network in one minute of the week.
 import ./flow
-import ./network { Kind }
+import ./network { Kind, PartId }
 import ./plan { Plan, TimerId }
 import ./pressure { Pressure }
 import ./supply { Supply }
@@ -149,6 +149,9 @@ pub fn Snapshot.new(plan: Plan, minute: Minute) -> Snapshot {
   pressures = pressure.pressures(plan.network, plan.reservoir.elevation, is_open, flows)
   Snapshot { minute, running, is_open, flows, pressures }
 }
+
+// Whether the part, or a valve on its way, is closed.
+pub fn Snapshot.is_shut_off(self, part: PartId) -> Bool { @pressures[part] is :shut_off(_) }
 
 // The running timers of the blocks that no valve has shut off.
 pub fn Snapshot.drawing(self, plan: Plan) -> List<TimerId> {

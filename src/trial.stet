@@ -3,6 +3,7 @@
 // Within a period, all that a move can change is whether the line is running. So each period is
 // worked out at most twice, however many shifts are tried.
 import ./clash { clashes_at }
+import ./drawing_time { is_drawing }
 import ./flow
 import ./period { are_loads_of, is_steady }
 import ./plan { Plan, TimerId }
@@ -22,8 +23,24 @@ pub spec fn has_no_new_fault(before: Plan, after: Plan, minute: Int) -> Bool {
   }
 }
 
+// Whether each block that drew in that minute still does, apart from the line's own.
+pub spec fn shuts_off_no_other(before: Plan, after: Plan, id: Int, minute: Int) -> Bool {
+  opaque
+
+  0 <= id < before.timers.size and every block, part in before.network.parts {
+    if part.kind is :block(_)
+        and block != before.timers[id].part
+        and is_drawing(before, block, minute) {
+      is_drawing(after, block, minute)
+    }
+  }
+}
+
+// Rules 3, 4 and 7 for a shift.
 pub spec fn suits_network(before: Plan, after: Plan, id: Int, minute: Int) -> Bool {
-  not clashes_at(after, id, minute) and has_no_new_fault(before, after, minute)
+  not clashes_at(after, id, minute)
+    and has_no_new_fault(before, after, minute)
+    and shuts_off_no_other(before, after, id, minute)
 }
 
 // What the blocks draw in a minute, unless the move is ruled out by what happens in it.
@@ -105,12 +122,37 @@ pub fn Trial.new(before: Plan, loads: [Load], id: TimerId) -> Trial {
   Trial { before, id, slots, slot_at: week.positions(spans), bad_minutes: [] }
 }
 
+// `now` is how things stand after the move.
+fn shuts_off_another(before: Plan, after: Plan, id: TimerId, now: Snapshot) -> Bool {
+  proved require after.differs_only_in(before, id), before.is_block_line(id)
+  proved require now.shows(after, state_at(after, now.minute))
+  claim result == not shuts_off_no_other(before, after, id, now.minute)
+
+  proof only_a_lost_opening_shuts_off(before, after, id, now.minute)
+  timer = after.timers[id]
+  if timer.opens is none or timer.is_running(now.minute) { return false }
+
+  was = Snapshot(before, now.minute)
+  for block in 0..before.network.parts.size {
+    if before.is_block(block)
+        and block != timer.part
+        and now.is_shut_off(block)
+        and not was.is_shut_off(block) {
+      return true
+    }
+  }
+
+  false
+}
+
 // Even where the line stops running, a block can lose pressure, since a pump's curve may rise.
 fn effect_in(before: Plan, after: Plan, id: TimerId, minute: Minute) -> Effect {
-  proved require after.is_like(before), after.is_block_line(id)
+  proved require after.differs_only_in(before, id), before.is_block_line(id)
   claim result.is_true(before, after, id, minute)
 
   now = Snapshot(after, minute)
+  if shuts_off_another(before, after, id, now) { return :ruled_out }
+
   shortfalls = shortfall.find(after, now)
   proof clash.named_if_clashing(after, minute, shortfalls, id)
   if clash.is_named(shortfalls, id) { return :ruled_out }
@@ -211,6 +253,21 @@ pub fn Trial.loads_after(edit self, after: Plan) -> List<Load>? {
   loads
 }
 
+// Rule 7 only ever holds back a line with `opens`, and only for a minute when it no longer runs.
+pub proof fn only_a_lost_opening_shuts_off(before: Plan, after: Plan, id: Int, minute: Int) {
+  require before.is_block_line(id), after.differs_only_in(before, id)
+  claim if after.timers[id].opens is none or is_on(after.timers[id].runs, minute) {
+    shuts_off_no_other(before, after, id, minute)
+  }
+
+  spec own = before.timers[id].part
+  prove every block in 0..before.network.parts.size {
+    block == own or not before.network.is_beyond(block, own)
+  } by {
+    before.network.ends_at_blocks(block, own)
+  }
+}
+
 // What's found for one move in one minute holds for the whole period, and for other moves.
 proof fn holds_all_period(effect: Effect, before: Plan, tried: Plan, id: Int, span: Span, at: Int) {
   require tried.differs_only_in(before, id), is_steady(before, span), span.start <= at < span.end()
@@ -229,6 +286,8 @@ proof fn holds_all_period(effect: Effect, before: Plan, tried: Plan, id: Int, sp
       snapshot.same_timers_same_state(after, minute, tried, at)
       prove clashes_at(after, id, minute) == clashes_at(tried, id, at)
       prove has_no_new_fault(before, after, minute) == has_no_new_fault(before, tried, at)
+      prove shuts_off_no_other(before, after, id, minute)
+        == shuts_off_no_other(before, tried, id, at)
     }
   }
 }

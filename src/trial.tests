@@ -1,5 +1,7 @@
+import ./model { Model }
+import ./model_fit { Estate }
 import ./reader { read_plan }
-import ./vineyards { Time, Vineyard }
+import ./vineyards { Program, Time, Vineyard }
 
 // The loads' draws, if the plan's last line had just this run.
 fn draws_if_moved(text: Str, start: Minute, length: Int) -> List<Int>? {
@@ -52,5 +54,22 @@ test "what's remembered from other tries changes nothing" (vineyard: Vineyard, t
     if found is some(loads) {
       expect rates_by_minute(loads) == rates_by_minute(period.week_loads(after))
     }
+  }
+}
+
+test "the model rules out the same moves, whatever was tried before" (
+  estate: Estate,
+  times: [Time; 4],
+) {
+  vineyard = estate.gated().vineyard
+  before = read_plan(vineyard.plan_text())
+  id = before.timers.find_where(timer => before.is_block(timer.part)) else return
+  was = Model(vineyard)
+  var after = copy before, trial = Trial(before, period.week_loads(before), id)
+  for time in times {
+    var moved = copy vineyard
+    moved.programs[id] = Program { ..vineyard.programs[id], start: time }
+    after.set_runs(id, read_plan(moved.plan_text()).timers[id].runs)
+    expect (trial.loads_after(after) is not none) == model_fit.suits_network(was, Model(moved), id)
   }
 }

@@ -60,7 +60,7 @@ mv gated plan
 expect_quick_fit 'behind one valve' 0 394 0
 
 # Each line that may move opens a valve for a block that's always starved. Nearly every shift keeps
-# the first six rules, and leaves that block less time.
+# the first six rules, and shuts that block off.
 awk 'BEGIN {
   print "reservoir Dam elevation=100 capacity=100000000\nlosses wide 1000000:1\nseason 4"
   for (i = 0; i < 100; i++) {
