@@ -516,6 +516,7 @@ test "fit comes back to a line that had no room at first" with scenarios {
     [
       "Moved line 10 (Merlot) from Mon 03:30 to Mon 01:00.",
       "Moved line 11 (Syrah) from Mon 03:00 to Mon 06:00.",
+      "Block Syrah now draws for 2h00m a week, up from 1h00m.",
       "Shortfalls left: 0.",
     ],
   )
@@ -786,6 +787,25 @@ test "fit doesn't swap a starved block's hour for one when no water reaches it" 
     "Shortfalls left: 3.",
   ]
   expect_fit(plan, [], comments, exit_code: 1)
+}
+
+test "fit says so if it pulls a block's lines apart, and doubles its water" with scenarios {
+  plan = two_blocks + """
+    timer Merlot Mon 05:00 for 2h fixed
+    timer Syrah Mon 05:00 for 2h
+    timer Syrah Mon 05:00 for 2h
+    season 4
+    """
+  expect_fit(
+    plan,
+    [("05:00 for 2h\ntimer Syrah Mon 05:00", "07:00 for 2h\ntimer Syrah Mon 03:00")],
+    [
+      "Moved line 7 (Syrah) from Mon 05:00 to Mon 07:00.",
+      "Moved line 8 (Syrah) from Mon 05:00 to Mon 03:00.",
+      "Block Syrah now draws for 4h00m a week, up from 2h00m.",
+      "Shortfalls left: 0.",
+    ],
+  )
 }
 
 test "check prints what the model does" (vineyard: Vineyard) with scenarios {
