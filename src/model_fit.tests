@@ -180,6 +180,17 @@ pub fn Estate.fitted(self) -> Estate {
   }
 }
 
+fn hours(minutes: Int) -> Text { "{minutes / 60}h{(minutes % 60).zero_pad(2)}m" }
+
+fn drawing_comments(before: Model, after: Model) -> List<Text> {
+  block_ids.filter_map(block => {
+    was = before.minutes_drawing(block)
+    now = after.minutes_drawing(block)
+    if now <= was { return none }
+    "# Block P{block} now draws for {hours(now)} a week, up from {hours(was)}."
+  })
+}
+
 // What `fit` should print, if it turns this estate into that one.
 pub fn Estate.printed(self, fitted: Estate) -> Text {
   model = Model(fitted.vineyard)
@@ -205,6 +216,7 @@ pub fn Estate.printed(self, fitted: Estate) -> Text {
     }
   }
 
+  lines.extend(drawing_comments(Model(@vineyard), model))
   lines.push("# Shortfalls left: {model.complaints().size}.\n")
   lines.join("\n")
 }
