@@ -21,7 +21,7 @@ None.
 12. `check` accepts the plan that `fit` prints, and finds no clash for any moved line.
 13. Running `fit` on its own output moves nothing.
 14. A timed valve is open in just the minutes when one of its own lines, or a line that opens it, is running.
-15. A plan without `opens` gets the same answers as it did before there was `opens`.
+15. `fit` tells of every block that it leaves drawing for longer.
 
 ## Other rules that a user would notice
 - A run includes its first minute and not its end, so back-to-back programs don't overlap. Every week has
@@ -92,5 +92,8 @@ None.
 - `fit` prints the plan byte for byte, but for the DAYS and TIMES of moved lines. Their times are written as
   HH:MM, in their old order. DAYS stay as written if the set of days is the same, and are otherwise listed
   from Monday on.
+- Just before "Shortfalls left", `fit` has a comment for each block that draws for longer than in the given
+  plan, whatever the reason, in the plan's order. Zero is written `0h00m`. They change neither the count nor
+  the exit code.
 - `fit` ends the plan's last line if need be. That line end and its own comments' are LF, even in a plan that
   has CR LF. The comments of an earlier `fit` stay, like any others.

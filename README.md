@@ -168,7 +168,6 @@ Proved of `fit`:
 Only tested:
 
 - Reading the plan, and refusing a mistake, such as too much suction, with its line number.
-- That a plan without `opens` gets the answers that it did before there was `opens`.
 - That what comes back is listed once, with touching times joined, and the order of everything.
 - That `at` gives each warning once, and in order.
 - The hours and liters that the totals say the blocks draw, and the Blocks column of `timeline`.

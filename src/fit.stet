@@ -1,7 +1,7 @@
 // Moves the lines that clash, one at a time.
 import ./clash { clashes }
 import ./harm { is_no_worse }
-import ./period { are_loads_of }
+import ./period { Period, are_loads_of, is_week_of }
 import ./plan { Plan, TimerId }
 import ./shift
 import ./shift_rules { can_shift }
@@ -110,7 +110,9 @@ fn Fitted.make_pass(edit self, edit loads: List<Load>, original: Plan) -> Bool {
   has_moved
 }
 
-pub fn move_lines(original: Plan) -> Fitted {
+pub fn move_lines(original: Plan, periods: [Period]) -> Fitted {
+  proved require is_week_of(original, periods)
+
   // `fit` never makes a plan worse.
   claim is_no_worse(original, result.plan)
   claim result.spares_bystanders(original)
@@ -127,7 +129,6 @@ pub fn move_lines(original: Plan) -> Fitted {
     identical(result.plan, original) and not result.fates.has(:moved)
   }
 
-  periods = period.run_week(original)
   clashing = clash.find_all(original, periods)
   fates = List.filled_by(original.timers.size, id => first_fate(original, id, clashing))
   var fitted = Fitted { plan: original, fates }, loads = period.loads_of(periods)

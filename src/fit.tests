@@ -16,7 +16,8 @@ const network = """
 
 // Each timer line's fate, and its first start afterward.
 fn outcome(lines: [Str]) -> List<Text> {
-  fitted = move_lines(read_plan("{network}\n{lines.join("\n")}"))
+  plan = read_plan("{network}\n{lines.join("\n")}")
+  fitted = move_lines(plan, period.run_week(plan))
   List.filled_by(fitted.fates.size, id => {
     "{fitted.fates[id].name} {week.minute_text(fitted.plan.timers[id].runs[0].start)}"
   })
@@ -84,7 +85,7 @@ fn Line.words(self) -> Text {
 
 test "a block whose own lines stay put draws whenever it did" (lines: [Line; 4]) {
   given = read_plan("{behind_gate}\n{lines.map(line => line.words()).join("\n")}")
-  fitted = move_lines(given)
+  fitted = move_lines(given, period.run_week(given))
   var moved_blocks = Set<Int>()
   for id, fate in fitted.fates {
     if fate == :moved { moved_blocks.add(given.timers[id].part) }

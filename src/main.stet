@@ -6,6 +6,7 @@ import ./reader { BadPlan, read_plan }
 import ./plan { Plan }
 import ./findings
 import ./fit
+import ./notices
 import ./period
 import ./report
 import ./rewrite
@@ -46,14 +47,17 @@ fn check(plan: Plan) -> Outcome {
 }
 
 fn fit_plan(file: [u8], plan: Plan) -> Outcome {
-  claim if fit.move_lines(plan) returns fitted {
+  claim if period.run_week(plan) returns before and fit.move_lines(plan, before) returns fitted {
     result.exit.code == if findings.is_sound(fitted.plan) { 0 } else { 1 }
   }
 
-  fitted = fit.move_lines(plan)
-  found = findings.gather(fitted.plan, period.run_week(fitted.plan))
+  before = period.run_week(plan)
+  fitted = fit.move_lines(plan, before)
+  after = period.run_week(fitted.plan)
+  changes = notices.compare(plan, before, fitted.plan, after)
+  found = findings.gather(fitted.plan, after)
   Outcome {
-    output: rewrite.write(file, plan, fitted, shortfalls_left: found.size),
+    output: rewrite.write(file, plan, fitted, changes, shortfalls_left: found.size),
     exit: if found.is_empty() { :success } else { :shortfalls },
   }
 }

@@ -1,8 +1,10 @@
 // Writes a plan's file again, with the lines that `fit` has moved. It works on bytes, since a
 // comment needn't be UTF-8.
 import ./fit { Fitted }
+import ./notices { Notices }
 import ./plan { Plan, Timer }
 import ./week { Day, Span, minutes_per_day }
+import ./wording { duration_text }
 
 // The DAYS and TIMES of a timer line.
 data When { days: Text, times: Text }
@@ -45,8 +47,25 @@ fn with_when(line: [u8], when: When) -> List<u8> {
   concat([written, rest])
 }
 
+fn notices_text(plan: Plan, notices: Notices) -> Text {
+  var text = ""
+  for block, notice in notices.drawing {
+    rise = notice else continue
+    text += "# Block {plan.name_of(block)} now draws for {duration_text(rise.now)} a week, "
+      + "up from {duration_text(rise.was)}.\n"
+  }
+
+  text
+}
+
 // `original` is the plan that was read from the file.
-pub fn write(file: [u8], original: Plan, fitted: Fitted, shortfalls_left: Int) -> List<u8> {
+pub fn write(
+  file: [u8],
+  original: Plan,
+  fitted: Fitted,
+  notices: Notices,
+  shortfalls_left: Int,
+) -> List<u8> {
   var lines = (file.strip_suffix("\n") else file).split('\n').map(line => copy line), comments = ""
   for id, timer in original.timers {
     label = "line {timer.line} ({original.name_of(timer.part)})"
@@ -66,6 +85,7 @@ pub fn write(file: [u8], original: Plan, fitted: Fitted, shortfalls_left: Int) -
     lines.join("\n"),
     "\n",
     comments,
+    notices_text(original, notices),
     "# Shortfalls left: {shortfalls_left.with_commas()}.\n",
   ])
 }

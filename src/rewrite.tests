@@ -12,7 +12,13 @@ fn moved_by(minutes: Int, line: [u8], shortfalls_left: Int = 0) -> List<u8> {
   original = read_plan(file)
   var plan = copy original
   plan.set_runs(0, original.timers[0].runs.map(run => run.shifted(minutes)))
-  printed = write(file, original, Fitted { plan, fates: [:moved] }, shortfalls_left)
+  printed = write(
+    file,
+    original,
+    Fitted { plan, fates: [:moved] },
+    Notices { drawing: [] },
+    shortfalls_left,
+  )
   copy (printed.strip_prefix(layout) else panic("the other lines are kept"))
 }
 

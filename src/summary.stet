@@ -1,28 +1,22 @@
 // The week's totals, which follow the findings.
 import unicode
+import ./drawing_time
 import ./period { Period, is_week_of }
 import ./plan { Plan }
 import ./reservoir { Outlook, Shortage }
 import ./tank { liters_down, liters_up }
-import ./week { minutes_per_hour }
-import ./wording { liters_text }
-
-fn duration_text(minutes: Int) -> Text {
-  if minutes == 0 { return "never" }
-  "{minutes / minutes_per_hour}h{(minutes % minutes_per_hour).zero_pad(2)}m"
-}
+import ./wording { duration_text, liters_text }
 
 fn blocks_text(plan: Plan, periods: [Period]) -> Text {
-  var minutes = List.filled(plan.network.parts.size, 0)
-  for period in periods {
-    for id in period.drawing_blocks(plan) { minutes[id] += period.load.span.length }
-  }
+  proved require is_week_of(plan, periods)
 
+  minutes = drawing_time.weekly(plan, periods)
   var rows: List<List<Text>> = [["Block", "Draws for", "Weekly demand"]]
   for id, part in plan.network.parts {
     if not plan.is_block(id) { continue }
     liters = liters_up(part.demand() * minutes[id])
-    rows.push([part.name, duration_text(minutes[id]), liters_text(liters)])
+    duration = if minutes[id] == 0 { "never" } else { duration_text(minutes[id]) }
+    rows.push([part.name, duration, liters_text(liters)])
   }
 
   unicode.format_table(rows, [:left, :right, :right])
