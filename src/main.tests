@@ -808,6 +808,69 @@ test "fit says so if it pulls a block's lines apart, and doubles its water" with
   )
 }
 
+test "fit says so if it gives one block's water to another" with scenarios {
+  plan = two_blocks.replace("capacity=1000000", "capacity=16000") + """
+    timer Merlot Mon 05:00 for 2h fixed
+    timer Syrah Mon 05:00 for 2h
+    refill 16000 Sun 12:00 for 1h
+    """
+  comments = [
+    "Moved line 7 (Syrah) from Mon 05:00 to Mon 03:00.",
+    "Block Merlot is now dry for 2h00m in week 1, up from 1h00m.",
+    "Shortfalls left: 1.",
+  ]
+  expect_fit(plan, [("Syrah Mon 05:00", "Syrah Mon 03:00")], comments, exit_code: 1)
+}
+
+test "fit tells of drawing for longer, and then of the first week that's drier" with scenarios {
+  plan = """
+    reservoir Dam elevation=100 capacity=100000 start=32000
+    curve c 0:48 16000:38
+    pump P from=Dam curve=c limit=10000
+    valve Gate from=P state=timed
+    block Merlot from=P elevation=100 flow=8000 needs=15
+    block Syrah from=P elevation=100 flow=8000 needs=15
+    block Malbec from=P elevation=100 flow=1000 needs=15
+    block Nursery from=Gate elevation=100 flow=100 needs=15
+    timer Merlot Mon 05:00 for 2h fixed
+    timer Syrah Mon 05:00 for 2h
+    timer Malbec Tue 05:00 for 1h
+    timer Gate Sun 14:00 for 1h
+    timer Nursery Sun 15:00 for 1h
+    refill 16000 Sun 12:00 for 1h
+    season 4
+    """
+  expect_fit(
+    plan,
+    [("Syrah Mon 05:00", "Syrah Mon 03:00"), ("Sun 15:00", "Sun 14:00")],
+    [
+      "Moved line 10 (Syrah) from Mon 05:00 to Mon 03:00.",
+      "Moved line 13 (Nursery) from Sun 15:00 to Sun 14:00.",
+      "Block Nursery now draws for 1h00m a week, up from 0h00m.",
+      "Block Merlot is now dry for 2h00m in week 2, up from 1h00m.",
+      "Shortfalls left: 1.",
+    ],
+    exit_code: 1,
+  )
+}
+
+test "fit tells of a drier week however far off it is, unless it's after the season"
+    with scenarios {
+  plan = two_blocks.replace("capacity=1000000", "capacity=32016000") + """
+    timer Merlot Mon 05:00 for 2h fixed
+    timer Syrah Mon 05:00 for 2h
+
+    """
+  drier =
+    "# Block Merlot is now dry for 2h00m in week 1,001, up from 1h00m.\n# Shortfalls left: 1.\n"
+  with_tool(() => {
+    expect run_command("fit -", input: plan).stdout.ends_with("to Mon 03:00.\n{drier}")
+    expect run_command("fit -", input: plan + "season 1001").stdout.ends_with(drier)
+    expect run_command("fit -", input: plan + "season 1000").stdout
+      .ends_with("to Mon 03:00.\n# Shortfalls left: 0.\n")
+  })
+}
+
 test "check prints what the model does" (vineyard: Vineyard) with scenarios {
   model = Model(vineyard)
   expected = model_output.shortfalls(model)
