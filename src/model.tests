@@ -185,6 +185,30 @@ pub fn Model.first_dry_week(self) -> ReservoirWeek? {
   week
 }
 
+// The dry minutes of any week, if the programs keep repeating.
+fn Model.dry_minutes(self, number: Int) -> List<Int> {
+  var week = @first_dry_week() else return []
+  if number < week.number { return [] }
+  while week.number < number {
+    start = week.levels[week_minutes - 1]
+    week = @week_after(week)
+
+    // A week that ends as it began comes back forever, and more water never makes a week dry.
+    end = week.levels[week_minutes - 1]
+    if end == start or (end > start and week.dry.is_empty()) { break }
+  }
+
+  week.dry
+}
+
+// Says for each of `block_ids` how long it draws from a dry reservoir in that week.
+pub fn Model.minutes_dry(self, number: Int) -> List<Int> {
+  dry = @dry_minutes(number)
+  block_ids.map(block => {
+    dry.count(minute => @supplies[minute].drawing.any(timer => @vineyard.target(timer) == block))
+  })
+}
+
 // Adds a minute to the stretches so far, which are all before it.
 fn add_minute(edit stretches: List<Stretch>, minute: Int) {
   if edit stretches.last() is some(last) and last.end == minute {

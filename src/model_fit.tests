@@ -191,6 +191,35 @@ fn drawing_comments(before: Model, after: Model) -> List<Text> {
   })
 }
 
+// With no season, it looks at a few weeks from each plan's first dry one.
+fn weeks_to_compare(before: Model, after: Model) -> List<Int> {
+  if before.vineyard.season is some(weeks) { return List.filled_by(weeks, i => i + 1) }
+  [before.first_dry_week()?.number, after.first_dry_week()?.number]
+    .filter_map(first => first)
+    .flat_map(first => List.filled_by(5, i => first + i))
+    .sorted()
+}
+
+fn dry_comments(before: Model, after: Model) -> List<Text> {
+  weeks = weeks_to_compare(before, after)
+    .map(week => (week, before.minutes_dry(week), after.minutes_dry(week)))
+  var comments = List<Text>()
+  for at, block in block_ids {
+    (week, was, now) = weeks.first_where(it => it.2[at] > it.1[at]) else continue
+    comments.push(
+      "# Block P{block} is now dry for {hours(now[at])} in week {week.with_commas()}, "
+        + "up from {hours(was[at])}."
+    )
+  }
+
+  comments
+}
+
+// What `fit` should say of the blocks, if it turns one vineyard into the other.
+pub fn block_comments(before: Model, after: Model) -> List<Text> {
+  drawing_comments(before, after) + dry_comments(before, after)
+}
+
 // What `fit` should print, if it turns this estate into that one.
 pub fn Estate.printed(self, fitted: Estate) -> Text {
   model = Model(fitted.vineyard)
@@ -216,7 +245,7 @@ pub fn Estate.printed(self, fitted: Estate) -> Text {
     }
   }
 
-  lines.extend(drawing_comments(Model(@vineyard), model))
+  lines.extend(block_comments(Model(@vineyard), model))
   lines.push("# Shortfalls left: {model.complaints().size}.\n")
   lines.join("\n")
 }
