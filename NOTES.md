@@ -21,7 +21,7 @@ None.
 12. `check` accepts the plan that `fit` prints, and finds no clash for any moved line.
 13. Running `fit` on its own output moves nothing.
 14. A timed valve is open in just the minutes when one of its own lines, or a line that opens it, is running.
-15. `fit` tells of every block that it leaves drawing for longer.
+15. `fit` tells of every block that it leaves drawing for longer, or dry for longer in a week of the season.
 
 ## Other rules that a user would notice
 - A run includes its first minute and not its end, so back-to-back programs don't overlap. Every week has
@@ -93,7 +93,9 @@ None.
   HH:MM, in their old order. DAYS stay as written if the set of days is the same, and are otherwise listed
   from Monday on.
 - Just before "Shortfalls left", `fit` has a comment for each block that draws for longer than in the given
-  plan, whatever the reason, in the plan's order. Zero is written `0h00m`. They change neither the count nor
-  the exit code.
+  plan, whatever the reason, and then one for each that's dry for longer. Each kind is in the plan's order of
+  blocks, and zero is written `0h00m`. They change neither the count nor the exit code.
+- A block is dry in a minute when it draws and the reservoir is dry. `fit` compares each whole week of the
+  season, or every week if there's no season, and names the first in which the block is dry for longer.
 - `fit` ends the plan's last line if need be. That line end and its own comments' are LF, even in a plan that
   has CR LF. The comments of an earlier `fit` stay, like any others.

@@ -41,7 +41,13 @@ times changed, and ends with what it did:
     # Moved line 18 (Merlot) from Mon,Thu 05:00 to Mon,Thu 08:00.
     # Moved line 19 (Riesling) from Mon,Thu 07:00 to Mon,Thu 08:00.
     # No room for line 20 (Syrah).
+    # Block Merlot is now dry for 0h44m in week 6, up from 0h00m.
     # Shortfalls left: 3.
+
+Read the comments on blocks before you use the plan. A move can leave a block drawing for longer, as when two
+of its lines overlapped, or change which block is drawing when the reservoir runs dry. `fit` tells of each
+block that now draws for longer, and then of each that's dry for longer in a week of the season, with the
+first such week.
 
 It moves one line at a time, from the last to the first, so "No room" doesn't mean that no schedule
 exists. Moving two lines together, a line that doesn't clash or a valve's line may still make room.

@@ -98,7 +98,7 @@ fn add_to_each(edit sums: List<Int>, blocks: Set<PartId>, minutes: Int) {
 
 // The rest of this file is lemmas.
 
-pub proof fn draws_by_a_line(plan: Plan, block: Int, minute: Int) {
+proof fn draws_by_a_line(plan: Plan, block: Int, minute: Int) {
   require 0 <= block < plan.network.parts.size, plan.network.parts[block].kind is :block(_)
   claim is_drawing(plan, block, minute) == any id, timer in plan.timers {
     timer.part == block and state_at(plan, minute).is_drawing(plan, id)

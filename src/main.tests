@@ -573,6 +573,7 @@ test "fit does to the example what README.md shows" with scenarios {
     "Moved line 18 (Merlot) from Mon,Thu 05:00 to Mon,Thu 08:00.",
     "Moved line 19 (Riesling) from Mon,Thu 07:00 to Mon,Thu 08:00.",
     "No room for line 20 (Syrah).",
+    "Block Merlot is now dry for 0h44m in week 6, up from 0h00m.",
     "Shortfalls left: 3.",
   ]
   expect_fit(hillside.utf8_lossy().trim_end(), moves, comments, exit_code: 1)

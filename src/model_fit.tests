@@ -216,7 +216,7 @@ fn dry_comments(before: Model, after: Model) -> List<Text> {
 }
 
 // What `fit` should say of the blocks, if it turns one vineyard into the other.
-pub fn block_comments(before: Model, after: Model) -> List<Text> {
+fn block_comments(before: Model, after: Model) -> List<Text> {
   drawing_comments(before, after) + dry_comments(before, after)
 }
 

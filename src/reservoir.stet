@@ -17,7 +17,7 @@ pub fn first_week(plan: Plan, loads: [Load]) -> List<Step> {
 }
 
 // It may be after the season's end.
-fn first_dry_week(plan: Plan, loads: [Load]) -> Week? {
+pub fn first_dry_week(plan: Plan, loads: [Load]) -> Week? {
   proved require are_loads_of(plan, loads)
   claim if result is some(dry) {
     dry.number >= 1
@@ -45,7 +45,7 @@ fn first_dry_week(plan: Plan, loads: [Load]) -> Week? {
   found
 }
 
-fn week_after(plan: Plan, loads: [Load], previous: Week) -> Week {
+pub fn week_after(plan: Plan, loads: [Load], previous: Week) -> Week {
   proved require are_loads_of(plan, loads)
   proved require previous.number >= 1 and are_steps_of(plan, loads, previous.number, previous.steps)
   claim result.number == previous.number + 1

@@ -55,6 +55,12 @@ fn notices_text(plan: Plan, notices: Notices) -> Text {
       + "up from {duration_text(rise.was)}.\n"
   }
 
+  for block, notice in notices.dry {
+    drier = notice else continue
+    text += "# Block {plan.name_of(block)} is now dry for {duration_text(drier.rise.now)} "
+      + "in week {drier.number.with_commas()}, up from {duration_text(drier.rise.was)}.\n"
+  }
+
   text
 }
 

@@ -16,7 +16,7 @@ fn moved_by(minutes: Int, line: [u8], shortfalls_left: Int = 0) -> List<u8> {
     file,
     original,
     Fitted { plan, fates: [:moved] },
-    Notices { drawing: [] },
+    Notices { drawing: [], dry: [] },
     shortfalls_left,
   )
   copy (printed.strip_prefix(layout) else panic("the other lines are kept"))

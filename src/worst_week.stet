@@ -1,7 +1,7 @@
 // Why no later week is worse than the one after a dry week. Only proofs use this module.
 import ./balance { capacity, dry_count, has_dry_minute, is_dry, level, unmet, week_start }
 import ./plan { Plan }
-import ./week { minutes_per_week }
+import ./week { Minute, minutes_per_week }
 
 proof fn more_stays_more(plan: Plan, low: Int, high: Int, minutes: Int) {
   require 0 <= low <= high
@@ -46,4 +46,27 @@ pub proof fn follows_a_dry_one(plan: Plan, dry: Int, later: Int) {
   dry_is_as_if_empty(plan, dry, minutes_per_week)
   more_stays_more(plan, 0, week_start(plan, later - 1), minutes_per_week)
   fuller_is_no_worse(plan, dry + 1, later, minutes_per_week)
+}
+
+// If the week after a dry one is dry too, it ends as it began.
+proof fn stays_as_low(plan: Plan, dry: Int, later: Int) {
+  require 1 <= dry < later, has_dry_minute(plan, dry), has_dry_minute(plan, dry + 1)
+  decreases later
+  claim week_start(plan, later) == week_start(plan, dry + 1)
+
+  dry_is_as_if_empty(plan, dry, minutes_per_week)
+  dry_is_as_if_empty(plan, dry + 1, minutes_per_week)
+  if later > dry + 1 { stays_as_low(plan, dry, later - 1) }
+}
+
+// All the weeks after a dry one have the same dry minutes.
+pub proof fn later_weeks_are_alike(plan: Plan, dry: Int, later: Int) {
+  require 1 <= dry < later, has_dry_minute(plan, dry)
+  claim every minute: Minute { is_dry(plan, later, minute) == is_dry(plan, dry + 1, minute) }
+
+  if has_dry_minute(plan, dry + 1) {
+    stays_as_low(plan, dry, later)
+  } else {
+    follows_a_dry_one(plan, dry, later)
+  }
 }
