@@ -216,6 +216,63 @@ test "all of the next week is counted, even past the season's end" with scenario
   })
 }
 
+// Syrah's last run of the season goes on into the hour when Merlot's next would be.
+fn last_night(capacity: Int, syrah_flow: Int) -> Text {
+  """
+    reservoir Dam elevation=130 capacity={capacity}
+    block Merlot from=Dam elevation=100 flow=8000 needs=15
+    block Syrah from=Dam elevation=100 flow={syrah_flow} needs=15
+    timer Merlot Mon 05:00 for 1h
+    timer Syrah Sun 22:00 for 8h
+    season 1
+    """
+}
+
+test "a run that begins after the season doesn't fail a plan whose water lasts" with scenarios {
+  plan = last_night(capacity: 8500, syrah_flow: 10)
+  expected = """
+    Block   Draws for  Weekly demand
+    Merlot      1h00m        8,000 L
+    Syrah       8h00m           80 L
+
+    The blocks ask for 8,080 L a week.
+    Reservoir Dam goes from 8,500 L to 420 L in week 1.
+    If the programs keep repeating, it first runs dry in week 2, which is 7,660 L short.
+    Week 3 is 8,080 L short, and dry for 8h00m. No later week is worse.
+
+    0 shortfalls found.
+
+    """
+  with_tool(() => {
+    expect run_command("check -", input: plan) == CommandResult { stdout: expected }
+    expect run_command("at - Mon 05:30", input: plan).stdout.ends_with("Sun 22:00 for 8h\n")
+  })
+}
+
+test "after the season, only its own runs draw and are named" with scenarios {
+  expected = """
+    Reservoir Dam is dry in week 2.
+      when: Mon 05:30-06:00
+      line 5: timer Syrah Sun 22:00 for 8h
+
+    Block   Draws for  Weekly demand
+    Merlot      1h00m        8,000 L
+    Syrah       8h00m        8,000 L
+
+    The blocks ask for 16,000 L a week.
+    Reservoir Dam goes from 21,500 L to 5,500 L in week 1.
+    If the programs keep repeating, it first runs dry in week 2, which is 10,500 L short.
+    Week 3 is 16,000 L short, and dry for 8h00m. No later week is worse.
+
+    1 shortfall found.
+
+    """
+  with_tool(() => {
+    expect run_command("check -", input: last_night(capacity: 21500, syrah_flow: 1000))
+      == CommandResult { exit_code: 1, stdout: expected }
+  })
+}
+
 test "timeline has a row for each period" with scenarios {
   plan = """
     reservoir Dam elevation=20 capacity=3000
