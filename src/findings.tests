@@ -1,6 +1,6 @@
 import ./model { Complaint, Fault, Matter, Model, Stretch }
 import ./reader { read_plan }
-import ./vineyards { Vineyard }
+import ./vineyards { Season, Vineyard }
 
 // The two lines draw 2,000 L and 1,016 2/3 L.
 fn with_allowance(liters: Int) -> List<Finding> {
@@ -59,7 +59,7 @@ fn as_complaint(finding: Finding) -> Complaint {
   Complaint { matter, timers: finding.timers.map(id => Int(id)) }
 }
 
-test "the findings are the model's, with the same times and timer lines" (vineyard: Vineyard) {
+fn expect_findings_as_model(vineyard: Vineyard) {
   plan = read_plan(vineyard.plan_text())
   found = gather(plan, period.run_week(plan))
   expected = Model(vineyard).complaints()
@@ -71,4 +71,19 @@ test "the findings are the model's, with the same times and timer lines" (vineya
       finding.times.map(span => Stretch { start: span.start, end: span.start + span.length }),
     ),
   )
+}
+
+test "the findings are the model's, with the same times and timer lines" (vineyard: Vineyard) {
+  expect_findings_as_model(vineyard)
+}
+
+test "the findings are the model's when the water runs out as the season ends" (
+  vineyard: Vineyard,
+) {
+  dry = Model(vineyard).first_dry_week() else return
+  for weeks in [dry.number - 1, dry.number] {
+    if Season.of(weeks) is some(season) {
+      expect_findings_as_model(Vineyard { ..vineyard, season })
+    }
+  }
 }

@@ -218,6 +218,29 @@ fn add_minute(edit stretches: List<Stretch>, minute: Int) {
   }
 }
 
+// After the season's last Sunday 24:00, a block draws only in runs that began before then.
+fn Model.add_dry_minutes_after(self, weeks: Int, edit found: Map<Complaint, List<Stretch>>) {
+  var last = @first_week()
+  while last.number < weeks { last = @week_after(last) }
+
+  ends = @vineyard.programs.map(program => (program.starts().max() else 0) + program.length())
+  var level = last.levels[week_minutes - 1]
+  for minute in 0..(ends.max() else 0) - week_minutes {
+    timers = @supplies[minute].drawing.filter(timer => week_minutes + minute < ends[timer])
+    draw = block_ids
+      .filter(block => timers.any(timer => @vineyard.target(timer) == block))
+      .sum(block => @vineyard.demand(block))
+    level = min(level + @refills[minute] - draw, 60 * @vineyard.full_liters())
+    if level < 0 {
+      add_minute(
+        edit found.get_or_insert(Complaint { matter: :dry(weeks + 1), timers }, []),
+        minute,
+      )
+      level = 0
+    }
+  }
+}
+
 fn Model.add_dry_minutes(self, edit found: Map<Complaint, List<Stretch>>) {
   var overrun = 0
   for timer, program in @vineyard.programs {
@@ -228,7 +251,12 @@ fn Model.add_dry_minutes(self, edit found: Map<Complaint, List<Stretch>>) {
   }
 
   first = @first_dry_week() else return
-  until = min(first.number, @vineyard.season else first.number) * week_minutes + overrun
+  var until = first.number * week_minutes + overrun
+  if @vineyard.season is some(weeks) and weeks <= first.number {
+    until = weeks * week_minutes
+    @add_dry_minutes_after(weeks, edit found)
+  }
+
   for week in [first, @week_after(first)] {
     for minute in week.dry.filter(it => (week.number - 1) * week_minutes + it < until) {
       complaint = Complaint { matter: :dry(week.number), timers: @supplies[minute].drawing }
