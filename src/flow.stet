@@ -9,7 +9,7 @@ pub spec fn has_open_path(network: Network, is_open: [Bool], id: Int) -> Bool {
 }
 
 // What a part lets out of the network.
-spec fn outflow(network: Network, is_open: [Bool], id: Int) -> Int {
+pub spec fn outflow(network: Network, is_open: [Bool], id: Int) -> Int {
   if not 0 <= id < network.parts.size or not has_open_path(network, is_open, id) { return 0 }
   if network.parts[id].kind is :block(block) { block.demand } else { 0 }
 }

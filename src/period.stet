@@ -3,13 +3,14 @@ import ./flow
 import ./network { PartId }
 import ./plan { Plan, TimerId }
 import ./shortfall { Shortfall }
-import ./snapshot { Snapshot, state_at }
+import ./snapshot { Snapshot, run_on_draw, state_at }
 import ./tank { Load }
-import ./week { Minute, Span, is_on }
+import ./week { Minute, Span, is_on, runs_on }
 
 pub data Period {
   load: Load,  // on the reservoir
   drawing: List<TimerId>,
+  running_on: List<TimerId>,  // those of `drawing` that are in a run which started last week
   shortfalls: List<Shortfall>,
 }
 
@@ -17,6 +18,9 @@ pub data Period {
 pub spec fn is_steady(plan: Plan, span: Span) -> Bool {
   every minute in span.start..span.end() {
     (every timer in plan.timers { is_on(timer.runs, minute) == is_on(timer.runs, span.start) })
+      and (every timer in plan.timers {
+        runs_on(timer.runs, minute) == runs_on(timer.runs, span.start)
+      })
       and every line in plan.refills { is_on(line.runs, minute) == is_on(line.runs, span.start) }
   }
 }
@@ -26,8 +30,10 @@ pub spec fn Period.is_true_at(self, plan: Plan, minute: Int) -> Bool {
   state = state_at(plan, minute)
   @load.refill == plan.inflow(minute)
     and @load.draw == state.draw()
+    and @load.run_on == run_on_draw(plan, minute)
     and shortfall.tell_all(plan, state, @shortfalls)
-    and every id: TimerId { @drawing.has(id) == state.is_drawing(plan, id) }
+    and (every id: TimerId { @drawing.has(id) == state.is_drawing(plan, id) })
+    and every id: TimerId { @running_on.has(id) == snapshot.draws_on(plan, id, minute) }
 }
 
 // Whether the periods fill the week, and each is right about every one of its minutes.
@@ -39,12 +45,16 @@ pub spec fn is_week_of(plan: Plan, periods: [Period]) -> Bool {
   }
 }
 
+pub spec fn is_load_at(plan: Plan, load: Load, minute: Int) -> Bool {
+  load.refill == plan.inflow(minute)
+    and load.draw == state_at(plan, minute).draw()
+    and load.run_on == run_on_draw(plan, minute)
+}
+
 // Whether the loads fill the week, and each has the refill and the draw of all its minutes.
 pub spec fn are_loads_of(plan: Plan, loads: [Load]) -> Bool {
   week.fills_week(loads.map(load => load.span)) and every load in loads {
-    every minute in load.span.start..load.span.end() {
-      load.refill == plan.inflow(minute) and load.draw == state_at(plan, minute).draw()
-    }
+    every minute in load.span.start..load.span.end() { is_load_at(plan, load, minute) }
   }
 }
 
@@ -93,13 +103,19 @@ pub proof fn has_a_period(plan: Plan, periods: [Period], minute: Minute) {
 }
 
 fn load_in(plan: Plan, span: Span, now: Snapshot) -> Load {
-  proved require now.shows(plan, state_at(plan, span.start))
+  proved require now.minute == span.start, now.shows(plan, state_at(plan, span.start))
   claim result.span == span and result.refill == plan.inflow(span.start)
   claim result.draw == state_at(plan, span.start).draw()
+  claim result.run_on == run_on_draw(plan, span.start)
   claim tank.can_count(result.draw) and tank.can_count(result.refill)
 
   proof flow.trunks_carry_all(plan.network, now.is_open, now.flows)
-  Load { span, refill: plan.refill_at(span.start), draw: flow.draw(plan.network, now.flows) }
+  Load {
+    span,
+    refill: plan.refill_at(span.start),
+    draw: flow.draw(plan.network, now.flows),
+    run_on: now.run_on(plan),
+  }
 }
 
 fn Period.new(plan: Plan, span: Span) -> Period {
@@ -107,9 +123,12 @@ fn Period.new(plan: Plan, span: Span) -> Period {
   claim tank.can_count(result.load.draw) and tank.can_count(result.load.refill)
 
   now = Snapshot(plan, span.start)
+  drawing = now.drawing(plan)
+  running_on = drawing.filter(id => plan.timers[id].phase_at(span.start) == :running_on)
   Period {
     load: load_in(plan, span, now),
-    drawing: now.drawing(plan),
+    drawing,
+    running_on,
     shortfalls: shortfall.find(plan, now),
   }
 }
@@ -149,9 +168,7 @@ pub fn week_loads(plan: Plan) -> List<Load> {
 
   loads = divide_week(plan).map(span => load_in(plan, span, Snapshot(plan, span.start)))
   prove every load in loads {
-    every minute in load.span.start..load.span.end() {
-      load.refill == plan.inflow(minute) and load.draw == state_at(plan, minute).draw()
-    }
+    every minute in load.span.start..load.span.end() { is_load_at(plan, load, minute) }
   } by {
     nothing_changes(plan, load.span, minute)
   }
@@ -163,4 +180,7 @@ pub proof fn nothing_changes(plan: Plan, span: Span, minute: Int) {
   require is_steady(plan, span), span.start <= minute < span.end()
   claim plan.inflow(minute) == plan.inflow(span.start)
   claim state_at(plan, minute) == state_at(plan, span.start)
+  claim run_on_draw(plan, minute) == run_on_draw(plan, span.start)
+
+  snapshot.same_phases_same_run_on(plan, minute, plan, span.start)
 }

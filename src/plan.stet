@@ -1,7 +1,7 @@
 // All that the manager supplies.
 import ./network { Network, PartId }
 import ./units { Elevation, Flow, Liters, Weeks, max_total_flow }
-import ./week { Minute, Span, is_on }
+import ./week { Minute, Phase, Span, is_on, minutes_per_week, phase_of }
 
 pub data Reservoir { name: Text, elevation: Elevation, capacity: Liters, start: Liters }
   where start <= capacity
@@ -23,6 +23,13 @@ pub fn Timer.is_running(self, minute: Minute) -> Bool {
   claim result == is_on(@runs, minute)
 
   @runs.any(run => run.covers(minute))
+}
+
+pub fn Timer.phase_at(self, minute: Minute) -> Phase {
+  claim result == phase_of(@runs, minute)
+
+  if not @is_running(minute) { return :off }
+  if @runs.any(run => minute + minutes_per_week < run.end()) { :running_on } else { :on }
 }
 
 // Water that comes into the reservoir during each of the runs.

@@ -1,16 +1,16 @@
 // Tries one block's line at other times, and says how the network would fare.
 //
-// Within a period, all that a move can change is whether the line is running. So each period is
-// worked out at most twice, however many shifts are tried.
+// Within a period, all that a move can change is the line's phase. So each period is worked out at
+// most three times, however many shifts are tried.
 import ./clash { clashes_at }
 import ./drawing_time { is_drawing }
 import ./flow
-import ./period { are_loads_of, is_steady }
+import ./period { are_loads_of, is_load_at, is_steady }
 import ./plan { Plan, TimerId }
 import ./shortfall { falls_short }
-import ./snapshot { Snapshot, state_at }
+import ./snapshot { Snapshot, run_on_draw, state_at }
 import ./tank { Load }
-import ./week { Minute, Span, is_on, minutes_per_week }
+import ./week { Minute, Phase, Span, is_on, minutes_per_week, phase_of }
 
 // Whether each part that's starved or overloaded in that minute was so before.
 pub spec fn has_no_new_fault(before: Plan, after: Plan, minute: Int) -> Bool {
@@ -44,30 +44,30 @@ pub spec fn suits_network(before: Plan, after: Plan, id: Int, minute: Int) -> Bo
 }
 
 // What the blocks draw in a minute, unless the move is ruled out by what happens in it.
-type Effect = draws(Int) | ruled_out
+type Effect = draws(draw: Int, run_on: Int) | ruled_out
 
 spec fn Effect.is_true(self, before: Plan, after: Plan, id: Int, minute: Int) -> Bool {
   match self {
-    :draws(draw) =>
-      suits_network(before, after, id, minute) and draw == state_at(after, minute).draw()
+    :draws(draw, run_on) => suits_network(before, after, id, minute)
+      and draw == state_at(after, minute).draw()
+      and run_on == run_on_draw(after, minute)
     :ruled_out => not suits_network(before, after, id, minute)
   }
 }
 
-// Whether it's true in that minute for every move that has the line on then, or else off.
-spec fn Effect.is_certain(self, before: Plan, id: Int, minute: Int, is_running: Bool) -> Bool {
+// Whether it's true in that minute for every move that has the line in that phase then.
+spec fn Effect.is_certain(self, before: Plan, id: Int, minute: Int, phase: Phase) -> Bool {
   opaque
 
   every after: Plan {
-    if after.differs_only_in(before, id) and is_on(after.timers[id].runs, minute) == is_running {
+    if after.differs_only_in(before, id) and phase_of(after.timers[id].runs, minute) == phase {
       @is_true(before, after, id, minute)
     }
   }
 }
 
-// A period of the week before the move, and its effects with the line on and off, once they're
-// known.
-data Slot { span: Span, refill: Int, if_on: Effect?, if_off: Effect? }
+// A period of the week before the move, and its effect for each phase, once that's known.
+data Slot { span: Span, refill: Int, effects: [Effect?; 3] }
 
 spec fn Slot.is_true(self, before: Plan, id: Int) -> Bool {
   opaque
@@ -75,23 +75,22 @@ spec fn Slot.is_true(self, before: Plan, id: Int) -> Bool {
   is_steady(before, @span)
     and @span.end() <= minutes_per_week
     and every minute in @span.start..@span.end() {
-      @refill == before.inflow(minute)
-        and (if @if_on is some(effect) { effect.is_certain(before, id, minute, true) })
-        and if @if_off is some(effect) { effect.is_certain(before, id, minute, false) }
+      @refill == before.inflow(minute) and every phase: Phase {
+        if @effects[Int(phase)] is some(effect) { effect.is_certain(before, id, minute, phase) }
+      }
     }
 }
 
 fn Slot.new(before: Plan, id: TimerId, span: Span, load: Load) -> Slot {
   proved require before.is_block_line(id), is_steady(before, span), span.end() <= minutes_per_week
-  proved require load.refill == before.inflow(span.start),
-    load.draw == state_at(before, span.start).draw()
+  proved require is_load_at(before, load, span.start)
   claim result.span == span and result.is_true(before, id)
 
-  var slot = Slot { span, refill: load.refill, if_on: none, if_off: none }
+  var slot = Slot { span, refill: load.refill, effects: [none, none, none] }
   if not before.timers[id].is_running(span.start) {
-    effect = Effect.draws(load.draw)
+    effect = Effect.draws(load.draw, load.run_on)
     proof holds_all_period(effect, before, before, id, span, span.start)
-    slot.if_off = effect
+    slot.effects[Int(Phase.off)] = effect
   }
 
   slot
@@ -101,8 +100,8 @@ pub type Trial {
   pub readonly before: read Plan,
   pub readonly id: TimerId,
   slots: List<Slot>,
-  slot_at: List<Size>,        // a position in `slots` for each minute of the week
-  bad_minutes: List<Minute>,  // some in which the line can't run
+  slot_at: List<Size>,                 // a position in `slots` for each minute of the week
+  bad_minutes: List<(Minute, Phase)>,  // some in which the line can't run
 }
   claim @before.is_block_line(@id)
   claim every slot in @slots { slot.is_true(@before, @id) }
@@ -110,7 +109,7 @@ pub type Trial {
     at < @slots.size and @slots[at].span.start <= minute < @slots[at].span.end()
   }
 
-  claim every minute in @bad_minutes { Effect.ruled_out.is_certain(@before, @id, minute, true) }
+  claim every bad in @bad_minutes { Effect.ruled_out.is_certain(@before, @id, bad.0, bad.1) }
 
 pub fn Trial.new(before: Plan, loads: [Load], id: TimerId) -> Trial {
   proved require are_loads_of(before, loads), before.is_block_line(id)
@@ -164,25 +163,25 @@ fn effect_in(before: Plan, after: Plan, id: TimerId, minute: Minute) -> Effect {
   }
 
   proof flow.trunks_carry_all(after.network, now.is_open, now.flows)
-  :draws(flow.draw(after.network, now.flows))
+  :draws(flow.draw(after.network, now.flows), now.run_on(after))
 }
 
-fn Trial.effect_at(edit self, after: Plan, minute: Minute, is_running: Bool) -> Effect {
+fn Trial.effect_at(edit self, after: Plan, minute: Minute, phase: Phase) -> Effect {
   proved require after.differs_only_in(@before, @id)
-  proved require is_running == is_on(after.timers[@id].runs, minute)
+  proved require phase == phase_of(after.timers[@id].runs, minute)
   claim identical(@before, old @before) and @id == old @id
   claim result.is_true(@before, after, @id, minute)
   claim every it in minute..@slots[@slot_at[minute]].span.end() {
-    result.is_certain(@before, @id, it, is_running)
+    result.is_certain(@before, @id, it, phase)
   }
 
   at = @slot_at[minute]
-  if (if is_running { @slots[at].if_on } else { @slots[at].if_off }) is some(known) { return known }
+  if @slots[at].effects[Int(phase)] is some(known) { return known }
 
   effect = effect_in(@before, after, @id, minute)
   proof holds_all_period(effect, @before, after, @id, @slots[at].span, minute)
-  if is_running { @slots[at].if_on = effect } else { @slots[at].if_off = effect }
-  if is_running and effect is :ruled_out { @bad_minutes.push(minute) }
+  @slots[at].effects[Int(phase)] = effect
+  if phase != :off and effect is :ruled_out { @bad_minutes.push((minute, phase)) }
   effect
 }
 
@@ -196,11 +195,11 @@ fn Trial.fails_quickly(edit self, after: Plan) -> Bool {
   }
 
   timer = after.timers[@id]
-  if @bad_minutes.any(minute => timer.is_running(minute)) { return true }
+  if @bad_minutes.any(((minute, phase)) => timer.phase_at(minute) == phase) { return true }
   for run in timer.runs {
     last = (run.end() - 1) % minutes_per_week
-    if @effect_at(after, run.start, is_running: true) is :ruled_out { return true }
-    if @effect_at(after, last, is_running: true) is :ruled_out { return true }
+    if @effect_at(after, run.start, timer.phase_at(run.start)) is :ruled_out { return true }
+    if @effect_at(after, last, timer.phase_at(last)) is :ruled_out { return true }
   }
 
   false
@@ -211,14 +210,12 @@ spec fn is_good_load(before: Plan, after: Plan, id: Int, load: Load) -> Bool {
   opaque
 
   every minute in load.span.start..load.span.end() {
-    suits_network(before, after, id, minute)
-      and load.refill == after.inflow(minute)
-      and load.draw == state_at(after, minute).draw()
+    suits_network(before, after, id, minute) and is_load_at(after, load, minute)
   }
 }
 
-// Returns the week's loads after the move. It's none if the line would clash, or a part would fall
-// short in a minute when it didn't before.
+// Returns the week's loads after the move. It's none if the line would clash, or shut off another
+// block, or a part would fall short in a minute when it didn't before.
 pub fn Trial.loads_after(edit self, after: Plan) -> List<Load>? {
   proved require after.differs_only_in(@before, @id)
   claim identical(@before, old @before) and @id == old @id
@@ -228,23 +225,26 @@ pub fn Trial.loads_after(edit self, after: Plan) -> List<Load>? {
   if @fails_quickly(after) { return none }
 
   timer = after.timers[@id]
-  var loads = List<Load>(), start = 0, change = 0, is_running = false
+  var loads = List<Load>(), start = 0, change = 0, phase = Phase.off
   while start < minutes_per_week {
     invariant 0 <= start <= change <= minutes_per_week
-    invariant every minute in start..change { is_on(timer.runs, minute) == is_running }
+    invariant every minute in start..change { phase_of(timer.runs, minute) == phase }
     invariant week.fills_until(loads.map(load => load.span), start)
     invariant every minute in 0..start { suits_network(@before, after, @id, minute) }
 
     if start == change {
-      is_running = timer.is_running(start)
+      phase = timer.phase_at(start)
       change = week.next_change(timer.runs, start)
     }
 
-    :draws(draw) = @effect_at(after, start, is_running) else return none
+    :draws(draw, run_on) = @effect_at(after, start, phase) else return none
     slot = @slots[@slot_at[start]]
     end = min(slot.span.end(), change)
-    load = Load { span: Span { start, length: end - start }, refill: slot.refill, draw }
-    prove every minute in start..end { Effect.draws(draw).is_true(@before, after, @id, minute) }
+    load = Load { span: Span { start, length: end - start }, refill: slot.refill, draw, run_on }
+    prove every minute in start..end {
+      Effect.draws(draw, run_on).is_true(@before, after, @id, minute)
+    }
+
     prove is_good_load(@before, after, @id, load)
     loads.push(load)
     start = end
@@ -273,17 +273,18 @@ proof fn holds_all_period(effect: Effect, before: Plan, tried: Plan, id: Int, sp
   require tried.differs_only_in(before, id), is_steady(before, span), span.start <= at < span.end()
   require effect.is_true(before, tried, id, at)
   claim every minute in span.start..span.end() {
-    effect.is_certain(before, id, minute, is_on(tried.timers[id].runs, at))
+    effect.is_certain(before, id, minute, phase_of(tried.timers[id].runs, at))
   } by {
     prove every after: Plan {
       if after.differs_only_in(before, id)
-          and is_on(after.timers[id].runs, minute) == is_on(tried.timers[id].runs, at) {
+          and phase_of(after.timers[id].runs, minute) == phase_of(tried.timers[id].runs, at) {
         effect.is_true(before, after, id, minute)
       }
     } by {
       period.nothing_changes(before, span, minute)
       period.nothing_changes(before, span, at)
       snapshot.same_timers_same_state(after, minute, tried, at)
+      snapshot.same_phases_same_run_on(after, minute, tried, at)
       prove clashes_at(after, id, minute) == clashes_at(tried, id, at)
       prove has_no_new_fault(before, after, minute) == has_no_new_fault(before, tried, at)
       prove shuts_off_no_other(before, after, id, minute)

@@ -38,8 +38,8 @@ test "a line can't go where it clashes, even if that starves nothing new" {
   ) is none
 }
 
-fn rates_by_minute(loads: [Load]) -> List<(Int, Int)> {
-  loads.flat_map(load => List.filled(load.span.length, (load.refill, load.draw)))
+fn rates_by_minute(loads: [Load]) -> List<(Int, Int, Int)> {
+  loads.flat_map(load => List.filled(load.span.length, (load.refill, load.draw, load.run_on)))
 }
 
 test "what's remembered from other tries changes nothing" (vineyard: Vineyard, times: [Time; 4]) {

@@ -48,6 +48,18 @@ pub spec fn is_on(runs: [Span], minute: Int) -> Bool {
   }
 }
 
+// Whether one of the runs started last week, and is still under way.
+pub spec fn runs_on(runs: [Span], minute: Int) -> Bool {
+  any run in runs { minute + 7 * 24 * 60 - run.start < run.length }
+}
+
+// A line is `on` if it's running, but only in runs that started this week.
+pub type Phase = off | on | running_on
+
+pub spec fn phase_of(runs: [Span], minute: Int) -> Phase {
+  if runs_on(runs, minute) { :running_on } else if is_on(runs, minute) { :on } else { :off }
+}
+
 // Whether there's a minute in which both are under way.
 pub fn overlap(runs: [Span], others: [Span]) -> Bool {
   claim result == any minute: Minute { is_on(runs, minute) and is_on(others, minute) }
@@ -103,7 +115,11 @@ pub fn divide(runs: [Span]) -> List<Span> {
   // Looking at a period's first minute is as good as looking at all of them.
   claim every period in result {
     every run in runs {
-      every minute in period.start..period.end() { run.covers(minute) == run.covers(period.start) }
+      every minute in period.start..period.end() {
+        run.covers(minute) == run.covers(period.start)
+          and (minute + minutes_per_week < run.end())
+            == (period.start + minutes_per_week < run.end())
+      }
     }
   }
 
@@ -137,6 +153,7 @@ pub fn gaps(runs: [Span]) -> List<Span> {
 pub fn next_change(runs: [Span], minute: Minute) -> Int {
   claim minute < result <= minutes_per_week
   claim every later in minute..result { is_on(runs, later) == is_on(runs, minute) }
+  claim every later in minute..result { runs_on(runs, later) == runs_on(runs, minute) }
 
   var next = minutes_per_week
   for run in runs {
