@@ -22,6 +22,7 @@ None.
 13. Running `fit` on its own output moves nothing.
 14. A timed valve is open in just the minutes when one of its own lines, or a line that opens it, is running.
 15. `fit` tells of every block that it leaves drawing for longer, or dry for longer in a week of the season.
+16. No dry minute that's listed counts the draw of a run that begins after the season.
 
 ## Other rules that a user would notice
 - A run includes its first minute and not its end, so back-to-back programs don't overlap. Every week has
@@ -60,6 +61,9 @@ None.
 - Dry hours are listed for the first week that has any, and for the next week's start while the blocks'
   programs run on into it. A season's last week runs on in the same way. Each time is listed under the
   week that it falls in, so a dry spell is cut at Sunday 24:00, unlike the shortfalls that come every week.
+- After the season's last Sunday 24:00, a block draws on the reservoir only in runs that began before then,
+  and only their lines are named for a dry minute. Refills run, and valves are open, as in any week, whichever
+  line opens them. The totals assume that the programs keep repeating.
 - Whenever the totals name a first dry week, whatever the season, the next line covers all of the week
   after it: the liters that it's short and how long it's dry, or else that no later week is dry.
 - A period's Supply in `timeline` is the first of these that holds: `dry` if it has a dry minute in week 1,

@@ -54,7 +54,12 @@ spec fn is_dry_with(plan: Plan, number: Int, minute: Int, timers: [TimerId]) -> 
   opaque
 
   must_list(plan, number, minute) and every id: TimerId {
-    timers.has(id) == state_at(plan, minute).is_drawing(plan, id)
+    timers.has(id)
+      == if plan.season is some(weeks) and number > weeks {
+        snapshot.draws_on(plan, id, minute)
+      } else {
+        state_at(plan, minute).is_drawing(plan, id)
+      }
   }
 }
 
@@ -232,8 +237,14 @@ fn in_network(plan: Plan, periods: [Period]) -> List<Finding> {
   found
 }
 
+// The lines that draw on the reservoir in that period of that week.
+fn lines_in(plan: Plan, current: Period, number: Int) -> List<TimerId> {
+  if plan.is_after_season(number) { current.running_on } else { current.drawing }
+}
+
 // The keys are a week, and the timer lines that are drawing.
 fn spans_by_drawing(
+  plan: Plan,
   periods: [Period],
   spells: [DrySpell],
 ) -> Map<(Int, List<TimerId>), List<Span>> {
@@ -241,18 +252,21 @@ fn spans_by_drawing(
   claim every key, spans in result {
     spans.size > 0 and every span in spans {
       any spell in spells {
-        spell.span == span and key == (spell.week, periods[spell.period].drawing)
+        spell.span == span
+          and key == (spell.week, lines_in(plan, periods[spell.period], spell.week))
       }
     }
   }
 
   claim every spell in spells {
-    result.get((spell.week, periods[spell.period].drawing)) is some(spans) and spans.has(spell.span)
+    result.get((spell.week, lines_in(plan, periods[spell.period], spell.week))) is some(spans)
+      and spans.has(spell.span)
   }
 
   var spans_of = Map<(Int, List<TimerId>), List<Span>>()
   for spell in spells {
-    spans_of.get_or_insert((spell.week, copy periods[spell.period].drawing), []).push(spell.span)
+    spans_of.get_or_insert((spell.week, lines_in(plan, periods[spell.period], spell.week)), [])
+      .push(spell.span)
   }
 
   spans_of
@@ -266,11 +280,11 @@ fn in_reservoir(plan: Plan, periods: [Period]) -> List<Finding> {
   claim has_every_dry_minute(plan, result) and has_no_false_dry_minute(plan, result)
 
   spells = reservoir.dry_spells(plan, period.loads_of(periods))
-  spans_of = spans_by_drawing(periods, spells)
+  spans_of = spans_by_drawing(plan, periods, spells)
   prove every spell in spells {
     spell.span.end() <= week.minutes_per_week
       and every minute in spell.span.start..spell.span.end() {
-        is_dry_with(plan, spell.week, minute, periods[spell.period].drawing)
+        is_dry_with(plan, spell.week, minute, lines_in(plan, periods[spell.period], spell.week))
       }
   }
 

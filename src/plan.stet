@@ -117,6 +117,9 @@ pub fn Plan.set_runs(edit self, id: TimerId, take runs: List<Span>) {
 pub fn Plan.name_of(self, id: PartId) -> Str { @network.parts[id].name }
 pub fn Plan.is_block(self, id: PartId) -> Bool { @network.parts[id].kind is :block(_) }
 
+// The first week has number 1.
+pub fn Plan.is_after_season(self, number: Int) -> Bool { @season is some(weeks) and number > weeks }
+
 // Several lines add up, and overlapping runs of one line don't.
 pub spec fn Plan.inflow(self, minute: Int) -> Int {
   @refills.sum(refill => if is_on(refill.runs, minute) { Int(refill.flow) } else { 0 })

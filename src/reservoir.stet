@@ -1,4 +1,5 @@
 // What becomes of the reservoir as the week repeats.
+import ./after_season
 import ./balance { are_steps_of, dry_count, has_dry_minute, is_dry, unmet }
 import ./period { are_loads_of }
 import ./plan { Plan }
@@ -22,6 +23,7 @@ pub fn first_dry_week(plan: Plan, loads: [Load]) -> Week? {
   claim if result is some(dry) {
     dry.number >= 1
       and has_dry_minute(plan, dry.number)
+      and dry.start == balance.week_start(plan, dry.number)
       and are_steps_of(plan, loads, dry.number, dry.steps)
   }
 
@@ -49,11 +51,13 @@ pub fn week_after(plan: Plan, loads: [Load], previous: Week) -> Week {
   proved require are_loads_of(plan, loads)
   proved require previous.number >= 1 and are_steps_of(plan, loads, previous.number, previous.steps)
   claim result.number == previous.number + 1
+  claim result.start == balance.week_start(plan, result.number)
   claim are_steps_of(plan, loads, result.number, result.steps)
 
-  steps = tank.run(sixtieths(plan.reservoir.capacity), tank.final_level(previous.steps), loads)
+  start = tank.final_level(previous.steps)
+  steps = tank.run(sixtieths(plan.reservoir.capacity), start, loads)
   proof balance.steps_agree(plan, loads, previous.number + 1, steps)
-  Week { number: previous.number + 1, steps }
+  Week { number: previous.number + 1, start, steps }
 }
 
 // By how many liters a whole week falls short, rounded up, and how many of its minutes are dry.
@@ -135,28 +139,37 @@ spec fn runs_on(plan: Plan, minute: Int) -> Bool {
   }
 }
 
-spec fn is_in_season(plan: Plan, number: Int, minute: Int) -> Bool {
-  weeks = plan.season else return true
-  number <= weeks or (number == weeks + 1 and runs_on(plan, minute))
+// The season lasts until its last week's runs have finished.
+spec fn is_dry_in_season(plan: Plan, number: Int, minute: Int) -> Bool {
+  if plan.season is some(weeks) and number > weeks {
+    return number == weeks + 1 and after_season.is_dry(plan, number, minute)
+  }
+
+  is_dry(plan, number, minute)
+}
+
+proof fn dry_in_season_is_dry(plan: Plan) {
+  claim every number: Int {
+    every minute: Minute {
+      if is_dry_in_season(plan, number, minute) { is_dry(plan, number, minute) }
+    }
+  } by {
+    after_season.is_no_drier(plan, number, minute)
+  }
 }
 
 pub spec fn lasts_the_season(plan: Plan) -> Bool {
   every number: Int {
-    every minute: Minute {
-      not (number >= 1 and is_in_season(plan, number, minute) and is_dry(plan, number, minute))
-    }
+    every minute: Minute { not (number >= 1 and is_dry_in_season(plan, number, minute)) }
   }
 }
 
 // Whether the report has to list that minute: it's dry, in the season, and in the first dry week or
 // what runs on from it.
 pub spec fn must_list(plan: Plan, number: Int, minute: Int) -> Bool {
-  number >= 1
-    and is_dry(plan, number, minute)
-    and is_in_season(plan, number, minute)
-    and every earlier in 1..number {
-      not has_dry_minute(plan, earlier) or (earlier == number - 1 and runs_on(plan, minute))
-    }
+  number >= 1 and is_dry_in_season(plan, number, minute) and every earlier in 1..number {
+    not has_dry_minute(plan, earlier) or (earlier == number - 1 and runs_on(plan, minute))
+  }
 }
 
 // For how many minutes of the next week the blocks' programs run on.
@@ -187,42 +200,81 @@ pub spec fn DrySpell.has(self, number: Int, minute: Int) -> Bool {
   @week == number and @span.start <= minute < @span.end()
 }
 
-fn spells_in(plan: Plan, dry_week: Week, before: Int) -> List<DrySpell> {
+spec fn is_dry_just_when(plan: Plan, number: Int, period: Span, dry: Span?) -> Bool {
+  (if dry is some(span) { period.start <= span.start and span.end() == period.end() })
+    and every minute in period.start..period.end() {
+      is_dry_in_season(plan, number, minute) == (dry is some(span) and span.start <= minute)
+    }
+}
+
+// Says which part of each of that week's periods is dry in the season.
+fn dry_parts(plan: Plan, loads: [Load], whole: Week) -> List<Span?> {
+  proved require are_loads_of(plan, loads), are_steps_of(plan, loads, whole.number, whole.steps)
+  proved require whole.start == balance.week_start(plan, whole.number)
+  claim result.size == loads.size
+  claim every at, dry in result { is_dry_just_when(plan, whole.number, loads[at].span, dry) }
+
+  match plan.season {
+    some(weeks) if whole.number == weeks + 1 =>
+      after_season.follow(plan, loads, whole).map(step => step.dry)
+    some(weeks) if whole.number > weeks => List.filled(loads.size, none)
+    else => whole.steps.map(step => step.dry)
+  }
+}
+
+fn spells_in(plan: Plan, loads: [Load], whole: Week, before: Int) -> List<DrySpell> {
+  proved require are_loads_of(plan, loads), are_steps_of(plan, loads, whole.number, whole.steps)
+  proved require whole.start == balance.week_start(plan, whole.number)
   claim every spell in result {
-    spell.week == dry_week.number
-      and spell.period < dry_week.steps.size
-      and dry_week.steps[spell.period].dry is some(dry)
-      and spell.span.start == dry.start
-      and spell.span.end() <= min(dry.end(), before)
-      and every minute: Minute {
-        if minute < spell.span.end() { is_in_season(plan, spell.week, minute) }
+    spell.week == whole.number
+      and spell.period < loads.size
+      and loads[spell.period].span.start <= spell.span.start
+      and spell.span.end() <= min(loads[spell.period].span.end(), before)
+      and every minute in spell.span.start..spell.span.end() {
+        is_dry_in_season(plan, spell.week, minute)
       }
   }
 
-  claim every step in dry_week.steps {
+  claim every minute: Minute {
+    if minute < before and is_dry_in_season(plan, whole.number, minute) {
+      any spell in result { spell.has(whole.number, minute) }
+    }
+  }
+
+  parts = dry_parts(plan, loads, whole)
+  prove every minute: Minute {
+    if is_dry_in_season(plan, whole.number, minute) {
+      any part in parts { part is some(span) and span.start <= minute < span.end() }
+    }
+  } by {
+    week.misses_no_minute(loads.map(load => load.span), minute)
+  }
+
+  spells_before(whole.number, parts, before)
+}
+
+fn spells_before(number: Int, parts: [Span?], before: Int) -> List<DrySpell> {
+  claim every spell in result {
+    spell.week == number
+      and spell.period < parts.size
+      and parts[spell.period] is some(dry)
+      and spell.span.start == dry.start
+      and spell.span.end() <= min(dry.end(), before)
+  }
+
+  claim every part in parts {
     every minute: Minute {
-      if step.dry is some(span)
-          and span.start <= minute < span.end()
-          and minute < before
-          and is_in_season(plan, dry_week.number, minute) {
-        any spell in result { spell.has(dry_week.number, minute) }
+      if part is some(span) and span.start <= minute < min(span.end(), before) {
+        any spell in result { spell.has(number, minute) }
       }
     }
   }
 
-  // The season lasts until its last week's programs have finished.
-  season_end = match plan.season {
-    some(weeks) if dry_week.number == weeks + 1 => overrun(plan)
-    some(weeks) if dry_week.number > weeks => 0
-    else => minutes_per_week
-  }
-
-  until = min(before, season_end)
   var spells = List<DrySpell>()
-  for period, step in dry_week.steps {
-    if step.dry is some(dry) and dry.start < until {
-      span = Span { ..dry, length: min(dry.length, until - dry.start) }
-      spells.push(DrySpell { week: dry_week.number, period, span })
+  for period, part in parts {
+    if part is some(dry) and dry.start < before {
+      span = Span { ..dry, length: min(dry.length, before - dry.start) }
+      spells.push(DrySpell { week: number, period, span })
     }
   }
 
@@ -243,20 +295,12 @@ pub fn listed_shortage(plan: Plan, loads: [Load]) -> Shortage? {
   proved require are_loads_of(plan, loads)
   claim is_listed_shortage(plan, result)
 
+  proof dry_in_season_is_dry(plan)
   dry_week = try first_dry_week(plan, loads)
-  prove every minute: Minute {
-    if is_dry(plan, dry_week.number, minute) {
-      any step in dry_week.steps { step.dry is some(span) and span.start <= minute < span.end() }
-    }
-  } by {
-    week.misses_no_minute(loads.map(load => load.span), minute)
-  }
-
-  spells = spells_in(plan, dry_week, before: minutes_per_week)
+  spells = spells_in(plan, loads, dry_week, before: minutes_per_week)
   if spells.is_empty() { return none }
 
-  prove is_dry(plan, dry_week.number, spells[0].span.start)
-    and is_in_season(plan, dry_week.number, spells[0].span.start)
+  prove is_dry_in_season(plan, dry_week.number, spells[0].span.start)
   proof balance.steps_add_up(plan, loads, dry_week.number, dry_week.steps, loads.size)
   shortage_in(dry_week)
 }
@@ -274,19 +318,9 @@ pub fn dry_spells(plan: Plan, loads: [Load]) -> List<DrySpell> {
     }
   }
 
+  proof dry_in_season_is_dry(plan)
   dry_week = first_dry_week(plan, loads) else return []
   next_week = week_after(plan, loads, dry_week)
-  prove every minute: Minute {
-    (if is_dry(plan, dry_week.number, minute) {
-      any step in dry_week.steps { step.dry is some(span) and span.start <= minute < span.end() }
-    })
-      and if is_dry(plan, next_week.number, minute) {
-        any step in next_week.steps { step.dry is some(span) and span.start <= minute < span.end() }
-      }
-  } by {
-    week.misses_no_minute(loads.map(load => load.span), minute)
-  }
-
-  spells_in(plan, dry_week, before: minutes_per_week)
-    + spells_in(plan, next_week, before: overrun(plan))
+  spells_in(plan, loads, dry_week, before: minutes_per_week)
+    + spells_in(plan, loads, next_week, before: overrun(plan))
 }

@@ -43,6 +43,28 @@ test "the season's last night is checked with the water that Sunday left" {
     == ["week 2 Mon 02:00-05:00"]
 }
 
+test "after the season, a line's next run doesn't count, and refills still come" {
+  last_run = "timer Merlot Sun 23:00 for 6h"
+  expect spells([last_run, "season 1"]) == ["week 2 Mon 04:00-05:00"]
+  expect spells([last_run, "season 1", "refill 250 Mon 01:00 for 1h"]) == ["week 2 Mon 04:30-05:00"]
+
+  // Drip's run keeps the season open while Merlot's line would start again.
+  drip = "block Drip from=Dam elevation=0 flow=1 needs=15\ntimer Drip Sun 23:00 for 48h"
+  expect spells(["timer Merlot Sun,Mon 23:00 for 3h", drip, "season 1"]) == []
+}
+
+test "after the season, a line that doesn't draw still opens its valve" {
+  lines = [
+    "valve Gate from=Dam state=timed",
+    "block Syrah from=Gate elevation=0 flow=6000 needs=15",
+    "block Malbec from=Gate elevation=0 flow=1000 needs=15",
+    "timer Syrah Sun 23:00 for 8h",
+    "timer Malbec Mon 05:00 for 1h opens Gate",
+    "season 1",
+  ]
+  expect spells(lines) == ["week 2 Mon 05:30-06:00"]
+}
+
 test "a dry spell is followed past the week's end" {
   expect spells(["timer Merlot Sun 15:00 for 11h"])
     == ["week 1 Sun 23:00-24:00", "week 2 Mon 00:00-02:00"]

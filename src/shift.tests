@@ -62,6 +62,19 @@ test "a reservoir that lasts the season has to go on lasting it" {
   expect shift_for([gated[0], gated[1]], tank: "capacity=1000000000") is none
 }
 
+test "a line may run on past the season, if there's water for that run alone" {
+  // The week takes 18,000 L, and Gated 6,000 L more after it, while Direct would run again.
+  lines = [
+    "block Direct from=Dam elevation=0 flow=6000 needs=15",
+    "timer Direct Mon 00:00 for 1h",
+    "timer Gate Sun 23:00 for 2h",
+    "timer Gated Sun 20:00 for 2h",
+    "season 1",
+  ]
+  expect shift_for(lines, tank: "capacity=24000") == 180
+  expect shift_for(lines, tank: "capacity=23999") is none
+}
+
 test "a reservoir may not run dry in an earlier week, even by fewer liters" {
   // Week 3 is 5,899 L short, and week 2 would be 99 L short.
   lines = [merlot, "timer Gate Thu 06:00 for 1m", "timer Gated Thu 05:00 for 1m"]

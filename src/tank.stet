@@ -116,8 +116,8 @@ pub fn run(capacity: Sixtieths, start: Sixtieths, loads: [Load]) -> List<Step> {
 
 pub fn final_level(steps: [Step]) -> Sixtieths { steps[steps.size - 1].level }
 
-// The first week has number 1.
-pub data Week { number: Int, steps: List<Step> }
+// The first week has number 1. `start` is the level that it begins with.
+pub data Week { number: Int, start: Sixtieths, steps: List<Step> }
 
 // The level at the start of a week, found by running every week before it.
 pub spec fn week_start(capacity: Int, start: Int, loads: [Load], number: Int) -> Int {
@@ -138,6 +138,7 @@ pub fn first_dry_week(capacity: Sixtieths, start: Sixtieths, loads: [Load]) -> W
   claim if result is some(week) {
     week.number >= 1
       and is_dry_week(capacity, start, loads, week.number)
+      and week.start == week_start(capacity, start, loads, week.number)
       and is_run(capacity, week_start(capacity, start, loads, week.number), loads, week.steps)
   }
 
@@ -149,10 +150,12 @@ pub fn first_dry_week(capacity: Sixtieths, start: Sixtieths, loads: [Load]) -> W
   }
 
   first = run(capacity, start, loads)
-  if first.any(it => it.unmet > 0) { return Week { number: 1, steps: first } }
+  if first.any(it => it.unmet > 0) { return Week { number: 1, start, steps: first } }
   second_start = final_level(first)
   second = run(capacity, second_start, loads)
-  if second.any(it => it.unmet > 0) { return Week { number: 2, steps: second } }
+  if second.any(it => it.unmet > 0) {
+    return Week { number: 2, start: second_start, steps: second }
+  }
 
   // The first week may end lower just because it spilled. The second does only if more is drawn
   // than refilled, and then it spills nothing, so each later week is a copy of it, that much lower.
@@ -179,10 +182,8 @@ pub fn first_dry_week(capacity: Sixtieths, start: Sixtieths, loads: [Load]) -> W
     keeps_falling(capacity, start, loads, lowest, weekly_loss, number)
   }
 
-  Week {
-    number: 2 + weeks_later,
-    steps: run(capacity, second_start - weeks_later * weekly_loss, loads),
-  }
+  dry_start = second_start - weeks_later * weekly_loss
+  Week { number: 2 + weeks_later, start: dry_start, steps: run(capacity, dry_start, loads) }
 }
 
 // With no refill, the tank is short by all that's asked for beyond what it started with.

@@ -47,7 +47,7 @@ test "the first dry week is the one that running every week finds" (
   for number in 1..=110 {
     steps = run(start + room, level, loads)
     if steps.any(it => it.dry is not none) {
-      expected = Week { number, steps }
+      expected = Week { number, start: level, steps }
       break
     }
 
