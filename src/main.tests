@@ -79,6 +79,37 @@ test "at warns of the dry weeks and the allowance in just the minutes that check
   })
 }
 
+test "at begins its warnings with the overloads and starved blocks, in the plan's order"
+    with scenarios {
+  plan = """
+    reservoir Dam elevation=100 capacity=16000
+    curve c 0:48 16000:38
+    pump P from=Dam curve=c limit=10000
+    valve Gate from=P state=timed
+    block Malbec from=Gate elevation=100 flow=2000 needs=15
+    block Merlot from=P elevation=100 flow=8000 needs=15
+    block Syrah from=P elevation=125 flow=8000 needs=15
+    timer Merlot Mon 05:00 for 2h
+    timer Syrah Mon 05:00 for 2h
+    timer Malbec Mon 06:00 for 1h
+    """
+  pump = "Pump P is overloaded: it carries 16,000 L/h, and its limit is 10,000 L/h.\n"
+  malbec = "Block Malbec is starved: valve Gate is closed.\n"
+  syrah = "Block Syrah is starved: it gets 13.00 m, and needs 15 m.\n"
+  dry = "Reservoir Dam is dry in week 1.\n"
+  endings: List<(Text, Text)> = [
+    ("Mon 05:30", "Syrah Mon 05:00 for 2h\n\n{pump}{syrah}"),
+    ("Mon 06:30", "Malbec Mon 06:00 for 1h\n\n{pump}{malbec}{syrah}{dry}"),
+    ("Mon 07:00", "0 timer lines are running.\n"),
+  ]
+  with_tool(() => {
+    for (time, ending) in endings {
+      run = run_command("at - {time}", input: plan)
+      expect run.exit_code == 0 and run.stdout.ends_with(ending)
+    }
+  })
+}
+
 test "at doesn't warn of a dry minute after the season" with scenarios {
   plan = """
     reservoir Dam elevation=130 capacity=5000
