@@ -151,16 +151,23 @@ fn reading_text(reading: Reading) -> Text {
   }
 }
 
-// A blank line, and the first line of each shortfall of water that the report lists in that minute.
+// A blank line, and what the report says is wrong in that minute.
 fn warning_lines(model: Model, minute: Int) -> List<Text> {
-  var ranked = List<(Int, Text)>()
+  var faults = List<Fault>(), ranked = List<(Int, Text)>()
   for complaint, stretches in model.complaints() {
-    if complaint.matter is :faults(_) or not stretches.any(it => it.has(minute)) { continue }
+    if not stretches.any(it => it.has(minute)) { continue }
+    if complaint.matter is :faults(listed) {
+      faults.extend(listed)
+      continue
+    }
+
     rank = if complaint.matter is :dry(week) { week } else { Int.max_value() }
     ranked.push((rank, complaint_text(model.vineyard, complaint, stretches).lines()[0]))
   }
 
-  var lines = ranked.sorted().map(((_, line)) => line)
+  var lines =
+    faults.sorted_by(fault => fault.part()).map(fault => fault_text(model.vineyard, fault))
+  lines.extend(ranked.sorted().map(((_, line)) => line))
   if not lines.is_empty() { lines.insert(0, "") }
   lines
 }

@@ -5,7 +5,7 @@ import ./findings { Subject, has_problem, must_warn }
 import ./period { Period, is_week_of }
 import ./plan { Plan }
 import ./reservoir
-import ./shortfall
+import ./shortfall { Problem }
 import ./snapshot { state_at }
 import ./week { Minute, Span, is_on }
 
@@ -110,5 +110,23 @@ pub proof fn at_agrees_with_check(plan: Plan, periods: [Period], minute: Minute,
   claim if findings.gather(plan, periods) returns found and at_minute(plan, minute) returns warned {
     warned.has(subject)
       == any finding in found { finding.subject == subject and is_on(finding.times, minute) }
+  }
+}
+
+// It warns of just the starved blocks and overloads that `check` lists, with the same figures.
+pub proof fn at_has_the_same_problems(
+  plan: Plan,
+  periods: [Period],
+  minute: Minute,
+  problem: Problem,
+) {
+  require is_week_of(plan, periods)
+  claim if findings.gather(plan, periods) returns found and at_minute(plan, minute) returns warned {
+    (any subject in warned { subject is :network(problems) and problems.has(problem) })
+      == any finding in found {
+        finding.subject is :network(problems)
+          and problems.has(problem)
+          and is_on(finding.times, minute)
+      }
   }
 }
