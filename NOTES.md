@@ -15,7 +15,7 @@ None.
 8. What the report says of later weeks is true. If week N is the first dry one, no later week is more
    liters short, or dry for longer, than week N+1.
 9. `timeline` never says "ok" of a period in which `check` lists a shortfall for week 1.
-10. `at` warns of the reservoir or the allowance in just the minutes that `check` lists for them.
+10. `at` warns of just what `check` lists for that minute.
 11. `fit` never makes a plan worse. No block draws for less time, and nothing is starved or overloaded in a
     minute when it wasn't. The allowance and the reservoir fare no worse, as the rules for a shift put it.
 12. `check` accepts the plan that `fit` prints, and finds no clash for any moved line.
@@ -69,8 +69,9 @@ None.
 - A period's Supply in `timeline` is the first of these that holds: `dry` if it has a dry minute in week 1,
   `short` if a part is starved or overloaded, `over` if `check` lists any of its minutes for the allowance,
   and `ok`.
-- If `check` lists a minute for the reservoir or the allowance, `at` ends with a blank line and the first
-  line of each such shortfall: the dry weeks in rising order, and then the allowance.
+- If `check` lists a minute, `at` ends with one blank line and its warnings, in the words of `check`: each
+  starved block and overloaded pump or pipe, in the plan's order, then the dry weeks in rising order, and then
+  the allowance. It still exits with 0.
 - Only the first mistake in a plan is reported. Day names may be in any case or in full, and all other
   words are case-sensitive.
 - A line ends at LF or CR LF. Any other line break inside it, such as U+2028, is refused, even in a comment.

@@ -22,9 +22,9 @@ Monday's:
 The totals after the shortfalls name the first week in which the reservoir would run dry, whatever the
 season, and say how the next one fares, since no later week is worse. `timeline` calls each period of
 week 1 `dry`, `short` (a part is starved or overloaded), `over` (the allowance) or `ok`, whichever comes
-first. `at` gives the flows and pressures as if the water were there, and then warns if `check` lists
-that minute for the reservoir or the allowance. It follows the whole week for that, so on a huge plan it
-can take nearly as long as `timeline`.
+first. `at` gives the flows and pressures as if the water were there, and then warns of all that `check`
+lists for that minute: starved blocks and overloads, the reservoir and the allowance. It follows the whole
+week for that, so on a huge plan it can take nearly as long as `timeline`.
 
 A plan named `-` is read from standard input. The exit code is 1 if `check` finds a shortfall, or would in
 the plan that `fit` prints, 2 for a mistake in the plan or the command, 3 if the output couldn't be

@@ -35,6 +35,8 @@ test "at shows each part's flow and pressure" with scenarios {
       line 21: timer Syrah Sun 22:00 for 8h
       line 23: timer HillGate Sun 22:00 for 8h
 
+    Block Syrah is starved: it gets 9.27 m, and needs 15 m.
+
     """
   with_tool(() => {
     expect run_command("at hillside.plan Mon 05:30") == CommandResult { stdout: expected }

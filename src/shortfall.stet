@@ -35,7 +35,7 @@ pub spec fn falls_short(supply: Supply, id: Int) -> Bool {
 }
 
 // Whether the part does fall short, and with these figures.
-spec fn Problem.is_true(self, supply: Supply) -> Bool {
+pub spec fn Problem.is_true(self, supply: Supply) -> Bool {
   if not falls_short(supply, @part()) { return false }
   kind = supply.network.parts[@part()].kind
   match self {
@@ -47,6 +47,12 @@ spec fn Problem.is_true(self, supply: Supply) -> Bool {
     :starved(id, gets, needs) =>
       supply.gives(id, gets) and kind is :block(block) and needs == block.needs
   }
+}
+
+// A part has only one problem at a time.
+proof fn is_the_only_one(supply: Supply, one: Problem, other: Problem) {
+  require one.is_true(supply), other.is_true(supply), one.part() == other.part()
+  claim one == other
 }
 
 // Whether `other` draws through a pipe or a pump on the way to the block, or is that block.
@@ -87,6 +93,17 @@ spec fn Problem.is_true_with(self, plan: Plan, state: State, timers: [TimerId]) 
 
 pub spec fn mention(problems: [Problem], id: Int) -> Bool {
   any problem in problems { problem.part() == id }
+}
+
+pub proof fn has_if_mentioned(supply: Supply, problems: [Problem], problem: Problem) {
+  require every it in problems { it.is_true(supply) }
+  claim problems.has(problem) == (problem.is_true(supply) and mention(problems, problem.part()))
+
+  prove every it in problems {
+    if problem.is_true(supply) and it.part() == problem.part() { it == problem }
+  } by {
+    is_the_only_one(supply, it, problem)
+  }
 }
 
 // Whether the shortfalls are all true, and leave out no part that falls short.
@@ -293,7 +310,8 @@ fn timers_by_valve(plan: Plan, now: Snapshot) -> List<List<TimerId>> {
   found
 }
 
-fn find_problems(plan: Plan, now: Snapshot) -> List<Problem> {
+// They come in the plan's order of parts.
+pub fn find_problems(plan: Plan, now: Snapshot) -> List<Problem> {
   spec state = state_at(plan, now.minute)
   proved require now.shows(plan, state)
   claim every problem in result { problem.is_true(state.supply) }

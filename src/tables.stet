@@ -31,7 +31,7 @@ fn pressure_cell(pressure: Pressure) -> Text {
   }
 }
 
-// Every part's flow and pressure in one minute, and any warning that the water isn't there.
+// Every part's flow and pressure in one minute, and a warning of all that falls short then.
 pub fn at_minute(plan: Plan, minute: Minute) -> Text {
   now = Snapshot(plan, minute)
   var rows: List<List<Text>> = [["Part", "Kind", "From", "Flow", "Pressure"]]

@@ -6,7 +6,7 @@ import ./period { Period, is_week_of }
 import ./plan { Plan }
 import ./reservoir
 import ./shortfall { Problem }
-import ./snapshot { state_at }
+import ./snapshot { Snapshot, state_at }
 import ./week { Minute, Span, is_on }
 
 // The worst that happens in a period. Its name is the word that `timeline` shows.
@@ -75,7 +75,7 @@ pub proof fn ok_hides_nothing(plan: Plan, periods: [Period], at: Size, minute: M
 }
 
 // What `check` lists in that minute for the reservoir, week by week, and then for the allowance.
-pub fn at_minute(plan: Plan, minute: Minute) -> List<Subject> {
+fn of_water(plan: Plan, minute: Minute) -> List<Subject> {
   claim every subject: Subject { result.has(subject) == must_warn(plan, minute, subject) }
 
   loads = period.week_loads(plan)
@@ -104,6 +104,28 @@ pub fn at_minute(plan: Plan, minute: Minute) -> List<Subject> {
   subjects
 }
 
+// All that `check` lists in that minute, beginning with the starved blocks and the overloads.
+pub fn at_minute(plan: Plan, minute: Minute) -> List<Subject> {
+  claim every subject: Subject {
+    if subject is not :network(_) { result.has(subject) == must_warn(plan, minute, subject) }
+  }
+
+  claim every problem: Problem {
+    (any subject in result { subject is :network(listed) and listed.has(problem) })
+      == problem.is_true(state_at(plan, minute).supply)
+  }
+
+  problems = shortfall.find_problems(plan, Snapshot(plan, minute))
+  prove every problem: Problem {
+    problems.has(problem) == problem.is_true(state_at(plan, minute).supply)
+  } by {
+    shortfall.has_if_mentioned(state_at(plan, minute).supply, problems, problem)
+  }
+
+  first: List<Subject> = if problems.is_empty() { [] } else { [:network(problems)] }
+  first + of_water(plan, minute)
+}
+
 // `at` warns of the reservoir or the allowance in just the minutes that `check` lists for them.
 pub proof fn at_agrees_with_check(plan: Plan, periods: [Period], minute: Minute, subject: Subject) {
   require is_week_of(plan, periods), subject is not :network(_)
@@ -128,5 +150,17 @@ pub proof fn at_has_the_same_problems(
           and problems.has(problem)
           and is_on(finding.times, minute)
       }
+  }
+
+  spec supply = state_at(plan, minute).supply
+  if findings.gather(plan, periods) returns found {
+    prove every finding in found {
+      if finding.subject is :network(problems) and is_on(finding.times, minute) {
+        problems.has(problem)
+          == (problem.is_true(supply) and shortfall.mention(problems, problem.part()))
+      }
+    } by {
+      if finding.subject is :network(listed) { shortfall.has_if_mentioned(supply, listed, problem) }
+    }
   }
 }
