@@ -50,6 +50,16 @@ expect_quick_fit 'a crowded week, at odd minutes' 1 90 231
 write_plan 6000 'pairs[int(i / 2) % 7 + 1]' 'int(i / 2) * 15 % 600' 120
 expect_quick_fit 'no water to spare' 1 0 400
 
+# The same, but the water runs out only in a run that outlasts the season. Every shift has to be
+# followed through that run.
+sed 's/capacity=100000000/capacity=1000000/' plan > short
+cat short - > plan <<'END'
+block Drip from=Dam elevation=0 flow=1000 needs=1
+timer Drip Sun 23:00 for 168h
+season 1
+END
+expect_quick_fit 'no water after the season' 1 0 400
+
 # The first estate again, behind a valve that each line opens for itself.
 write_plan 3000 '"Mon"' 300 60
 awk '/^pump/ { sub(/P0/, "Pump"); $0 = $0 "\nvalve P0 from=Pump state=timed" }
