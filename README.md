@@ -44,6 +44,9 @@ times changed, and ends with what it did:
     # Block Merlot is now dry for 0h44m in week 6, up from 0h00m.
     # Shortfalls left: 3.
 
+**Never run `fit plan > plan`.** The shell empties the file before `fit` can read it, and the plan is lost.
+Write to a new file, as above.
+
 Read the comments on blocks before you use the plan. A move can leave a block drawing for longer, as when two
 of its lines overlapped, or change which block is drawing when the reservoir runs dry. `fit` tells of each
 block that now draws for longer, and then of each that's dry for longer in a week of the season, with the
@@ -92,7 +95,7 @@ and a line can only name what's above it.
 | `window DAYS TIMES for DURATION` | Hours that a line may move into, such as a night tariff's. Several add up, and one may run past the week's end. With none, any hour will do. |
 | `refill FLOW DAYS TIMES for DURATION` | Water that comes into the reservoir. Several lines add up. |
 | `allowance LITERS` | The most that the blocks may draw in a week. There's no cap by default. |
-| `season WEEKS` | How long the reservoir has to last. By default that's forever. |
+| `season WEEKS` | How long the reservoir has to last. By default that's forever. A run that begins in the last week has to finish, but one that would begin after it doesn't count. |
 
 DAYS are like `daily`, `Mon,Thu` or `Sat-Mon`, TIMES like `05:00` or `05:00,17:30`, and a DURATION like
 `45m` or `2h30m`, up to a week. Flows go up to a billion, volumes to a trillion, meters to 100,000 and a
@@ -140,6 +143,8 @@ Proved of the reservoir and the allowance:
 - Every minute that's listed as dry is dry, and is listed with just the lines that draw in it. The list has
   all of the first dry week's, and those of its programs that run on into the next week, up to the season's
   end. It has no later ones.
+- After the season's last Sunday, only the runs that began before then count toward a dry minute that's
+  listed, and only their lines are named. The totals assume that the programs keep repeating.
 - The liters that the first dry week and the next are short, and the next one's dry time, are what
   following each minute would give. No later week is more liters short than that next one, or dry for
   longer. If it isn't dry, no later week is.
@@ -153,13 +158,15 @@ Proved of `check`, `timeline` and `at`:
   reservoir lasts the season. A block with no timer doesn't count as starved.
 - Each period's Supply in `timeline` is the first of `dry`, `short` and `over` that holds in any of its
   minutes in week 1, or else `ok`. In an `ok` period, all that `check` can list is a later dry week.
-- `at` warns of the reservoir or the allowance in just the minutes that `check` lists for them, with the
-  same weeks and liters.
+- `at` warns of just what `check` lists for that minute: the same starved blocks, overloads, dry weeks and
+  overdraft, with the same figures.
+- The totals give each block the time that it draws in a week.
 
 Proved of `fit`:
 
 - No block draws for less time in the week, and nothing is starved or overloaded in a minute when it
-  wasn't. But a block that was already starved may get less pressure than before.
+  wasn't. But a block that was already starved may get less pressure than before, or no water at all, as
+  behind a pump whose curve rises.
 - A block draws in every minute that it did, unless one of its own lines has moved.
 - The allowance is overdrawn by no more liters.
 - If the reservoir lasted the season, it still does. If it still doesn't last, its first dry week is later, or
@@ -169,6 +176,9 @@ Proved of `fit`:
   of a tie. The seventh, that no other block is shut off, only ever holds back a line with `opens`.
 - In the fitted plan, `check` finds no clash for any moved line. "No room" is said of just the lines that
   may move and still clash, and none of them has an allowed shift. So fitting it again moves nothing.
+- It tells of just the blocks that draw for longer than before, and just those that are dry for longer in a
+  whole week of the season, with the first such week and the right times. The hours that run on after the
+  season aren't compared.
 - It passes the fitted plan just when `check` would.
 
 Only tested:
@@ -176,7 +186,7 @@ Only tested:
 - Reading the plan, and refusing a mistake, such as too much suction, with its line number.
 - That what comes back is listed once, with touching times joined, and the order of everything.
 - That `at` gives each warning once, and in order.
-- The hours and liters that the totals say the blocks draw, and the Blocks column of `timeline`.
+- The liters that the totals say the blocks draw, and the Blocks column of `timeline`.
 - That `fit` takes the lines from last to first, and its count of the shortfalls that are left.
 - That `fit` keeps the plan's other bytes, and that `check` and `fit` accept what it prints and read it as
   the fitted plan.
