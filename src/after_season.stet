@@ -36,7 +36,6 @@ pub fn follow(plan: Plan, loads: [Load], whole: Week) -> List<Step> {
 
   last_runs = loads.map(load => Load { ..load, draw: load.run_on })
   steps = tank.run(tank.sixtieths(plan.reservoir.capacity), whole.start, last_runs)
-  prove are_last_runs(plan, last_runs)
   prove every at, step in steps {
     every minute in loads[at].span.start..loads[at].span.end() {
       is_dry(plan, whole.number, minute) == (step.dry is some(dry) and dry.start <= minute)

@@ -57,11 +57,6 @@ pub fn sum_by_block(plan: Plan, periods: [Period], minutes: [Int]) -> List<Int> 
 
   var sums = List.filled(plan.network.parts.size, 0)
   for at, current in periods {
-    invariant sums.size == plan.network.parts.size
-    invariant every block, part in plan.network.parts {
-      if part.kind is :block(_) { sums[block] == sum_for(plan, periods, minutes, block, at) }
-    }
-
     add_to_each(edit sums, blocks_in(plan, current), minutes[at])
   }
 
@@ -115,7 +110,6 @@ pub proof fn draws_all_period(plan: Plan, periods: [Period], at: Int, block: Int
   } by {
     prove periods[at].is_true_at(plan, minute) and periods[at].is_true_at(plan, span.start)
     draws_by_a_line(plan, block, minute)
-    draws_by_a_line(plan, block, span.start)
   }
 }
 

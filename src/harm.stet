@@ -116,7 +116,6 @@ proof fn waters_no_rival(before: Plan, after: Plan, id: Int, other: Int, block: 
   snapshot.asking_opens_block(after, minute, id)
   changes_just_its_own(before, after, id, minute)
   network.ends_at_blocks(block, own)
-  network.ends_at_blocks(rival, block)
   if before.timers[id].opens is some(valve) {
     prove network.is_beyond(block, valve) and network.is_beyond(own, valve)
 

@@ -154,6 +154,7 @@ proof fn dry_in_season_is_dry(plan: Plan) {
       if is_dry_in_season(plan, number, minute) { is_dry(plan, number, minute) }
     }
   } by {
+    // After the season, the draw is only a part of an ordinary week's.
     after_season.is_no_drier(plan, number, minute)
   }
 }

@@ -49,12 +49,6 @@ pub spec fn Problem.is_true(self, supply: Supply) -> Bool {
   }
 }
 
-// A part has only one problem at a time.
-proof fn is_the_only_one(supply: Supply, one: Problem, other: Problem) {
-  require one.is_true(supply), other.is_true(supply), one.part() == other.part()
-  claim one == other
-}
-
 // Whether `other` draws through a pipe or a pump on the way to the block, or is that block.
 pub spec fn shares_supply(network: Network, block: Int, other: Int) -> Bool {
   any id, part in network.parts {
@@ -95,15 +89,10 @@ pub spec fn mention(problems: [Problem], id: Int) -> Bool {
   any problem in problems { problem.part() == id }
 }
 
+// A part has only one problem at a time.
 pub proof fn has_if_mentioned(supply: Supply, problems: [Problem], problem: Problem) {
   require every it in problems { it.is_true(supply) }
   claim problems.has(problem) == (problem.is_true(supply) and mention(problems, problem.part()))
-
-  prove every it in problems {
-    if problem.is_true(supply) and it.part() == problem.part() { it == problem }
-  } by {
-    is_the_only_one(supply, it, problem)
-  }
 }
 
 // Whether the shortfalls are all true, and leave out no part that falls short.

@@ -286,7 +286,6 @@ proof fn holds_all_period(effect: Effect, before: Plan, tried: Plan, id: Int, sp
       snapshot.same_timers_same_state(after, minute, tried, at)
       snapshot.same_phases_same_run_on(after, minute, tried, at)
       prove clashes_at(after, id, minute) == clashes_at(tried, id, at)
-      prove has_no_new_fault(before, after, minute) == has_no_new_fault(before, tried, at)
       prove shuts_off_no_other(before, after, id, minute)
         == shuts_off_no_other(before, tried, id, at)
     }

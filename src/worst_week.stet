@@ -54,6 +54,7 @@ proof fn stays_as_low(plan: Plan, dry: Int, later: Int) {
   decreases later
   claim week_start(plan, later) == week_start(plan, dry + 1)
 
+  // Both weeks end with what an empty week would leave.
   dry_is_as_if_empty(plan, dry, minutes_per_week)
   dry_is_as_if_empty(plan, dry + 1, minutes_per_week)
   if later > dry + 1 { stays_as_low(plan, dry, later - 1) }
