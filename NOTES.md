@@ -1,10 +1,5 @@
 # Notes
 
-## Open questions about the spec
-- Should `fit` refuse a move that lowers a starved block's pressure? Behind a pump whose curve rises, moving
-  one block's line away lowers the lift, and water may no longer get over a ridge to a block that was only a
-  little short. No valve shuts that block off, so rule 7 allows the move. Only `check` then shows the loss.
-
 ## Rules that must always hold
 1. The flow in each pipe equals the sum of the open outlets beyond it, in whole liters per hour.
 2. A block receives nothing while any valve upstream is closed.

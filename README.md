@@ -60,6 +60,10 @@ A line that `opens` its valve takes the opening with it, so it's far easier to f
 a valve's own line. But it won't move if that would shut off another block in a minute when it drew, even
 one that's already starved. Give each line behind the valve its own `opens` to avoid that.
 
+A block that's already starved can fare worse after a move. Behind a pump whose curve rises, moving another
+block's line away lowers the lift, so water may no longer get over a ridge to the starved block. `fit` allows
+that move and has no comment for it. So whenever shortfalls are left, run `check` on the new plan.
+
 An estate of 200 blocks and 400 timer lines takes a few seconds. It can take half a minute if the lines
 start at odd minutes and nearly every move is ruled out by the reservoir or by a block's lost opening, or if
 each move makes room for just one more. If such lines also start a dozen times a day, it can take two
