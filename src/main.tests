@@ -504,6 +504,7 @@ test "check quotes fixed with its line, and takes no notice of a window" with sc
 test "bad input is refused with exit code 2" with scenarios {
   with_tool(() => {
     expect run_command("at x Mon 05:30") == refused(`"x": no such file or folder`)
+    expect run_command("timeline missing.plan") == refused(`"missing.plan": no such file or folder`)
     expect run_command("at hillside.plan Mon 25:00")
       == refused(`expected a time from 00:00 to 23:59, but found "25:00"`)
     expect run_command("at - Mon 05:30", input: "") == refused("there's no reservoir line")
@@ -959,6 +960,169 @@ test "fit tells of a drier week however far off it is, unless it's after the sea
     expect run_command("fit -", input: plan + "season 1001").stdout.ends_with(drier)
     expect run_command("fit -", input: plan + "season 1000").stdout
       .ends_with("to Mon 03:00.\n# Shortfalls left: 0.\n")
+  })
+}
+
+test "check names an overloaded pipe with the blocks beyond it" with scenarios {
+  plan = """
+    reservoir Dam elevation=130 capacity=100000
+    losses pvc 1000:1 2000:3
+    pipe Thin from=Dam length=100 losses=pvc elevation=100
+    block Merlot from=Thin elevation=100 flow=1200 needs=15
+    block Syrah from=Thin elevation=100 flow=900 needs=15
+    timer Merlot Mon 05:00 for 2h
+    timer Syrah Mon 06:00 for 2h
+    season 4
+    """
+  expected = """
+    Pipe Thin is overloaded: it carries 2,100 L/h, and its loss table ends at 2,000 L/h.
+    Block Merlot is starved: its pressure is unknown while Thin is overloaded.
+    Block Syrah is starved: its pressure is unknown while Thin is overloaded.
+      when: Mon 06:00-07:00
+      line 6: timer Merlot Mon 05:00 for 2h
+      line 7: timer Syrah Mon 06:00 for 2h
+
+    Block   Draws for  Weekly demand
+    Merlot      2h00m        2,400 L
+    Syrah       2h00m        1,800 L
+
+    The blocks ask for 4,200 L a week.
+    Reservoir Dam goes from 100,000 L to 95,800 L in week 1.
+    If the programs keep repeating, it first runs dry in week 24, which is 800 L short.
+    Week 25 is 4,200 L short, and dry for 3h00m. No later week is worse.
+
+    1 shortfall found.
+
+    """
+  with_tool(() => {
+    scenarios.write_file("plans/thin.plan", plan)
+    expect run_command("check plans/thin.plan") == CommandResult { exit_code: 1, stdout: expected }
+  })
+}
+
+// No water gets to either block.
+const ridge_and_tap = """
+  reservoir Dam elevation=130 capacity=10000
+  losses pvc 1000:1 2000:3
+  pipe Ridge from=Dam length=150 losses=pvc elevation=131 suction=2
+  block Merlot from=Ridge elevation=90 flow=1500 needs=15
+  valve Tap from=Dam state=closed
+  block Syrah from=Tap elevation=100 flow=900 needs=15
+  timer Merlot Tue 05:00 for 1h
+  timer Syrah Sun 23:00 for 2h
+  refill 1500 Wed 00:00 for 1h
+  """
+
+test "a block draws beyond a ridge that's too high, but not behind a closed valve" with scenarios {
+  expected = """
+    Block Syrah is starved: valve Tap is closed.
+      when: Sun 23:00-next Mon 01:00
+      line 8: timer Syrah Sun 23:00 for 2h
+
+    Block Merlot is starved: the pressure falls to -4.00 m in pipe Ridge.
+      when: Tue 05:00-06:00
+      line 7: timer Merlot Tue 05:00 for 1h
+
+    Block   Draws for  Weekly demand
+    Merlot      1h00m        1,500 L
+    Syrah       never            0 L
+
+    The blocks ask for 1,500 L a week.
+    Reservoir Dam goes from 10,000 L to 10,000 L in week 1.
+    If the programs keep repeating, it never runs dry.
+
+    2 shortfalls found.
+
+    """
+  with_tool(() => {
+    expect run_command("check -", input: ridge_and_tap)
+      == CommandResult { exit_code: 1, stdout: expected }
+  })
+}
+
+test "at shows the flow to a block that water doesn't reach, and takes a day in full"
+    with scenarios {
+  expected = """
+    Part    Kind           From        Flow     Pressure
+    Ridge   pipe           Dam    1,500 L/h  not reached
+    Merlot  block, open    Ridge  1,500 L/h  not reached
+    Tap     valve, closed  Dam        0 L/h     shut off
+    Syrah   block, closed  Tap        0 L/h     shut off
+
+    1 timer line is running.
+      line 7: timer Merlot Tue 05:00 for 1h
+
+    Block Merlot is starved: the pressure falls to -4.00 m in pipe Ridge.
+
+    """
+  with_tool(() => {
+    expect run_command("at - tuesday 5:30", input: ridge_and_tap)
+      == CommandResult { stdout: expected }
+  })
+}
+
+test "meters may have a plus sign or an exponent" with scenarios {
+  plan = """
+    reservoir Dam elevation=1e2 capacity=10000
+    block Merlot from=Dam elevation=+5 flow=1000 needs=15
+    timer Merlot Mon 05:00 for 1h
+    season 4
+    """
+  expected = """
+    Part    Kind         From       Flow  Pressure
+    Merlot  block, open  Dam   1,000 L/h   95.00 m
+
+    1 timer line is running.
+      line 3: timer Merlot Mon 05:00 for 1h
+
+    """
+  with_tool(() => {
+    expect run_command("at - Mon 05:00", input: plan) == CommandResult { stdout: expected }
+  })
+}
+
+test "a pump curve has to begin at flow 0" with scenarios {
+  plan = "reservoir Dam elevation=100 capacity=10000\ncurve c 8000:45 16000:38\n"
+  with_tool(() => {
+    expect run_command("check -", input: plan)
+      == refused("line 2: expected points whose flows rise from 0")
+  })
+}
+
+test "fit keeps a byte-order mark and CR LF, and ends its own comments with LF" with scenarios {
+  lines = two_blocks + "timer Merlot Mon 05:00 for 2h\ntimer Syrah monday 6:00 for 2h\nseason 4\n"
+  plan = "\u{feff}" + lines.replace("\n", "\r\n")
+  stdout = plan.replace("monday 6:00", "monday 07:00")
+    + "# Moved line 7 (Syrah) from monday 6:00 to monday 07:00.\n# Shortfalls left: 0.\n"
+  with_tool(() => {
+    expect run_command("fit -", input: plan) == CommandResult { stdout }
+  })
+}
+
+// This is the limit that README.md gives. The pump lifts 20 m for both blocks, and 19 m for one.
+test "behind a rising pump curve, fit may take a starved block's water, and only check says so"
+    with scenarios {
+  plan = """
+    reservoir Dam elevation=100 capacity=100000
+    curve c 0:18 2000:20 4000:15
+    losses pvc 1000:0.01
+    pump P from=Dam curve=c
+    pipe Ridge from=P length=100 losses=pvc elevation=119.5
+    block Merlot from=Ridge elevation=100 flow=1000 needs=21
+    block Syrah from=P elevation=100 flow=1000 needs=15
+    timer Merlot Mon 05:00 for 1h fixed
+    timer Syrah Mon 05:00 for 1h
+    season 4
+    """
+  comments = ["Moved line 9 (Syrah) from Mon 05:00 to Mon 04:00.", "Shortfalls left: 1."]
+  expect_fit(plan, [("Syrah Mon 05:00", "Syrah Mon 04:00")], comments, exit_code: 1)
+
+  fitted = plan.replace("Syrah Mon 05:00", "Syrah Mon 04:00")
+  with_tool(() => {
+    expect run_command("check -", input: plan).stdout
+      .starts_with("Block Merlot is starved: it gets 19.99 m, and needs 21 m.")
+    expect run_command("check -", input: fitted).stdout
+      .starts_with("Block Merlot is starved: the pressure falls to -0.51 m in pipe Ridge.")
   })
 }
 
