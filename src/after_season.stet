@@ -3,11 +3,11 @@
 import ./balance { capacity, week_start }
 import ./period { are_loads_of }
 import ./plan { Plan }
-import ./snapshot { run_on_draw }
+import ./snapshot { overrun_draw }
 import ./tank { Load, Step, Week, level_after }
 import ./week
 
-spec fn gain(plan: Plan, minute: Int) -> Int { plan.inflow(minute) - run_on_draw(plan, minute) }
+spec fn gain(plan: Plan, minute: Int) -> Int { plan.inflow(minute) - overrun_draw(plan, minute) }
 
 spec fn level(plan: Plan, number: Int, minutes: Int) -> Int {
   decreases minutes
@@ -34,7 +34,7 @@ pub fn follow(plan: Plan, loads: [Load], whole: Week) -> List<Step> {
       }
   }
 
-  last_runs = loads.map(load => Load { ..load, draw: load.run_on })
+  last_runs = loads.map(load => Load { ..load, draw: load.overrun_draw })
   steps = tank.run(tank.sixtieths(plan.reservoir.capacity), whole.start, last_runs)
   prove every at, step in steps {
     every minute in loads[at].span.start..loads[at].span.end() {

@@ -56,7 +56,7 @@ spec fn is_dry_with(plan: Plan, number: Int, minute: Int, timers: [TimerId]) -> 
   must_list(plan, number, minute) and every id: TimerId {
     timers.has(id)
       == if plan.season is some(weeks) and number > weeks {
-        snapshot.draws_on(plan, id, minute)
+        snapshot.draws_in_overrun(plan, id, minute)
       } else {
         state_at(plan, minute).is_drawing(plan, id)
       }
@@ -239,7 +239,7 @@ fn in_network(plan: Plan, periods: [Period]) -> List<Finding> {
 
 // The lines that draw on the reservoir in that period of that week.
 fn lines_in(plan: Plan, current: Period, number: Int) -> List<TimerId> {
-  if plan.is_after_season(number) { current.running_on } else { current.drawing }
+  if plan.is_after_season(number) { current.overrun_lines } else { current.drawing }
 }
 
 // The keys are a week, and the timer lines that are drawing.

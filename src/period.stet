@@ -3,14 +3,14 @@ import ./flow
 import ./network { PartId }
 import ./plan { Plan, TimerId }
 import ./shortfall { Shortfall }
-import ./snapshot { Snapshot, run_on_draw, state_at }
+import ./snapshot { Snapshot, overrun_draw, state_at }
 import ./tank { Load }
-import ./week { Minute, Span, is_on, runs_on }
+import ./week { Minute, Span, is_on, is_in_overrun }
 
 pub data Period {
   load: Load,  // on the reservoir
   drawing: List<TimerId>,
-  running_on: List<TimerId>,  // those of `drawing` that are in a run which started last week
+  overrun_lines: List<TimerId>,  // those of `drawing` that are in an overrun
   shortfalls: List<Shortfall>,
 }
 
@@ -19,7 +19,7 @@ pub spec fn is_steady(plan: Plan, span: Span) -> Bool {
   every minute in span.start..span.end() {
     (every timer in plan.timers { is_on(timer.runs, minute) == is_on(timer.runs, span.start) })
       and (every timer in plan.timers {
-        runs_on(timer.runs, minute) == runs_on(timer.runs, span.start)
+        is_in_overrun(timer.runs, minute) == is_in_overrun(timer.runs, span.start)
       })
       and every line in plan.refills { is_on(line.runs, minute) == is_on(line.runs, span.start) }
   }
@@ -30,10 +30,12 @@ pub spec fn Period.is_true_at(self, plan: Plan, minute: Int) -> Bool {
   state = state_at(plan, minute)
   @load.refill == plan.inflow(minute)
     and @load.draw == state.draw()
-    and @load.run_on == run_on_draw(plan, minute)
+    and @load.overrun_draw == overrun_draw(plan, minute)
     and shortfall.tell_all(plan, state, @shortfalls)
     and (every id: TimerId { @drawing.has(id) == state.is_drawing(plan, id) })
-    and every id: TimerId { @running_on.has(id) == snapshot.draws_on(plan, id, minute) }
+    and every id: TimerId {
+      @overrun_lines.has(id) == snapshot.draws_in_overrun(plan, id, minute)
+    }
 }
 
 // Whether the periods fill the week, and each is right about every one of its minutes.
@@ -48,7 +50,7 @@ pub spec fn is_week_of(plan: Plan, periods: [Period]) -> Bool {
 pub spec fn is_load_at(plan: Plan, load: Load, minute: Int) -> Bool {
   load.refill == plan.inflow(minute)
     and load.draw == state_at(plan, minute).draw()
-    and load.run_on == run_on_draw(plan, minute)
+    and load.overrun_draw == overrun_draw(plan, minute)
 }
 
 // Whether the loads fill the week, and each has the refill and the draw of all its minutes.
@@ -106,7 +108,7 @@ fn load_in(plan: Plan, span: Span, now: Snapshot) -> Load {
   proved require now.minute == span.start, now.shows(plan, state_at(plan, span.start))
   claim result.span == span and result.refill == plan.inflow(span.start)
   claim result.draw == state_at(plan, span.start).draw()
-  claim result.run_on == run_on_draw(plan, span.start)
+  claim result.overrun_draw == overrun_draw(plan, span.start)
   claim tank.can_count(result.draw) and tank.can_count(result.refill)
 
   proof flow.trunks_carry_all(plan.network, now.is_open, now.flows)
@@ -114,7 +116,7 @@ fn load_in(plan: Plan, span: Span, now: Snapshot) -> Load {
     span,
     refill: plan.refill_at(span.start),
     draw: flow.draw(plan.network, now.flows),
-    run_on: now.run_on(plan),
+    overrun_draw: now.overrun_draw(plan),
   }
 }
 
@@ -124,11 +126,11 @@ fn Period.new(plan: Plan, span: Span) -> Period {
 
   now = Snapshot(plan, span.start)
   drawing = now.drawing(plan)
-  running_on = drawing.filter(id => plan.timers[id].phase_at(span.start) == :running_on)
+  overrun_lines = drawing.filter(id => plan.timers[id].phase_at(span.start) == :overrun)
   Period {
     load: load_in(plan, span, now),
     drawing,
-    running_on,
+    overrun_lines,
     shortfalls: shortfall.find(plan, now),
   }
 }
@@ -180,7 +182,7 @@ pub proof fn nothing_changes(plan: Plan, span: Span, minute: Int) {
   require is_steady(plan, span), span.start <= minute < span.end()
   claim plan.inflow(minute) == plan.inflow(span.start)
   claim state_at(plan, minute) == state_at(plan, span.start)
-  claim run_on_draw(plan, minute) == run_on_draw(plan, span.start)
+  claim overrun_draw(plan, minute) == overrun_draw(plan, span.start)
 
-  snapshot.same_phases_same_run_on(plan, minute, plan, span.start)
+  snapshot.same_phases_same_overrun_draw(plan, minute, plan, span.start)
 }

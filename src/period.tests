@@ -12,7 +12,8 @@ test "last week's runs are counted once for each block, while a valve lets the w
     timer Syrah Sun 23:00 for 4h
     timer Malbec Mon 01:00 for 3h opens Gate
     """)
-  figures = run_week(plan).map(it => "{it.load.span.text()} {it.load.run_on} {it.running_on}")
+  figures =
+    run_week(plan).map(it => "{it.load.span.text()} {it.load.overrun_draw} {it.overrun_lines}")
   expect figures == [
     "Mon 00:00-01:00 100 [0, 1]",
     "Mon 01:00-02:00 120 [0, 2]",

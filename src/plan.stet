@@ -29,7 +29,7 @@ pub fn Timer.phase_at(self, minute: Minute) -> Phase {
   claim result == phase_of(@runs, minute)
 
   if not @is_running(minute) { return :off }
-  if @runs.any(run => minute + minutes_per_week < run.end()) { :running_on } else { :on }
+  if @runs.any(run => minute + minutes_per_week < run.end()) { :overrun } else { :on }
 }
 
 // Water that comes into the reservoir during each of the runs.

@@ -131,8 +131,8 @@ pub fn outlook(plan: Plan, loads: [Load]) -> Outlook? {
   found
 }
 
-// Whether one of the blocks' programs from the week before is still running.
-spec fn runs_on(plan: Plan, minute: Int) -> Bool {
+// Whether one of the blocks' lines is in an overrun.
+spec fn has_block_overrun(plan: Plan, minute: Int) -> Bool {
   any timer in plan.timers {
     plan.network.parts[timer.part].kind is :block(_)
       and any run in timer.runs { minutes_per_week + minute < run.start + run.length }
@@ -166,16 +166,16 @@ pub spec fn lasts_the_season(plan: Plan) -> Bool {
 }
 
 // Whether the report has to list that minute: it's dry, in the season, and in the first dry week or
-// what runs on from it.
+// its overruns.
 pub spec fn must_list(plan: Plan, number: Int, minute: Int) -> Bool {
   number >= 1 and is_dry_in_season(plan, number, minute) and every earlier in 1..number {
-    not has_dry_minute(plan, earlier) or (earlier == number - 1 and runs_on(plan, minute))
+    not has_dry_minute(plan, earlier) or (earlier == number - 1 and has_block_overrun(plan, minute))
   }
 }
 
-// For how many minutes of the next week the blocks' programs run on.
-fn overrun(plan: Plan) -> Int {
-  claim every minute: Minute { (minute < result) == runs_on(plan, minute) }
+// How long the longest overrun of a block's line lasts.
+fn overrun_minutes(plan: Plan) -> Int {
+  claim every minute: Minute { (minute < result) == has_block_overrun(plan, minute) }
 
   var latest_end = minutes_per_week
   for timer in plan.timers {
@@ -306,7 +306,7 @@ pub fn listed_shortage(plan: Plan, loads: [Load]) -> Shortage? {
   shortage_in(dry_week)
 }
 
-// The dry spells of the first week that has any, and of its programs that run on into the next.
+// The dry spells of the first week that has any, and of its overruns into the next.
 pub fn dry_spells(plan: Plan, loads: [Load]) -> List<DrySpell> {
   proved require are_loads_of(plan, loads)
   claim if result.is_empty() { lasts_the_season(plan) }
@@ -323,5 +323,5 @@ pub fn dry_spells(plan: Plan, loads: [Load]) -> List<DrySpell> {
   dry_week = first_dry_week(plan, loads) else return []
   next_week = week_after(plan, loads, dry_week)
   spells_in(plan, loads, dry_week, before: minutes_per_week)
-    + spells_in(plan, loads, next_week, before: overrun(plan))
+    + spells_in(plan, loads, next_week, before: overrun_minutes(plan))
 }

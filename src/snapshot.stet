@@ -4,7 +4,7 @@ import ./network { Kind, PartId }
 import ./plan { Plan, TimerId }
 import ./pressure { Pressure }
 import ./supply { Supply }
-import ./week { Minute, is_on, runs_on }
+import ./week { Minute, is_on, is_in_overrun }
 
 // `is_open`, `flows` and `pressures` have an item for each part.
 pub data Snapshot {
@@ -71,24 +71,24 @@ pub spec fn State.is_asking(self, plan: Plan, timer: Int) -> Bool {
     and plan.network.parts[plan.timers[timer].part].kind is :block(_)
 }
 
-// Whether the line is drawing, in a run that started last week.
-pub spec fn draws_on(plan: Plan, timer: Int, minute: Int) -> Bool {
-  state_at(plan, minute).is_drawing(plan, timer) and runs_on(plan.timers[timer].runs, minute)
+// Whether the line is drawing, in an overrun.
+pub spec fn draws_in_overrun(plan: Plan, timer: Int, minute: Int) -> Bool {
+  state_at(plan, minute).is_drawing(plan, timer) and is_in_overrun(plan.timers[timer].runs, minute)
 }
 
-spec fn has_line_running_on(plan: Plan, part: Int, minute: Int) -> Bool {
-  any timer in plan.timers { timer.part == part and runs_on(timer.runs, minute) }
+spec fn has_line_in_overrun(plan: Plan, part: Int, minute: Int) -> Bool {
+  any timer in plan.timers { timer.part == part and is_in_overrun(timer.runs, minute) }
 }
 
-// What the blocks ask for in runs that started last week. The valves stand as in any week.
-pub spec fn run_on_draw(plan: Plan, minute: Int) -> Int {
+// What the blocks ask for in overruns. The valves stand as in any week.
+pub spec fn overrun_draw(plan: Plan, minute: Int) -> Int {
   opaque
 
   claim 0 <= result <= state_at(plan, minute).draw()
 
   is_open = state_at(plan, minute).supply.is_open
   range_list(0, plan.network.parts.size).sum(id => {
-    if has_line_running_on(plan, id, minute) { flow.outflow(plan.network, is_open, id) } else { 0 }
+    if has_line_in_overrun(plan, id, minute) { flow.outflow(plan.network, is_open, id) } else { 0 }
   })
 }
 
@@ -102,16 +102,16 @@ pub proof fn same_timers_same_state(one: Plan, minute: Int, other: Plan, other_m
   claim state_at(one, minute) == state_at(other, other_minute)
 }
 
-pub proof fn same_phases_same_run_on(one: Plan, minute: Int, other: Plan, other_minute: Int) {
+pub proof fn same_phases_same_overrun_draw(one: Plan, minute: Int, other: Plan, other_minute: Int) {
   require one.is_like(other), state_at(one, minute) == state_at(other, other_minute)
   require every id, timer in one.timers {
-    runs_on(timer.runs, minute) == runs_on(other.timers[id].runs, other_minute)
+    is_in_overrun(timer.runs, minute) == is_in_overrun(other.timers[id].runs, other_minute)
   }
 
-  claim run_on_draw(one, minute) == run_on_draw(other, other_minute)
+  claim overrun_draw(one, minute) == overrun_draw(other, other_minute)
 
   prove every part: Int {
-    has_line_running_on(one, part, minute) == has_line_running_on(other, part, other_minute)
+    has_line_in_overrun(one, part, minute) == has_line_in_overrun(other, part, other_minute)
   }
 }
 
@@ -199,36 +199,36 @@ pub fn Snapshot.drawing(self, plan: Plan) -> List<TimerId> {
   })
 }
 
-pub fn Snapshot.run_on(self, plan: Plan) -> Int {
+pub fn Snapshot.overrun_draw(self, plan: Plan) -> Int {
   spec state = state_at(plan, @minute)
   proved require @shows(plan, state)
-  claim result == run_on_draw(plan, @minute)
+  claim result == overrun_draw(plan, @minute)
 
-  var is_running_on = List.filled(plan.network.parts.size, false)
+  var has_overrun = List.filled(plan.network.parts.size, false)
   for done, id in @running {
-    invariant is_running_on.size == plan.network.parts.size
-    invariant every part, it in is_running_on {
+    invariant has_overrun.size == plan.network.parts.size
+    invariant every part, it in has_overrun {
       it == any line in @running[..done] {
-        plan.timers[line].part == part and runs_on(plan.timers[line].runs, @minute)
+        plan.timers[line].part == part and is_in_overrun(plan.timers[line].runs, @minute)
       }
     }
 
     timer = plan.timers[id]
-    if timer.phase_at(@minute) == :running_on { is_running_on[timer.part] = true }
+    if timer.phase_at(@minute) == :overrun { has_overrun[timer.part] = true }
   }
 
-  prove every part, it in is_running_on { it == has_line_running_on(plan, part, @minute) }
+  prove every part, it in has_overrun { it == has_line_in_overrun(plan, part, @minute) }
   var total = 0
   for id, part in plan.network.parts {
     invariant total == range_list(0, id).sum(it => {
-      if has_line_running_on(plan, it, @minute) {
+      if has_line_in_overrun(plan, it, @minute) {
         flow.outflow(plan.network, state.supply.is_open, it)
       } else {
         0
       }
     })
 
-    if is_running_on[id] and not @is_shut_off(id) { total += part.demand() }
+    if has_overrun[id] and not @is_shut_off(id) { total += part.demand() }
   }
 
   total

@@ -14,9 +14,9 @@ pub spec fn can_count(flow: Int) -> Bool {
   flow * minutes_per_week + max_liters * minutes_per_hour <= Int.max_value()
 }
 
-// Steady flows in and out, in liters per hour. `run_on` is the part of the draw that's for runs
-// which started last week.
-pub data Load { span: Span, refill: Int, draw: Int, run_on: Int = 0 }
+// Steady flows in and out, in liters per hour. `overrun_draw` is the part of the draw that's for
+// runs which started last week.
+pub data Load { span: Span, refill: Int, draw: Int, overrun_draw: Int = 0 }
 
 // How a load leaves the tank. `dry` is the part of its span when the draw isn't met in full.
 pub data Step { level: Sixtieths, spilled: Sixtieths = 0, unmet: Sixtieths = 0, dry: Span? = none }

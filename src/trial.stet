@@ -8,7 +8,7 @@ import ./flow
 import ./period { are_loads_of, is_load_at, is_steady }
 import ./plan { Plan, TimerId }
 import ./shortfall { falls_short }
-import ./snapshot { Snapshot, run_on_draw, state_at }
+import ./snapshot { Snapshot, overrun_draw, state_at }
 import ./tank { Load }
 import ./week { Minute, Phase, Span, is_on, minutes_per_week, phase_of }
 
@@ -44,13 +44,13 @@ pub spec fn suits_network(before: Plan, after: Plan, id: Int, minute: Int) -> Bo
 }
 
 // What the blocks draw in a minute, unless the move is ruled out by what happens in it.
-type Effect = draws(draw: Int, run_on: Int) | ruled_out
+type Effect = draws(draw: Int, overrun_draw: Int) | ruled_out
 
 spec fn Effect.is_true(self, before: Plan, after: Plan, id: Int, minute: Int) -> Bool {
   match self {
-    :draws(draw, run_on) => suits_network(before, after, id, minute)
+    :draws(draw, for_overruns) => suits_network(before, after, id, minute)
       and draw == state_at(after, minute).draw()
-      and run_on == run_on_draw(after, minute)
+      and for_overruns == overrun_draw(after, minute)
     :ruled_out => not suits_network(before, after, id, minute)
   }
 }
@@ -88,7 +88,7 @@ fn Slot.new(before: Plan, id: TimerId, span: Span, load: Load) -> Slot {
 
   var slot = Slot { span, refill: load.refill, effects: [none, none, none] }
   if not before.timers[id].is_running(span.start) {
-    effect = Effect.draws(load.draw, load.run_on)
+    effect = Effect.draws(load.draw, load.overrun_draw)
     proof holds_all_period(effect, before, before, id, span, span.start)
     slot.effects[Int(Phase.off)] = effect
   }
@@ -163,7 +163,7 @@ fn effect_in(before: Plan, after: Plan, id: TimerId, minute: Minute) -> Effect {
   }
 
   proof flow.trunks_carry_all(after.network, now.is_open, now.flows)
-  :draws(flow.draw(after.network, now.flows), now.run_on(after))
+  :draws(flow.draw(after.network, now.flows), now.overrun_draw(after))
 }
 
 fn Trial.effect_at(edit self, after: Plan, minute: Minute, phase: Phase) -> Effect {
@@ -237,12 +237,18 @@ pub fn Trial.loads_after(edit self, after: Plan) -> List<Load>? {
       change = week.next_change(timer.runs, start)
     }
 
-    :draws(draw, run_on) = @effect_at(after, start, phase) else return none
+    :draws(draw, for_overruns) = @effect_at(after, start, phase) else return none
     slot = @slots[@slot_at[start]]
     end = min(slot.span.end(), change)
-    load = Load { span: Span { start, length: end - start }, refill: slot.refill, draw, run_on }
+    load = Load {
+      span: Span { start, length: end - start },
+      refill: slot.refill,
+      draw,
+      overrun_draw: for_overruns,
+    }
+
     prove every minute in start..end {
-      Effect.draws(draw, run_on).is_true(@before, after, @id, minute)
+      Effect.draws(draw, for_overruns).is_true(@before, after, @id, minute)
     }
 
     prove is_good_load(@before, after, @id, load)
@@ -284,7 +290,7 @@ proof fn holds_all_period(effect: Effect, before: Plan, tried: Plan, id: Int, sp
       period.nothing_changes(before, span, minute)
       period.nothing_changes(before, span, at)
       snapshot.same_timers_same_state(after, minute, tried, at)
-      snapshot.same_phases_same_run_on(after, minute, tried, at)
+      snapshot.same_phases_same_overrun_draw(after, minute, tried, at)
       prove clashes_at(after, id, minute) == clashes_at(tried, id, at)
       prove shuts_off_no_other(before, after, id, minute)
         == shuts_off_no_other(before, tried, id, at)

@@ -39,7 +39,7 @@ test "a line can't go where it clashes, even if that starves nothing new" {
 }
 
 fn rates_by_minute(loads: [Load]) -> List<(Int, Int, Int)> {
-  loads.flat_map(load => List.filled(load.span.length, (load.refill, load.draw, load.run_on)))
+  loads.flat_map(load => List.filled(load.span.length, (load.refill, load.draw, load.overrun_draw)))
 }
 
 test "what's remembered from other tries changes nothing" (vineyard: Vineyard, times: [Time; 4]) {

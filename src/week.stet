@@ -1,4 +1,6 @@
 // The repeating week, counted in minutes from Monday 00:00, and the programs that run in it.
+//
+// A run that's unfinished at Sunday 24:00 goes on into the next week. That part is its *overrun*.
 
 pub const minutes_per_hour = 60
 pub const minutes_per_day = 24 * minutes_per_hour
@@ -49,15 +51,15 @@ pub spec fn is_on(runs: [Span], minute: Int) -> Bool {
 }
 
 // Whether one of the runs started last week, and is still under way.
-pub spec fn runs_on(runs: [Span], minute: Int) -> Bool {
+pub spec fn is_in_overrun(runs: [Span], minute: Int) -> Bool {
   any run in runs { minute + 7 * 24 * 60 - run.start < run.length }
 }
 
-// A line is `on` if it's running, but only in runs that started this week.
-pub type Phase = off | on | running_on
+// A line is `on` if it's running, but isn't in an overrun.
+pub type Phase = off | on | overrun
 
 pub spec fn phase_of(runs: [Span], minute: Int) -> Phase {
-  if runs_on(runs, minute) { :running_on } else if is_on(runs, minute) { :on } else { :off }
+  if is_in_overrun(runs, minute) { :overrun } else if is_on(runs, minute) { :on } else { :off }
 }
 
 // Whether there's a minute in which both are under way.
@@ -153,7 +155,7 @@ pub fn gaps(runs: [Span]) -> List<Span> {
 pub fn next_change(runs: [Span], minute: Minute) -> Int {
   claim minute < result <= minutes_per_week
   claim every later in minute..result { is_on(runs, later) == is_on(runs, minute) }
-  claim every later in minute..result { runs_on(runs, later) == runs_on(runs, minute) }
+  claim every later in minute..result { is_in_overrun(runs, later) == is_in_overrun(runs, minute) }
 
   var next = minutes_per_week
   for run in runs {
