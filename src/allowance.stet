@@ -1,8 +1,8 @@
 // What the blocks draw beyond the week's allowance.
-import ./period { are_loads_of }
+import ./period { Load, are_loads_of }
 import ./plan { Plan }
 import ./snapshot { state_at }
-import ./tank { Load, Step }
+import ./tank { Stage, Step }
 import ./week { Minute, Span, is_on }
 
 // By how many liters the week's demand is over the allowance, counting a fraction as one.
@@ -52,7 +52,7 @@ pub fn excess(plan: Plan, loads: [Load]) -> Excess? {
   }
 
   full = tank.sixtieths(try plan.allowance)
-  draws = loads.map(load => Load { ..load, refill: 0 })
+  draws = loads.map(load => Stage { span: load.span, refill: 0, draw: load.draw })
   steps = tank.run(full, full, draws)
   prove every load in loads { load.draw == state_at(plan, load.span.start).draw() }
   proof tank.only_drains(full, draws, steps, draws.size)
@@ -91,7 +91,7 @@ pub fn excess(plan: Plan, loads: [Load]) -> Excess? {
 // The allowance's tank is dry in just the overdrawn minutes of a period.
 proof fn overdraws_in_period(plan: Plan, loads: [Load], steps: [Step], at: Int, minute: Minute) {
   spec full = 60 * (plan.allowance else 0)
-  spec draws = loads.map(load => Load { ..load, refill: 0 })
+  spec draws = loads.map(load => Stage { span: load.span, refill: 0, draw: load.draw })
 
   require are_loads_of(plan, loads), plan.allowance is not none, 0 <= at < loads.size
   require tank.is_run(full, full, draws, steps)

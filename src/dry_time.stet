@@ -16,7 +16,7 @@ pub spec fn time_dry(plan: Plan, block: Int, number: Int, minutes: Int) -> Int {
   if minutes <= 0 { return 0 }
   last = minutes - 1
   time_dry(plan, block, number, last)
-    + if is_drawing(plan, block, last) and is_dry(plan, number, last) { 1 } else { 0 }
+    + if is_drawing(plan, block, last) and is_dry(plan, :all_runs, number, last) { 1 } else { 0 }
 }
 
 // A block's dry minutes in the reservoir's first dry week, and in each week after it.
@@ -106,7 +106,8 @@ proof fn repeats(plan: Plan, block: Int, dry: Int, later: Int, minutes: Int) {
 }
 
 proof fn dries_steadily(plan: Plan, block: Int, number: Int, span: Span, step: Step, until: Int) {
-  require balance.is_dry_just_when(plan, number, span, step.dry), span.start <= until <= span.end()
+  require balance.is_dry_just_when(plan, :all_runs, number, span, step.dry),
+    span.start <= until <= span.end()
   require every minute in span.start..span.end() {
     is_drawing(plan, block, minute) == is_drawing(plan, block, span.start)
   }

@@ -1,11 +1,10 @@
 // Moves the lines that clash, one at a time.
 import ./clash { clashes }
 import ./harm { is_no_worse }
-import ./period { Period, are_loads_of, is_week_of }
+import ./period { Load, Period, are_loads_of, is_week_of }
 import ./plan { Plan, TimerId }
 import ./shift
 import ./shift_rules { can_shift }
-import ./tank { Load }
 
 // What became of a timer line. It has `no_room` if it may move, and still clashes.
 pub type Fate = left_alone | moved | no_room

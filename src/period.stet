@@ -4,11 +4,19 @@ import ./network { PartId }
 import ./plan { Plan, TimerId }
 import ./shortfall { Shortfall }
 import ./snapshot { Snapshot, overrun_draw, state_at }
-import ./tank { Load }
+import ./tank
 import ./week { Minute, Span, is_on, is_in_overrun }
 
+// The steady flows into and out of the reservoir during a span, in liters per hour.
+pub data Load {
+  span: Span,
+  refill: Int,
+  draw: Int,
+  overrun_draw: Int,  // the part of `draw` that goes on after the season
+}
+
 pub data Period {
-  load: Load,  // on the reservoir
+  load: Load,
   drawing: List<TimerId>,
   overrun_lines: List<TimerId>,  // those of `drawing` that are in an overrun
   shortfalls: List<Shortfall>,

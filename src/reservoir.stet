@@ -1,19 +1,34 @@
 // What becomes of the reservoir as the week repeats.
-import ./after_season
-import ./balance { are_steps_of, dry_count, has_dry_minute, is_dry, unmet }
-import ./period { are_loads_of }
+import ./balance { Counted, are_steps_of, dry_count, has_dry_minute, is_dry, unmet }
+import ./period { Load, are_loads_of }
 import ./plan { Plan }
-import ./tank { Load, Step, Week, sixtieths }
+import ./tank { Stage, Step, Week, sixtieths }
 import ./week { Minute, Span, minutes_per_week }
 import ./worst_week
+
+fn stages_of(plan: Plan, counted: Counted, loads: [Load]) -> List<Stage> {
+  proved require are_loads_of(plan, loads)
+  claim balance.are_stages_of(plan, counted, result)
+  claim result.size == loads.size and every at, stage in result { stage.span == loads[at].span }
+
+  loads.map(load => {
+    draw = match counted {
+      :all_runs => load.draw
+      :overruns => load.overrun_draw
+    }
+
+    Stage { span: load.span, refill: load.refill, draw }
+  })
+}
 
 // Returns a step for each period.
 pub fn first_week(plan: Plan, loads: [Load]) -> List<Step> {
   proved require are_loads_of(plan, loads)
   claim are_steps_of(plan, loads, 1, result)
 
-  steps = tank.run(sixtieths(plan.reservoir.capacity), sixtieths(plan.reservoir.start), loads)
-  proof balance.steps_agree(plan, loads, 1, steps)
+  stages = stages_of(plan, :all_runs, loads)
+  steps = tank.run(sixtieths(plan.reservoir.capacity), sixtieths(plan.reservoir.start), stages)
+  proof balance.steps_agree(plan, loads, stages, 1, steps)
   steps
 }
 
@@ -31,17 +46,18 @@ pub fn first_dry_week(plan: Plan, loads: [Load]) -> Week? {
     if number >= 1 and has_dry_minute(plan, number) { result is some(dry) and dry.number <= number }
   }
 
+  stages = stages_of(plan, :all_runs, loads)
   found =
-    tank.first_dry_week(sixtieths(plan.reservoir.capacity), sixtieths(plan.reservoir.start), loads)
+    tank.first_dry_week(sixtieths(plan.reservoir.capacity), sixtieths(plan.reservoir.start), stages)
   prove every number: Int {
     has_dry_minute(plan, number)
-      == tank.is_dry_week(60 * plan.reservoir.capacity, 60 * plan.reservoir.start, loads, number)
+      == tank.is_dry_week(60 * plan.reservoir.capacity, 60 * plan.reservoir.start, stages, number)
   } by {
-    balance.weeks_agree(plan, loads, number)
+    balance.weeks_agree(plan, stages, number)
   }
 
   if found is some(dry) {
-    proof balance.steps_agree(plan, loads, dry.number, dry.steps)
+    proof balance.steps_agree(plan, loads, stages, dry.number, dry.steps)
   }
 
   found
@@ -55,8 +71,9 @@ pub fn week_after(plan: Plan, loads: [Load], previous: Week) -> Week {
   claim are_steps_of(plan, loads, result.number, result.steps)
 
   start = tank.final_level(previous.steps)
-  steps = tank.run(sixtieths(plan.reservoir.capacity), start, loads)
-  proof balance.steps_agree(plan, loads, previous.number + 1, steps)
+  stages = stages_of(plan, :all_runs, loads)
+  steps = tank.run(sixtieths(plan.reservoir.capacity), start, stages)
+  proof balance.steps_agree(plan, loads, stages, previous.number + 1, steps)
   Week { number: previous.number + 1, start, steps }
 }
 
@@ -142,20 +159,20 @@ spec fn has_block_overrun(plan: Plan, minute: Int) -> Bool {
 // The season lasts until its last week's runs have finished.
 spec fn is_dry_in_season(plan: Plan, number: Int, minute: Int) -> Bool {
   if plan.season is some(weeks) and number > weeks {
-    return number == weeks + 1 and after_season.is_dry(plan, number, minute)
+    return number == weeks + 1 and is_dry(plan, :overruns, number, minute)
   }
 
-  is_dry(plan, number, minute)
+  is_dry(plan, :all_runs, number, minute)
 }
 
 proof fn dry_in_season_is_dry(plan: Plan) {
   claim every number: Int {
     every minute: Minute {
-      if is_dry_in_season(plan, number, minute) { is_dry(plan, number, minute) }
+      if is_dry_in_season(plan, number, minute) { is_dry(plan, :all_runs, number, minute) }
     }
   } by {
     // After the season, the draw is only a part of an ordinary week's.
-    after_season.is_no_drier(plan, number, minute)
+    balance.overruns_are_no_drier(plan, number, minute)
   }
 }
 
@@ -201,26 +218,30 @@ pub spec fn DrySpell.has(self, number: Int, minute: Int) -> Bool {
   @week == number and @span.start <= minute < @span.end()
 }
 
-spec fn is_dry_just_when(plan: Plan, number: Int, period: Span, dry: Span?) -> Bool {
-  (if dry is some(span) { period.start <= span.start and span.end() == period.end() })
-    and every minute in period.start..period.end() {
-      is_dry_in_season(plan, number, minute) == (dry is some(span) and span.start <= minute)
-    }
+// It's none for a week that begins after all the season's runs have finished.
+fn counted_in(plan: Plan, number: Int) -> Counted? {
+  match plan.season {
+    some(weeks) if number == weeks + 1 => :overruns
+    some(weeks) if number > weeks => none
+    else => :all_runs
+  }
 }
 
-// Says which part of each of that week's periods is dry in the season.
-fn dry_parts(plan: Plan, loads: [Load], whole: Week) -> List<Span?> {
+// Says which part of each period is dry. `whole` is how the week goes with all the runs.
+fn dry_parts(plan: Plan, counted: Counted, loads: [Load], whole: Week) -> List<Span?> {
   proved require are_loads_of(plan, loads), are_steps_of(plan, loads, whole.number, whole.steps)
   proved require whole.start == balance.week_start(plan, whole.number)
   claim result.size == loads.size
-  claim every at, dry in result { is_dry_just_when(plan, whole.number, loads[at].span, dry) }
-
-  match plan.season {
-    some(weeks) if whole.number == weeks + 1 =>
-      after_season.follow(plan, loads, whole).map(step => step.dry)
-    some(weeks) if whole.number > weeks => List.filled(loads.size, none)
-    else => whole.steps.map(step => step.dry)
+  claim every at, dry in result {
+    balance.is_dry_just_when(plan, counted, whole.number, loads[at].span, dry)
   }
+
+  if counted == :all_runs { return whole.steps.map(step => step.dry) }
+
+  stages = stages_of(plan, counted, loads)
+  steps = tank.run(sixtieths(plan.reservoir.capacity), whole.start, stages)
+  proof balance.dry_minutes_agree(plan, counted, stages, whole.number, steps)
+  steps.map(step => step.dry)
 }
 
 fn spells_in(plan: Plan, loads: [Load], whole: Week, before: Int) -> List<DrySpell> {
@@ -242,7 +263,8 @@ fn spells_in(plan: Plan, loads: [Load], whole: Week, before: Int) -> List<DrySpe
     }
   }
 
-  parts = dry_parts(plan, loads, whole)
+  counted = counted_in(plan, whole.number) else return []
+  parts = dry_parts(plan, counted, loads, whole)
   prove every minute: Minute {
     if is_dry_in_season(plan, whole.number, minute) {
       any part in parts { part is some(span) and span.start <= minute < span.end() }

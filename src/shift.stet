@@ -1,10 +1,9 @@
 // Finds the smallest allowed shift for one block's line. The rules are numbered as in NOTES.md.
 import ./allowance
-import ./period { are_loads_of }
+import ./period { Load, are_loads_of }
 import ./plan { Plan, TimerId }
 import ./reservoir { Shortage }
 import ./shift_rules { can_shift, is_allowed, is_free }
-import ./tank { Load }
 import ./trial { Trial }
 import ./week { Minute, Span, is_on, minutes_per_day, minutes_per_hour }
 

@@ -5,11 +5,10 @@
 import ./clash { clashes_at }
 import ./drawing_time { is_drawing }
 import ./flow
-import ./period { are_loads_of, is_load_at, is_steady }
+import ./period { Load, are_loads_of, is_load_at, is_steady }
 import ./plan { Plan, TimerId }
 import ./shortfall { falls_short }
 import ./snapshot { Snapshot, overrun_draw, state_at }
-import ./tank { Load }
 import ./week { Minute, Phase, Span, is_on, minutes_per_week, phase_of }
 
 // Whether each part that's starved or overloaded in that minute was so before.

@@ -21,7 +21,10 @@ table verdict(is_dry: Bool, is_short: Bool, is_over: Bool) -> Verdict {
 
 // The verdict on that part of week 1, going by the plan alone.
 spec fn verdict_on(plan: Plan, span: Span) -> Verdict {
-  if any minute in span.start..span.end() { balance.is_dry(plan, 1, minute) } { return :dry }
+  if any minute in span.start..span.end() { balance.is_dry(plan, :all_runs, 1, minute) } {
+    return :dry
+  }
+
   if any minute in span.start..span.end() { has_problem(plan, minute) } { return :short }
   if is_overdrawn_in(plan, span) { return :over }
   :ok
@@ -37,10 +40,11 @@ pub fn verdicts(plan: Plan, periods: [Period]) -> List<Verdict> {
   steps = reservoir.first_week(plan, loads)
   excess = allowance.excess(plan, loads)
   prove every i, load in loads {
-    (steps[i].dry is not none)
-      == any minute in load.span.start..load.span.end() { balance.is_dry(plan, 1, minute) }
+    (steps[i].dry is not none) == any minute in load.span.start..load.span.end() {
+      balance.is_dry(plan, :all_runs, 1, minute)
+    }
   } by {
-    prove (steps[i].dry is not none) == balance.is_dry(plan, 1, load.span.end() - 1)
+    prove (steps[i].dry is not none) == balance.is_dry(plan, :all_runs, 1, load.span.end() - 1)
   }
 
   prove every it in periods {

@@ -6,7 +6,7 @@ import ./week { Minute, minutes_per_week }
 proof fn more_stays_more(plan: Plan, low: Int, high: Int, minutes: Int) {
   require 0 <= low <= high
   decreases minutes
-  claim 0 <= level(plan, low, minutes) <= level(plan, high, minutes)
+  claim 0 <= level(plan, :all_runs, low, minutes) <= level(plan, :all_runs, high, minutes)
 
   if minutes > 0 { more_stays_more(plan, low, high, minutes - 1) }
 }
@@ -16,7 +16,7 @@ proof fn dry_is_as_if_empty(plan: Plan, number: Int, minutes: Int) {
   require week_start(plan, number) >= 0
   decreases minutes
   claim if dry_count(plan, number, minutes) > 0 {
-    level(plan, week_start(plan, number), minutes) == level(plan, 0, minutes)
+    level(plan, :all_runs, week_start(plan, number), minutes) == level(plan, :all_runs, 0, minutes)
   }
 
   if minutes > 0 {
@@ -63,7 +63,9 @@ proof fn stays_as_low(plan: Plan, dry: Int, later: Int) {
 // All the weeks after a dry one have the same dry minutes.
 pub proof fn later_weeks_are_alike(plan: Plan, dry: Int, later: Int) {
   require 1 <= dry < later, has_dry_minute(plan, dry)
-  claim every minute: Minute { is_dry(plan, later, minute) == is_dry(plan, dry + 1, minute) }
+  claim every minute: Minute {
+    is_dry(plan, :all_runs, later, minute) == is_dry(plan, :all_runs, dry + 1, minute)
+  }
 
   if has_dry_minute(plan, dry + 1) {
     stays_as_low(plan, dry, later)
