@@ -4,10 +4,11 @@ import ./clash { clashes, clashes_at }
 import ./drawing_time { is_drawing, time_drawing }
 import ./flow { has_open_path }
 import ./plan { Plan }
-import ./shift_rules { are_shifted, is_allowed, water_fares_no_worse }
+import ./shift_rules {
+  are_shifted, has_no_new_fault, is_allowed, suits_network, water_fares_no_worse,
+}
 import ./shortfall { blames, falls_short, shares_supply }
 import ./snapshot { state_at }
-import ./trial { has_no_new_fault, suits_network }
 import ./week { Minute, Span, is_on, minutes_per_week }
 
 pub spec fn is_no_worse(before: Plan, after: Plan) -> Bool {

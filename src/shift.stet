@@ -1,4 +1,4 @@
-// Finds the smallest allowed shift for one block's line. The rules are numbered as in NOTES.md.
+// Finds the smallest allowed shift for one block's line. The rules are in shift_rules.stet.
 import ./allowance
 import ./period { Load, are_loads_of }
 import ./plan { Plan, TimerId }

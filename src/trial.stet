@@ -1,46 +1,15 @@
-// Tries one block's line at other times, and says how the network would fare.
+// Tries one block's line at other times, by rules 3, 4 and 7 of shift_rules.stet.
 //
 // Within a period, all that a move can change is the line's phase. So each period is worked out at
 // most three times, however many shifts are tried.
 import ./clash { clashes_at }
-import ./drawing_time { is_drawing }
 import ./flow
 import ./period { Load, are_loads_of, is_load_at, is_steady }
 import ./plan { Plan, TimerId }
-import ./shortfall { falls_short }
+import ./shift_rules { shuts_off_no_other, suits_network }
+import ./shortfall
 import ./snapshot { Snapshot, overrun_draw, state_at }
-import ./week { Minute, Phase, Span, is_on, minutes_per_week, phase_of }
-
-// Whether each part that's starved or overloaded in that minute was so before.
-pub spec fn has_no_new_fault(before: Plan, after: Plan, minute: Int) -> Bool {
-  opaque
-
-  every part in 0..after.network.parts.size {
-    if falls_short(state_at(after, minute).supply, part) {
-      falls_short(state_at(before, minute).supply, part)
-    }
-  }
-}
-
-// Whether each block that drew in that minute still does, apart from the line's own.
-pub spec fn shuts_off_no_other(before: Plan, after: Plan, id: Int, minute: Int) -> Bool {
-  opaque
-
-  0 <= id < before.timers.size and every block, part in before.network.parts {
-    if part.kind is :block(_)
-        and block != before.timers[id].part
-        and is_drawing(before, block, minute) {
-      is_drawing(after, block, minute)
-    }
-  }
-}
-
-// Rules 3, 4 and 7 for a shift.
-pub spec fn suits_network(before: Plan, after: Plan, id: Int, minute: Int) -> Bool {
-  not clashes_at(after, id, minute)
-    and has_no_new_fault(before, after, minute)
-    and shuts_off_no_other(before, after, id, minute)
-}
+import ./week { Minute, Phase, Span, minutes_per_week, phase_of }
 
 // What the blocks draw in a minute, unless the move is ruled out by what happens in it.
 type Effect = draws(draw: Int, overrun_draw: Int) | ruled_out
@@ -95,12 +64,15 @@ fn Slot.new(before: Plan, id: TimerId, span: Span, load: Load) -> Slot {
   slot
 }
 
+// A minute in which the line can't be in that phase, whatever the shift.
+data Obstacle { minute: Minute, phase: Phase }
+
 pub type Trial {
   pub readonly before: read Plan,
   pub readonly id: TimerId,
   slots: List<Slot>,
-  slot_at: List<Size>,                 // a position in `slots` for each minute of the week
-  bad_minutes: List<(Minute, Phase)>,  // some in which the line can't run
+  slot_at: List<Size>,        // a position in `slots` for each minute of the week
+  obstacles: List<Obstacle>,  // those that a running line has met so far
 }
   claim @before.is_block_line(@id)
   claim every slot in @slots { slot.is_true(@before, @id) }
@@ -108,7 +80,9 @@ pub type Trial {
     at < @slots.size and @slots[at].span.start <= minute < @slots[at].span.end()
   }
 
-  claim every bad in @bad_minutes { Effect.ruled_out.is_certain(@before, @id, bad.0, bad.1) }
+  claim every it in @obstacles {
+    Effect.ruled_out.is_certain(@before, @id, it.minute, it.phase)
+  }
 
 pub fn Trial.new(before: Plan, loads: [Load], id: TimerId) -> Trial {
   proved require are_loads_of(before, loads), before.is_block_line(id)
@@ -117,16 +91,16 @@ pub fn Trial.new(before: Plan, loads: [Load], id: TimerId) -> Trial {
   spans = period.divide_week(before)
   load_at = week.positions(loads.map(load => load.span))
   slots = spans.map(span => Slot(before, id, span, loads[load_at[span.start]]))
-  Trial { before, id, slots, slot_at: week.positions(spans), bad_minutes: [] }
+  Trial { before, id, slots, slot_at: week.positions(spans), obstacles: [] }
 }
 
-// `now` is how things stand after the move.
+// Rule 7. `now` is how things stand after the move.
 fn shuts_off_another(before: Plan, after: Plan, id: TimerId, now: Snapshot) -> Bool {
   proved require after.differs_only_in(before, id), before.is_block_line(id)
   proved require now.shows(after, state_at(after, now.minute))
   claim result == not shuts_off_no_other(before, after, id, now.minute)
 
-  proof only_a_lost_opening_shuts_off(before, after, id, now.minute)
+  proof shift_rules.only_a_lost_opening_shuts_off(before, after, id, now.minute)
   timer = after.timers[id]
   if timer.opens is none or timer.is_running(now.minute) { return false }
 
@@ -180,7 +154,7 @@ fn Trial.effect_at(edit self, after: Plan, minute: Minute, phase: Phase) -> Effe
   effect = effect_in(@before, after, @id, minute)
   proof holds_all_period(effect, @before, after, @id, @slots[at].span, minute)
   @slots[at].effects[Int(phase)] = effect
-  if phase != :off and effect is :ruled_out { @bad_minutes.push((minute, phase)) }
+  if phase != :off and effect is :ruled_out { @obstacles.push(Obstacle { minute, phase }) }
   effect
 }
 
@@ -194,7 +168,7 @@ fn Trial.fails_quickly(edit self, after: Plan) -> Bool {
   }
 
   timer = after.timers[@id]
-  if @bad_minutes.any(((minute, phase)) => timer.phase_at(minute) == phase) { return true }
+  if @obstacles.any(it => timer.phase_at(it.minute) == it.phase) { return true }
   for run in timer.runs {
     last = (run.end() - 1) % minutes_per_week
     if @effect_at(after, run.start, timer.phase_at(run.start)) is :ruled_out { return true }
@@ -256,21 +230,6 @@ pub fn Trial.loads_after(edit self, after: Plan) -> List<Load>? {
   }
 
   loads
-}
-
-// Rule 7 only ever holds back a line with `opens`, and only for a minute when it no longer runs.
-pub proof fn only_a_lost_opening_shuts_off(before: Plan, after: Plan, id: Int, minute: Int) {
-  require before.is_block_line(id), after.differs_only_in(before, id)
-  claim if after.timers[id].opens is none or is_on(after.timers[id].runs, minute) {
-    shuts_off_no_other(before, after, id, minute)
-  }
-
-  spec own = before.timers[id].part
-  prove every block in 0..before.network.parts.size {
-    block == own or not before.network.is_beyond(block, own)
-  } by {
-    before.network.ends_at_blocks(block, own)
-  }
 }
 
 // What's found for one move in one minute holds for the whole period, and for other moves.
