@@ -27,39 +27,38 @@ spec fn is_settled(plan: Plan) -> Bool {
 
 // Whether that's what has become of the line. One that has no room is only known to have clashed
 // at first.
-spec fn Fate.is_true_so_far(self, original: Plan, plan: Plan, id: Int) -> Bool {
-  0 <= id < plan.timers.size == original.timers.size and match self {
-    :left_alone => plan.timers[id].runs == original.timers[id].runs
-      and not (is_movable(original, id) and clashes(plan, id))
-    :moved => is_movable(original, id)
-      and clashes(original, id)
+spec fn Fate.is_true_so_far(self, given: Plan, plan: Plan, id: Int) -> Bool {
+  0 <= id < plan.timers.size == given.timers.size and match self {
+    :left_alone => plan.timers[id].runs == given.timers[id].runs
+      and not (is_movable(given, id) and clashes(plan, id))
+    :moved => is_movable(given, id)
+      and clashes(given, id)
       and not clashes(plan, id)
       and any shift: Int {
-        shift_rules.are_shifted(original.timers[id].runs, plan.timers[id].runs, shift)
+        shift_rules.are_shifted(given.timers[id].runs, plan.timers[id].runs, shift)
       }
-    :no_room => plan.timers[id].runs == original.timers[id].runs
-      and is_movable(original, id)
-      and clashes(original, id)
+    :no_room =>
+      plan.timers[id].runs == given.timers[id].runs and is_movable(given, id) and clashes(given, id)
   }
 }
 
 // Whether each block draws whenever it did, unless one of its own lines has moved.
-spec fn Fitted.spares_bystanders(self, original: Plan) -> Bool {
-  every block, part in original.network.parts {
+spec fn Fitted.spares_bystanders(self, given: Plan) -> Bool {
+  every block, part in given.network.parts {
     if part.kind is :block(_) {
-      harm.keeps_its_minutes(original, @plan, block)
-        or any id, timer in original.timers { timer.part == block and @fates.get(id) == :moved }
+      harm.keeps_its_minutes(given, @plan, block)
+        or any id, timer in given.timers { timer.part == block and @fates.get(id) == :moved }
     }
   }
 }
 
 // Whether only the moved lines have changed, each fate is true so far, and no harm has been done.
-spec fn Fitted.comes_from(self, original: Plan) -> Bool {
-  @plan.is_like(original)
-    and is_no_worse(original, @plan)
-    and @spares_bystanders(original)
-    and @fates.size == original.timers.size
-    and every id, fate in @fates { fate.is_true_so_far(original, @plan, id) }
+spec fn Fitted.comes_from(self, given: Plan) -> Bool {
+  @plan.is_like(given)
+    and is_no_worse(given, @plan)
+    and @spares_bystanders(given)
+    and @fates.size == given.timers.size
+    and every id, fate in @fates { fate.is_true_so_far(given, @plan, id) }
 }
 
 fn first_fate(plan: Plan, id: TimerId, clashing: Set<TimerId>) -> Fate {
@@ -69,9 +68,9 @@ fn first_fate(plan: Plan, id: TimerId, clashing: Set<TimerId>) -> Fate {
 
 // Goes through the lines once, and returns whether any moved. A move never makes another line
 // clash. So a line that's clear needn't be looked at again, and none moves twice.
-fn Fitted.make_pass(edit self, edit loads: List<Load>, original: Plan) -> Bool {
-  proved require @comes_from(original), are_loads_of(@plan, loads)
-  claim @comes_from(original) and are_loads_of(@plan, loads)
+fn Fitted.make_pass(edit self, edit loads: List<Load>, given: Plan) -> Bool {
+  proved require @comes_from(given), are_loads_of(@plan, loads)
+  claim @comes_from(given) and are_loads_of(@plan, loads)
   claim if is_settled(old @plan) { not result }
   claim if not result {
     identical(@plan, old @plan) and every id, fate in @fates {
@@ -82,7 +81,7 @@ fn Fitted.make_pass(edit self, edit loads: List<Load>, original: Plan) -> Bool {
 
   var has_moved = false
   for id in reverse 0..@fates.size {
-    invariant @comes_from(original) and are_loads_of(@plan, loads)
+    invariant @comes_from(given) and are_loads_of(@plan, loads)
     invariant if not has_moved {
       identical(@plan, old @plan) and every it, fate in @fates {
         (fate == :moved) == ((old @fates)[it] == :moved)
@@ -96,8 +95,8 @@ fn Fitted.make_pass(edit self, edit loads: List<Load>, original: Plan) -> Bool {
     } else if shift.find(@plan, loads, id) is some(move) {
       prove can_shift(@plan, id, move.shift) and is_due(@plan, id)
       prove shift_rules.is_shifted(@plan, move.plan, id, move.shift)
-      proof harm.moving_does_no_harm(original, @plan, move.plan, id, move.shift)
-      proof harm.moving_spares_others(original, @plan, move.plan, id, move.shift)
+      proof harm.moving_does_no_harm(given, @plan, move.plan, id, move.shift)
+      proof harm.moving_spares_others(given, @plan, move.plan, id, move.shift)
       proof harm.moving_makes_no_clash(@plan, move.plan, id, move.shift)
       @plan = move.plan
       loads = move.loads
@@ -109,34 +108,34 @@ fn Fitted.make_pass(edit self, edit loads: List<Load>, original: Plan) -> Bool {
   has_moved
 }
 
-pub fn move_lines(original: Plan, periods: [Period]) -> Fitted {
-  proved require is_week_of(original, periods)
+pub fn move_lines(given: Plan, periods: [Period]) -> Fitted {
+  proved require is_week_of(given, periods)
 
   // `fit` never makes a plan worse.
-  claim is_no_worse(original, result.plan)
-  claim result.spares_bystanders(original)
-  claim result.comes_from(original)
+  claim is_no_worse(given, result.plan)
+  claim result.spares_bystanders(given)
+  claim result.comes_from(given)
 
   // No moved line clashes, and "No room" is said of just those that may move and still do.
   claim every id, fate in result.fates {
-    (fate == :no_room) == (is_movable(original, id) and clashes(result.plan, id))
+    (fate == :no_room) == (is_movable(given, id) and clashes(result.plan, id))
   }
 
   // Running it on its own result moves nothing.
   claim is_settled(result.plan)
-  claim if is_settled(original) {
-    identical(result.plan, original) and not result.fates.has(:moved)
+  claim if is_settled(given) {
+    identical(result.plan, given) and not result.fates.has(:moved)
   }
 
-  clashing = clash.find_all(original, periods)
-  fates = List.filled_by(original.timers.size, id => first_fate(original, id, clashing))
-  var fitted = Fitted { plan: original, fates }, loads = period.loads_of(periods)
-  proof harm.staying_does_no_harm(original)
+  clashing = clash.find_all(given, periods)
+  fates = List.filled_by(given.timers.size, id => first_fate(given, id, clashing))
+  var fitted = Fitted { plan: given, fates }, loads = period.loads_of(periods)
+  proof harm.staying_does_no_harm(given)
   loop {
-    invariant if is_settled(original) {
-      identical(fitted.plan, original) and not fitted.fates.has(:moved)
+    invariant if is_settled(given) {
+      identical(fitted.plan, given) and not fitted.fates.has(:moved)
     }
 
-    if not fitted.make_pass(edit loads, original) { return fitted }
+    if not fitted.make_pass(edit loads, given) { return fitted }
   }
 }

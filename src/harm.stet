@@ -37,23 +37,23 @@ pub spec fn keeps_its_minutes(before: Plan, after: Plan, block: Int) -> Bool {
 pub proof fn staying_does_no_harm(plan: Plan) { claim is_no_worse(plan, plan) }
 
 // Rules 4 to 7 compare each move with the plan just before it, and that's enough.
-pub proof fn moving_does_no_harm(original: Plan, before: Plan, after: Plan, id: Int, shift: Int) {
-  require before.is_like(original), is_no_worse(original, before)
+pub proof fn moving_does_no_harm(given: Plan, before: Plan, after: Plan, id: Int, shift: Int) {
+  require before.is_like(given), is_no_worse(given, before)
   require before.is_block_line(id), is_allowed(before, after, id, shift)
-  claim is_no_worse(original, after)
+  claim is_no_worse(given, after)
 
-  prove every minute: Minute { has_no_new_fault(original, after, minute) }
+  prove every minute: Minute { has_no_new_fault(given, after, minute) }
 
   keeps_drawing_time(before, after, id, shift)
 }
 
-pub proof fn moving_spares_others(original: Plan, before: Plan, after: Plan, id: Int, shift: Int) {
+pub proof fn moving_spares_others(given: Plan, before: Plan, after: Plan, id: Int, shift: Int) {
   require before.is_block_line(id), is_allowed(before, after, id, shift)
   claim every block, part in before.network.parts {
     if part.kind is :block(_)
         and block != before.timers[id].part
-        and keeps_its_minutes(original, before, block) {
-      keeps_its_minutes(original, after, block)
+        and keeps_its_minutes(given, before, block) {
+      keeps_its_minutes(given, after, block)
     }
   }
 }
@@ -222,25 +222,25 @@ proof fn changes_in_a_minute(
 }
 
 // A shift cuts the week in two, and swaps the pieces.
-proof fn runs_as_long(before: [Span], after: [Span], shift: Int) {
-  require are_shifted(before, after, shift)
-  claim time_on(after, minutes_per_week) == time_on(before, minutes_per_week)
+proof fn runs_as_long(runs: [Span], moved: [Span], shift: Int) {
+  require are_shifted(runs, moved, shift)
+  claim time_on(moved, minutes_per_week) == time_on(runs, minutes_per_week)
 
   spec cut = shift.floor_mod(minutes_per_week)
 
-  slides(before, 0, after, cut, minutes_per_week - cut)
-  slides(before, minutes_per_week - cut, after, 0, cut)
+  slides(runs, 0, moved, cut, minutes_per_week - cut)
+  slides(runs, minutes_per_week - cut, moved, 0, cut)
 }
 
-proof fn slides(before: [Span], from: Int, after: [Span], to: Int, minutes: Int) {
+proof fn slides(runs: [Span], from: Int, moved: [Span], to: Int, minutes: Int) {
   require from >= 0, to >= 0, minutes >= 0
   require every minute in to..to + minutes {
-    is_on(after, minute) == is_on(before, minute - to + from)
+    is_on(moved, minute) == is_on(runs, minute - to + from)
   }
 
   decreases minutes
-  claim time_on(after, to + minutes) - time_on(after, to)
-    == time_on(before, from + minutes) - time_on(before, from)
+  claim time_on(moved, to + minutes) - time_on(moved, to)
+    == time_on(runs, from + minutes) - time_on(runs, from)
 
-  if minutes > 0 { slides(before, from, after, to, minutes - 1) }
+  if minutes > 0 { slides(runs, from, moved, to, minutes - 1) }
 }

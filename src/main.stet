@@ -46,18 +46,19 @@ fn check(plan: Plan) -> Outcome {
   }
 }
 
-fn fit_plan(file: [u8], plan: Plan) -> Outcome {
-  claim if period.run_week(plan) returns before and fit.move_lines(plan, before) returns fitted {
+fn fit_plan(file: [u8], given: Plan) -> Outcome {
+  claim if period.run_week(given) returns given_periods
+      and fit.move_lines(given, given_periods) returns fitted {
     result.exit.code == if findings.is_sound(fitted.plan) { 0 } else { 1 }
   }
 
-  before = period.run_week(plan)
-  fitted = fit.move_lines(plan, before)
-  after = period.run_week(fitted.plan)
-  changes = notices.compare(plan, before, fitted.plan, after)
-  found = findings.gather(fitted.plan, after)
+  given_periods = period.run_week(given)
+  fitted = fit.move_lines(given, given_periods)
+  fitted_periods = period.run_week(fitted.plan)
+  changes = notices.compare(given, given_periods, fitted.plan, fitted_periods)
+  found = findings.gather(fitted.plan, fitted_periods)
   Outcome {
-    output: rewrite.write(file, plan, fitted, changes, shortfalls_left: found.size),
+    output: rewrite.write(file, given, fitted, changes, shortfalls_left: found.size),
     exit: if found.is_empty() { :success } else { :shortfalls },
   }
 }

@@ -65,13 +65,19 @@ proof fn misses_no_week(given: Plan, was: DryTime, fitted: Plan, now: DryTime, b
   }
 }
 
-// `before` and `after` are the two plans' weeks.
-pub fn compare(given: Plan, before: [Period], fitted: Plan, after: [Period]) -> Notices {
-  proved require is_week_of(given, before), is_week_of(fitted, after), fitted.is_like(given)
+pub fn compare(
+  given: Plan,
+  given_periods: [Period],
+  fitted: Plan,
+  fitted_periods: [Period],
+) -> Notices {
+  proved require is_week_of(given, given_periods),
+    is_week_of(fitted, fitted_periods),
+    fitted.is_like(given)
   claim result.are_true(given, fitted)
 
-  was = drawing_time.weekly(given, before)
-  now = drawing_time.weekly(fitted, after)
+  was = drawing_time.weekly(given, given_periods)
+  now = drawing_time.weekly(fitted, fitted_periods)
   drawing: List<Rise?> = List.filled_by(given.network.parts.size, id => {
     if given.is_block(id) and now[id] > was[id] {
       Rise { was: was[id], now: now[id] }
@@ -80,8 +86,8 @@ pub fn compare(given: Plan, before: [Period], fitted: Plan, after: [Period]) -> 
     }
   })
 
-  was_dry = dry_time.by_block(given, before)
-  now_dry = dry_time.by_block(fitted, after)
+  was_dry = dry_time.by_block(given, given_periods)
+  now_dry = dry_time.by_block(fitted, fitted_periods)
   dry = List.filled_by(given.network.parts.size, id => {
     if given.is_block(id) { first_drier_week(was_dry[id], now_dry[id], given.season) } else { none }
   })

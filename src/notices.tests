@@ -5,11 +5,11 @@ fn dry_time_of(figures: [Few; 3]) -> DryTime {
 }
 
 test "the first drier week is the one that looking at every week finds" (
-  before: [Few; 3],
-  after: [Few; 3],
+  old_figures: [Few; 3],
+  new_figures: [Few; 3],
 ) {
-  was = dry_time_of(before)
-  now = dry_time_of(after)
+  was = dry_time_of(old_figures)
+  now = dry_time_of(new_figures)
   var expected: Int? = none
   for weeks in 1..=8 {
     if expected is none and now.in_week(weeks) > was.in_week(weeks) { expected = weeks }

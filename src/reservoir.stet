@@ -244,21 +244,21 @@ fn dry_parts(plan: Plan, counted: Counted, loads: [Load], whole: Week) -> List<S
   steps.map(step => step.dry)
 }
 
-fn spells_in(plan: Plan, loads: [Load], whole: Week, before: Int) -> List<DrySpell> {
+fn spells_in(plan: Plan, loads: [Load], whole: Week, until: Int) -> List<DrySpell> {
   proved require are_loads_of(plan, loads), are_steps_of(plan, loads, whole.number, whole.steps)
   proved require whole.start == balance.week_start(plan, whole.number)
   claim every spell in result {
     spell.week == whole.number
       and spell.period < loads.size
       and loads[spell.period].span.start <= spell.span.start
-      and spell.span.end() <= min(loads[spell.period].span.end(), before)
+      and spell.span.end() <= min(loads[spell.period].span.end(), until)
       and every minute in spell.span.start..spell.span.end() {
         is_dry_in_season(plan, spell.week, minute)
       }
   }
 
   claim every minute: Minute {
-    if minute < before and is_dry_in_season(plan, whole.number, minute) {
+    if minute < until and is_dry_in_season(plan, whole.number, minute) {
       any spell in result { spell.has(whole.number, minute) }
     }
   }
@@ -273,21 +273,21 @@ fn spells_in(plan: Plan, loads: [Load], whole: Week, before: Int) -> List<DrySpe
     week.misses_no_minute(loads.map(load => load.span), minute)
   }
 
-  spells_before(whole.number, parts, before)
+  spells_until(whole.number, parts, until)
 }
 
-fn spells_before(number: Int, parts: [Span?], before: Int) -> List<DrySpell> {
+fn spells_until(number: Int, parts: [Span?], until: Int) -> List<DrySpell> {
   claim every spell in result {
     spell.week == number
       and spell.period < parts.size
       and parts[spell.period] is some(dry)
       and spell.span.start == dry.start
-      and spell.span.end() <= min(dry.end(), before)
+      and spell.span.end() <= min(dry.end(), until)
   }
 
   claim every part in parts {
     every minute: Minute {
-      if part is some(span) and span.start <= minute < min(span.end(), before) {
+      if part is some(span) and span.start <= minute < min(span.end(), until) {
         any spell in result { spell.has(number, minute) }
       }
     }
@@ -295,8 +295,8 @@ fn spells_before(number: Int, parts: [Span?], before: Int) -> List<DrySpell> {
 
   var spells = List<DrySpell>()
   for period, part in parts {
-    if part is some(dry) and dry.start < before {
-      span = Span { ..dry, length: min(dry.length, before - dry.start) }
+    if part is some(dry) and dry.start < until {
+      span = Span { ..dry, length: min(dry.length, until - dry.start) }
       spells.push(DrySpell { week: number, period, span })
     }
   }
@@ -320,7 +320,7 @@ pub fn listed_shortage(plan: Plan, loads: [Load]) -> Shortage? {
 
   proof dry_in_season_is_dry(plan)
   dry_week = try first_dry_week(plan, loads)
-  spells = spells_in(plan, loads, dry_week, before: minutes_per_week)
+  spells = spells_in(plan, loads, dry_week, until: minutes_per_week)
   if spells.is_empty() { return none }
 
   prove is_dry_in_season(plan, dry_week.number, spells[0].span.start)
@@ -344,6 +344,6 @@ pub fn dry_spells(plan: Plan, loads: [Load]) -> List<DrySpell> {
   proof dry_in_season_is_dry(plan)
   dry_week = first_dry_week(plan, loads) else return []
   next_week = week_after(plan, loads, dry_week)
-  spells_in(plan, loads, dry_week, before: minutes_per_week)
-    + spells_in(plan, loads, next_week, before: overrun_minutes(plan))
+  spells_in(plan, loads, dry_week, until: minutes_per_week)
+    + spells_in(plan, loads, next_week, until: overrun_minutes(plan))
 }

@@ -18,14 +18,14 @@ fn days_of(runs: [Span]) -> List<Day> {
   Day.all.filter(day => runs.any(run => run.start / minutes_per_day == Int(day)))
 }
 
-fn as_moved(before: Timer, runs: [Span]) -> When {
-  written = as_written(before)
+fn as_moved(timer: Timer, runs: [Span]) -> When {
+  written = as_written(timer)
   days = days_of(runs)
 
   // A line's first runs are those of one day, with its times in their order.
   one_day = runs[..written.times.split(',').count()]
   When {
-    days: if days == days_of(before.runs) {
+    days: if days == days_of(timer.runs) {
       written.days
     } else {
       days.map(day => day.short_name).join(",")
@@ -64,17 +64,17 @@ fn notices_text(plan: Plan, notices: Notices) -> Text {
   text
 }
 
-// `original` is the plan that was read from the file.
+// `given` is the plan that was read from the file.
 pub fn write(
   file: [u8],
-  original: Plan,
+  given: Plan,
   fitted: Fitted,
   notices: Notices,
   shortfalls_left: Int,
 ) -> List<u8> {
   var lines = (file.strip_suffix("\n") else file).split('\n').map(line => copy line), comments = ""
-  for id, timer in original.timers {
-    label = "line {timer.line} ({original.name_of(timer.part)})"
+  for id, timer in given.timers {
+    label = "line {timer.line} ({given.name_of(timer.part)})"
     match fitted.fates[id] {
       :left_alone => {}
       :no_room => comments += "# No room for {label}.\n"
@@ -91,7 +91,7 @@ pub fn write(
     lines.join("\n"),
     "\n",
     comments,
-    notices_text(original, notices),
+    notices_text(given, notices),
     "# Shortfalls left: {shortfalls_left.with_commas()}.\n",
   ])
 }

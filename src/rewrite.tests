@@ -9,12 +9,12 @@ const layout = """
 // What's printed after the layout, if this timer line is moved by that many minutes.
 fn moved_by(minutes: Int, line: [u8], shortfalls_left: Int = 0) -> List<u8> {
   file = concat([layout, line])
-  original = read_plan(file)
-  var plan = copy original
-  plan.set_runs(0, original.timers[0].runs.map(run => run.shifted(minutes)))
+  given = read_plan(file)
+  var plan = copy given
+  plan.set_runs(0, given.timers[0].runs.map(run => run.shifted(minutes)))
   printed = write(
     file,
-    original,
+    given,
     Fitted { plan, fates: [:moved] },
     Notices { drawing: [], dry: [] },
     shortfalls_left,

@@ -51,10 +51,10 @@ fn Water.new(plan: Plan, loads: [Load]) -> Water {
 }
 
 // Rules 5 and 6.
-fn Water.is_no_worse_than(self, before: Water) -> Bool {
-  if @overdraft > before.overdraft { return false }
+fn Water.is_no_worse_than(self, other: Water) -> Bool {
+  if @overdraft > other.overdraft { return false }
   dry = @dry else return true
-  was = before.dry else return false
+  was = other.dry else return false
   dry.week > was.week or (dry.week == was.week and dry.liters <= was.liters)
 }
 
