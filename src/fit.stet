@@ -21,13 +21,22 @@ spec fn is_due(plan: Plan, id: Int) -> Bool {
   is_movable(plan, id) and clashes(plan, id) and any shift: Int { can_shift(plan, id, shift) }
 }
 
+spec fn is_stuck(plan: Plan, id: Int) -> Bool { clashes(plan, id) and not is_due(plan, id) }
+
 spec fn is_settled(plan: Plan) -> Bool {
   every id in 0..plan.timers.size { not is_due(plan, id) }
 }
 
-// Whether that's what has become of the line. One that has no room is only known to have clashed
-// at first.
-spec fn Fate.is_true_so_far(self, given: Plan, plan: Plan, id: Int) -> Bool {
+// Whether the line may move, and is still where it clashed in the given plan.
+spec fn is_waiting(given: Plan, plan: Plan, id: Int) -> Bool {
+  0 <= id < plan.timers.size == given.timers.size
+    and plan.timers[id].runs == given.timers[id].runs
+    and is_movable(given, id)
+    and clashes(given, id)
+}
+
+// Whether that's what has become of the line.
+spec fn Fate.is_true(self, given: Plan, plan: Plan, id: Int) -> Bool {
   0 <= id < plan.timers.size == given.timers.size and match self {
     :left_alone => plan.timers[id].runs == given.timers[id].runs
       and not (is_movable(given, id) and clashes(plan, id))
@@ -37,69 +46,76 @@ spec fn Fate.is_true_so_far(self, given: Plan, plan: Plan, id: Int) -> Bool {
       and any shift: Int {
         shift_rules.are_shifted(given.timers[id].runs, plan.timers[id].runs, shift)
       }
-    :no_room =>
-      plan.timers[id].runs == given.timers[id].runs and is_movable(given, id) and clashes(given, id)
+    :no_room => is_waiting(given, plan, id) and is_stuck(plan, id)
   }
 }
 
 // Whether each block draws whenever it did, unless one of its own lines has moved.
-spec fn Fitted.spares_bystanders(self, given: Plan) -> Bool {
+spec fn spares_bystanders(given: Plan, plan: Plan, has_moved: [Bool]) -> Bool {
   every block, part in given.network.parts {
     if part.kind is :block(_) {
-      harm.keeps_its_minutes(given, @plan, block)
-        or any id, timer in given.timers { timer.part == block and @fates.get(id) == :moved }
+      harm.keeps_its_minutes(given, plan, block)
+        or any id, timer in given.timers { timer.part == block and has_moved.get(id) == true }
     }
   }
 }
 
-// Whether only the moved lines have changed, each fate is true so far, and no harm has been done.
-spec fn Fitted.comes_from(self, given: Plan) -> Bool {
+// The plan as it stands between moves. A line has no fate while it's waiting for a shift, since a
+// later move may yet make room for it.
+data Progress { plan: Plan, loads: List<Load>, fates: List<Fate?> }
+
+// Whether only the moved lines have changed, each fate is true, and no harm has been done.
+spec fn Progress.comes_from(self, given: Plan) -> Bool {
   @plan.is_like(given)
     and is_no_worse(given, @plan)
-    and @spares_bystanders(given)
+    and spares_bystanders(given, @plan, @fates.map(fate => fate == :moved))
     and @fates.size == given.timers.size
-    and every id, fate in @fates { fate.is_true_so_far(given, @plan, id) }
+    and every id, it in @fates {
+      match it {
+        some(fate) => fate != :no_room and fate.is_true(given, @plan, id)
+        none => is_waiting(given, @plan, id)
+      }
+    }
 }
 
-fn first_fate(plan: Plan, id: TimerId, clashing: Set<TimerId>) -> Fate {
+fn first_fate(plan: Plan, id: TimerId, clashing: Set<TimerId>) -> Fate? {
   may_move = plan.is_block(plan.timers[id].part) and not plan.timers[id].is_fixed
-  if may_move and clashing.has(id) { :no_room } else { :left_alone }
+  if may_move and clashing.has(id) { none } else { :left_alone }
 }
 
 // Goes through the lines once, and returns whether any moved. A move never makes another line
 // clash. So a line that's clear needn't be looked at again, and none moves twice.
-fn Fitted.make_pass(edit self, edit loads: List<Load>, given: Plan) -> Bool {
-  proved require @comes_from(given), are_loads_of(@plan, loads)
-  claim @comes_from(given) and are_loads_of(@plan, loads)
+fn Progress.make_pass(edit self, given: Plan) -> Bool {
+  proved require @comes_from(given), are_loads_of(@plan, @loads)
+  claim @comes_from(given) and are_loads_of(@plan, @loads)
   claim if is_settled(old @plan) { not result }
   claim if not result {
     identical(@plan, old @plan) and every id, fate in @fates {
-      (fate == :moved) == ((old @fates)[id] == :moved)
-        and if fate == :no_room { clashes(@plan, id) and not is_due(@plan, id) }
+      (fate == :moved) == ((old @fates)[id] == :moved) and if fate is none { is_stuck(@plan, id) }
     }
   }
 
   var has_moved = false
   for id in reverse 0..@fates.size {
-    invariant @comes_from(given) and are_loads_of(@plan, loads)
+    invariant @comes_from(given) and are_loads_of(@plan, @loads)
     invariant if not has_moved {
       identical(@plan, old @plan) and every it, fate in @fates {
         (fate == :moved) == ((old @fates)[it] == :moved)
-          and if it >= id and fate == :no_room { clashes(@plan, it) and not is_due(@plan, it) }
+          and if it >= id and fate is none { is_stuck(@plan, it) }
       }
     }
 
-    if @fates[id] != :no_room { continue }
+    if @fates[id] is not none { continue }
     if not clash.is_clashing(@plan, id) {
       @fates[id] = :left_alone
-    } else if shift.find(@plan, loads, id) is some(move) {
+    } else if shift.find(@plan, @loads, id) is some(move) {
       prove can_shift(@plan, id, move.shift) and is_due(@plan, id)
       prove shift_rules.is_shifted(@plan, move.plan, id, move.shift)
       proof harm.moving_does_no_harm(given, @plan, move.plan, id, move.shift)
       proof harm.moving_spares_others(given, @plan, move.plan, id, move.shift)
       proof harm.moving_makes_no_clash(@plan, move.plan, id, move.shift)
       @plan = move.plan
-      loads = move.loads
+      @loads = move.loads
       @fates[id] = :moved
       has_moved = true
     }
@@ -113,8 +129,11 @@ pub fn move_lines(given: Plan, periods: [Period]) -> Fitted {
 
   // `fit` never makes a plan worse.
   claim is_no_worse(given, result.plan)
-  claim result.spares_bystanders(given)
-  claim result.comes_from(given)
+  claim spares_bystanders(given, result.plan, result.fates.map(fate => fate == :moved))
+
+  // Only the moved lines have changed.
+  claim result.plan.is_like(given) and result.fates.size == given.timers.size
+  claim every id, fate in result.fates { fate.is_true(given, result.plan, id) }
 
   // No moved line clashes, and "No room" is said of just those that may move and still do.
   claim every id, fate in result.fates {
@@ -129,13 +148,16 @@ pub fn move_lines(given: Plan, periods: [Period]) -> Fitted {
 
   clashing = clash.find_all(given, periods)
   fates = List.filled_by(given.timers.size, id => first_fate(given, id, clashing))
-  var fitted = Fitted { plan: given, fates }, loads = period.loads_of(periods)
+  var progress = Progress { plan: given, loads: period.loads_of(periods), fates }
   proof harm.staying_does_no_harm(given)
   loop {
+    invariant progress.comes_from(given) and are_loads_of(progress.plan, progress.loads)
     invariant if is_settled(given) {
-      identical(fitted.plan, given) and not fitted.fates.has(:moved)
+      identical(progress.plan, given) and every fate in progress.fates { fate != :moved }
     }
 
-    if not fitted.make_pass(edit loads, given) { return fitted }
+    if not progress.make_pass(given) { break }
   }
+
+  Fitted { plan: progress.plan, fates: progress.fates.map(fate => fate else :no_room) }
 }
