@@ -11,6 +11,28 @@ pub type Subject = network(List<Problem>) | dry_reservoir(week: Int) | over_allo
 
 pub data Finding { subject: Subject, timers: List<TimerId>, times: List<Span> }
 
+// One thing that's wrong, which takes one line to say. `check` puts a subject's warnings together,
+// and `at` lists those of one minute.
+pub type Warning = problem(Problem) | dry_reservoir(week: Int) | over_allowance(liters: Int)
+
+spec fn Subject.warns_of(self, warning: Warning) -> Bool {
+  match warning {
+    :problem(problem) => self is :network(problems) and problems.has(problem)
+    :dry_reservoir(number) => self == :dry_reservoir(number)
+    :over_allowance(liters) => self == :over_allowance(liters)
+  }
+}
+
+pub fn Subject.warnings(self) -> List<Warning> {
+  claim every warning: Warning { result.has(warning) == @warns_of(warning) }
+
+  match self {
+    :network(problems) => problems.map(problem => Warning.problem(problem))
+    :dry_reservoir(number) => [:dry_reservoir(number)]
+    :over_allowance(liters) => [:over_allowance(liters)]
+  }
+}
+
 // Whether each finding about the network is true in all of its minutes, with just its timer lines.
 spec fn has_no_false_problem(plan: Plan, found: [Finding]) -> Bool {
   every finding in found {
@@ -108,32 +130,33 @@ pub spec fn has_problem(plan: Plan, minute: Int) -> Bool {
   any id in 0..plan.network.parts.size { falls_short(state_at(plan, minute).supply, id) }
 }
 
-// Whether the report has to list that minute for the reservoir or the allowance, in those words.
-pub spec fn must_warn(plan: Plan, minute: Int, subject: Subject) -> Bool {
-  match subject {
-    :network(_) => false
+pub proof fn any_true_problem_counts(
+  plan: Plan,
+  minute: Int,
+  problems: [Problem],
+  timers: [TimerId],
+) {
+  require are_true(plan, state_at(plan, minute), problems, timers)
+  claim has_problem(plan, minute)
+
+  prove problems[0].is_true(state_at(plan, minute).supply)
+}
+
+// Whether the report has to give that warning for that minute.
+pub spec fn must_warn(plan: Plan, minute: Int, warning: Warning) -> Bool {
+  match warning {
+    :problem(problem) => problem.is_true(state_at(plan, minute).supply)
     :dry_reservoir(number) => must_list(plan, number, minute)
     :over_allowance(liters) =>
       liters == overdraft(plan) and liters > 0 and is_overdrawn(plan, minute)
   }
 }
 
-// What the findings come to, for someone who looks up one minute in them.
-spec fn are_right_at(plan: Plan, found: [Finding], minute: Int) -> Bool {
-  (every finding in found {
-    if is_on(finding.times, minute) {
-      if finding.subject is :network(_) {
-        has_problem(plan, minute)
-      } else {
-        must_warn(plan, minute, finding.subject)
-      }
-    }
-  })
-    and every subject: Subject {
-      if must_warn(plan, minute, subject) {
-        any finding in found { finding.subject == subject and is_on(finding.times, minute) }
-      }
-    }
+// Whether someone who looks up that minute in the findings is given that warning.
+pub spec fn is_listed(found: [Finding], minute: Int, warning: Warning) -> Bool {
+  any finding in found {
+    finding.subject.warns_of(warning) and is_on(finding.times, minute)
+  }
 }
 
 pub fn gather(plan: Plan, periods: [Period]) -> List<Finding> {
@@ -142,8 +165,12 @@ pub fn gather(plan: Plan, periods: [Period]) -> List<Finding> {
   claim has_every_dry_minute(plan, result) and has_no_false_dry_minute(plan, result)
   claim has_right_overdraft(plan, result)
   claim result.is_empty() == is_sound(plan)
-  claim every minute: Minute { are_right_at(plan, result, minute) } by {
-    each_minute_is_right(plan, result, minute)
+  claim every minute: Minute {
+    every warning: Warning {
+      is_listed(result, minute, warning) == must_warn(plan, minute, warning)
+    }
+  } by {
+    each_minute_is_right(plan, result, minute, warning)
   }
 
   var found = in_network(plan, periods) + in_reservoir(plan, periods)
@@ -163,10 +190,22 @@ proof fn any_finding_is_a_fault(plan: Plan, found: [Finding]) {
   }
 }
 
-proof fn each_minute_is_right(plan: Plan, found: [Finding], minute: Minute) {
-  require has_no_false_problem(plan, found), has_right_overdraft(plan, found)
+proof fn each_minute_is_right(plan: Plan, found: [Finding], minute: Minute, warning: Warning) {
+  require has_every_problem(plan, found), has_no_false_problem(plan, found)
   require has_every_dry_minute(plan, found), has_no_false_dry_minute(plan, found)
-  claim are_right_at(plan, found, minute)
+  require has_right_overdraft(plan, found)
+  claim is_listed(found, minute, warning) == must_warn(plan, minute, warning)
+
+  spec supply = state_at(plan, minute).supply
+  if warning is :problem(problem) {
+    prove every finding in found {
+      if finding.subject is :network(problems) and is_on(finding.times, minute) {
+        problems.has(problem) == (problem.is_true(supply) and mention(problems, problem.part()))
+      }
+    } by {
+      if finding.subject is :network(listed) { shortfall.has_if_mentioned(supply, listed, problem) }
+    }
+  }
 }
 
 spec fn comes_in(periods: [Period], shortfall: Shortfall, span: Span) -> Bool {

@@ -1,5 +1,5 @@
 // Puts the findings into words.
-import ./findings { Finding, Subject }
+import ./findings { Finding, Warning }
 import ./period { Period, is_week_of }
 import ./plan { Plan }
 import ./pressure { Pressure }
@@ -30,16 +30,17 @@ fn problem_text(plan: Plan, problem: Problem) -> Text {
   }
 }
 
-pub fn subject_text(plan: Plan, subject: Subject) -> Text {
-  match subject {
-    :network(problems) => problems.map(problem => problem_text(plan, problem)).join("\n")
+pub fn warning_text(plan: Plan, warning: Warning) -> Text {
+  match warning {
+    :problem(problem) => problem_text(plan, problem)
     :dry_reservoir(week) => "Reservoir {plan.reservoir.name} is dry in week {week.with_commas()}."
     :over_allowance(liters) => "The weekly allowance is overdrawn by {liters_text(liters)}."
   }
 }
 
 fn finding_text(plan: Plan, finding: Finding) -> Text {
-  var text = "{subject_text(plan, finding.subject)}\n"
+  var text = ""
+  for warning in finding.subject.warnings() { text += "{warning_text(plan, warning)}\n" }
   text += "  when: {finding.times.map(span => span.text()).join(", ")}\n"
   for id in finding.timers { text += "  {timer_text(plan.timers[id])}\n" }
   text

@@ -49,9 +49,9 @@ pub fn at_minute(plan: Plan, minute: Minute) -> Text {
   text += "\n{now.running.size.with_noun("timer line is", "timer lines are")} running.\n"
   for id in now.running { text += "  {timer_text(plan.timers[id])}\n" }
 
-  subjects = warnings.at_minute(plan, minute)
-  if not subjects.is_empty() { text += "\n" }
-  for subject in subjects { text += "{report.subject_text(plan, subject)}\n" }
+  found = warnings.at_minute(plan, minute)
+  if not found.is_empty() { text += "\n" }
+  for warning in found { text += "{report.warning_text(plan, warning)}\n" }
   text
 }
 

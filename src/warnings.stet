@@ -1,7 +1,7 @@
 // What the tables repeat of the shortfalls that `check` lists.
 import ./allowance { is_overdrawn_in }
 import ./balance
-import ./findings { Subject, has_problem, must_warn }
+import ./findings { Warning, has_problem, must_warn }
 import ./period { Period, is_week_of }
 import ./plan { Plan }
 import ./reservoir
@@ -76,47 +76,29 @@ pub proof fn ok_hides_nothing(plan: Plan, periods: [Period], at: Size, minute: M
       }
     }
   }
-}
 
-// What `check` lists in that minute for the reservoir, week by week, and then for the allowance.
-fn of_water(plan: Plan, minute: Minute) -> List<Subject> {
-  claim every subject: Subject { result.has(subject) == must_warn(plan, minute, subject) }
-
-  loads = period.week_loads(plan)
-  var subjects = List<Subject>()
-  spells = reservoir.dry_spells(plan, loads)
-  for done, spell in spells {
-    invariant every subject: Subject {
-      subjects.has(subject)
-        == (subject is :dry_reservoir(number)
-          and any it in spells[..done] { it.has(number, minute) })
+  // Whatever is listed for the minute is true of it.
+  if findings.gather(plan, periods) returns found {
+    prove every finding in found {
+      if is_on(finding.times, minute) {
+        match finding.subject {
+          :network(_) => has_problem(plan, minute)
+          :dry_reservoir(number) => must_warn(plan, minute, :dry_reservoir(number))
+          :over_allowance(liters) => must_warn(plan, minute, :over_allowance(liters))
+        }
+      }
+    } by {
+      if finding.subject is :network(problems) and is_on(finding.times, minute) {
+        findings.any_true_problem_counts(plan, minute, problems, finding.timers)
+      }
     }
-
-    if spell.span.covers(minute) { subjects.push(:dry_reservoir(spell.week)) }
   }
-
-  prove every subject: Subject {
-    subjects.has(subject)
-      == (subject is :dry_reservoir(number) and reservoir.must_list(plan, number, minute))
-  }
-
-  if allowance.excess(plan, loads) is some(excess)
-      and excess.times().any(span => span.covers(minute)) {
-    subjects.push(:over_allowance(excess.liters))
-  }
-
-  subjects
 }
 
-// All that `check` lists in that minute, beginning with the starved blocks and the overloads.
-pub fn at_minute(plan: Plan, minute: Minute) -> List<Subject> {
-  claim every subject: Subject {
-    if subject is not :network(_) { result.has(subject) == must_warn(plan, minute, subject) }
-  }
-
-  claim every problem: Problem {
-    (any subject in result { subject is :network(listed) and listed.has(problem) })
-      == problem.is_true(state_at(plan, minute).supply)
+// The starved blocks and the overloads in that minute, in the plan's order.
+fn of_network(plan: Plan, minute: Minute) -> List<Warning> {
+  claim every it: Warning {
+    result.has(it) == (it is :problem(_) and must_warn(plan, minute, it))
   }
 
   problems = shortfall.find_problems(plan, Snapshot(plan, minute))
@@ -126,45 +108,51 @@ pub fn at_minute(plan: Plan, minute: Minute) -> List<Subject> {
     shortfall.has_if_mentioned(state_at(plan, minute).supply, problems, problem)
   }
 
-  first: List<Subject> = if problems.is_empty() { [] } else { [:network(problems)] }
-  first + of_water(plan, minute)
+  problems.map(problem => Warning.problem(problem))
 }
 
-// `at` warns of the reservoir or the allowance in just the minutes that `check` lists for them.
-pub proof fn at_agrees_with_check(plan: Plan, periods: [Period], minute: Minute, subject: Subject) {
-  require is_week_of(plan, periods), subject is not :network(_)
-  claim if findings.gather(plan, periods) returns found and at_minute(plan, minute) returns warned {
-    warned.has(subject)
-      == any finding in found { finding.subject == subject and is_on(finding.times, minute) }
+// What `check` lists in that minute for the reservoir, week by week, and then for the allowance.
+fn of_water(plan: Plan, minute: Minute) -> List<Warning> {
+  claim every it: Warning {
+    result.has(it) == (it is not :problem(_) and must_warn(plan, minute, it))
   }
+
+  loads = period.week_loads(plan)
+  var found = List<Warning>()
+  spells = reservoir.dry_spells(plan, loads)
+  for done, spell in spells {
+    invariant every warning: Warning {
+      found.has(warning)
+        == (warning is :dry_reservoir(number)
+          and any it in spells[..done] { it.has(number, minute) })
+    }
+
+    if spell.span.covers(minute) { found.push(:dry_reservoir(spell.week)) }
+  }
+
+  prove every warning: Warning {
+    found.has(warning)
+      == (warning is :dry_reservoir(number) and reservoir.must_list(plan, number, minute))
+  }
+
+  if allowance.excess(plan, loads) is some(excess)
+      and excess.times().any(span => span.covers(minute)) {
+    found.push(:over_allowance(excess.liters))
+  }
+
+  found
 }
 
-// It warns of just the starved blocks and overloads that `check` lists, with the same figures.
-pub proof fn at_has_the_same_problems(
-  plan: Plan,
-  periods: [Period],
-  minute: Minute,
-  problem: Problem,
-) {
+pub fn at_minute(plan: Plan, minute: Minute) -> List<Warning> {
+  claim every it: Warning { result.has(it) == must_warn(plan, minute, it) }
+
+  of_network(plan, minute) + of_water(plan, minute)
+}
+
+// `at` warns of just what `check` lists for that minute, with the same figures.
+pub proof fn at_agrees_with_check(plan: Plan, periods: [Period], minute: Minute, warning: Warning) {
   require is_week_of(plan, periods)
   claim if findings.gather(plan, periods) returns found and at_minute(plan, minute) returns warned {
-    (any subject in warned { subject is :network(problems) and problems.has(problem) })
-      == any finding in found {
-        finding.subject is :network(problems)
-          and problems.has(problem)
-          and is_on(finding.times, minute)
-      }
-  }
-
-  spec supply = state_at(plan, minute).supply
-  if findings.gather(plan, periods) returns found {
-    prove every finding in found {
-      if finding.subject is :network(problems) and is_on(finding.times, minute) {
-        problems.has(problem)
-          == (problem.is_true(supply) and shortfall.mention(problems, problem.part()))
-      }
-    } by {
-      if finding.subject is :network(listed) { shortfall.has_if_mentioned(supply, listed, problem) }
-    }
+    warned.has(warning) == findings.is_listed(found, minute, warning)
   }
 }
