@@ -27,9 +27,8 @@ pub fn overdrawn_liters(plan: Plan, loads: [Load]) -> Int {
   proved require are_loads_of(plan, loads)
   claim result == overdraft(plan)
 
-  proof period.draws_add_up(plan, loads, loads.size)
   allowed = plan.allowance else return 0
-  max(0, tank.liters_up(loads.sum(load => load.draw * load.span.length)) - allowed)
+  max(0, period.weekly_liters(plan, loads) - allowed)
 }
 
 // `by_period` has the overdrawn part of each period, if it has one.
@@ -37,7 +36,8 @@ pub data Excess { liters: Int, by_period: List<Span?> }
 
 pub fn Excess.times(self) -> List<Span> { @by_period.filter_map(span => span) }
 
-// The allowance is like a tank that starts each week full and gets no refill.
+// It's overdrawn just when a tank would be dry that held the allowance on Monday, and got no
+// refill.
 pub fn excess(plan: Plan, loads: [Load]) -> Excess? {
   proved require are_loads_of(plan, loads)
   claim (result is not none) == (overdraft(plan) > 0)
@@ -70,10 +70,10 @@ pub fn excess(plan: Plan, loads: [Load]) -> Excess? {
     overdraws_in_period(plan, loads, steps, at, span.end() - 1)
   }
 
-  unmet = steps.sum(step => step.unmet)
-  if unmet == 0 { return none }
+  liters = overdrawn_liters(plan, loads)
+  if liters == 0 { return none }
 
-  found = Excess { liters: tank.liters_up(unmet), by_period: steps.map(step => step.dry) }
+  found = Excess { liters, by_period: steps.map(step => step.dry) }
   prove every minute: Minute { is_on(found.times(), minute) == is_overdrawn(plan, minute) } by {
     week.misses_no_minute(loads.map(load => load.span), minute)
     prove every at, step in steps {

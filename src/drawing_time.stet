@@ -63,7 +63,8 @@ pub fn sum_by_block(plan: Plan, periods: [Period], minutes: [Int]) -> List<Int> 
   sums
 }
 
-fn blocks_in(plan: Plan, current: Period) -> Set<PartId> {
+// The blocks that draw in the period.
+pub fn blocks_in(plan: Plan, current: Period) -> Set<PartId> {
   proved require current.is_true_at(plan, current.load.span.start)
   claim every block, part in plan.network.parts {
     if part.kind is :block(_) {

@@ -82,7 +82,7 @@ pub fn flows(network: Network, is_open: [Bool]) -> List<Int> {
 // What the parts that are fed straight from the reservoir carry between them.
 pub fn draw(network: Network, flows: [Int]) -> Int {
   require flows.size == network.parts.size
-  claim result == trunk_flows(network, flows, flows.size)
+  claim result == root_flows(network, flows, flows.size)
 
   var total = 0
   for id, part in network.parts {
@@ -92,48 +92,49 @@ pub fn draw(network: Network, flows: [Int]) -> Int {
   total
 }
 
-pub spec fn trunk_flows(network: Network, flows: [Int], count: Int) -> Int {
-  range_list(0, count).sum(id => if is_trunk(network, id) { flows.get(id) else 0 } else { 0 })
+pub spec fn root_flows(network: Network, flows: [Int], count: Int) -> Int {
+  range_list(0, count).sum(id => if is_root(network, id) { flows.get(id) else 0 } else { 0 })
 }
 
-spec fn is_trunk(network: Network, id: Int) -> Bool {
+// Whether the part is fed straight from the reservoir.
+spec fn is_root(network: Network, id: Int) -> Bool {
   0 <= id < network.parts.size and network.parts[id].upstream is none
 }
 
 // Each open outlet is counted once in the draw.
-pub proof fn trunks_carry_all(network: Network, is_open: [Bool], flows: [Int]) {
+pub proof fn roots_carry_all(network: Network, is_open: [Bool], flows: [Int]) {
   require flows.size == network.parts.size
   require every pipe, flow in flows { flow == open_outlets_beyond(network, is_open, pipe) }
-  claim trunk_flows(network, flows, flows.size) == all_open_outlets(network, is_open)
+  claim root_flows(network, flows, flows.size) == all_open_outlets(network, is_open)
 
-  first_trunks_carry(network, is_open, flows, flows.size)
+  first_roots_carry(network, is_open, flows, flows.size)
 }
 
-// The rest of this file is the proof of `trunks_carry_all`, and then of `flows`.
+// The rest of this file is the proof of `roots_carry_all`, and then of `flows`.
 
-spec fn trunk_of(network: Network, id: Int) -> Int {
+spec fn root_of(network: Network, id: Int) -> Int {
   decreases id
   claim result <= id
   claim if 0 <= id < network.parts.size {
-    is_trunk(network, result) and network.is_beyond(id, result)
+    is_root(network, result) and network.is_beyond(id, result)
   }
 
-  claim every trunk in 0..network.parts.size {
-    if is_trunk(network, trunk) and network.is_beyond(id, trunk) { result == trunk }
+  claim every root in 0..network.parts.size {
+    if is_root(network, root) and network.is_beyond(id, root) { result == root }
   }
 
   if not 0 <= id < network.parts.size { return id }
-  if network.parts[id].upstream is some(upstream) { trunk_of(network, upstream) } else { id }
+  if network.parts[id].upstream is some(upstream) { root_of(network, upstream) } else { id }
 }
 
-proof fn first_trunks_carry(network: Network, is_open: [Bool], flows: [Int], count: Int) {
+proof fn first_roots_carry(network: Network, is_open: [Bool], flows: [Int], count: Int) {
   require 0 <= count <= flows.size == network.parts.size
   require every pipe, flow in flows { flow == open_outlets_beyond(network, is_open, pipe) }
-  claim trunk_flows(network, flows, count)
+  claim root_flows(network, flows, count)
     == range_list(0, network.parts.size)
-      .sum(id => if trunk_of(network, id) < count { outflow(network, is_open, id) } else { 0 })
+      .sum(id => if root_of(network, id) < count { outflow(network, is_open, id) } else { 0 })
 
-  if count > 0 { first_trunks_carry(network, is_open, flows, count - 1) }
+  if count > 0 { first_roots_carry(network, is_open, flows, count - 1) }
 }
 
 // Whether the outflow of `id` is in the total of `pipe`, once the parts from `done` on have each

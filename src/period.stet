@@ -1,6 +1,5 @@
 // The week as a list of periods, in each of which no valve or refill changes.
 import ./flow
-import ./network { PartId }
 import ./plan { Plan, TimerId }
 import ./shortfall { Shortfall }
 import ./snapshot { Snapshot, overrun_draw, state_at }
@@ -75,6 +74,15 @@ pub spec fn demand(plan: Plan, minutes: Int) -> Int {
   range_list(0, minutes).sum(minute => state_at(plan, minute).draw())
 }
 
+// What they ask for in the whole week, in liters, counting a fraction as one.
+pub fn weekly_liters(plan: Plan, loads: [Load]) -> Int {
+  proved require are_loads_of(plan, loads)
+  claim result == demand(plan, 7 * 24 * 60).ceil_div(60)
+
+  proof draws_add_up(plan, loads, loads.size)
+  tank.liters_up(loads.sum(load => load.draw * load.span.length))
+}
+
 // Adding up the demand by periods gives the same as adding it up by minutes.
 pub proof fn draws_add_up(plan: Plan, loads: [Load], count: Int) {
   require are_loads_of(plan, loads), 0 < count <= loads.size
@@ -119,7 +127,7 @@ fn load_in(plan: Plan, span: Span, now: Snapshot) -> Load {
   claim result.overrun_draw == overrun_draw(plan, span.start)
   claim tank.can_count(result.draw) and tank.can_count(result.refill)
 
-  proof flow.trunks_carry_all(plan.network, now.is_open, now.flows)
+  proof flow.roots_carry_all(plan.network, now.is_open, now.flows)
   Load {
     span,
     refill: plan.refill_at(span.start),
@@ -141,11 +149,6 @@ fn Period.new(plan: Plan, span: Span) -> Period {
     overrun_lines,
     shortfalls: shortfall.find(plan, now),
   }
-}
-
-// Each block comes once, even if several of its timers are running.
-pub fn Period.drawing_blocks(self, plan: Plan) -> List<PartId> {
-  Set.of(@drawing.map(id => plan.timers[id].part)).keys().sorted()
 }
 
 pub fn divide_week(plan: Plan) -> List<Span> {

@@ -1,7 +1,7 @@
 // The week's totals, which follow the findings.
 import unicode
 import ./drawing_time
-import ./period { Period, is_week_of }
+import ./period { Load, Period, are_loads_of, is_week_of }
 import ./plan { Plan }
 import ./reservoir { Outlook, Shortage }
 import ./tank { liters_down, liters_up }
@@ -22,8 +22,10 @@ fn blocks_text(plan: Plan, periods: [Period]) -> Text {
   unicode.format_table(rows, [:left, :right, :right])
 }
 
-fn demand_text(plan: Plan, periods: [Period]) -> Text {
-  demand = liters_up(periods.sum(period => period.load.draw * period.load.span.length))
+fn demand_text(plan: Plan, loads: [Load]) -> Text {
+  proved require are_loads_of(plan, loads)
+
+  demand = period.weekly_liters(plan, loads)
   share = if plan.allowance is some(liters) {
     ", of an allowance of {liters_text(liters)}"
   } else {
@@ -46,10 +48,9 @@ fn outlook_text(outlook: Outlook?) -> Text {
     + later_weeks_text(dry.next)
 }
 
-fn reservoir_text(plan: Plan, periods: [Period]) -> Text {
-  proved require is_week_of(plan, periods)
+fn reservoir_text(plan: Plan, loads: [Load]) -> Text {
+  proved require are_loads_of(plan, loads)
 
-  loads = period.loads_of(periods)
   start = liters_text(plan.reservoir.start)
   end = liters_text(liters_down(tank.final_level(reservoir.first_week(plan, loads))))
   "Reservoir {plan.reservoir.name} goes from {start} to {end} in week 1.\n"
@@ -59,5 +60,6 @@ fn reservoir_text(plan: Plan, periods: [Period]) -> Text {
 pub fn write(plan: Plan, periods: [Period]) -> Text {
   proved require is_week_of(plan, periods)
 
-  blocks_text(plan, periods) + "\n" + demand_text(plan, periods) + reservoir_text(plan, periods)
+  loads = period.loads_of(periods)
+  blocks_text(plan, periods) + "\n" + demand_text(plan, loads) + reservoir_text(plan, loads)
 }

@@ -1,5 +1,6 @@
 // The tables of figures that the commands print.
 import unicode
+import ./drawing_time
 import ./network { Kind }
 import ./period
 import ./plan { Plan }
@@ -62,13 +63,14 @@ pub fn timeline(plan: Plan) -> Text {
   var rows: List<List<Text>> = [["Period", "Draw", "Refill", "Left at end", "Supply", "Blocks"]]
   for index, step in reservoir.first_week(plan, period.loads_of(periods)) {
     current = periods[index]
+    blocks = drawing_time.blocks_in(plan, current).keys().sorted()
     rows.push([
       current.load.span.text(),
       flow_text(current.load.draw),
       flow_text(current.load.refill),
       liters_text(tank.liters_down(step.level)),
       verdicts[index].name,
-      current.drawing_blocks(plan).map(id => plan.name_of(id)).join(" "),
+      blocks.map(id => plan.name_of(id)).join(" "),
     ])
   }
 

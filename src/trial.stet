@@ -135,7 +135,7 @@ fn effect_in(before: Plan, after: Plan, id: TimerId, minute: Minute) -> Effect {
     }
   }
 
-  proof flow.trunks_carry_all(after.network, now.is_open, now.flows)
+  proof flow.roots_carry_all(after.network, now.is_open, now.flows)
   :draws(flow.draw(after.network, now.flows), now.overrun_draw(after))
 }
 
