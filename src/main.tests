@@ -1184,8 +1184,7 @@ fn expect_fit_as_model(estate: Estate) {
   exit_code = if count == 0 { 0 } else { 1 }
   stdout = estate.printed(fitted)
   with_tool(() => {
-    expect run_command("fit -", input: estate.plan_lines().join("\n"))
-      == CommandResult { exit_code, stdout }
+    expect run_command("fit -", input: estate.plan_text()) == CommandResult { exit_code, stdout }
 
     checked = run_command("check -", input: stdout)
     expect checked.exit_code == exit_code
@@ -1197,10 +1196,6 @@ fn expect_fit_as_model(estate: Estate) {
   })
 
   expect model_fit.is_no_worse(before, after)
-  for block in vineyards.block_ids {
-    expect after.minutes_drawing(block) >= before.minutes_drawing(block)
-  }
-
   for timer, program in fitted.vineyard.programs {
     expect program == estate.vineyard.programs[timer] or not model_fit.clashes(after, timer)
   }

@@ -1,7 +1,9 @@
 // A slow model of `fit`, from the rules in NOTES.md. Like the checker's model, which it builds on,
 // it calls none of the program's code. It looks at every line in every pass, and at every minute.
 import ./model { Model, minutes_on }
-import ./vineyards { Digit, Program, Time, Vineyard, block_ids, branches, timer_ids, week_minutes }
+import ./vineyards {
+  Digit, Program, Time, Vineyard, block_ids, branches, hours, timer_ids, week_minutes,
+}
 
 // A line is fixed if its digit is 9.
 pub data Estate { vineyard: Vineyard, locks: [Digit; 7], windows: [Program?; 2] }
@@ -46,15 +48,16 @@ fn Estate.may_move(self, timer: Int) -> Bool {
   @vineyard.target(timer) >= branches and not @is_fixed(timer)
 }
 
-// The plan's first timer is on line 13.
-pub fn Estate.plan_lines(self) -> List<Text> {
-  var lines = @vineyard.plan_lines()
-  for timer in timer_ids {
-    if @is_fixed(timer) { lines[12 + timer] += " fixed" }
-  }
-
-  lines + @windows.filter_map(window => window).map(window => "window {window.words()}")
+fn Estate.timer_line(self, timer: Int) -> Text {
+  @vineyard.timer_line(timer) + if @is_fixed(timer) { " fixed" } else { "" }
 }
+
+fn Estate.plan_lines(self, timer_line: fn(Int) -> Text) -> List<Text> {
+  @vineyard.plan_lines(timer_line)
+    + @windows.filter_map(window => window).map(window => "window {window.words()}")
+}
+
+pub fn Estate.plan_text(self) -> Text { @plan_lines(timer => @timer_line(timer)).join("\n") }
 
 fn Estate.allowed_minutes(self, timer: Int) -> List<Bool> {
   windows = @windows.filter_map(window => window).map(window => minutes_on(window))
@@ -104,17 +107,18 @@ fn shortage(model: Model) -> (Int, Int)? {
   (week.number, (week.short + 59) / 60)
 }
 
-// Rules 4 to 6.
-pub fn is_no_worse(before: Model, after: Model) -> Bool {
+// Rules 5 and 6.
+fn water_fares_no_worse(before: Model, after: Model) -> Bool {
   if overdraft(after) > overdraft(before) { return false }
   if shortage(after) is some((week, liters)) {
     (was_week, was_liters) = shortage(before) else return false
     if week < was_week or (week == was_week and liters > was_liters) { return false }
   }
 
-  has_no_new_fault(before, after)
+  true
 }
 
+// Rule 4.
 fn has_no_new_fault(before: Model, after: Model) -> Bool {
   for minute, supply in after.supplies {
     for it in supply.complaints {
@@ -146,6 +150,13 @@ pub fn suits_network(before: Model, after: Model, timer: Int) -> Bool {
     and shuts_off_no_other(before, after, timer)
 }
 
+// What has to hold of the plan that `fit` leaves, whatever moves it chooses.
+pub fn is_no_worse(before: Model, after: Model) -> Bool {
+  block_ids.all(block => after.minutes_drawing(block) >= before.minutes_drawing(block))
+    and has_no_new_fault(before, after)
+    and water_fares_no_worse(before, after)
+}
+
 fn Estate.smallest_move(self, before: Model, timer: Int) -> Program? {
   is_allowed = @allowed_minutes(timer)
   shifts = List.filled_by(673, i => 15 * (i - 336)).sorted_by(shift => (shift.abs(), shift))
@@ -156,9 +167,7 @@ fn Estate.smallest_move(self, before: Model, timer: Int) -> Program? {
     var vineyard = @vineyard
     vineyard.programs[timer] = program
     after = Model(vineyard)
-    if not clashes(after, timer)
-        and is_no_worse(before, after)
-        and shuts_off_no_other(before, after, timer) {
+    if suits_network(before, after, timer) and water_fares_no_worse(before, after) {
       return program
     }
   }
@@ -179,8 +188,6 @@ pub fn Estate.fitted(self) -> Estate {
     if estate == at_start { return estate }
   }
 }
-
-fn hours(minutes: Int) -> Text { "{minutes / 60}h{(minutes % 60).zero_pad(2)}m" }
 
 fn drawing_comments(before: Model, after: Model) -> List<Text> {
   block_ids.filter_map(block => {
@@ -223,9 +230,9 @@ fn block_comments(before: Model, after: Model) -> List<Text> {
 // What `fit` should print, if it turns this estate into that one.
 pub fn Estate.printed(self, fitted: Estate) -> Text {
   model = Model(fitted.vineyard)
-  var lines = @plan_lines()
+  var timer_lines = timer_ids.map(timer => @timer_line(timer)), comments = List<Text>()
   for timer in timer_ids {
-    label = "line {13 + timer} (P{@vineyard.target(timer)})"
+    label = "line {@vineyard.line_number(timer)} (P{@vineyard.target(timer)})"
     before = @vineyard.programs[timer]
     after = fitted.vineyard.programs[timer]
     if after != before {
@@ -238,14 +245,14 @@ pub fn Estate.printed(self, fitted: Estate) -> Text {
 
       from = vineyards.when_text(before.days(), before.times())
       to = vineyards.when_text(days, after.times())
-      lines[12 + timer] = lines[12 + timer].replace(from, to)
-      lines.push("# Moved {label} from {from} to {to}.")
+      timer_lines[timer] = timer_lines[timer].replace(from, to)
+      comments.push("# Moved {label} from {from} to {to}.")
     } else if @may_move(timer) and clashes(model, timer) {
-      lines.push("# No room for {label}.")
+      comments.push("# No room for {label}.")
     }
   }
 
-  lines.extend(block_comments(Model(@vineyard), model))
-  lines.push("# Shortfalls left: {model.complaints().size}.\n")
-  lines.join("\n")
+  comments.extend(block_comments(Model(@vineyard), model))
+  comments.push("# Shortfalls left: {model.complaints().size}.\n")
+  (@plan_lines(timer => timer_lines[timer]) + comments).join("\n")
 }

@@ -1,7 +1,9 @@
 // What each command should print for a vineyard, going by the slow model.
 import unicode
 import ./model { Complaint, Fault, Model, Reading, ReservoirWeek, Stretch }
-import ./vineyards { Vineyard, block_ids, branches, clock, day_names, timer_ids, week_minutes }
+import ./vineyards {
+  Vineyard, block_ids, branches, clock, day_names, hours, timer_ids, week_minutes,
+}
 
 fn liters(amount: Int) -> Text { "{amount.with_commas()} L" }
 fn rate(flow: Int) -> Text { "{flow.with_commas()} L/h" }
@@ -26,9 +28,8 @@ fn stretch_text(stretch: Stretch) -> Text {
   "{day_and_time(stretch.start)}-{last_day} {clock(until)}"
 }
 
-// The plan's first timer is on line 13.
 fn timer_lines(vineyard: Vineyard, timers: [Int]) -> List<Text> {
-  timers.map(timer => "  line {13 + timer}: {vineyard.timer_line(timer)}")
+  timers.map(timer => "  line {vineyard.line_number(timer)}: {vineyard.timer_line(timer)}")
 }
 
 fn fault_text(vineyard: Vineyard, fault: Fault) -> Text {
@@ -70,7 +71,7 @@ fn drawing_blocks(model: Model, minute: Int) -> List<Int> {
 fn later_weeks(next: ReservoirWeek) -> Text {
   if next.dry.is_empty() { return "No later week is dry." }
   "Week {next.number.with_commas()} is {liters((next.short + 59) / 60)} short, and dry for "
-    + "{next.dry.size / 60}h{(next.dry.size % 60).zero_pad(2)}m. No later week is worse."
+    + "{hours(next.dry.size)}. No later week is worse."
 }
 
 // The rest of the report.
@@ -79,7 +80,7 @@ pub fn totals(model: Model, count: Int) -> Text {
   var rows: List<List<Text>> = [["Block", "Draws for", "Weekly demand"]], asked = 0
   for id in block_ids {
     minutes = model.minutes_drawing(id)
-    duration = if minutes == 0 { "never" } else { "{minutes / 60}h{(minutes % 60).zero_pad(2)}m" }
+    duration = if minutes == 0 { "never" } else { hours(minutes) }
     rows.push(["P{id}", duration, liters((minutes * vineyard.demand(id) + 59) / 60)])
     asked += minutes * vineyard.demand(id)
   }

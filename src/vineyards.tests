@@ -84,6 +84,9 @@ pub fn Program.refill_flow(self) -> Int { @target * 200 }
 
 pub fn clock(minutes: Int) -> Text { "{(minutes / 60).zero_pad(2)}:{(minutes % 60).zero_pad(2)}" }
 
+// As the program prints it.
+pub fn hours(minutes: Int) -> Text { "{minutes / 60}h{(minutes % 60).zero_pad(2)}m" }
+
 pub fn when_text(days: [Int], times: [Int]) -> Text {
   "{days.map(day => day_names[day]).join(",")} {times.map(time => clock(time)).join(",")}"
 }
@@ -126,7 +129,8 @@ pub fn Vineyard.timer_line(self, timer: Int) -> Text {
   "timer P{@target(timer)} {@programs[timer].words()}{opens}"
 }
 
-pub fn Vineyard.plan_lines(self) -> List<Text> {
+// The lines that come before the timers.
+fn Vineyard.layout_lines(self) -> List<Text> {
   var lines: List<Text> = [
     "reservoir P-1 elevation=8 capacity={@full_liters()} start={@start_liters()}",
     "losses L 700:1 1500:5",
@@ -147,11 +151,20 @@ pub fn Vineyard.plan_lines(self) -> List<Text> {
     lines.push("block {place} elevation={vines.height} flow={@demand(id)} needs={vines.needs}")
   }
 
-  for timer in timer_ids { lines.push(@timer_line(timer)) }
+  lines
+}
+
+// The plan's first line has number 1.
+pub fn Vineyard.line_number(self, timer: Int) -> Int { @layout_lines().size + timer + 1 }
+
+// `timer_line` gives the text of each timer's line.
+pub fn Vineyard.plan_lines(self, timer_line: fn(Int) -> Text) -> List<Text> {
+  var lines = @layout_lines()
+  for timer in timer_ids { lines.push(timer_line(timer)) }
   for refill in @refill_lines() { lines.push("refill {refill.refill_flow()} {refill.words()}") }
   if @allowed_liters() is some(liters) { lines.push("allowance {liters}") }
   if @season is some(weeks) { lines.push("season {weeks}") }
   lines
 }
 
-pub fn Vineyard.plan_text(self) -> Text { @plan_lines().join("\n") }
+pub fn Vineyard.plan_text(self) -> Text { @plan_lines(timer => @timer_line(timer)).join("\n") }
