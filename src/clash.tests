@@ -1,19 +1,17 @@
+import ./layouts { two_blocks }
 import ./model { Model }
 import ./reader { read_plan }
 import ./vineyards { Vineyard }
 
 test "a line clashes for the network, and not for the reservoir or the allowance" {
-  plan = read_plan("""
-    reservoir Dam elevation=100 capacity=0
-    curve small 0:48 16000:38
-    pump P from=Dam curve=small limit=10000
-    block Merlot from=P elevation=100 flow=8000 needs=15
-    block Syrah from=P elevation=100 flow=8000 needs=15
-    timer Merlot Sun 23:00 for 61m
-    timer Syrah Mon 00:00 for 1h
-    timer Merlot Mon 01:00 for 1h
-    allowance 0
-    """)
+  plan = read_plan(
+    two_blocks("capacity=0") + """
+      timer Merlot Sun 23:00 for 61m
+      timer Syrah Mon 00:00 for 1h
+      timer Merlot Mon 01:00 for 1h
+      allowance 0
+      """
+  )
   expect find_all(plan, period.run_week(plan)) == Set.of([0, 1])
   expect [0, 1, 2].map(id => is_clashing(plan, id)) == [true, true, false]
 }

@@ -1,22 +1,11 @@
+import ./layouts { big_block, dam, pump, three_blocks }
 import ./reader { read_plan }
 import ./snapshot { Snapshot }
 import ./week
 
-// The pump can feed only one block at a time.
-const network = """
-  reservoir Dam elevation=100 capacity=1000000
-  curve small 0:48 16000:38
-  pump P from=Dam curve=small limit=10000
-  valve Gate from=P state=timed
-  block Merlot from=P elevation=100 flow=8000 needs=15
-  block Syrah from=Gate elevation=100 flow=8000 needs=15
-  block Riesling from=P elevation=100 flow=8000 needs=15
-  season 4
-  """
-
 // Each timer line's fate, and its first start afterward.
 fn outcome(lines: [Str]) -> List<Text> {
-  plan = read_plan("{network}\n{lines.join("\n")}")
+  plan = read_plan(three_blocks() + "season 4\n{lines.join("\n")}")
   fitted = move_lines(plan, period.run_week(plan))
   List.filled_by(fitted.fates.size, id => {
     "{fitted.fates[id].name} {week.minute_text(fitted.plan.timers[id].runs[0].start)}"
@@ -62,18 +51,15 @@ test "a block keeps its hour, however much time an earlier move gave it" {
   expect outcome(lines)[3..] == ["no_room Mon 05:00", "moved Thu 04:00"]
 }
 
-// The pump can feed only one of its blocks at a time, and High is always starved.
-const behind_gate = """
-  reservoir Dam elevation=100 capacity=1000000
-  curve small 0:48 16000:38
-  valve Gate from=Dam state=timed
-  pump P from=Gate curve=small limit=10000
-  block merlot from=P elevation=100 flow=8000 needs=15
-  block syrah from=P elevation=100 flow=8000 needs=15
-  block High from=Gate elevation=86 flow=100 needs=15
-  timer High Mon 00:00 for 8h
-  season 1
-  """
+// All the blocks are behind Gate, and High is always starved.
+fn behind_gate() -> Text {
+  supply = dam() + "valve Gate from=Dam state=timed\n" + pump(from: "Gate")
+  supply + big_block("merlot") + big_block("syrah") + """
+    block High from=Gate elevation=86 flow=100 needs=15
+    timer High Mon 00:00 for 8h
+    season 1
+    """
+}
 
 type Block = merlot | syrah
 type Hours = Int where 1 <= it <= 4
@@ -84,7 +70,7 @@ fn Line.words(self) -> Text {
 }
 
 test "a block whose own lines stay put draws whenever it did" (lines: [Line; 4]) {
-  given = read_plan("{behind_gate}\n{lines.map(line => line.words()).join("\n")}")
+  given = read_plan("{behind_gate()}\n{lines.map(line => line.words()).join("\n")}")
   fitted = move_lines(given, period.run_week(given))
   var moved_blocks = Set<Int>()
   for id, fate in fitted.fates {

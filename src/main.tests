@@ -1,5 +1,6 @@
 // These tests run the real main on a simulated machine.
 import server/scenarios { CommandResult, run_command }
+import ./layouts { big_block, dam_and_pump, gate, hill_gate, three_blocks, two_blocks }
 import ./model { Model }
 import ./model_fit { Estate }
 import ./model_output
@@ -83,11 +84,7 @@ test "at warns of the dry weeks and the allowance in just the minutes that check
 
 test "at begins its warnings with the overloads and starved blocks, in the plan's order"
     with scenarios {
-  plan = """
-    reservoir Dam elevation=100 capacity=16000
-    curve c 0:48 16000:38
-    pump P from=Dam curve=c limit=10000
-    valve Gate from=P state=timed
+  plan = dam_and_pump("capacity=16000") + gate + """
     block Malbec from=Gate elevation=100 flow=2000 needs=15
     block Merlot from=P elevation=100 flow=8000 needs=15
     block Syrah from=P elevation=125 flow=8000 needs=15
@@ -463,12 +460,7 @@ test "a siphon passes, but one that air pressure couldn't lift is refused" with 
 }
 
 test "check quotes fixed with its line, and takes no notice of a window" with scenarios {
-  plan = """
-    reservoir Dam elevation=100 capacity=1000000
-    curve small 0:48 16000:38
-    pump P from=Dam curve=small limit=10000
-    block Merlot from=P elevation=100 flow=8000 needs=15
-    block Syrah from=P elevation=100 flow=8000 needs=15
+  plan = two_blocks() + """
     timer Merlot Mon 05:00 for 2h fixed
     timer Syrah Mon 06:00 for 2h
     window daily 22:00 for 4h
@@ -535,16 +527,6 @@ test "the blocks and the refills may each add up to a trillion liters an hour" w
   })
 }
 
-// The pump can feed only one of the blocks at a time.
-const two_blocks = """
-  reservoir Dam elevation=100 capacity=1000000
-  curve small 0:48 16000:38
-  pump P from=Dam curve=small limit=10000
-  block Merlot from=P elevation=100 flow=8000 needs=15
-  block Syrah from=P elevation=100 flow=8000 needs=15
-
-  """
-
 // Expects the plan back, with each of the `moves` as a change to its text, and then the comments.
 fn expect_fit(plan: Str, moves: [(Str, Str)], comments: [Str], exit_code: Int = 0) {
   var stdout = "{plan}\n"
@@ -558,7 +540,7 @@ fn expect_fit(plan: Str, moves: [(Str, Str)], comments: [Str], exit_code: Int = 
 }
 
 test "fit changes just the days and times of a line that it moves" with scenarios {
-  plan = two_blocks + """
+  plan = two_blocks() + """
 
     timer Merlot Mon,Thu 01:00 for 2h
     timer Syrah  Mon,Thu  1:00 for 120m  # young vines
@@ -572,7 +554,7 @@ test "fit changes just the days and times of a line that it moves" with scenario
 }
 
 test "fit moves a line around a fixed one, into windows that add up" with scenarios {
-  plan = two_blocks + """
+  plan = two_blocks() + """
     timer Merlot Sun 23:00 for 3h
     timer Syrah Mon 00:00 for 2h fixed
     window Sun 22:00 for 6h
@@ -587,14 +569,7 @@ test "fit moves a line around a fixed one, into windows that add up" with scenar
 }
 
 test "fit comes back to a line that had no room at first" with scenarios {
-  plan = """
-    reservoir Dam elevation=100 capacity=1000000
-    curve small 0:48 16000:38
-    pump P from=Dam curve=small limit=10000
-    valve Gate from=P state=timed
-    block Merlot from=P elevation=100 flow=8000 needs=15
-    block Syrah from=Gate elevation=100 flow=8000 needs=15
-    block Riesling from=P elevation=100 flow=8000 needs=15
+  plan = three_blocks() + """
     timer Gate Mon 04:00 for 4h
     timer Riesling Mon 04:00 for 2h fixed
     timer Merlot Mon 03:30 for 3h
@@ -614,7 +589,7 @@ test "fit comes back to a line that had no room at first" with scenarios {
 }
 
 test "fit doesn't take just one of a line's times past midnight" with scenarios {
-  plan = two_blocks + """
+  plan = two_blocks() + """
     timer Merlot daily 00:30 for 1h
     timer Syrah daily 12:20,0:20 for 1h
     season 4
@@ -627,7 +602,7 @@ test "fit doesn't take just one of a line's times past midnight" with scenarios 
 }
 
 test "fit passes over a time when the reservoir would run dry" with scenarios {
-  plan = two_blocks.replace("capacity=1000000", "capacity=4000") + """
+  plan = two_blocks("capacity=4000") + """
     timer Merlot Wed 05:00 for 1h
     timer Syrah Wed 05:00 for 1h
     refill 12000 Wed 05:00 for 2h
@@ -671,7 +646,7 @@ test "fit does to the example what README.md shows" with scenarios {
 }
 
 test "fit refuses a mistake as check does" with scenarios {
-  plan = two_blocks + "timer Merlot Mon 05:00 for 2h\nwindow daily 22:00 for 8h fixed\n"
+  plan = two_blocks() + "timer Merlot Mon 05:00 for 2h\nwindow daily 22:00 for 8h fixed\n"
   with_tool(() => {
     run = run_command("fit -", input: plan)
     expect run.exit_code == 2 and run.stdout == "" and run.stderr.contains("line 7")
@@ -680,22 +655,9 @@ test "fit refuses a mistake as check does" with scenarios {
   })
 }
 
-// The pump can feed Syrah and Malbec together, but not Syrah and Merlot.
-const hill_gate = """
-  reservoir Dam elevation=100 capacity=1000000
-  curve small 0:48 16000:38
-  pump P from=Dam curve=small limit=10000
-  valve HillGate from=P state=timed
-  block Merlot from=P elevation=100 flow=8000 needs=15
-  block Syrah from=HillGate elevation=110 flow=6000 needs=15
-  block Malbec from=HillGate elevation=105 flow=2000 needs=15
-  season 4
-
-  """
-
 test "a line opens its valve for every block beyond it, and isn't listed as the valve's"
     with scenarios {
-  plan = hill_gate + """
+  plan = hill_gate() + """
     timer Syrah Sun 22:00 for 8h opens HillGate
     timer Malbec Mon 05:00 for 2h
     timer HillGate Thu 06:00 for 1h
@@ -757,7 +719,7 @@ test "a line that opens one valve leaves the others as they are" with scenarios 
 }
 
 test "several lines may open one valve, beside its own" with scenarios {
-  plan = hill_gate + """
+  plan = hill_gate() + """
     timer Syrah Mon 05:00 for 2h opens HillGate
     timer Malbec Mon 06:00 for 2h opens HillGate
     timer Malbec Mon 09:00 for 1h
@@ -780,7 +742,7 @@ test "several lines may open one valve, beside its own" with scenarios {
 }
 
 test "at shows the opened valve, and quotes the line whole" with scenarios {
-  plan = hill_gate + """
+  plan = hill_gate() + """
     timer Syrah Sun 22:00 for 8h opens HillGate fixed
     timer Malbec Mon 05:00 for 1h
     """
@@ -803,7 +765,7 @@ test "at shows the opened valve, and quotes the line whole" with scenarios {
 }
 
 test "a line can't open a valve that's off its way, or set by hand" with scenarios {
-  off_the_way = hill_gate + "timer Merlot Mon 05:00 for 3h opens HillGate\n"
+  off_the_way = hill_gate() + "timer Merlot Mon 05:00 for 3h opens HillGate\n"
   by_hand = """
     reservoir Dam elevation=130 capacity=1000000
     valve Master from=Dam state=closed
@@ -822,7 +784,7 @@ test "a line can't open a valve that's off its way, or set by hand" with scenari
 }
 
 test "fit moves a valve's opening with its line, and keeps the words from for on" with scenarios {
-  plan = hill_gate + """
+  plan = hill_gate() + """
     timer Merlot Mon,Thu 05:00 for 3h fixed
     timer Syrah  Sun 22:00 for 8h  opens HillGate  # the top rows
     """
@@ -834,7 +796,7 @@ test "fit moves a valve's opening with its line, and keeps the words from for on
 }
 
 test "fit moves a line around a fixed one that opens a valve" with scenarios {
-  plan = hill_gate + """
+  plan = hill_gate() + """
     timer Merlot Mon 05:00 for 3h
     timer Syrah Mon 07:00 for 2h opens HillGate fixed
     """
@@ -847,7 +809,7 @@ test "fit moves a line around a fixed one that opens a valve" with scenarios {
 
 // The first six rules would move Syrah to 04:00, and Malbec would then never draw.
 test "fit doesn't take a valve's opening from a block that's already starved" with scenarios {
-  plan = hill_gate.replace("flow=2000 needs=15", "flow=2000 needs=50") + """
+  plan = hill_gate().replace("flow=2000 needs=15", "flow=2000 needs=50") + """
     timer Malbec Mon 06:00 for 1h fixed
     timer Syrah Mon 05:00 for 2h opens HillGate
     """
@@ -882,7 +844,7 @@ test "fit doesn't swap a starved block's hour for one when no water reaches it" 
 }
 
 test "fit says so if it pulls a block's lines apart, and doubles its water" with scenarios {
-  plan = two_blocks + """
+  plan = two_blocks() + """
     timer Merlot Mon 05:00 for 2h fixed
     timer Syrah Mon 05:00 for 2h
     timer Syrah Mon 05:00 for 2h
@@ -901,7 +863,7 @@ test "fit says so if it pulls a block's lines apart, and doubles its water" with
 }
 
 test "fit says so if it gives one block's water to another" with scenarios {
-  plan = two_blocks.replace("capacity=1000000", "capacity=16000") + """
+  plan = two_blocks("capacity=16000") + """
     timer Merlot Mon 05:00 for 2h fixed
     timer Syrah Mon 05:00 for 2h
     refill 16000 Sun 12:00 for 1h
@@ -915,13 +877,8 @@ test "fit says so if it gives one block's water to another" with scenarios {
 }
 
 test "fit tells of drawing for longer, and then of the first week that's drier" with scenarios {
-  plan = """
-    reservoir Dam elevation=100 capacity=100000 start=32000
-    curve c 0:48 16000:38
-    pump P from=Dam curve=c limit=10000
-    valve Gate from=P state=timed
-    block Merlot from=P elevation=100 flow=8000 needs=15
-    block Syrah from=P elevation=100 flow=8000 needs=15
+  layout = dam_and_pump("capacity=100000 start=32000") + gate
+  plan = layout + big_block("Merlot") + big_block("Syrah") + """
     block Malbec from=P elevation=100 flow=1000 needs=15
     block Nursery from=Gate elevation=100 flow=100 needs=15
     timer Merlot Mon 05:00 for 2h fixed
@@ -948,7 +905,7 @@ test "fit tells of drawing for longer, and then of the first week that's drier" 
 
 test "fit tells of a drier week however far off it is, unless it's after the season"
     with scenarios {
-  plan = two_blocks.replace("capacity=1000000", "capacity=32016000") + """
+  plan = two_blocks("capacity=32016000") + """
     timer Merlot Mon 05:00 for 2h fixed
     timer Syrah Mon 05:00 for 2h
 
@@ -1090,7 +1047,7 @@ test "a pump curve has to begin at flow 0" with scenarios {
 }
 
 test "fit keeps a byte-order mark and CR LF, and ends its own comments with LF" with scenarios {
-  lines = two_blocks + "timer Merlot Mon 05:00 for 2h\ntimer Syrah monday 6:00 for 2h\nseason 4\n"
+  lines = two_blocks() + "timer Merlot Mon 05:00 for 2h\ntimer Syrah monday 6:00 for 2h\nseason 4\n"
   plan = "\u{feff}" + lines.replace("\n", "\r\n")
   stdout = plan.replace("monday 6:00", "monday 07:00")
     + "# Moved line 7 (Syrah) from monday 6:00 to monday 07:00.\n# Shortfalls left: 0.\n"

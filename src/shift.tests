@@ -1,11 +1,9 @@
+import ./layouts { dam_and_pump, gate }
 import ./reader { read_plan }
 import ./period
 
 // The pump can feed only one block at a time.
-const network = """
-  curve small 0:48 16000:38
-  pump P from=Dam curve=small limit=10000
-  valve Gate from=P state=timed
+const blocks = """
   block Merlot from=P elevation=100 flow=6000 needs=15
   block Syrah from=P elevation=100 flow=6000 needs=15
   block Gated from=Gate elevation=100 flow=6000 needs=15
@@ -13,7 +11,7 @@ const network = """
 
 // The shift in minutes for the last of the timer lines.
 fn shift_for(lines: [Str], tank: Str = "capacity=1000000000") -> Int? {
-  plan = read_plan("reservoir Dam elevation=100 {tank}\n{network}\n{lines.join("\n")}")
+  plan = read_plan(dam_and_pump(tank) + gate + "{blocks}\n{lines.join("\n")}")
   find(plan, period.week_loads(plan), plan.timers.size - 1)?.shift
 }
 
