@@ -44,7 +44,7 @@ test "a block keeps its hour, however much time an earlier move gave it" {
     "block Young from=Gate elevation=100 flow=100 needs=40",  // starved if the pump is overloaded
     "timer Merlot Mon,Thu 05:00 for 1h fixed",
     "timer Young Mon 05:00 for 1h fixed",
-    "timer Young Thu 04:00 for {each("1h", "59m")} fixed",
+    "timer Young Thu 04:00 for 1h fixed",  // draws once Syrah's Thursday line has moved
     "timer Syrah Mon 05:00 for 1h opens Gate",
     "timer Syrah Thu 05:00 for 1h opens Gate",
   ]

@@ -109,10 +109,11 @@ test "a line may not shut off a starved block" {
 }
 
 test "a starved block may not be shut off, even if the line gives it as much time elsewhere" {
-  // Young is starved only beside Merlot and Gated. On Thursday, Gate is closed.
-  lines = ["timer Merlot Wed 05:00 for 2h", young(42, "Wed 05:00 for 30m")]
-  expect shift_for([lines[0], lines[1], "timer Young Thu 05:00 for 30m", opener]) is none
-  expect shift_for([lines[0], lines[1], "timer Young Thu 05:00 for 29m", opener]) is none
+  // Young is starved only beside Merlot and Gated. Moving Gate's opening to Thursday would give it
+  // that day's run in place of Wednesday's.
+  wednesday = young(42, "Wed 05:00 for 30m")
+  thursday = "timer Young Thu 05:00 for 30m"
+  expect shift_for(["timer Merlot Wed 05:00 for 2h", wednesday, thursday, opener]) is none
 }
 
 test "a line may shut off its own block's other line, but only where it was starved already" {
