@@ -1,4 +1,4 @@
-// The reservoir, pump and blocks that many tests share. Each text is whole lines of a plan.
+// The layouts that several files of tests share. Each text is whole lines of a plan.
 
 const plenty = "capacity=1000000"
 
@@ -42,3 +42,16 @@ pub fn hill_gate() -> Text {
 
     """
 }
+
+// No water gets to either block.
+pub const ridge_and_tap = """
+  reservoir Dam elevation=130 capacity=10000
+  losses pvc 1000:1 2000:3
+  pipe Ridge from=Dam length=150 losses=pvc elevation=131 suction=2
+  block Merlot from=Ridge elevation=90 flow=1500 needs=15
+  valve Tap from=Dam state=closed
+  block Syrah from=Tap elevation=100 flow=900 needs=15
+  timer Merlot Tue 05:00 for 1h
+  timer Syrah Sun 23:00 for 2h
+  refill 1500 Wed 00:00 for 1h
+  """
