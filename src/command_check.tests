@@ -17,6 +17,19 @@ test "check reports each shortfall, and exits with 1" with scenarios {
   })
 }
 
+const readme: Str = embed "../README.md"
+const first_plan: Str = embed "../examples/two-blocks.plan"
+
+fn is_in_readme(text: Str) -> Bool { readme.replace("\n    ", "\n").contains("\n\n{text}\n") }
+
+test "README.md's first check runs as shown" with scenarios {
+  expect is_in_readme(first_plan)
+  with_tool(() => {
+    run = run_command("check -", input: first_plan)
+    expect run.exit_code == 1 and is_in_readme(run.stdout)
+  })
+}
+
 test "check exits with 0 if nothing falls short" with scenarios {
   with_tool(() => {
     run = run_command("check -", input: "reservoir Dam elevation=0 capacity=0")
