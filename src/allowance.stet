@@ -54,9 +54,6 @@ pub fn excess(plan: Plan, loads: [Load]) -> Excess? {
   full = tank.sixtieths(try plan.allowance)
   draws = loads.map(load => Stage { span: load.span, refill: 0, draw: load.draw })
   steps = tank.run(full, full, draws)
-  prove every load in loads { load.draw == state_at(plan, load.span.start).draw() }
-  proof tank.only_drains(full, draws, steps, draws.size)
-  proof period.draws_add_up(plan, loads, loads.size)
   prove every at, step in steps {
     is_overdrawn_in(plan, loads[at].span) == (step.dry is not none)
   } by {

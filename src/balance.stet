@@ -272,7 +272,6 @@ pub proof fn dry_minutes_agree(
     is_dry_just_when(plan, counted, number, stages[at].span, step.dry)
   }
 
-  prove 0 <= start <= capacity(plan)
   prove every at, step in steps {
     every minute in stages[at].span.start..stages[at].span.end() {
       is_dry(plan, counted, number, minute) == (step.dry is some(span) and span.start <= minute)
@@ -291,7 +290,6 @@ pub proof fn steps_agree(plan: Plan, loads: [Load], stages: [Stage], number: Int
 
   claim are_steps_of(plan, loads, number, steps)
 
-  same_start(plan, stages, number)
   prove every at, step in steps {
     step.level == level(plan, :all_runs, week_start(plan, number), loads[at].span.end())
   } by {
@@ -303,7 +301,6 @@ pub proof fn steps_agree(plan: Plan, loads: [Load], stages: [Stage], number: Int
       == unmet(plan, number, loads[at].span.end()) - unmet(plan, number, loads[at].span.start)
   } by {
     spec it = stages[at]
-    same_levels(plan, :all_runs, stages, week_start(plan, number), at)
     falls_short_steadily(plan, number, it.span.start, it.refill - it.draw, it.span.length)
   }
 

@@ -138,8 +138,6 @@ pub proof fn any_true_problem_counts(
 ) {
   require are_true(plan, state_at(plan, minute), problems, timers)
   claim has_problem(plan, minute)
-
-  prove problems[0].is_true(state_at(plan, minute).supply)
 }
 
 // Whether the report has to give that warning for that minute.
