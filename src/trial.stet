@@ -199,6 +199,7 @@ pub fn Trial.loads_after(edit self, after: Plan) -> List<Load>? {
 
   timer = after.timers[@id]
   var loads = List<Load>(), start = 0, change = 0, phase = Phase.off
+  loads.reserve(@slots.size + 2 * timer.runs.size)  // Each end of a run may cut a slot in two.
   while start < minutes_per_week {
     invariant 0 <= start <= change <= minutes_per_week
     invariant every minute in start..change { phase_of(timer.runs, minute) == phase }
